@@ -1,0 +1,47 @@
+// A slow and plain reading of the spec, which works on unit squares. It calls none of the package's
+// code.
+import ./geometry { Coordinate, Rect }
+import ./request { Frame, Item }
+
+pub fn rect(left: Coordinate, top: Coordinate, right: Coordinate, bottom: Coordinate) -> Rect {
+  Rect { left, top, right, bottom }
+}
+
+// Paints each rectangle on a grid, and returns each square's owner, row by row. Returns none if a
+// square is painted twice or not at all, or if any paint lands outside the frame.
+pub fn paint(frame: Frame, rects: [Rect]) -> List<Int>? {
+  var owners = List.filled(frame.width * frame.height, -1)
+  for index, each in rects {
+    for y in each.top..each.bottom {
+      for x in each.left..each.right {
+        if x >= frame.width or y >= frame.height { return none }
+        if owners[y * frame.width + x] != -1 { return none }
+        owners[y * frame.width + x] = index
+      }
+    }
+  }
+
+  if owners.has(-1) { none } else { owners }
+}
+
+pub fn obeys_spec(frame: Frame, items: [Item], rects: [Rect]) -> Bool {
+  if rects.size != items.size { return false }
+  owners = paint(frame, rects) else return false
+  for index, item in items {
+    var columns = Set<Int>(), rows = Set<Int>()
+    for square, owner in owners {
+      if owner != index { continue }
+      columns.add(square % frame.width)
+      rows.add(square / frame.width)
+    }
+
+    if not owners.has(index) { return false }
+    if columns.size < item.min_width or rows.size < item.min_height { return false }
+    if item.pins.has(:left) and not columns.has(0) { return false }
+    if item.pins.has(:top) and not rows.has(0) { return false }
+    if item.pins.has(:right) and not columns.has(frame.width - 1) { return false }
+    if item.pins.has(:bottom) and not rows.has(frame.height - 1) { return false }
+  }
+
+  true
+}

@@ -1,0 +1,27 @@
+// What a caller asks for. All lengths are in the same whole units, which the caller chooses.
+
+// The frame's top left corner is at 0, 0.
+pub data Frame { width: Int, height: Int }
+
+pub table Edge | opposite: Edge {
+  left         | :right
+  top          | :bottom
+  right        | :left
+  bottom       | :top
+}
+
+pub data Item {
+  // Where the item is in the sketch. Only its position compared with the others matters, so the
+  // sketch can have any origin and scale.
+  x: Int,
+  y: Int,
+  // The areas are scaled to fill the frame, so they can have any unit.
+  area: Int,
+  min_width: Int = 1,
+  min_height: Int = 1,
+  // The edges of the frame that the item has to touch.
+  pins: List<Edge> = [],
+}
+
+// Asks that the items with indexes a and b share a wall that's at least this long.
+pub data Wish { a: Int, b: Int, length: Int, weight: Int = 1 }

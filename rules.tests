@@ -1,0 +1,65 @@
+import ./model { obeys_spec, rect }
+import ./request { Edge }
+
+const frame = Frame { width: 3, height: 3 }
+
+const pinwheel: List<Rect> = [
+  rect(0, 0, 2, 1),
+  rect(2, 0, 3, 2),
+  rect(1, 2, 3, 3),
+  rect(0, 1, 1, 3),
+  rect(1, 1, 2, 2),
+]
+
+fn plain_items(count: Size) -> List<Item> { List.filled(count, Item { x: 0, y: 0, area: 1 }) }
+
+test "a pinwheel is a division, but not with any piece left out or repeated" {
+  expect is_division(frame, plain_items(5), pinwheel)
+  index = each(0..5)
+  expect not is_division(frame, plain_items(4), pinwheel[..index] + pinwheel[index + 1..])
+  expect not is_division(frame, plain_items(6), pinwheel + [pinwheel[index]])
+  expect not is_division(frame, plain_items(6), pinwheel)
+}
+
+test "the check agrees with painting, for any three rectangles in or around a small frame" {
+  small = Frame { width: 2, height: 2 }
+  var shapes = List<Rect>(), accepted = 0
+  spans: List<(Int, Int)> = [(0, 1), (0, 2), (1, 2), (1, 3), (1, 1)]
+  for (left, right) in spans {
+    for (top, bottom) in spans { shapes.push(rect(left, top, right, bottom)) }
+  }
+
+  items = plain_items(3)
+  for a in shapes {
+    for b in shapes {
+      for c in shapes {
+        is_accepted = is_division(small, items, [a, b, c])
+        expect is_accepted == obeys_spec(small, items, [a, b, c])
+        accepted += Int(is_accepted)
+      }
+    }
+  }
+
+  expect accepted == 4 * 6  // There are four divisions, and six orders for each.
+}
+
+test "the check agrees with painting about minimums and pins" {
+  var items = plain_items(5)
+  edit item = items[each(0..5)]
+  item.min_width = each(0..3)
+  item.min_height = each(0..3)
+  item.pins = [each(Edge.all)]
+  expect is_division(frame, items, pinwheel) == obeys_spec(frame, items, pinwheel)
+}
+
+test "a wish is met by a wall of its length, and not by a shorter one" {
+  rects = [rect(0, 0, 2, 3), rect(2, 0, 5, 3), rect(0, 3, 2, 4), rect(2, 3, 5, 4)]
+  wishes = [
+    Wish { a: 1, b: 0, length: 3 },
+    Wish { a: 0, b: 1, length: 4 },
+    Wish { a: 0, b: 2, length: 1 },
+    Wish { a: 0, b: 3, length: 1 },
+  ]
+
+  expect unmet_wishes(rects, wishes) == [1, 3]
+}
