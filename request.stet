@@ -23,5 +23,9 @@ pub data Item {
   pins: List<Edge> = [],
 }
 
+// A rectangle is never empty, even if its minimum is 0.
+pub fn Item.least_width(self) -> Int { max(@min_width, 1) }
+pub fn Item.least_height(self) -> Int { max(@min_height, 1) }
+
 // Asks that the items with indexes a and b share a wall that's at least this long.
 pub data Wish { a: Int, b: Int, length: Int, weight: Int = 1 }

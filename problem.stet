@@ -1,0 +1,117 @@
+// The reasons that a request gets no layout, and the ones that can be seen without a search.
+
+import ./geometry { Rect, max_side }
+import ./request { Edge, Frame, Item, Wish }
+import ./rules { are_apart, suits }
+
+// The numbers are indexes into the caller's items or wishes.
+pub type Problem =
+  // The request is malformed.
+  | bad_frame
+  | no_items
+  | bad_area(Size)
+  | bad_minimum(Size)
+  | bad_neighbors(Size)
+  | bad_length(Size)
+  | bad_weight(Size)
+  // No layout exists.
+  | item_too_large(Size)
+  | minimums_too_large
+  | edge_too_short(Edge)
+  | pins_conflict(Size, Size)
+  // The search found no layout that keeps every minimum side, though there may be one.
+  | not_found
+
+Problem is Shown {
+  fn text(self) -> Text {
+    match self {
+      :bad_frame => "the frame's sides must be from 1 to {max_side.with_commas()}"
+      :no_items => "there are no items to fill the frame"
+      :bad_area(item) => "item {item} must have an area of at least 1"
+      :bad_minimum(item) => "item {item} has a negative minimum side"
+      :bad_neighbors(wish) => "wish {wish} must name two different items"
+      :bad_length(wish) => "wish {wish} must have a length of at least 1"
+      :bad_weight(wish) => "wish {wish} must have a weight of at least 1"
+      :item_too_large(item) => "item {item} has a minimum side that's longer than the frame's"
+      :minimums_too_large => "the items' minimum sides need more area than the frame has"
+      :edge_too_short(edge) => "the {edge.name} edge is too short for the items pinned to it"
+      :pins_conflict(a, b) => "items {a} and {b} can't both touch the edges that they're pinned to"
+      :not_found => "no layout was found that keeps every minimum side"
+    }
+  }
+}
+
+// Fails if the request is malformed, or is plainly impossible.
+pub fn check_request(frame: Frame, items: [Item], wishes: [Wish]) fails Problem {
+  if not (1 <= frame.width <= max_side and 1 <= frame.height <= max_side) { fail :bad_frame }
+  if items.is_empty() { fail :no_items }
+  for index, item in items {
+    if item.area < 1 { fail :bad_area(index) }
+    if item.min_width < 0 or item.min_height < 0 { fail :bad_minimum(index) }
+  }
+
+  for index, wish in wishes {
+    if not (0 <= wish.a < items.size and 0 <= wish.b < items.size) or wish.a == wish.b {
+      fail :bad_neighbors(index)
+    }
+
+    if wish.length < 1 { fail :bad_length(index) }
+    if wish.weight < 1 { fail :bad_weight(index) }
+  }
+
+  check_room(frame, items)
+  if find_conflict(items) is some((a, b)) { fail :pins_conflict(a, b) }
+}
+
+fn check_room(frame: Frame, items: [Item]) fails Problem {
+  for index, item in items {
+    if item.min_width > frame.width or item.min_height > frame.height {
+      fail :item_too_large(index)
+    }
+  }
+
+  var free_area = frame.width * frame.height
+  for item in items {
+    free_area -= item.least_width() * item.least_height()
+    if free_area < 0 { fail :minimums_too_large }
+  }
+
+  for edge in Edge.all {
+    is_upright = edge is :left | :right
+    var free_length = if is_upright { frame.height } else { frame.width }
+    for item in items {
+      if not item.pins.has(edge) { continue }
+      free_length -= if is_upright { item.least_height() } else { item.least_width() }
+      if free_length < 0 { fail :edge_too_short(edge) }
+    }
+  }
+}
+
+// Finds two items whose pins rule each other out, as when both are pinned to one corner.
+fn find_conflict(items: [Item]) -> (Size, Size)? {
+  // Whatever rectangles they're given, they overlap.
+  claim if result is some((a, b)) { a < b < items.size and must_overlap(items[a], items[b]) }
+
+  for b, item in items {
+    if items[..b].find_where(other => not can_part(other, item)) is some(a) { return (a, b) }
+  }
+
+  none
+}
+
+spec fn must_overlap(a: Item, b: Item) -> Bool {
+  every frame: Frame {
+    every rect_a: Rect {
+      every rect_b: Rect {
+        not (suits(frame, a, rect_a) and suits(frame, b, rect_b) and are_apart(rect_a, rect_b))
+      }
+    }
+  }
+}
+
+// Whether the pins allow a straight wall with one item on each side.
+fn can_part(a: Item, b: Item) -> Bool {
+  claim result or must_overlap(a, b)
+
+  Edge.all.any(edge => not a.pins.has(edge) and not b.pins.has(edge.opposite))
+}

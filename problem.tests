@@ -1,0 +1,64 @@
+const frame = Frame { width: 10, height: 6 }
+const plain: Item = Item { x: 0, y: 0, area: 1 }
+
+fn pinned(take pins: List<Edge>) -> Item { Item { ..plain, pins } }
+
+fn sized(min_width: Int, min_height: Int) -> Item { Item { ..plain, min_width, min_height } }
+
+test "a frame's sides are from 1 to the limit" {
+  expect check_request(Frame { width: 1, height: max_side }, [plain], []) succeeds
+  side = each(0, -1, max_side + 1, Int.max_value())
+  expect check_request(Frame { width: side, height: 1 }, [plain], []) fails :bad_frame
+  expect check_request(Frame { width: 1, height: side }, [plain], []) fails :bad_frame
+}
+
+test "a malformed item is named" {
+  expect check_request(frame, [], []) fails :no_items
+  expect check_request(frame, [plain, Item { ..plain, area: 0 }], []) fails :bad_area(1)
+  expect check_request(frame, [plain, each(sized(-1, 1), sized(1, -1))], []) fails :bad_minimum(1)
+  expect check_request(frame, [sized(0, 0)], []) succeeds
+}
+
+test "a malformed wish is named" {
+  items = [plain, plain]
+  good = Wish { a: 0, b: 1, length: 1 }
+  expect check_request(frame, items, [good, Wish { ..good, length: 0 }]) fails :bad_length(1)
+  expect check_request(frame, items, [good, Wish { ..good, weight: 0 }]) fails :bad_weight(1)
+  (a, b) = each((0, 0), (-1, 0), (0, -1), (2, 0), (0, 2))
+  expect check_request(frame, items, [good, Wish { ..good, a, b }]) fails :bad_neighbors(1)
+}
+
+test "minimums may fill the frame, but not exceed it" {
+  expect check_request(frame, [sized(10, 6)], []) succeeds
+  expect check_request(frame, [plain, each(sized(11, 1), sized(1, 7))], []) fails :item_too_large(1)
+  expect check_request(frame, [sized(5, 6), sized(5, 6)], []) succeeds
+  expect check_request(frame, [sized(5, 6), sized(5, 6), sized(0, 0)], []) fails :minimums_too_large
+}
+
+test "pinned items may fill an edge, but not exceed it" {
+  on_left = Item { ..sized(1, 3), pins: [:left, :left] }
+  expect check_request(frame, [on_left, on_left], []) succeeds
+  expect check_request(frame, [on_left, on_left, pinned([:left])], []) fails :edge_too_short(:left)
+  on_top = Item { ..sized(5, 1), pins: [:top] }
+  expect check_request(frame, [on_top, on_top], []) succeeds
+  expect check_request(frame, [on_top, on_top, pinned([:top])], []) fails :edge_too_short(:top)
+}
+
+test "pins conflict at a corner, at a crossing, and on an edge that one item fills" {
+  (a, b) = each(
+    (pinned([:left, :top]), pinned([:top, :left])),
+    (pinned([:left, :right]), pinned([:top, :bottom])),
+    (pinned([:left, :top, :right]), pinned([:top])),
+  )
+
+  expect check_request(frame, [a, plain, b], []) fails :pins_conflict(0, 2)
+  expect check_request(frame, [b, plain, a], []) fails :pins_conflict(0, 2)
+}
+
+test "an item that's pinned to all four edges leaves no room for another" {
+  whole = pinned([:left, :top, :right, :bottom])
+  expect check_request(frame, [whole], []) succeeds
+  expect check_request(frame, [whole, plain], []) fails :pins_conflict(0, 1)
+}
+
+expect "{Problem.edge_too_short(:top)}" == "the top edge is too short for the items pinned to it"
