@@ -3,10 +3,40 @@
 
 pub module
 
-import ./geometry
+import ./geometry { lists_walls, shared_walls }
+import ./problem { check_request }
+import ./request
+import ./rules { follows_rules, is_division, lists_unmet, unmet_wishes }
+import ./search/goals { Goals }
+import ./search/sketch { first_plan }
 
+pub type Frame = request.Frame
+pub type Item = request.Item
+pub type Edge = request.Edge
+pub type Wish = request.Wish
+pub type Problem = problem.Problem
 pub type Coordinate = geometry.Coordinate
-
 pub type Rect = geometry.Rect
 pub type Segment = geometry.Segment
 pub type Wall = geometry.Wall
+
+pub data Layout {
+  // One rectangle for each item, in the items' order.
+  rects: List<Rect>,
+  // One wall for each pair of rectangles that touch, whether or not that was wished for.
+  walls: List<Wall>,
+  // The indexes of the wishes that aren't met, in order.
+  unmet: List<Size>,
+}
+
+// Gives each item a rectangle. They cover the frame exactly, and keep every minimum side and pin.
+pub fn divide(frame: Frame, items: [Item], wishes: [Wish] = []) -> Layout fails Problem {
+  claim if succeeds { follows_rules(frame, items, result.rects) }
+  claim if succeeds { lists_walls(result.rects, result.walls) }
+  claim if succeeds { lists_unmet(result.rects, wishes, result.unmet) }
+
+  check_request(frame, items, wishes)
+  rects = first_plan(Goals.new(frame, items)).rects()
+  if not is_division(frame, items, rects) { fail :not_found }
+  Layout { rects, walls: shared_walls(rects), unmet: unmet_wishes(rects, wishes) }
+}

@@ -1,0 +1,44 @@
+// A request that has been checked, in the form that the search uses. Lengths are in steps.
+
+import arrays
+import ../request { Edge, Frame, Item }
+import ./plan { Axis, steps_per_unit }
+
+pub data Room { area: F64, least: [Int; 2], pins: [Bool; 4], sketched: [Int; 2] }
+
+pub data Goals { extents: [Int; 2], rooms: List<Room> }
+
+pub fn Goals.new(frame: Frame, items: [Item]) -> Goals {
+  areas = target_areas(frame, items)
+  rooms = List.filled_by(items.size, index => {
+    item = items[index]
+    Room {
+      area: areas[index] * F64(steps_per_unit * steps_per_unit),
+      least: [item.least_width() * steps_per_unit, item.least_height() * steps_per_unit],
+      pins: arrays.map(Edge.all, edge => item.pins.has(edge)),
+      sketched: [item.x, item.y],
+    }
+  })
+
+  Goals { extents: [frame.width * steps_per_unit, frame.height * steps_per_unit], rooms }
+}
+
+pub fn Goals.least(self, room: Size, axis: Axis) -> Int { @rooms[room].least[Int(axis)] }
+
+pub fn Goals.is_pinned(self, room: Size, edge: Edge) -> Bool { @rooms[room].pins[Int(edge)] }
+
+// Scales the areas to fill the frame. An item whose minimum sides need more than its share gets
+// what they need, and the others share the rest.
+fn target_areas(frame: Frame, items: [Item]) -> List<F64> {
+  var free = frame.width * frame.height, asked = items.sum(item => i128(item.area))
+  for item in items.sorted_by(item => F64(item.area) / F64(least_area(item))) {
+    if F64(item.area) * F64(free) >= F64(least_area(item)) * F64(asked) { break }
+    free -= least_area(item)
+    asked -= item.area
+  }
+
+  scale = if asked == 0 { 0.0 } else { F64(free) / F64(asked) }
+  items.map(item => max(F64(item.area) * scale, F64(least_area(item))))
+}
+
+fn least_area(item: Item) -> Int { item.least_width() * item.least_height() }

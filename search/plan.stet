@@ -1,0 +1,63 @@
+// A division of the frame into rooms, held as the walls that bound each room. Room i is item i's.
+//
+// A wall here is a whole straight run, which ends against two others, so it may have several rooms
+// on each side. Wherever the walls are slid, the rooms cover the frame exactly, as long as each
+// keeps a positive width and height.
+
+import ../geometry { Rect }
+import ../request { Edge }
+
+// Positions are in steps this much finer than the caller's unit. In whole units, small corrections
+// would be rounded away before they could add up.
+pub const steps_per_unit = 1024
+
+// A wall's axis is the one along which it slides.
+pub table Axis | low: Edge | high: Edge | other: Axis {
+  x            | :left     | :right     | :y
+  y            | :top      | :bottom    | :x
+}
+
+type Line {
+  position: Int,
+  // The rooms whose left or top side this is, and then those whose right or bottom side it is.
+  rooms: [List<Size>; 2] = [[], []],
+}
+
+pub type Plan { sides: List<[Size; 4]>, lines: List<Line> }
+
+// Takes each room's walls and each wall's position. The first four walls are the frame's. Those and
+// a room's are in the order of Edge.
+pub fn Plan.new(take sides: List<[Size; 4]>, positions: [Int]) -> Plan {
+  var lines = positions.map(position => Line { position })
+  for room, walls in sides {
+    for edge in Edge.all { lines[walls[Int(edge)]].rooms[Int(edge) / 2].push(room) }
+  }
+
+  Plan { sides, lines }
+}
+
+pub fn Plan.room_count(self) -> Size { @sides.size }
+
+pub fn Plan.wall(self, room: Size, edge: Edge) -> Size { @sides[room][Int(edge)] }
+
+pub fn Plan.position(self, wall: Size) -> Int { @lines[wall].position }
+
+// The position of one side of a room.
+pub fn Plan.side(self, room: Size, edge: Edge) -> Int { @position(@wall(room, edge)) }
+
+pub fn Plan.extent(self, room: Size, axis: Axis) -> Int {
+  @side(room, axis.high) - @side(room, axis.low)
+}
+
+// Rounding every wall the same way never takes a distance below a whole number that it had reached.
+// So minimum sides and met wishes survive it.
+fn nearest_unit(position: Int) -> Int { (position + steps_per_unit / 2) / steps_per_unit }
+
+pub fn Plan.rects(self) -> List<Rect> {
+  List.filled_by(@room_count(), room => Rect {
+    left: nearest_unit(@side(room, :left)),
+    top: nearest_unit(@side(room, :top)),
+    right: nearest_unit(@side(room, :right)),
+    bottom: nearest_unit(@side(room, :bottom)),
+  })
+}
