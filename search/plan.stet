@@ -17,13 +17,36 @@ pub table Axis | low: Edge | high: Edge | other: Axis {
   y            | :top      | :bottom    | :x
 }
 
+pub fn axis_of(edge: Edge) -> Axis {
+  if edge is :left | :right { :x } else { :y }
+}
+
+// Which way positions run, when going toward this edge.
+pub fn sign_of(edge: Edge) -> Int {
+  if edge is :left | :top { -1 } else { 1 }
+}
+
+pub fn frame_wall(edge: Edge) -> Size { Int(edge) }
+
+pub fn is_frame(wall: Size) -> Bool { wall < Edge.all.size }
+
 type Line {
   position: Int,
   // The rooms whose left or top side this is, and then those whose right or bottom side it is.
   rooms: [List<Size>; 2] = [[], []],
 }
 
-pub type Plan { sides: List<[Size; 4]>, lines: List<Line> }
+// An edit, with what it replaced.
+pub type Change =
+  | attached(room: Size, edge: Edge, old_wall: Size)
+  | moved(wall: Size, old_position: Int)
+
+pub type Plan {
+  sides: List<[Size; 4]>,
+  lines: List<Line>,
+  // The edits since the last keep or undo.
+  pub readonly changes: List<Change> = [],
+}
 
 // Takes each room's walls and each wall's position. The first four walls are the frame's. Those and
 // a room's are in the order of Edge.
@@ -47,6 +70,42 @@ pub fn Plan.side(self, room: Size, edge: Edge) -> Int { @position(@wall(room, ed
 
 pub fn Plan.extent(self, room: Size, axis: Axis) -> Int {
   @side(room, axis.high) - @side(room, axis.low)
+}
+
+// The rooms that have this wall as the given side. The edge has to be on the wall's axis.
+pub fn Plan.rooms_on(self, wall: Size, edge: Edge) -> [Size] { @lines[wall].rooms[Int(edge) / 2] }
+
+// The rooms on the other side of one of a room's walls. They don't all have to touch it.
+pub fn Plan.rooms_beyond(self, room: Size, edge: Edge) -> [Size] {
+  @rooms_on(@wall(room, edge), edge.opposite)
+}
+
+pub fn Plan.attach(edit self, room: Size, edge: Edge, wall: Size) {
+  @changes.push(:attached(room, edge, @wall(room, edge)))
+  @set_wall(room, edge, wall)
+}
+
+pub fn Plan.move_wall(edit self, wall: Size, position: Int) {
+  @changes.push(:moved(wall, @position(wall)))
+  @lines[wall].position = position
+}
+
+pub fn Plan.keep(edit self) { @changes.clear() }
+
+pub fn Plan.undo(edit self) {
+  while @changes.pop() is some(change) {
+    match change {
+      :attached(room, edge, old_wall) => @set_wall(room, edge, old_wall)
+      :moved(wall, old_position) => @lines[wall].position = old_position
+    }
+  }
+}
+
+fn Plan.set_wall(edit self, room: Size, edge: Edge, wall: Size) {
+  edit rooms = @lines[@sides[room][Int(edge)]].rooms[Int(edge) / 2]
+  _ = rooms.swap_remove(rooms.find(room) else panic("a wall lists its rooms"))
+  @lines[wall].rooms[Int(edge) / 2].push(room)
+  @sides[room][Int(edge)] = wall
 }
 
 // Rounding every wall the same way never takes a distance below a whole number that it had reached.

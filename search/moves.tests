@@ -1,0 +1,69 @@
+import random
+import ../model { obeys_spec, rect }
+import ../request { Frame, Item }
+import ./plan { steps_per_unit }
+import ./push { push_apart }
+import ./sketch { first_plan }
+
+fn goals_for(count: Size) -> Goals {
+  Goals.new(Frame { width: 8, height: 6 }, List.filled(count, Item { x: 0, y: 0, area: 1 }))
+}
+
+// Room 1 is the right half. Rooms 0 and 2 are the top and bottom of the left half.
+fn three_rooms() -> Plan {
+  positions = [0, 0, 8, 6, 4, 2].map(units => units * steps_per_unit)
+  Plan.new([[0, 1, 4, 5], [4, 1, 2, 3], [0, 5, 4, 3]], positions)
+}
+
+test "a stretch turns a junction" {
+  var plan = three_rooms(), rng = random.new(0)
+  expect apply(edit plan, goals_for(3), :stretch(0, :right, :top), edit rng)
+  expect plan.rects() == [rect(0, 0, 8, 2), rect(4, 2, 8, 6), rect(0, 2, 4, 6)]
+}
+
+test "a room can't stretch through the frame, or through a wall that it has to itself" {
+  var plan = three_rooms(), rng = random.new(0)
+  move: Move =
+    each(:stretch(0, :left, :top), :stretch(1, :left, :top), :stretch(0, :right, :bottom))
+  expect not apply(edit plan, goals_for(3), move, edit rng)
+}
+
+test "a room that relocates into the neighbor that took its space turns their wall" {
+  var plan = three_rooms(), rng = random.new(0)
+  expect apply(edit plan, goals_for(3), :relocate(0, 2, :right), edit rng)
+  expect plan.rects() == [rect(2, 0, 4, 6), rect(4, 0, 8, 6), rect(0, 0, 2, 6)]
+}
+
+test "any moves leave a division with its pins and minimums, and can be undone" (seed: Int) {
+  var rng = random.new(seed)
+  frame = Frame { width: 14, height: 12 }
+  var items = List.filled_by(9, i => Item {
+    x: i % 3,
+    y: i / 3,
+    area: 1 + rng.below(9),
+    min_width: rng.below(5),
+    min_height: rng.below(5),
+  })
+
+  items[0].pins = [:left, :top]
+  items[5].pins = [:right]
+  goals = Goals.new(frame, items)
+  var plan = first_plan(goals), made = 0
+  rooms: List<Size> = List.filled_by(9, room => room)
+  if not push_apart(edit plan, goals, rooms, edit rng) { return }
+  plan.keep()
+  for _ in 0..200 {
+    before = plan.rects()
+    move = random_move(rng.below(9), rng.below(9), edit rng)
+    if apply(edit plan, goals, move, edit rng) and push_apart(edit plan, goals, rooms, edit rng) {
+      expect obeys_spec(frame, items, plan.rects())
+      plan.keep()
+      made += 1
+    } else {
+      plan.undo()
+      expect plan.rects() == before
+    }
+  }
+
+  expect made > 10
+}
