@@ -3,10 +3,12 @@
 
 pub module
 
+import random
 import ./geometry { lists_walls, shared_walls }
 import ./problem { check_request }
 import ./request
 import ./rules { follows_rules, is_division, lists_unmet, unmet_wishes }
+import ./search/fit { fit_minimums }
 import ./search/goals { Goals }
 import ./search/sketch { first_plan }
 
@@ -14,6 +16,7 @@ pub type Frame = request.Frame
 pub type Item = request.Item
 pub type Edge = request.Edge
 pub type Wish = request.Wish
+pub type Options = request.Options
 pub type Problem = problem.Problem
 pub type Coordinate = geometry.Coordinate
 pub type Rect = geometry.Rect
@@ -30,13 +33,22 @@ pub data Layout {
 }
 
 // Gives each item a rectangle. They cover the frame exactly, and keep every minimum side and pin.
-pub fn divide(frame: Frame, items: [Item], wishes: [Wish] = []) -> Layout fails Problem {
+pub fn divide(
+  frame: Frame,
+  items: [Item],
+  wishes: [Wish] = [],
+  options: Options = Options {},
+) -> Layout fails Problem {
   claim if succeeds { follows_rules(frame, items, result.rects) }
   claim if succeeds { lists_walls(result.rects, result.walls) }
   claim if succeeds { lists_unmet(result.rects, wishes, result.unmet) }
 
   check_request(frame, items, wishes)
-  rects = first_plan(Goals.new(frame, items)).rects()
-  if not is_division(frame, items, rects) { fail :not_found }
+  goals = Goals.new(frame, items)
+  var plan = first_plan(goals), rng = random.new(options.seed)
+  if not fit_minimums(edit plan, goals, options.effort, edit rng) { fail :not_found }
+
+  rects = plan.rects()
+  if not is_division(frame, items, rects) { panic("the search broke a rule of the division") }
   Layout { rects, walls: shared_walls(rects), unmet: unmet_wishes(rects, wishes) }
 }

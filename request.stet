@@ -29,3 +29,10 @@ pub fn Item.least_height(self) -> Int { max(@min_height, 1) }
 
 // Asks that the items with indexes a and b share a wall that's at least this long.
 pub data Wish { a: Int, b: Int, length: Int, weight: Int = 1 }
+
+pub data Options {
+  // How long to search. The time grows in step with this.
+  effort: u32 = 1000,
+  // Another seed gives another search, and often another layout.
+  seed: Int = 0,
+}

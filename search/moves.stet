@@ -54,6 +54,11 @@ pub fn random_move(room: Size, other: Size, edit rng: Rng) -> Move {
 
 pub fn random_edge(edit rng: Rng) -> Edge { Edge.all[rng.below(Edge.all.size)] }
 
+// How much worse a move may make things and still be kept, as in simulated annealing.
+pub fn allowed_rise(temperature: F64, edit rng: Rng) -> F64 {
+  -temperature * (1.0 - rng.float()).ln()
+}
+
 fn swap_rooms(edit plan: Plan, room: Size, other: Size) -> Bool {
   if room == other { return false }
   for edge in Edge.all {

@@ -61,6 +61,8 @@ pub fn Plan.new(take sides: List<[Size; 4]>, positions: [Int]) -> Plan {
 
 pub fn Plan.room_count(self) -> Size { @sides.size }
 
+pub fn Plan.wall_count(self) -> Size { @lines.size }
+
 pub fn Plan.wall(self, room: Size, edge: Edge) -> Size { @sides[room][Int(edge)] }
 
 pub fn Plan.position(self, wall: Size) -> Int { @lines[wall].position }

@@ -1,0 +1,87 @@
+// Changes how the walls meet until the minimum sides fit in the frame.
+
+import random { Rng }
+import ../request { Edge }
+import ./goals { Goals }
+import ./moves { allowed_rise, apply, random_edge, random_move }
+import ./plan { Axis, Plan, frame_wall }
+import ./push { push_apart }
+
+// How badly a plan's minimum sides overrun the frame, wherever its walls are slid.
+data Overrun {
+  amount: F64 = 0.0,
+  // The rooms that are in a row or a column that's too long.
+  rooms: List<Size> = [],
+}
+
+// Each round is twice as long as the last. The early ones are cool, so that a plan that nearly fits
+// stays close to the sketch.
+const round_temperatures = [0.05, 0.2, 0.5, 1.0, 2.0, 2.0, 2.0, 2.0]
+
+// Returns false if it gives up. Otherwise every room has its minimum sides.
+pub fn fit_minimums(edit plan: Plan, goals: Goals, effort: Int, edit rng: Rng) -> Bool {
+  var overrun = measure_overrun(plan, goals), tries = effort
+  for hottest in round_temperatures {
+    tries *= 2
+    for attempt in 0..tries {
+      room = rng.choice(overrun.rooms) else break
+      neighbor = rng.choice(plan.rooms_beyond(room, random_edge(edit rng))) else room
+      other = if rng.chance(0.5) { neighbor } else { rng.below(plan.room_count()) }
+      if not apply(edit plan, goals, random_move(room, other, edit rng), edit rng) {
+        plan.undo()
+        continue
+      }
+
+      cooling = (0.01).pow(F64(attempt) / F64(tries))
+      temperature = hottest * cooling / F64(plan.room_count()).sqrt()
+      next = measure_overrun(plan, goals)
+      if next.amount - overrun.amount <= allowed_rise(temperature, edit rng) {
+        overrun = next
+        plan.keep()
+      } else {
+        plan.undo()
+      }
+    }
+  }
+
+  if not overrun.rooms.is_empty() { return false }
+  rooms: List<Size> = List.filled_by(plan.room_count(), room => room)
+  if not push_apart(edit plan, goals, rooms, edit rng) { panic("the minimums were found to fit") }
+  plan.keep()
+  true
+}
+
+fn measure_overrun(plan: Plan, goals: Goals) -> Overrun {
+  var overrun = Overrun {}
+  for axis in Axis.all {
+    before = least_distances(plan, goals, axis, axis.low)
+    after = least_distances(plan, goals, axis, axis.high)
+    extent = goals.extents[Int(axis)]
+    for room in 0..plan.room_count() {
+      need = before[plan.wall(room, axis.low)]
+        + goals.least(room, axis)
+        + after[plan.wall(room, axis.high)]
+      if need <= extent { continue }
+      overrun.amount += F64(need - extent) / F64(extent)
+      overrun.rooms.push(room)
+    }
+  }
+
+  overrun
+}
+
+// How close each wall on this axis can come to one edge of the frame.
+fn least_distances(plan: Plan, goals: Goals, axis: Axis, from: Edge) -> List<Int> {
+  var distances = List.filled(plan.wall_count(), 0), reached = List.filled(plan.wall_count(), 0)
+  var ready: List<Size> = [frame_wall(from)]
+  while ready.pop() is some(wall) {
+    for room in plan.rooms_on(wall, from) {
+      far = plan.wall(room, from.opposite)
+      distances[far] = max(distances[far], distances[wall] + goals.least(room, axis))
+      reached[far] += 1
+      if reached[far] == plan.rooms_on(far, from.opposite).size { ready.push(far) }
+    }
+  }
+
+  distances
+}
