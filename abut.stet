@@ -5,12 +5,13 @@ pub module
 
 import random
 import ./geometry { lists_walls, shared_walls }
-import ./problem { check_request }
+import ./problem { check_options, check_request }
 import ./request
 import ./rules { follows_rules, is_division, lists_unmet, unmet_wishes }
 import ./search/fit { fit_minimums }
 import ./search/goals { Goals }
 import ./search/sketch { first_plan }
+import ./search/slide { settle }
 
 pub type Frame = request.Frame
 pub type Item = request.Item
@@ -43,10 +44,12 @@ pub fn divide(
   claim if succeeds { lists_walls(result.rects, result.walls) }
   claim if succeeds { lists_unmet(result.rects, wishes, result.unmet) }
 
+  check_options(options)
   check_request(frame, items, wishes)
-  goals = Goals.new(frame, items)
+  goals = Goals.new(frame, items, wishes, options)
   var plan = first_plan(goals), rng = random.new(options.seed)
   if not fit_minimums(edit plan, goals, options.effort, edit rng) { fail :not_found }
+  settle(edit plan, goals)
 
   rects = plan.rects()
   if not is_division(frame, items, rects) { panic("the search broke a rule of the division") }

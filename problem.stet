@@ -1,7 +1,7 @@
 // The reasons that a request gets no layout, and the ones that can be seen without a search.
 
 import ./geometry { Rect, max_side }
-import ./request { Edge, Frame, Item, Wish }
+import ./request { Edge, Frame, Item, Options, Wish }
 import ./rules { are_apart, suits }
 
 // The numbers are indexes into the caller's items or wishes.
@@ -14,6 +14,7 @@ pub type Problem =
   | bad_neighbors(Size)
   | bad_length(Size)
   | bad_weight(Size)
+  | bad_options
   // No layout exists.
   | item_too_large(Size)
   | minimums_too_large
@@ -32,6 +33,8 @@ Problem is Shown {
       :bad_neighbors(wish) => "wish {wish} must name two different items"
       :bad_length(wish) => "wish {wish} must have a length of at least 1"
       :bad_weight(wish) => "wish {wish} must have a weight of at least 1"
+      :bad_options =>
+        "the options' weights must be finite and not negative, and area_weight can't be 0"
       :item_too_large(item) => "item {item} has a minimum side that's longer than the frame's"
       :minimums_too_large => "the items' minimum sides need more area than the frame has"
       :edge_too_short(edge) => "the {edge.name} edge is too short for the items pinned to it"
@@ -39,6 +42,10 @@ Problem is Shown {
       :not_found => "no layout was found that keeps every minimum side"
     }
   }
+}
+
+pub fn check_options(options: Options) fails Problem {
+  if not (options.area_weight.is_finite() and options.area_weight > 0.0) { fail :bad_options }
 }
 
 // Fails if the request is malformed, or is plainly impossible.

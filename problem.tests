@@ -28,6 +28,11 @@ test "a malformed wish is named" {
   expect check_request(frame, items, [good, Wish { ..good, a, b }]) fails :bad_neighbors(1)
 }
 
+test "the options' weights are finite and not negative" {
+  bad = each(-1.0, F64.infinity(), 0.0 / 0.0)
+  expect check_options(Options { area_weight: each(bad, 0.0) }) fails :bad_options
+}
+
 test "minimums may fill the frame, but not exceed it" {
   expect check_request(frame, [sized(10, 6)], []) succeeds
   expect check_request(frame, [plain, each(sized(11, 1), sized(1, 7))], []) fails :item_too_large(1)

@@ -30,7 +30,11 @@ pub fn Item.least_height(self) -> Int { max(@min_height, 1) }
 // Asks that the items with indexes a and b share a wall that's at least this long.
 pub data Wish { a: Int, b: Int, length: Int, weight: Int = 1 }
 
+// The weights say what else matters, compared with the lightest wish, which counts as 1.
 pub data Options {
+  // An item costs this much times the square of its relative error in area. At 10, the lightest
+  // wish is worth making one item a third too large, or ten items a tenth.
+  area_weight: F64 = 10.0,
   // How long to search. The time grows in step with this.
   effort: u32 = 1000,
   // Another seed gives another search, and often another layout.

@@ -1,16 +1,31 @@
 // A request that has been checked, in the form that the search uses. Lengths are in steps.
 
 import arrays
-import ../request { Edge, Frame, Item }
+import ../request { Edge, Frame, Item, Options, Wish }
 import ./plan { Axis, steps_per_unit }
 
-pub data Room { area: F64, least: [Int; 2], pins: [Bool; 4], sketched: [Int; 2] }
+pub data Room {
+  area: F64,
+  least: [Int; 2],
+  pins: [Bool; 4],
+  sketched: [Int; 2],
+  // The indexes of the links that name this room.
+  links: List<Size> = [],
+}
 
-pub data Goals { extents: [Int; 2], rooms: List<Room> }
+// A wish that's short enough to fit in the frame. The lightest is worth 1.
+pub data Link { a: Size, b: Size, length: Int, worth: F64 }
 
-pub fn Goals.new(frame: Frame, items: [Item]) -> Goals {
+pub data Goals { extents: [Int; 2], rooms: List<Room>, links: List<Link>, options: Options }
+
+pub fn Goals.new(
+  frame: Frame,
+  items: [Item],
+  wishes: [Wish] = [],
+  options: Options = Options {},
+) -> Goals {
   areas = target_areas(frame, items)
-  rooms = List.filled_by(items.size, index => {
+  var rooms = List.filled_by(items.size, index => {
     item = items[index]
     Room {
       area: areas[index] * F64(steps_per_unit * steps_per_unit),
@@ -20,7 +35,25 @@ pub fn Goals.new(frame: Frame, items: [Item]) -> Goals {
     }
   })
 
-  Goals { extents: [frame.width * steps_per_unit, frame.height * steps_per_unit], rooms }
+  links = links_for(frame, wishes)
+  for index, link in links {
+    rooms[link.a].links.push(index)
+    rooms[link.b].links.push(index)
+  }
+
+  extents = [frame.width * steps_per_unit, frame.height * steps_per_unit]
+  Goals { extents, rooms, links, options }
+}
+
+fn links_for(frame: Frame, wishes: [Wish]) -> List<Link> {
+  possible = wishes.filter(wish => wish.length <= max(frame.width, frame.height))
+  lightest = possible.min_by(wish => wish.weight) else return []
+  possible.map(wish => Link {
+    a: wish.a,
+    b: wish.b,
+    length: wish.length * steps_per_unit,
+    worth: F64(wish.weight) / F64(lightest.weight),
+  })
 }
 
 pub fn Goals.least(self, room: Size, axis: Axis) -> Int { @rooms[room].least[Int(axis)] }

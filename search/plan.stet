@@ -82,6 +82,16 @@ pub fn Plan.rooms_beyond(self, room: Size, edge: Edge) -> [Size] {
   @rooms_on(@wall(room, edge), edge.opposite)
 }
 
+// A wall inside the frame has rooms on both sides, and any of them shows which way it runs.
+pub fn Plan.axis_of_wall(self, wall: Size) -> Axis {
+  if @wall(@lines[wall].rooms[0][0], :left) == wall { :x } else { :y }
+}
+
+// Whether two rooms lie on opposite sides of one wall on this axis. They don't have to touch.
+pub fn Plan.are_facing(self, a: Size, b: Size, axis: Axis) -> Bool {
+  @wall(a, axis.high) == @wall(b, axis.low) or @wall(b, axis.high) == @wall(a, axis.low)
+}
+
 pub fn Plan.attach(edit self, room: Size, edge: Edge, wall: Size) {
   @changes.push(:attached(room, edge, @wall(room, edge)))
   @set_wall(room, edge, wall)
@@ -113,6 +123,12 @@ fn Plan.set_wall(edit self, room: Size, edge: Edge, wall: Size) {
 // Rounding every wall the same way never takes a distance below a whole number that it had reached.
 // So minimum sides and met wishes survive it.
 fn nearest_unit(position: Int) -> Int { (position + steps_per_unit / 2) / steps_per_unit }
+
+pub fn Plan.round_to_units(edit self) {
+  for wall in 0..@wall_count() {
+    @move_wall(wall, nearest_unit(@position(wall)) * steps_per_unit)
+  }
+}
 
 pub fn Plan.rects(self) -> List<Rect> {
   List.filled_by(@room_count(), room => Rect {

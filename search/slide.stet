@@ -1,0 +1,226 @@
+// Slides walls to correct the areas and to meet wishes, without changing how the walls meet.
+//
+// With the other walls still, the areas' cost is a parabola in one wall's position, and each wish
+// is met over one range of positions. So the best position can be found exactly.
+
+import ../request { Edge }
+import ./goals { Goals, Link }
+import ./plan { Axis, Plan, is_frame, sign_of, steps_per_unit }
+
+// How far the moving walls may shift, and the still wall that they would then run up against.
+data Limit { shift: Int, wall: Size }
+
+// The shifts that keep the minimum sides, and that also meet a wish if it has any worth.
+data Range { low: Limit, high: Limit, worth: F64 = 0.0 }
+
+// Holds the working space for a slide, so that one doesn't have to allocate.
+pub type Slider {
+  // The walls that move together.
+  group: List<Size> = [],
+  is_moving: List<Bool>,
+  ranges: List<Range> = [],
+  // The number of the shift that last looked at each link.
+  link_visits: List<Int>,
+  shift_count: Int = 0,
+}
+
+pub fn Slider.new(plan: Plan, goals: Goals) -> Slider {
+  Slider {
+    is_moving: List.filled(plan.wall_count(), false),
+    link_visits: List.filled(goals.links.size, 0),
+  }
+}
+
+// Slides every wall until there's little left to gain, and leaves them all on whole units.
+pub fn settle(edit plan: Plan, goals: Goals) {
+  var slider = Slider.new(plan, goals)
+  slider.sweep_until_still(edit plan, goals, 1)
+  plan.round_to_units()
+  slider.sweep_until_still(edit plan, goals, steps_per_unit)
+}
+
+const max_sweeps = 300
+const settling_group = 12
+
+fn Slider.sweep_until_still(edit self, edit plan: Plan, goals: Goals, stride: Int) {
+  for _ in 0..max_sweeps {
+    if @sweep(edit plan, goals, settling_group, stride) < 1e-9 * goals.options.area_weight { break }
+  }
+}
+
+// Slides each wall once, keeps the changes, and returns how much the cost fell.
+pub fn Slider.sweep(
+  edit self,
+  edit plan: Plan,
+  goals: Goals,
+  max_group: Size,
+  stride: Int = 1,
+) -> F64 {
+  var gain = 0.0
+  for wall in Edge.all.size..plan.wall_count() {
+    gain += @slide(edit plan, goals, wall, max_group, stride)
+    plan.keep()
+  }
+
+  gain
+}
+
+// Slides a wall inside the frame by a multiple of stride, and returns how much the cost fell.
+//
+// A wall alone gets stuck against a room at its minimum, and only creeps beside a thin one. So the
+// wall that held it back joins it and they slide together, and so on, up to max_group walls.
+pub fn Slider.slide(
+  edit self,
+  edit plan: Plan,
+  goals: Goals,
+  wall: Size,
+  max_group: Size,
+  stride: Int = 1,
+) -> F64 {
+  axis = plan.axis_of_wall(wall)
+  var gain = 0.0, next = wall
+  while @group.size < max_group and not is_frame(next) {
+    @group.push(next)
+    @is_moving[next] = true
+    outcome = @shift_group(edit plan, goals, axis, stride)
+    gain += outcome.gain
+    next = outcome.held_by
+  }
+
+  while @group.pop() is some(member) { @is_moving[member] = false }
+  gain
+}
+
+data Outcome { gain: F64, held_by: Size }
+
+fn Slider.shift_group(
+  edit self,
+  edit plan: Plan,
+  goals: Goals,
+  axis: Axis,
+  stride: Int,
+) -> Outcome {
+  pull = @measure_pull(plan, goals, axis)
+  @find_ranges(plan, goals, axis, pull.allowed)
+  strides = goals.extents[Int(axis)] / stride
+  ideal =
+    (-pull.slope / pull.curvature / F64(stride)).round().to_int_clamped(-strides, strides) * stride
+
+  // The best shift is the one that's nearest to the ideal in one of the ranges.
+  var best = Limit { shift: 0, wall: pull.stiffest }, best_gain = -1.0
+  for index, range in @ranges {
+    choice = if ideal < range.low.shift {
+      range.low
+    } else if ideal > range.high.shift {
+      range.high
+    } else {
+      Limit { shift: ideal, wall: pull.stiffest }
+    }
+
+    if index > 0 and choice.shift == ideal { continue }
+    shift = F64(choice.shift)
+    gain = @ranges.sum(each => each.worth * F64(Int(each.has(choice.shift)) - Int(each.has(0))))
+      - goals.options.area_weight * shift * (2.0 * pull.slope + pull.curvature * shift)
+
+    if gain > best_gain { (best, best_gain) = (choice, gain) }
+  }
+
+  if best_gain <= 0.0 { return Outcome { gain: 0.0, held_by: best.wall } }
+  for wall in @group { plan.move_wall(wall, plan.position(wall) + best.shift) }
+  Outcome { gain: best_gain, held_by: best.wall }
+}
+
+// What the rooms make of a shift. The sum of their squared relative errors in area changes by
+// 2 * slope * shift + curvature * shift^2.
+data Pull {
+  slope: F64 = 0.0,
+  curvature: F64 = 0.0,
+  allowed: Range,
+  // The far wall of the room whose area changes fastest.
+  stiffest: Size = 0,
+}
+
+fn Slider.measure_pull(self, plan: Plan, goals: Goals, axis: Axis) -> Pull {
+  extent = goals.extents[Int(axis)]
+  anywhere = Range {
+    low: Limit { shift: -extent, wall: 0 },
+    high: Limit { shift: extent, wall: 0 },
+  }
+
+  var pull = Pull { allowed: anywhere }, fastest = 0.0
+  for wall in @group {
+    for edge in [axis.low, axis.high] {
+      for room in plan.rooms_on(wall, edge) {
+        far = plan.wall(room, edge.opposite)
+        if @is_moving[far] { continue }
+        rate = F64(plan.extent(room, axis.other)) / goals.rooms[room].area
+        error = rate * F64(plan.extent(room, axis)) - 1.0
+        pull.slope += F64(sign_of(edge)) * rate * error
+        pull.curvature += rate * rate
+        if rate > fastest { (fastest, pull.stiffest) = (rate, far) }
+        @narrow(
+          edit pull.allowed,
+          plan,
+          plan.wall(room, axis.low),
+          plan.wall(room, axis.high),
+          goals.least(room, axis),
+        )
+      }
+    }
+  }
+
+  pull
+}
+
+// Lists the allowed range, and then the part of it that meets each wish that a shift could decide.
+fn Slider.find_ranges(edit self, plan: Plan, goals: Goals, axis: Axis, allowed: Range) {
+  @ranges.clear()
+  @ranges.push(allowed)
+  @shift_count += 1
+  for wall in @group {
+    for edge in [axis.low, axis.high] {
+      for room in plan.rooms_on(wall, edge) {
+        for index in goals.rooms[room].links {
+          link = goals.links[index]
+          if @link_visits[index] == @shift_count { continue }
+          @link_visits[index] = @shift_count
+          if not plan.are_facing(link.a, link.b, axis.other) { continue }
+          range = @range_meeting(plan, link, axis, allowed)
+          if range.low.shift <= range.high.shift { @ranges.push(range) }
+        }
+      }
+    }
+  }
+}
+
+// Two facing rooms share enough wall if each of their ends is far enough from each of their starts.
+fn Slider.range_meeting(self, plan: Plan, link: Link, axis: Axis, allowed: Range) -> Range {
+  var range = Range { ..allowed, worth: link.worth }
+  for first in [link.a, link.b] {
+    for second in [link.a, link.b] {
+      @narrow(
+        edit range,
+        plan,
+        plan.wall(first, axis.low),
+        plan.wall(second, axis.high),
+        link.length,
+      )
+    }
+  }
+
+  range
+}
+
+// Narrows a range to the shifts that leave high at least this far past low.
+fn Slider.narrow(self, edit range: Range, plan: Plan, low: Size, high: Size, distance: Int) {
+  slack = plan.position(high) - plan.position(low) - distance
+  if @is_moving[low] == @is_moving[high] {
+    if slack < 0 { range.high.shift = range.low.shift - 1 }
+  } else if @is_moving[low] {
+    if slack < range.high.shift { range.high = Limit { shift: slack, wall: high } }
+  } else if -slack > range.low.shift {
+    range.low = Limit { shift: -slack, wall: low }
+  }
+}
+
+fn Range.has(self, shift: Int) -> Bool { @low.shift <= shift <= @high.shift }

@@ -1,0 +1,66 @@
+import random
+import ../geometry { Rect, shared_length }
+import ../request { Frame, Item, Wish }
+import ./moves { apply, random_move }
+import ./push { push_apart }
+import ./sketch { first_plan }
+
+fn asking(area: Int, min_width: Int = 1) -> Item { Item { x: 0, y: 0, area, min_width } }
+
+fn in_steps(positions: [Int]) -> List<Int> { positions.map(units => units * steps_per_unit) }
+
+fn settled(take plan: Plan, goals: Goals) -> List<Rect> {
+  settle(edit plan, goals)
+  plan.rects()
+}
+
+// Settles three rooms in a row that's 1000 long, and returns their widths.
+fn settled_row(items: [Item], first_wall: Int, second_wall: Int) -> List<Int> {
+  positions = in_steps([0, 0, 1000, 100, first_wall, second_wall])
+  plan = Plan.new([[0, 1, 4, 3], [4, 1, 5, 3], [5, 1, 2, 3]], positions)
+  settled(plan, Goals.new(Frame { width: 1000, height: 100 }, items)).map(rect => rect.width())
+}
+
+test "a sliver between two large rooms doesn't hold them back" {
+  expect settled_row([asking(200), asking(2), asking(798)], 900, 902) == [200, 2, 798]
+}
+
+test "a room at its minimum is carried along" {
+  expect settled_row([asking(450), asking(100, 200), asking(450)], 700, 900) == [400, 200, 400]
+}
+
+test "the areas come right however the walls meet" (seed: Int) {
+  var rng = random.new(seed)
+  items = List.filled_by(12, i => Item { x: i % 4, y: i / 4, area: 1 << rng.below(8) })
+  goals = Goals.new(Frame { width: 1_000_000, height: 1_000_000 }, items)
+  rooms: List<Size> = List.filled_by(12, room => room)
+  var plan = first_plan(goals)
+  for _ in 0..40 {
+    move = random_move(rng.below(12), rng.below(12), edit rng)
+    if apply(edit plan, goals, move, edit rng) and push_apart(edit plan, goals, rooms, edit rng) {
+      plan.keep()
+    }
+
+    plan.undo()
+  }
+
+  total = F64(items.sum(item => item.area))
+  for index, rect in settled(plan, goals) {
+    expect (F64(rect.area()) / 1e12 * total / F64(items[index].area) - 1.0).abs() < 0.005
+  }
+}
+
+// Settles a grid of four equal rooms, and returns how much wall two diagonal ones then share.
+fn diagonal_contact(length: Int) -> Int {
+  positions = in_steps([0, 0, 100, 100, 50, 50, 50])
+  plan = Plan.new([[0, 1, 4, 5], [4, 1, 2, 6], [0, 5, 4, 3], [4, 6, 2, 3]], positions)
+  wishes = [Wish { a: 0, b: 3, length }]
+  rects =
+    settled(plan, Goals.new(Frame { width: 100, height: 100 }, List.filled(4, asking(1)), wishes))
+  shared_length(rects[0], rects[3])
+}
+
+test "walls slide just far enough to meet a wish, unless the areas would suffer too much" {
+  expect diagonal_contact(6) == 6
+  expect diagonal_contact(40) == 0
+}
