@@ -10,6 +10,8 @@ import ./request
 import ./rules { follows_rules, is_division, lists_unmet, unmet_wishes }
 import ./search/fit { fit_minimums }
 import ./search/goals { Goals }
+import ./search/improve { improve }
+import ./search/score { Score }
 import ./search/sketch { first_plan }
 import ./search/slide { settle }
 
@@ -46,12 +48,16 @@ pub fn divide(
 
   check_options(options)
   check_request(frame, items, wishes)
-  goals = Goals.new(frame, items, wishes, options)
-  var plan = first_plan(goals), rng = random.new(options.seed)
-  if not fit_minimums(edit plan, goals, options.effort, edit rng) { fail :not_found }
-  settle(edit plan, goals)
-
-  rects = plan.rects()
+  rects = search(Goals.new(frame, items, wishes, options)) else fail :not_found
   if not is_division(frame, items, rects) { panic("the search broke a rule of the division") }
   Layout { rects, walls: shared_walls(rects), unmet: unmet_wishes(rects, wishes) }
+}
+
+fn search(goals: Goals) -> List<Rect>? {
+  var plan = first_plan(goals), rng = random.new(goals.options.seed)
+  score = Score.new(plan, goals)
+  if not fit_minimums(edit plan, goals, edit rng) { return none }
+  plan = improve(plan, goals, score, rng)
+  settle(edit plan, goals)
+  plan.rects()
 }

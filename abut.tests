@@ -1,5 +1,6 @@
+import random
 import ./bench/planted { Recipe, plant }
-import ./model { obeys_spec, rect }
+import ./model { obeys_spec, paint, rect, touching_squares }
 
 test "one item gets the whole frame" {
   layout = divide(Frame { width: 7, height: 3 }, [Item { x: 0, y: 0, area: 1 }])
@@ -39,7 +40,7 @@ test "tight minimums are met, even from a sketch that's no help" {
   frame = Frame { width: 60, height: 40 }
   recipe = Recipe { count: each(6, 12, 25), frame, min_percent: 90, stray_percent: 1000 }
   items = plant(recipe, each(0..4)).items
-  expect obeys_spec(frame, items, divide(frame, items).rects)
+  expect obeys_spec(frame, items, divide(frame, items, [], Options { effort: 1000 }).rects)
 }
 
 test "a request that has an answer is never called impossible" (seed: Int, extra: u8) {
@@ -52,4 +53,108 @@ test "a request that has an answer is never called impossible" (seed: Int, extra
   }
 
   expect obeys_spec(frame, planted.items, layout.rects)
+}
+
+fn in_a_row(count: Size) -> List<Item> { List.filled_by(count, x => Item { x, y: 0, area: 1 }) }
+
+const square = Frame { width: 90, height: 90 }
+
+test "without wishes, the sketch is followed" {
+  expect divide(square, in_a_row(3)).rects
+    == [rect(0, 0, 30, 90), rect(30, 0, 60, 90), rect(60, 0, 90, 90)]
+}
+
+test "a wish brings together the two ends of the sketch, and the areas stay right" {
+  layout = divide(
+    Frame { width: 1000, height: 100 },
+    in_a_row(10),
+    [Wish { a: 0, b: 9, length: 50 }],
+    Options { effort: 500 },
+  )
+  expect layout.unmet == []
+  expect layout.rects.all(each => 9900 <= each.area() <= 10_100)
+}
+
+test "of two wishes that can't both be met, the heavier one is" {
+  // Item 0 fills the left edge, and only one item can share that much of its right side.
+  var items = in_a_row(3)
+  items[0].pins = [:left, :top, :bottom]
+  (first, second) = each((5, 4), (4, 5), (1, Int.max_value()), (Int.max_value(), 1))
+  wishes = [
+    Wish { a: 0, b: 1, length: 60, weight: first },
+    Wish { a: 0, b: 2, length: 60, weight: second },
+  ]
+  expect divide(square, items, wishes).unmet == [if first > second { 1 } else { 0 }]
+}
+
+test "five rectangles can have eight of their ten pairs touch, and no more" {
+  var wishes = List<Wish>()
+  for a in 0..5 {
+    for b in 0..a { wishes.push(Wish { a, b, length: 5 }) }
+  }
+
+  expect divide(square, in_a_row(5), wishes, Options { area_weight: 1.0 }).unmet.size == 2
+}
+
+test "a wish that's longer than the frame is just unmet" {
+  wishes = [Wish { a: 0, b: 1, length: Int.max_value() }]
+  expect divide(square, in_a_row(2), wishes).unmet == [0]
+}
+
+test "a higher area_weight gives up a wish for the areas" {
+  // A whole side of 90 leaves the small item 10 wide, and half again too large.
+  items = [
+    Item { x: 0, y: 0, area: 600, min_width: 10, min_height: 10 },
+    Item { x: 1, y: 0, area: 6000 },
+    Item { x: 0, y: 1, area: 1500 },
+  ]
+  wishes = [Wish { a: 0, b: 1, length: 90 }]
+  expect divide(square, items, wishes, Options { area_weight: 1.0 }).unmet == []
+  expect divide(square, items, wishes, Options { area_weight: 100.0 }).unmet == [0]
+}
+
+test "a layout that meets every wish is found, from a rough sketch of it" {
+  planted = plant(Recipe { count: 12 }, each(0..5))
+  layout = divide(planted.frame, planted.items, planted.wishes)
+  expect layout.unmet == []
+  errors = List.filled_by(12, i => F64(layout.rects[i].area()) / F64(planted.items[i].area) - 1.0)
+  expect errors.sum(error => error.abs()) / 12.0 < 0.03
+}
+
+test "the same request and seed give the same layout" {
+  planted = plant(Recipe { count: 9 }, 1)
+  options = Options { effort: 50, seed: 7 }
+  expect divide(planted.frame, planted.items, planted.wishes, options)
+    == divide(planted.frame, planted.items, planted.wishes, options)
+}
+
+test "the rectangles, walls and unmet wishes agree with a painted grid" (seed: Int) {
+  var rng = random.new(seed)
+  frame = Frame { width: 8 + rng.below(20), height: 8 + rng.below(20) }
+  count = 2 + rng.below(6)
+  items = plant(Recipe { count, frame, min_percent: rng.below(60), stray_percent: 300 }, seed).items
+  wishes = List.filled_by(rng.below(12), _ => {
+    a = rng.below(count)
+    Wish {
+      a,
+      b: (a + 1 + rng.below(count - 1)) % count,
+      length: 1 + rng.below(9),
+      weight: 1 + rng.below(5),
+    }
+  })
+
+  layout = divide(frame, items, wishes, Options { effort: 40, seed })
+  expect obeys_spec(frame, items, layout.rects)
+  owners = paint(frame, layout.rects) else panic("it obeys the spec")
+  for index, wish in wishes {
+    expect layout.unmet.has(index)
+      == (touching_squares(frame, owners, wish.a, wish.b) < wish.length)
+  }
+
+  for a in 0..count {
+    for b in a + 1..count {
+      listed = layout.walls.filter(wall => wall.a == a and wall.b == b)
+      expect listed.sum(wall => wall.segment.length()) == touching_squares(frame, owners, a, b)
+    }
+  }
 }

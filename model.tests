@@ -45,3 +45,18 @@ pub fn obeys_spec(frame: Frame, items: [Item], rects: [Rect]) -> Bool {
 
   true
 }
+
+// Counts the pairs of squares that are side by side, and belong one to a and one to b.
+pub fn touching_squares(frame: Frame, owners: [Int], a: Int, b: Int) -> Int {
+  var count = 0
+  for square, owner in owners {
+    if owner != a { continue }
+    (x, y) = (square % frame.width, square / frame.width)
+    if x > 0 and owners[square - 1] == b { count += 1 }
+    if x < frame.width - 1 and owners[square + 1] == b { count += 1 }
+    if y > 0 and owners[square - frame.width] == b { count += 1 }
+    if y < frame.height - 1 and owners[square + frame.width] == b { count += 1 }
+  }
+
+  count
+}

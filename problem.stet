@@ -45,7 +45,9 @@ Problem is Shown {
 }
 
 pub fn check_options(options: Options) fails Problem {
-  if not (options.area_weight.is_finite() and options.area_weight > 0.0) { fail :bad_options }
+  weights = [options.area_weight, options.sketch_weight, options.shape_weight]
+  if not weights.all(weight => weight.is_finite() and weight >= 0.0) { fail :bad_options }
+  if options.area_weight == 0.0 { fail :bad_options }
 }
 
 // Fails if the request is malformed, or is plainly impossible.

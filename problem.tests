@@ -31,6 +31,9 @@ test "a malformed wish is named" {
 test "the options' weights are finite and not negative" {
   bad = each(-1.0, F64.infinity(), 0.0 / 0.0)
   expect check_options(Options { area_weight: each(bad, 0.0) }) fails :bad_options
+  expect check_options(Options { sketch_weight: bad }) fails :bad_options
+  expect check_options(Options { shape_weight: bad }) fails :bad_options
+  expect check_options(Options { sketch_weight: 0.0, shape_weight: 0.0 }) succeeds
 }
 
 test "minimums may fill the frame, but not exceed it" {

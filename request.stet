@@ -35,8 +35,13 @@ pub data Options {
   // An item costs this much times the square of its relative error in area. At 10, the lightest
   // wish is worth making one item a third too large, or ten items a tenth.
   area_weight: F64 = 10.0,
-  // How long to search. The time grows in step with this.
-  effort: u32 = 1000,
+  // An item costs this much times ln(1 + d), where d is how far it ends up from its place in the
+  // sketch, in sides of an average item. That grows slowly, so a wish can pull an item a long way.
+  sketch_weight: F64 = 0.1,
+  // An item costs this much times the square of ln(width / height), which discourages slivers.
+  shape_weight: F64 = 0.03,
+  // How many moves to try for each item. The time grows in step with this.
+  effort: u32 = 4000,
   // Another seed gives another search, and often another layout.
   seed: Int = 0,
 }

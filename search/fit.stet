@@ -19,10 +19,9 @@ data Overrun {
 const round_temperatures = [0.05, 0.2, 0.5, 1.0, 2.0, 2.0, 2.0, 2.0]
 
 // Returns false if it gives up. Otherwise every room has its minimum sides.
-pub fn fit_minimums(edit plan: Plan, goals: Goals, effort: Int, edit rng: Rng) -> Bool {
-  var overrun = measure_overrun(plan, goals), tries = effort
+pub fn fit_minimums(edit plan: Plan, goals: Goals, edit rng: Rng) -> Bool {
+  var overrun = measure_overrun(plan, goals), tries = Int(goals.options.effort)
   for hottest in round_temperatures {
-    tries *= 2
     for attempt in 0..tries {
       room = rng.choice(overrun.rooms) else break
       neighbor = rng.choice(plan.rooms_beyond(room, random_edge(edit rng))) else room
@@ -42,6 +41,8 @@ pub fn fit_minimums(edit plan: Plan, goals: Goals, effort: Int, edit rng: Rng) -
         plan.undo()
       }
     }
+
+    tries *= 2
   }
 
   if not overrun.rooms.is_empty() { return false }

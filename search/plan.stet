@@ -74,6 +74,11 @@ pub fn Plan.extent(self, room: Size, axis: Axis) -> Int {
   @side(room, axis.high) - @side(room, axis.low)
 }
 
+// How far two rooms run side by side along an axis. If they don't, it's minus the gap between them.
+pub fn Plan.overlap(self, a: Size, b: Size, axis: Axis) -> Int {
+  min(@side(a, axis.high), @side(b, axis.high)) - max(@side(a, axis.low), @side(b, axis.low))
+}
+
 // The rooms that have this wall as the given side. The edge has to be on the wall's axis.
 pub fn Plan.rooms_on(self, wall: Size, edge: Edge) -> [Size] { @lines[wall].rooms[Int(edge) / 2] }
 

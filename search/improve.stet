@@ -1,0 +1,141 @@
+// Improves a plan by simulated annealing. Each try makes one move, slides the walls near it, and
+// keeps or undoes the result. No try that's kept breaks a pin or a minimum side.
+
+import random { Rng }
+import ../request { Edge }
+import ./goals { Goals }
+import ./moves { Move, allowed_rise, apply, random_edge, random_move }
+import ./plan { Plan, is_frame }
+import ./push { push_apart }
+import ./score { Score }
+import ./slide { Slider }
+
+// The numbers in this file were tuned on bench/planted.stet's requests. Many short cycles did
+// better than one long one. Mild ones suit a good sketch, and hot ones rescue a poor one.
+const cycles = 12
+const rounds_per_cycle = 10
+const mild_heat = 0.4
+const high_heat = 1.0
+
+// A try slides the walls of the rooms that it touched, up to this many times.
+const max_passes = 4
+
+// A slide that gains this much touches the rooms on its wall too, unless they're so many that each
+// barely changed.
+const notable_gain = 0.05
+const few_rooms = 3
+
+type Search {
+  plan: Plan,
+  score: Score,
+  slider: Slider,
+  rng: Rng,
+  // The rooms and the walls that the current try is working on.
+  touched: List<Size> = [],
+  walls: List<Size> = [],
+}
+
+// Returns the cheapest plan that it finds. The one that it's given has to have its minimum sides.
+pub fn improve(take plan: Plan, goals: Goals, take score: Score, take rng: Rng) -> Plan {
+  var search = Search { slider: Slider.new(plan, goals), plan, score, rng }
+  var best_cost = search.review(goals), best = search.plan
+  tries = (goals.options.effort * goals.rooms.size).ceil_div(cycles * rounds_per_cycle)
+  usual_cost = usual_cost_of(goals)
+  for cycle in 0..cycles {
+    search.plan = best
+    hottest = usual_cost * if cycle % 2 == 0 { mild_heat } else { high_heat }
+    for rounds_left in reverse 0..rounds_per_cycle {
+      warmth = F64(rounds_left) / F64(rounds_per_cycle - 1)
+      _ = search.score.reset(search.plan, goals, attraction: warmth)
+      for _ in 0..tries { search.try_move(goals, hottest * warmth.pow(1.5)) }
+      cost = search.review(goals)
+      if cost < best_cost { (best, best_cost) = (search.plan, cost) }
+    }
+  }
+
+  best
+}
+
+// The scale for temperatures. It's the median wish's worth, so that one very heavy wish doesn't
+// drown out the rest.
+fn usual_cost_of(goals: Goals) -> F64 {
+  if goals.links.is_empty() {
+    return goals.options.sketch_weight + goals.options.shape_weight
+  }
+
+  goals.links.map(link => link.worth).sorted()[goals.links.size / 2]
+}
+
+// Spreads the errors that the tries have left across the whole frame, and returns the true cost.
+fn Search.review(edit self, goals: Goals) -> F64 {
+  _ = @slider.sweep(edit @plan, goals, max_group: 4)
+  @score.reset(@plan, goals, attraction: 0.0)
+}
+
+fn Search.try_move(edit self, goals: Goals, temperature: F64) {
+  move = @propose(goals)
+  if @make(goals, move) and @recovers(goals, allowed_rise(temperature, edit @rng)) {
+    @plan.keep()
+    @score.keep()
+  } else {
+    @plan.undo()
+  }
+}
+
+// Picks a room, and a move that involves its neighbors or takes it toward one that it wishes for.
+fn Search.propose(edit self, goals: Goals) -> Move {
+  room = @rng.below(goals.rooms.size)
+  var near = room
+  if @rng.choice(goals.rooms[room].links) is some(index)
+      and @rng.chance(if @score.is_met(index) { 0.3 } else { 0.6 }) {
+    link = goals.links[index]
+    near = if link.a == room { link.b } else { link.a }
+    if @rng.chance(0.3) { return random_move(room, near, edit @rng) }
+  }
+
+  other = @rng.choice(@plan.rooms_beyond(near, random_edge(edit @rng))) else near
+  random_move(room, other, edit @rng)
+}
+
+// Returns false if the move can't be made, or can't keep the pins and the minimum sides.
+fn Search.make(edit self, goals: Goals, move: Move) -> Bool {
+  if not apply(edit @plan, goals, move, edit @rng) { return false }
+  @touched.clear()
+  for change in @plan.changes {
+    if change is :attached(room, _, _) { @touched.push_unique(room) }
+  }
+
+  push_apart(edit @plan, goals, @touched, edit @rng)
+}
+
+// Slides the walls around a move, and says whether that brings its cost within what's allowed.
+fn Search.recovers(edit self, goals: Goals, allowed: F64) -> Bool {
+  for _ in 0..max_passes {
+    @slide_touched(goals)
+    rise = @score.rise(@plan, goals)
+    if rise.total <= allowed { return true }
+    if rise.total - max(rise.in_rooms, 0.0) > allowed { return false }
+  }
+
+  false
+}
+
+fn Search.slide_touched(edit self, goals: Goals) {
+  @walls.clear()
+  for room in @touched {
+    for edge in Edge.all {
+      wall = @plan.wall(room, edge)
+      if not is_frame(wall) { @walls.push_unique(wall) }
+    }
+  }
+
+  for wall in @walls {
+    if @slider.slide(edit @plan, goals, wall, max_group: 1) < notable_gain { continue }
+    axis = @plan.axis_of_wall(wall)
+    for edge in [axis.low, axis.high] {
+      rooms = @plan.rooms_on(wall, edge)
+      if rooms.size > few_rooms { continue }
+      for room in rooms { @touched.push_unique(room) }
+    }
+  }
+}

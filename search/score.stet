@@ -1,0 +1,121 @@
+// What a plan costs, kept up to date by looking only at the rooms that a move changed.
+
+import arrays
+import ./goals { Goals, Link }
+import ./plan { Axis, Plan }
+
+// The cost of each room or each link, and the new costs that a move would give some of them.
+type Costs { kept: List<F64>, proposed: List<(Size, F64)> = [], is_proposed: List<Bool> }
+
+pub type Score {
+  // Each room's center in the first plan, which stands for its place in the sketch.
+  homes: List<[F64; 2]>,
+  usual_side: F64,
+  // How much more a wish costs if its rooms are far apart, as a share of its worth. This leads the
+  // search toward a wish that no single move could meet.
+  attraction: F64 = 0.0,
+  rooms: Costs,
+  links: Costs,
+}
+
+pub fn Score.new(first: Plan, goals: Goals) -> Score {
+  Score {
+    homes: List.filled_by(first.room_count(), room => center(first, room)),
+    usual_side: (F64(goals.extents[0]) * F64(goals.extents[1]) / F64(first.room_count())).sqrt(),
+    rooms: Costs.new(goals.rooms.size),
+    links: Costs.new(goals.links.size),
+  }
+}
+
+// Works out every cost again, and returns their total.
+pub fn Score.reset(edit self, plan: Plan, goals: Goals, attraction: F64) -> F64 {
+  @attraction = attraction
+  for room in 0..goals.rooms.size { @rooms.kept[room] = @room_cost(plan, goals, room) }
+  for index, link in goals.links { @links.kept[index] = @link_cost(plan, link) }
+  @rooms.kept.sum() + @links.kept.sum()
+}
+
+// How much a plan's changes have added to its cost.
+pub data Rise {
+  total: F64,
+  // The part of it that's in the rooms, which sliding the walls may yet win back.
+  in_rooms: F64,
+}
+
+pub fn Score.rise(edit self, plan: Plan, goals: Goals) -> Rise {
+  @rooms.forget()
+  @links.forget()
+  for change in plan.changes {
+    match change {
+      :attached(room, _, _) => @rescore(plan, goals, room)
+      :moved(wall, _) => {
+        axis = plan.axis_of_wall(wall)
+        for edge in [axis.low, axis.high] {
+          for room in plan.rooms_on(wall, edge) { @rescore(plan, goals, room) }
+        }
+      }
+    }
+  }
+
+  in_rooms = @rooms.rise()
+  Rise { total: in_rooms + @links.rise(), in_rooms }
+}
+
+// Keeps the costs that the last call of rise found.
+pub fn Score.keep(edit self) {
+  @rooms.keep()
+  @links.keep()
+}
+
+pub fn Score.is_met(self, link: Size) -> Bool { @links.kept[link] == 0.0 }
+
+fn Score.rescore(edit self, plan: Plan, goals: Goals, room: Size) {
+  if @rooms.is_proposed[room] { return }
+  @rooms.propose(room, @room_cost(plan, goals, room))
+  for index in goals.rooms[room].links {
+    if not @links.is_proposed[index] { @links.propose(index, @link_cost(plan, goals.links[index])) }
+  }
+}
+
+fn Score.room_cost(self, plan: Plan, goals: Goals, room: Size) -> F64 {
+  (width, height) = (F64(plan.extent(room, :x)), F64(plan.extent(room, :y)))
+  [x, y] = center(plan, room)
+  [home_x, home_y] = @homes[room]
+  error = width * height / goals.rooms[room].area - 1.0
+  drift = ((x - home_x).powi(2) + (y - home_y).powi(2)).sqrt() / @usual_side
+  goals.options.area_weight * error.powi(2)
+    + goals.options.sketch_weight * (1.0 + drift).ln()
+    + goals.options.shape_weight * (width / height).ln().powi(2)
+}
+
+fn Score.link_cost(self, plan: Plan, link: Link) -> F64 {
+  (across, down) = (plan.overlap(link.a, link.b, :x), plan.overlap(link.a, link.b, :y))
+
+  // Two rooms can't overlap on both axes, so this is 0 only if they share enough wall.
+  distance = F64(-min(across, down) + max(link.length - max(across, down), 0))
+  if distance == 0.0 { return 0.0 }
+  link.worth * (1.0 + @attraction * distance / (distance + @usual_side))
+}
+
+fn center(plan: Plan, room: Size) -> [F64; 2] {
+  arrays.map(Axis.all, axis => F64(plan.side(room, axis.low) + plan.side(room, axis.high)) / 2.0)
+}
+
+fn Costs.new(count: Size) -> Costs {
+  Costs { kept: List.filled(count, 0.0), is_proposed: List.filled(count, false) }
+}
+
+fn Costs.propose(edit self, index: Size, cost: F64) {
+  @proposed.push((index, cost))
+  @is_proposed[index] = true
+}
+
+fn Costs.rise(self) -> F64 { @proposed.sum(((index, cost)) => cost - @kept[index]) }
+
+fn Costs.keep(edit self) {
+  for (index, cost) in @proposed { @kept[index] = cost }
+}
+
+fn Costs.forget(edit self) {
+  while @proposed.pop() is some((index, _)) { @is_proposed[index] = false }
+}
