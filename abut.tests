@@ -117,8 +117,7 @@ test "a layout that meets every wish is found, from a rough sketch of it" {
   planted = plant(Recipe { count: 12 }, each(0..5))
   layout = divide(planted.frame, planted.items, planted.wishes)
   expect layout.unmet == []
-  errors = List.filled_by(12, i => F64(layout.rects[i].area()) / F64(planted.items[i].area) - 1.0)
-  expect errors.sum(error => error.abs()) / 12.0 < 0.03
+  expect planted.mean_area_error(layout.rects) < 0.03
 }
 
 test "the same request and seed give the same layout" {

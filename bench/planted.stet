@@ -50,6 +50,16 @@ pub fn plant(recipe: Recipe, seed: Int) -> Planted {
   Planted { frame, items, wishes, answer }
 }
 
+// How far a rectangle's area is from its item's on average, as a share of the item's.
+pub fn Planted.mean_area_error(self, rects: [Rect]) -> F64 {
+  var total = 0.0
+  for index, rect in rects {
+    total += (F64(rect.area()) / F64(@items[index].area) - 1.0).abs()
+  }
+
+  total / F64(rects.size)
+}
+
 fn lies_on(frame: Frame, piece: Rect, edge: Edge) -> Bool {
   match edge {
     :left => piece.left == 0

@@ -1,0 +1,15 @@
+// Checks the quality of the search on a request that's too large for the other tests.
+
+import abut { divide }
+import ../bench/planted { Recipe, plant }
+
+fn main() -> u8 {
+  request = plant(Recipe { count: 300 }, seed: 1)
+  layout = divide(request.frame, request.items, request.wishes)
+  unmet = F64(layout.unmet.size) / F64(request.wishes.size)
+  error = request.mean_area_error(layout.rects)
+  Console.print(
+    "{unmet.to_fixed(3)} of the wishes are unmet, and the areas are off by {error.to_fixed(3)}"
+  )
+  if unmet < 0.05 and error < 0.08 { 0 } else { 1 }
+}
