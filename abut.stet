@@ -13,7 +13,6 @@ import ./search/goals { Goals }
 import ./search/improve { improve }
 import ./search/score { Score }
 import ./search/sketch { first_plan }
-import ./search/slide { settle }
 
 pub type Frame = request.Frame
 pub type Item = request.Item
@@ -57,7 +56,5 @@ fn search(goals: Goals) -> List<Rect>? {
   var plan = first_plan(goals), rng = random.new(goals.options.seed)
   score = Score.new(plan, goals)
   if not fit_minimums(edit plan, goals, edit rng) { return none }
-  plan = improve(plan, goals, score, rng)
-  settle(edit plan, goals)
-  plan.rects()
+  improve(plan, goals, score, rng).rects()
 }

@@ -157,3 +157,24 @@ test "the rectangles, walls and unmet wishes agree with a painted grid" (seed: I
     }
   }
 }
+
+// The mean error in area over a number of requests that each have a perfect answer.
+fn usual_error(recipe: Recipe, with_wishes: Bool) -> F64 {
+  var total = 0.0
+  for seed in 0..20 {
+    planted = plant(recipe, seed)
+    layout = divide(planted.frame, planted.items, if with_wishes { planted.wishes } else { [] })
+    total += planted.mean_area_error(layout.rects)
+  }
+
+  total / 20.0
+}
+
+test "the areas come close on a coarse grid" {
+  recipe = Recipe { count: 8, frame: Frame { width: 13, height: 9 } }
+  expect usual_error(recipe, with_wishes: true) < 0.035
+}
+
+test "the areas come close when the minimums leave little room" {
+  expect usual_error(Recipe { count: 12, min_percent: 85 }, with_wishes: false) < 0.035
+}

@@ -8,14 +8,18 @@ import ./moves { Move, allowed_rise, apply, random_edge, random_move }
 import ./plan { Plan, is_frame }
 import ./push { push_apart }
 import ./score { Score }
-import ./slide { Slider }
+import ./slide { Slider, settle }
 
 // The numbers in this file were tuned on bench/planted.stet's requests. Many short cycles did
 // better than one long one. Mild ones suit a good sketch, and hot ones rescue a poor one.
-const cycles = 12
+const fine_cycles = 8
+const whole_unit_cycles = 4
 const rounds_per_cycle = 10
 const mild_heat = 0.4
 const high_heat = 1.0
+
+// A move disturbs several rooms, so it takes a few times one room's cost to get out of a rut.
+const room_heat = 8.0
 
 // A try slides the walls of the rooms that it touched, up to this many times.
 const max_passes = 4
@@ -35,36 +39,51 @@ type Search {
   walls: List<Size> = [],
 }
 
-// Returns the cheapest plan that it finds. The one that it's given has to have its minimum sides.
+// Returns the cheapest plan that it finds, in whole units. The plan that it's given has to have its
+// minimum sides.
 pub fn improve(take plan: Plan, goals: Goals, take score: Score, take rng: Rng) -> Plan {
   var search = Search { slider: Slider.new(plan, goals), plan, score, rng }
-  var best_cost = search.review(goals), best = search.plan
-  tries = (goals.options.effort * goals.rooms.size).ceil_div(cycles * rounds_per_cycle)
-  usual_cost = usual_cost_of(goals)
+  _ = search.review(goals)
+  usual_cost = search.usual_cost(goals)
+  search.anneal(goals, fine_cycles, usual_cost)
+
+  // If the rooms are only a few units across, rounding spoils their areas, and other shapes may
+  // suit them better.
+  search.plan.round_to_units()
+  search.anneal(goals, whole_unit_cycles, usual_cost)
+  search.plan
+}
+
+// Starts each cycle from the best plan so far, and ends with the best of all.
+fn Search.anneal(edit self, goals: Goals, cycles: Int, usual_cost: F64) {
+  var best_cost = @review(goals), best = @plan
+  all_rounds = (fine_cycles + whole_unit_cycles) * rounds_per_cycle
+  tries = (goals.options.effort * goals.rooms.size).ceil_div(all_rounds)
   for cycle in 0..cycles {
-    search.plan = best
     hottest = usual_cost * if cycle % 2 == 0 { mild_heat } else { high_heat }
     for rounds_left in reverse 0..rounds_per_cycle {
       warmth = F64(rounds_left) / F64(rounds_per_cycle - 1)
-      _ = search.score.reset(search.plan, goals, attraction: warmth)
-      for _ in 0..tries { search.try_move(goals, hottest * warmth.pow(1.5)) }
-      cost = search.review(goals)
-      if cost < best_cost { (best, best_cost) = (search.plan, cost) }
+      _ = @score.reset(@plan, goals, attraction: warmth)
+      for _ in 0..tries { @try_move(goals, hottest * warmth.pow(1.5)) }
+      cost = @review(goals)
+      if cost < best_cost { (best, best_cost) = (copy @plan, cost) }
     }
+
+    @plan = copy best
   }
 
-  best
+  settle(edit @plan, goals)
 }
 
-// The scale for temperatures. It's the median wish's worth, so that one very heavy wish doesn't
-// drown out the rest.
-fn usual_cost_of(goals: Goals) -> F64 {
-  if goals.links.is_empty() {
-    return goals.options.sketch_weight + goals.options.shape_weight
-  }
-
-  goals.links.map(link => link.worth).sorted()[goals.links.size / 2]
+// The scale for temperatures, which is what's usually at stake in a move. It goes by medians, so
+// that one very heavy wish or one hopeless room doesn't drown out the rest.
+fn Search.usual_cost(self, goals: Goals) -> F64 {
+  for_rooms = goals.options.sketch_weight + room_heat * median(@score.room_costs())
+  if goals.links.is_empty() { return for_rooms }
+  max(for_rooms, median(goals.links.map(link => link.worth)))
 }
+
+fn median(values: [F64]) -> F64 { values.sorted()[values.size / 2] }
 
 // Spreads the errors that the tries have left across the whole frame, and returns the true cost.
 fn Search.review(edit self, goals: Goals) -> F64 {

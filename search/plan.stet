@@ -44,6 +44,8 @@ pub type Change =
 pub type Plan {
   sides: List<[Size; 4]>,
   lines: List<Line>,
+  // Every position is a multiple of this.
+  pub readonly stride: Int = 1,
   // The edits since the last keep or undo.
   pub readonly changes: List<Change> = [],
 }
@@ -125,14 +127,24 @@ fn Plan.set_wall(edit self, room: Size, edge: Edge, wall: Size) {
   @sides[room][Int(edge)] = wall
 }
 
+// Rounds a distance to the stride, and limits it to the frame's longest side.
+pub fn Plan.snap(self, distance: F64) -> Int {
+  limit = max(@position(frame_wall(:right)), @position(frame_wall(:bottom))) / @stride
+  (distance / F64(@stride)).round().to_int_clamped(-limit, limit) * @stride
+}
+
 // Rounding every wall the same way never takes a distance below a whole number that it had reached.
 // So minimum sides and met wishes survive it.
 fn nearest_unit(position: Int) -> Int { (position + steps_per_unit / 2) / steps_per_unit }
 
+// Puts every wall on a whole unit, where moves and slides then keep it.
 pub fn Plan.round_to_units(edit self) {
   for wall in 0..@wall_count() {
     @move_wall(wall, nearest_unit(@position(wall)) * steps_per_unit)
   }
+
+  @stride = steps_per_unit
+  @keep()
 }
 
 pub fn Plan.rects(self) -> List<Rect> {

@@ -67,6 +67,8 @@ pub fn Score.keep(edit self) {
   @links.keep()
 }
 
+pub fn Score.room_costs(self) -> [F64] { @rooms.kept }
+
 pub fn Score.is_met(self, link: Size) -> Bool { @links.kept[link] == 0.0 }
 
 fn Score.rescore(edit self, plan: Plan, goals: Goals, room: Size) {

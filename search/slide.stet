@@ -5,7 +5,7 @@
 
 import ../request { Edge }
 import ./goals { Goals, Link }
-import ./plan { Axis, Plan, is_frame, sign_of, steps_per_unit }
+import ./plan { Axis, Plan, is_frame, sign_of }
 
 // How far the moving walls may shift, and the still wall that they would then run up against.
 data Limit { shift: Int, wall: Size }
@@ -31,58 +31,39 @@ pub fn Slider.new(plan: Plan, goals: Goals) -> Slider {
   }
 }
 
-// Slides every wall until there's little left to gain, and leaves them all on whole units.
-pub fn settle(edit plan: Plan, goals: Goals) {
-  var slider = Slider.new(plan, goals)
-  slider.sweep_until_still(edit plan, goals, 1)
-  plan.round_to_units()
-  slider.sweep_until_still(edit plan, goals, steps_per_unit)
-}
-
 const max_sweeps = 300
 const settling_group = 12
 
-fn Slider.sweep_until_still(edit self, edit plan: Plan, goals: Goals, stride: Int) {
+// Slides every wall until there's little left to gain.
+pub fn settle(edit plan: Plan, goals: Goals) {
+  var slider = Slider.new(plan, goals)
   for _ in 0..max_sweeps {
-    if @sweep(edit plan, goals, settling_group, stride) < 1e-9 * goals.options.area_weight { break }
+    if slider.sweep(edit plan, goals, settling_group) < 1e-9 * goals.options.area_weight { break }
   }
 }
 
 // Slides each wall once, keeps the changes, and returns how much the cost fell.
-pub fn Slider.sweep(
-  edit self,
-  edit plan: Plan,
-  goals: Goals,
-  max_group: Size,
-  stride: Int = 1,
-) -> F64 {
+pub fn Slider.sweep(edit self, edit plan: Plan, goals: Goals, max_group: Size) -> F64 {
   var gain = 0.0
   for wall in Edge.all.size..plan.wall_count() {
-    gain += @slide(edit plan, goals, wall, max_group, stride)
+    gain += @slide(edit plan, goals, wall, max_group)
     plan.keep()
   }
 
   gain
 }
 
-// Slides a wall inside the frame by a multiple of stride, and returns how much the cost fell.
+// Slides a wall inside the frame, and returns how much the cost fell.
 //
 // A wall alone gets stuck against a room at its minimum, and only creeps beside a thin one. So the
 // wall that held it back joins it and they slide together, and so on, up to max_group walls.
-pub fn Slider.slide(
-  edit self,
-  edit plan: Plan,
-  goals: Goals,
-  wall: Size,
-  max_group: Size,
-  stride: Int = 1,
-) -> F64 {
+pub fn Slider.slide(edit self, edit plan: Plan, goals: Goals, wall: Size, max_group: Size) -> F64 {
   axis = plan.axis_of_wall(wall)
   var gain = 0.0, next = wall
   while @group.size < max_group and not is_frame(next) {
     @group.push(next)
     @is_moving[next] = true
-    outcome = @shift_group(edit plan, goals, axis, stride)
+    outcome = @shift_group(edit plan, goals, axis)
     gain += outcome.gain
     next = outcome.held_by
   }
@@ -93,18 +74,10 @@ pub fn Slider.slide(
 
 data Outcome { gain: F64, held_by: Size }
 
-fn Slider.shift_group(
-  edit self,
-  edit plan: Plan,
-  goals: Goals,
-  axis: Axis,
-  stride: Int,
-) -> Outcome {
+fn Slider.shift_group(edit self, edit plan: Plan, goals: Goals, axis: Axis) -> Outcome {
   pull = @measure_pull(plan, goals, axis)
   @find_ranges(plan, goals, axis, pull.allowed)
-  strides = goals.extents[Int(axis)] / stride
-  ideal =
-    (-pull.slope / pull.curvature / F64(stride)).round().to_int_clamped(-strides, strides) * stride
+  ideal = plan.snap(-pull.slope / pull.curvature)
 
   // The best shift is the one that's nearest to the ideal in one of the ranges.
   var best = Limit { shift: 0, wall: pull.stiffest }, best_gain = -1.0

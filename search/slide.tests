@@ -2,6 +2,7 @@ import random
 import ../geometry { Rect, shared_length }
 import ../request { Frame, Item, Wish }
 import ./moves { apply, random_move }
+import ./plan { steps_per_unit }
 import ./push { push_apart }
 import ./sketch { first_plan }
 
