@@ -1,6 +1,6 @@
 import random
 import ./bench/planted { Recipe, plant }
-import ./model { obeys_spec, paint, rect, touching_squares }
+import ./model { has_layout, obeys_spec, paint, rect, touching_squares }
 
 test "one item gets the whole frame" {
   layout = divide(Frame { width: 7, height: 3 }, [Item { x: 0, y: 0, area: 1 }])
@@ -177,4 +177,70 @@ test "the areas come close on a coarse grid" {
 
 test "the areas come close when the minimums leave little room" {
   expect usual_error(Recipe { count: 12, min_percent: 85 }, with_wishes: false) < 0.035
+}
+
+test "a small request gets a layout exactly when trying everything finds one" (seed: Int) {
+  expect agrees_with_trying_everything(seed)
+}
+
+// The search once gave up on these two, though they have layouts.
+expect agrees_with_trying_everything(-1072962061337829)
+expect agrees_with_trying_everything(281470681743616)
+
+fn agrees_with_trying_everything(seed: Int) -> Bool {
+  var rng = random.new(seed)
+  frame = Frame { width: 1 + rng.below(5), height: 1 + rng.below(5) }
+  items = List.filled_by(1 + rng.below(4), _ => Item {
+    x: rng.below(4),
+    y: rng.below(4),
+    area: 1 + rng.below(9),
+    min_width: rng.below(4),
+    min_height: rng.below(4),
+    pins: Edge.all.filter(_ => rng.chance(0.2)),
+  })
+
+  exists = has_layout(frame, items, List<Rect?>.filled(items.size, none))
+  layout = divide(frame, items, [], Options { effort: 20 }) catch _ { return not exists }
+  exists and obeys_spec(frame, items, layout.rects)
+}
+
+test "extreme numbers get a layout" (seed: Int) {
+  var rng = random.new(seed)
+  (least, most) = (Int.min_value(), Int.max_value())
+  frame = Frame {
+    width: pick([1, 7, 1_000_000_000], edit rng),
+    height: pick([6, 1_000_000_000], edit rng),
+  }
+
+  items = List.filled_by(2 + rng.below(5), _ => Item {
+    x: pick([least, 0, 1, most], edit rng),
+    y: pick([least, 0, 1, most], edit rng),
+    area: pick([1, 2, 1_000_000, most], edit rng),
+    min_width: pick([0, frame.width], edit rng),
+    min_height: pick([0, frame.height / 6], edit rng),
+  })
+
+  wishes = List.filled_by(rng.below(6), _ => Wish {
+    a: 0,
+    b: 1 + rng.below(items.size - 1),
+    length: pick([1, 6, 1_000_000_000, most], edit rng),
+    weight: pick([1, most], edit rng),
+  })
+
+  options = Options {
+    area_weight: pick([1e-300, 10.0, F64.max_value()], edit rng),
+    sketch_weight: pick([0.0, 0.1, F64.max_value()], edit rng),
+    shape_weight: pick([0.0, 0.1, F64.max_value()], edit rng),
+    effort: 20,
+    seed,
+  }
+
+  expect divide(frame, items, wishes, options).rects.size == items.size
+}
+
+fn pick<T: Copy>(choices: [T], edit rng: random.Rng) -> T { choices[rng.below(choices.size)] }
+
+test "with no effort, the first cuts are only slid" {
+  wishes = [Wish { a: 0, b: 2, length: 1 }]
+  expect divide(square, in_a_row(3), wishes, Options { effort: 0 }).unmet == [0]
 }

@@ -60,3 +60,29 @@ pub fn touching_squares(frame: Frame, owners: [Int], a: Int, b: Int) -> Int {
 
   count
 }
+
+// Whether any layout at all obeys the spec. It tries every way to place the remaining items.
+pub fn has_layout(frame: Frame, items: [Item], placed: [Rect?]) -> Bool {
+  rects = placed.filter_map(each => each)
+  if rects.size == items.size { return obeys_spec(frame, items, rects) }
+
+  // Some item has to have its top left corner on the first square that's still free.
+  for square in 0..frame.width * frame.height {
+    (x, y) = (square % frame.width, square / frame.width)
+    if rects.any(each => each.left <= x < each.right and each.top <= y < each.bottom) { continue }
+    for index, item in items {
+      if placed[index] is not none { continue }
+      for right in x + max(item.min_width, 1)..=frame.width {
+        for bottom in y + max(item.min_height, 1)..=frame.height {
+          var next = copy placed
+          next[index] = rect(x, y, right, bottom)
+          if has_layout(frame, items, next) { return true }
+        }
+      }
+    }
+
+    break
+  }
+
+  false
+}

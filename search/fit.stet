@@ -18,12 +18,18 @@ data Overrun {
 // stays close to the sketch.
 const round_temperatures = [0.05, 0.2, 0.5, 1.0, 2.0, 2.0, 2.0, 2.0]
 
+// A caller who lowers the effort wants a rougher layout, and not a refusal.
+const least_tries = 200
+
 // Returns false if it gives up. Otherwise every room has its minimum sides.
 pub fn fit_minimums(edit plan: Plan, goals: Goals, edit rng: Rng) -> Bool {
-  var overrun = measure_overrun(plan, goals), tries = Int(goals.options.effort)
+  var overrun = measure_overrun(plan, goals), tries = max(Int(goals.options.effort), least_tries)
   for hottest in round_temperatures {
     for attempt in 0..tries {
-      room = rng.choice(overrun.rooms) else break
+      crowded = rng.choice(overrun.rooms) else break
+
+      // A room that fits may have to move first, if pins hold the crowded ones in place.
+      room = if rng.chance(0.2) { rng.below(plan.room_count()) } else { crowded }
       neighbor = rng.choice(plan.rooms_beyond(room, random_edge(edit rng))) else room
       other = if rng.chance(0.5) { neighbor } else { rng.below(plan.room_count()) }
       if not apply(edit plan, goals, random_move(room, other, edit rng), edit rng) {
