@@ -52,6 +52,8 @@ pub fn check_options(options: Options) fails Problem {
 
 // Fails if the request is malformed, or is plainly impossible.
 pub fn check_request(frame: Frame, items: [Item], wishes: [Wish]) fails Problem {
+  claim if fails :pins_conflict(a, b) { a < b < items.size and must_overlap(items[a], items[b]) }
+
   if not (1 <= frame.width <= max_side and 1 <= frame.height <= max_side) { fail :bad_frame }
   if items.is_empty() { fail :no_items }
   for index, item in items {
