@@ -1,13 +1,12 @@
 // A request that has been checked, in the form that the search uses. Lengths are in steps.
 
-import arrays
 import ../request { Edge, Frame, Item, Options, Wish }
 import ./plan { Axis, steps_per_unit }
 
 pub data Room {
   area: F64,
   least: [Int; 2],
-  pins: [Bool; 4],
+  pins: List<Edge>,
   sketched: [Int; 2],
   // The indexes of the links that name this room.
   links: List<Size> = [],
@@ -30,7 +29,7 @@ pub fn Goals.new(
     Room {
       area: areas[index] * F64(steps_per_unit * steps_per_unit),
       least: [item.least_width() * steps_per_unit, item.least_height() * steps_per_unit],
-      pins: arrays.map(Edge.all, edge => item.pins.has(edge)),
+      pins: Edge.all.filter(edge => item.pins.has(edge)),
       sketched: [item.x, item.y],
     }
   })
@@ -58,7 +57,7 @@ fn links_for(frame: Frame, wishes: [Wish]) -> List<Link> {
 
 pub fn Goals.least(self, room: Size, axis: Axis) -> Int { @rooms[room].least[Int(axis)] }
 
-pub fn Goals.is_pinned(self, room: Size, edge: Edge) -> Bool { @rooms[room].pins[Int(edge)] }
+pub fn Goals.is_pinned(self, room: Size, edge: Edge) -> Bool { @rooms[room].pins.has(edge) }
 
 // Scales the areas to fill the frame. An item whose minimum sides need more than its share gets
 // what they need, and the others share the rest.

@@ -1,8 +1,7 @@
 // What a plan costs, kept up to date by looking only at the rooms that a move changed.
 
-import arrays
 import ./goals { Goals, Link }
-import ./plan { Axis, Plan }
+import ./plan { Plan }
 
 // The cost of each room or each link, and the new costs that a move would give some of them.
 type Costs { kept: List<F64>, proposed: List<(Size, F64)> = [], is_proposed: List<Bool> }
@@ -100,7 +99,9 @@ fn Score.link_cost(self, plan: Plan, link: Link) -> F64 {
 }
 
 fn center(plan: Plan, room: Size) -> [F64; 2] {
-  arrays.map(Axis.all, axis => F64(plan.side(room, axis.low) + plan.side(room, axis.high)) / 2.0)
+  x = F64(plan.side(room, :left) + plan.side(room, :right)) / 2.0
+  y = F64(plan.side(room, :top) + plan.side(room, :bottom)) / 2.0
+  [x, y]
 }
 
 fn Costs.new(count: Size) -> Costs {

@@ -1,6 +1,5 @@
 // Builds the first plan, by cutting the sketch in two again and again.
 
-import arrays
 import ./goals { Goals }
 import ./plan { Axis, Plan }
 
@@ -32,7 +31,7 @@ pub fn first_plan(goals: Goals) -> Plan {
       continue
     }
 
-    bounds = arrays.map(region.walls, wall => positions[wall])
+    bounds = region.walls.map(wall => positions[wall])
     extents = [bounds[2] - bounds[0], bounds[3] - bounds[1]]
     cuts = Axis.all.filter_map(axis => best_cut(goals, region.rooms, extents, axis))
     cut = cuts.min_by(each => (each.overrun, -each.merit)) else panic("no two pins conflict")
