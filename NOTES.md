@@ -10,6 +10,15 @@
 3. An item that I pinned to an edge touches that edge.
 4. A wish is reported as unmet exactly when its items share less wall than I asked for.
 5. The walls that I'm given are the ones that the rectangles really share, and none is missing.
-6. I'm never told that a request is impossible when it has an answer.
+6. I'm never told that a request is impossible when it has an answer. (`not_found` says only that the search gave up.)
 
 ## Other rules
+- An item whose minimum sides need more than its share of the area is aimed at what they need, and the other items share the rest.
+- A minimum side of 0 means 1, so no rectangle is empty.
+- Rectangles that meet only at a corner share no wall.
+- A wish that's longer than both sides of the frame is unmet, and not an error. It isn't counted in finding the lightest wish.
+- Two wishes may name the same pair, and each is judged by its own length.
+- A pin overrides the sketch. An item may be pinned to opposite edges, and then spans the frame.
+- An item's place in the sketch is taken to be the middle of the rectangle that the first cuts give it.
+- A low effort still makes a fair attempt to fit the minimum sides. An effort of 0 otherwise only slides the walls.
+- If a request has several faults, only one is reported.

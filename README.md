@@ -1,3 +1,95 @@
 # abut
 
-Divides a frame into rectangles from a rough sketch of positions. See SPEC.md.
+Divides a frame into rectangles from a rough sketch, so that the items that should be neighbors share a wall and each comes close to the area that it asks for. It suits block diagrams, schematic maps and early floor plans.
+
+Add it to a Stet program with `stet add PATH/TO/abut local/abut`.
+
+```stet
+import local/abut { Frame, Item, Wish }
+
+fn main() {
+  names = ["hall", "kitchen", "living", "bath"]
+  items = [
+    Item { x: 5, y: 9, area: 10, min_width: 120, min_height: 120, pins: [:bottom] },
+    Item { x: 1, y: 8, area: 12, min_width: 200, min_height: 200 },
+    Item { x: 4, y: 2, area: 20, min_width: 300, min_height: 250, pins: [:top] },
+    Item { x: 9, y: 8, area: 6, min_width: 150, min_height: 150 },
+  ]
+
+  wishes = [
+    Wish { a: 0, b: 2, length: 90, weight: 3 },
+    Wish { a: 0, b: 3, length: 80, weight: 3 },
+    Wish { a: 1, b: 2, length: 200 },
+  ]
+
+  layout = abut.divide(Frame { width: 800, height: 600 }, items, wishes)
+  for index, rect in layout.rects {
+    Console.print("{names[index]}: {rect.width()} by {rect.height()} at {rect.left}, {rect.top}")
+  }
+
+  Console.print("{layout.walls.size} walls, and unmet wishes: {layout.unmet}")
+}
+```
+```text
+hall: 286 by 350 at 343, 250
+kitchen: 343 by 350 at 0, 250
+living: 800 by 250 at 0, 0
+bath: 171 by 350 at 629, 250
+5 walls, and unmet wishes: []
+```
+demo/main.stet lays out a flat of ten rooms and prints it as an SVG picture, with a doorway for each wish that's met.
+
+## What goes in
+Lengths are whole numbers, so that the cover is exact. Choose a unit that's small beside the items, such as centimeters for rooms, or rounding will spoil the areas. The origin is at the top left, and y grows downward. A frame's side can be up to 1,000,000,000.
+
+| Field | Meaning |
+|-|-|
+| `Item.x`, `y` | Its place in the sketch, with any origin and scale |
+| `Item.area` | Its desired area, in any unit. The areas are scaled to fill the frame |
+| `Item.min_width`, `min_height` | Its shortest sides. Both are 1 by default |
+| `Item.pins` | The edges that it must touch: any of `:left`, `:top`, `:right` and `:bottom` |
+| `Wish.a`, `b` | The indexes of two items that should be neighbors |
+| `Wish.length` | The least wall that counts. The search may give no more, so ask for what you need |
+| `Wish.weight` | How much it matters compared with the other wishes. It's 1 by default |
+
+Minimum sides and pins are never traded away. The rest is a balance, in which an unmet wish costs its weight divided by the lightest wish's. `divide` takes `Options` as a fourth argument:
+
+| Option | Default | Meaning |
+|-|-|-|
+| `area_weight` | 10 | An item costs this times the square of its relative error in area. Raise it for truer areas, or lower it to meet more wishes. If your weights span a wide range, the heavy wishes will bend the areas a long way unless you raise it |
+| `sketch_weight` | 0.1 | How strongly items are held to their places in the sketch |
+| `shape_weight` | 0.03 | How strongly slivers are avoided |
+| `effort` | 4000 | The moves to try for each item. The time grows in step with it |
+| `seed` | 0 | Another seed gives another search. The same request and seed give the same layout |
+
+## What comes out
+A `Layout` has `rects`, one for each item in order; `walls`, with a `segment` for each pair `a`, `b` of rectangles that touch; and `unmet`, the indexes of the wishes that aren't met.
+
+Otherwise `divide` fails with a `Problem`, which prints as a sentence:
+- The request is malformed: `bad_frame`, `no_items`, `bad_area`, `bad_minimum`, `bad_neighbors`, `bad_length`, `bad_weight` or `bad_options`.
+- No layout exists: `item_too_large`, `minimums_too_large`, `edge_too_short` or `pins_conflict`.
+- `not_found`: the search couldn't fit the minimum sides, though a layout may exist. In trials of up to 200 items, that didn't happen while the minimums took up 80% of the frame, and often did at 90%. More effort or another seed may help.
+
+## How it works, and how well
+It cuts the sketch in two again and again, and rearranges the result if the minimum sides don't fit. Simulated annealing then changes how walls meet, by turning junctions, swapping items and moving them elsewhere, and slides the walls after each change. It reaches pinwheels as well as straight cuts. The search is in search/. It finds a good layout, and not always the best.
+
+bench/main.stet times it on requests that are known to have a perfect answer. With the default options, on one core:
+
+| Items | Wishes met | Mean error in area | Time |
+|-:|-:|-:|-:|
+| 10 | 19 of 19 | 0.0% | 0.04 s |
+| 30 | 61 of 61 | 0.3% | 0.2 s |
+| 100 | 227 of 228 | 3.5% | 1 s |
+| 300 | 720 of 733 | 4.2% | 4 s |
+| 1,000 | 2,456 of 2,553 | 5.1% | 18 s |
+| 2,500 | 6,142 of 6,415 | 5.2% | 54 s |
+
+## What's proved, checked and tested
+**Checked on every call.** Each item has one rectangle, with its minimum sides, on the edges that it's pinned to. The rectangles stay inside the frame, don't overlap and leave no gap. The search isn't proved, but it's proved that `divide` returns only what passes this check, and that what passes follows these rules. A failed check would be a bug, and panics.
+
+**Proved.**
+- A wish is in `unmet` exactly when its rectangles share less wall than its length.
+- Every wall in `walls` is just the line that its two rectangles have in common, and no pair that shares a wall is left out.
+- Two items that are refused for conflicting pins would overlap in any frame.
+
+**Only tested.** That a layout is found at all, and that the other refusals are right: small requests are compared with an exhaustive search. That the lists are in order and have no repeats. How many wishes are met, how close the areas come, and how well the sketch is followed.
