@@ -68,7 +68,7 @@ A `Layout` has `rects`, one for each item in order; `walls`, with a `segment` fo
 Otherwise `divide` fails with a `Problem`, which prints as a sentence:
 - The request is malformed: `bad_frame`, `no_items`, `bad_area`, `bad_minimum`, `bad_neighbors`, `bad_length`, `bad_weight` or `bad_options`.
 - No layout exists: `item_too_large`, `minimums_too_large`, `edge_too_short` or `pins_conflict`.
-- `not_found`: the search couldn't fit the minimum sides, though a layout may exist. In trials of up to 200 items, that didn't happen while the minimums took up 80% of the frame, and often did at 90%. More effort or another seed may help.
+- `not_found`: the search couldn't fit the minimum sides, though a layout may exist. In trials of up to 200 items, that didn't happen while the minimums took up 80% of the frame, did now and then at 90%, and was usual when they filled it. More effort or another seed may help.
 
 ## How it works, and how well
 It cuts the sketch in two again and again, and rearranges the result if the minimum sides don't fit. Simulated annealing then changes how walls meet, by turning junctions, swapping items and moving them elsewhere, and slides the walls after each change. It reaches pinwheels as well as straight cuts. The search is in search/. It finds a good layout, and not always the best.
