@@ -244,3 +244,26 @@ test "with no effort, the first cuts are only slid" {
   wishes = [Wish { a: 0, b: 2, length: 1 }]
   expect divide(square, in_a_row(3), wishes, Options { effort: 0 }).unmet == [0]
 }
+
+test "pins in all four corners don't trap the search in its first cuts" {
+  frame = Frame { width: 1400, height: 1000 }
+  items = [
+    Item { x: 480, y: 300, area: 57, min_width: 780, min_height: 470, pins: [:left, :top] },
+    Item { x: 160, y: 800, area: 13, min_width: 250, min_height: 330, pins: [:left, :bottom] },
+    Item { x: 640, y: 800, area: 27, min_width: 520, min_height: 330, pins: [:bottom] },
+    Item { x: 1180, y: 150, area: 13, min_width: 350, min_height: 250, pins: [:top, :right] },
+    Item { x: 1180, y: 650, area: 30, min_width: 350, min_height: 560, pins: [:right, :bottom] },
+  ]
+
+  options = each(Options {}, Options { effort: 0, seed: each(0..10) })
+  expect obeys_spec(frame, items, divide(frame, items, [], options).rects)
+}
+
+test "minimums that only fit by breaking a pin get no layout" {
+  // The tall items have to be side by side, with the wide one above or below them both.
+  frame = Frame { width: 10, height: 10 }
+  var items: List<Item> = [sized(10, 2), sized(5, 8), Item { ..sized(5, 8), pins: [:top] }]
+  expect obeys_spec(frame, items, divide(frame, items, [], Options { effort: 0 }).rects)
+  items[1].pins = [:bottom]
+  expect divide(frame, items, [], Options { effort: 0 }) fails :not_found
+}

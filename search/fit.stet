@@ -3,14 +3,15 @@
 import random { Rng }
 import ../request { Edge }
 import ./goals { Goals }
-import ./moves { allowed_rise, apply, random_edge, random_move }
+import ./moves { allowed_rise, keeps_pins, random_edge, random_move, rearrange }
 import ./plan { Axis, Plan, frame_wall }
 import ./push { push_apart }
 
-// How badly a plan's minimum sides overrun the frame, wherever its walls are slid.
+// How badly a plan's minimum sides overrun the frame, wherever its walls are slid. What stands
+// between a room and an edge that it's pinned to counts as overrun too.
 data Overrun {
   amount: F64 = 0.0,
-  // The rooms that are in a row or a column that's too long.
+  // The rooms that are in a row or a column that's too long, or are away from their edges.
   rooms: List<Size> = [],
 }
 
@@ -21,8 +22,23 @@ const round_temperatures = [0.05, 0.2, 0.5, 1.0, 2.0, 2.0, 2.0, 2.0]
 // A caller who lowers the effort wants a rougher layout, and not a refusal.
 const least_tries = 200
 
-// Returns false if it gives up. Otherwise every room has its minimum sides.
+// Returns false if it gives up. Otherwise every room has its minimum sides and its pins.
 pub fn fit_minimums(edit plan: Plan, goals: Goals, edit rng: Rng) -> Bool {
+  if not remove_overrun(edit plan, goals, edit rng, may_unpin: false) {
+    // Holding the pins is the faster way, but every path to a plan that fits may go through one
+    // that breaks a pin, as when rooms are pinned to all four corners.
+    if goals.rooms.all(room => room.pins.is_empty()) { return false }
+    if not remove_overrun(edit plan, goals, edit rng, may_unpin: true) { return false }
+  }
+
+  rooms: List<Size> = List.filled_by(plan.room_count(), room => room)
+  if not push_apart(edit plan, goals, rooms, edit rng) { panic("the minimums were found to fit") }
+  plan.keep()
+  true
+}
+
+// Anneals until there's no overrun, and returns false if some is left.
+fn remove_overrun(edit plan: Plan, goals: Goals, edit rng: Rng, may_unpin: Bool) -> Bool {
   var overrun = measure_overrun(plan, goals), tries = max(Int(goals.options.effort), least_tries)
   for hottest in round_temperatures {
     for attempt in 0..tries {
@@ -32,7 +48,8 @@ pub fn fit_minimums(edit plan: Plan, goals: Goals, edit rng: Rng) -> Bool {
       room = if rng.chance(0.2) { rng.below(plan.room_count()) } else { crowded }
       neighbor = rng.choice(plan.rooms_beyond(room, random_edge(edit rng))) else room
       other = if rng.chance(0.5) { neighbor } else { rng.below(plan.room_count()) }
-      if not apply(edit plan, goals, random_move(room, other, edit rng), edit rng) {
+      is_made = rearrange(edit plan, goals, random_move(room, other, edit rng), edit rng)
+      if not (is_made and (may_unpin or keeps_pins(plan, goals))) {
         plan.undo()
         continue
       }
@@ -51,11 +68,7 @@ pub fn fit_minimums(edit plan: Plan, goals: Goals, edit rng: Rng) -> Bool {
     tries *= 2
   }
 
-  if not overrun.rooms.is_empty() { return false }
-  rooms: List<Size> = List.filled_by(plan.room_count(), room => room)
-  if not push_apart(edit plan, goals, rooms, edit rng) { panic("the minimums were found to fit") }
-  plan.keep()
-  true
+  overrun.rooms.is_empty()
 }
 
 fn measure_overrun(plan: Plan, goals: Goals) -> Overrun {
@@ -65,11 +78,12 @@ fn measure_overrun(plan: Plan, goals: Goals) -> Overrun {
     after = least_distances(plan, goals, axis, axis.high)
     extent = goals.extents[Int(axis)]
     for room in 0..plan.room_count() {
-      need = before[plan.wall(room, axis.low)]
-        + goals.least(room, axis)
-        + after[plan.wall(room, axis.high)]
-      if need <= extent { continue }
-      overrun.amount += F64(need - extent) / F64(extent)
+      (low, high) = (before[plan.wall(room, axis.low)], after[plan.wall(room, axis.high)])
+      var excess = max(low + goals.least(room, axis) + high - extent, 0)
+      if goals.is_pinned(room, axis.low) { excess += low }
+      if goals.is_pinned(room, axis.high) { excess += high }
+      if excess == 0 { continue }
+      overrun.amount += F64(excess) / F64(extent)
       overrun.rooms.push(room)
     }
   }

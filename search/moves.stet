@@ -22,7 +22,12 @@ pub type Move =
 
 // Returns false if the move can't be made here, or breaks a pin. The caller then has to undo it.
 pub fn apply(edit plan: Plan, goals: Goals, move: Move, edit rng: Rng) -> Bool {
-  is_made = match move {
+  rearrange(edit plan, goals, move, edit rng) and keeps_pins(plan, goals)
+}
+
+// Like apply, but the move may take a room away from an edge that it's pinned to.
+pub fn rearrange(edit plan: Plan, goals: Goals, move: Move, edit rng: Rng) -> Bool {
+  match move {
     :swap(room, other) => swap_rooms(edit plan, room, other)
     :stretch(room, toward, corner) => stretch(edit plan, room, toward, corner)
     :relocate(room, host, side) => {
@@ -33,8 +38,11 @@ pub fn apply(edit plan: Plan, goals: Goals, move: Move, edit rng: Rng) -> Bool {
       true
     }
   }
+}
 
-  is_made and plan.changes.all(change => match change {
+// Whether the plan's changes have left every room on the edges that it's pinned to.
+pub fn keeps_pins(plan: Plan, goals: Goals) -> Bool {
+  plan.changes.all(change => match change {
     :attached(room, edge, _) =>
       not goals.is_pinned(room, edge) or plan.wall(room, edge) == frame_wall(edge)
     :moved(_, _) => true
