@@ -4,10 +4,10 @@
 pub module
 
 import random
-import ./geometry { lists_walls, shared_walls }
+import ./geometry { are_in_order, lists_walls, shared_walls }
 import ./problem { check_options, check_request }
 import ./request
-import ./rules { follows_rules, is_division, lists_unmet, unmet_wishes }
+import ./rules { are_rising, follows_rules, is_division, lists_unmet, unmet_wishes }
 import ./search/fit { fit_minimums }
 import ./search/goals { Goals }
 import ./search/improve { improve }
@@ -28,7 +28,8 @@ pub type Wall = geometry.Wall
 pub data Layout {
   // One rectangle for each item, in the items' order.
   rects: List<Rect>,
-  // One wall for each pair of rectangles that touch, whether or not that was wished for.
+  // One wall for each pair of rectangles that touch, whether or not that was wished for. They're
+  // in order of a and then b.
   walls: List<Wall>,
   // The indexes of the wishes that aren't met, in order.
   unmet: List<Size>,
@@ -44,6 +45,7 @@ pub fn divide(
   claim if succeeds { follows_rules(frame, items, result.rects) }
   claim if succeeds { lists_walls(result.rects, result.walls) }
   claim if succeeds { lists_unmet(result.rects, wishes, result.unmet) }
+  claim if succeeds { are_in_order(result.walls) and are_rising(result.unmet) }
 
   check_options(options)
   check_request(frame, items, wishes)

@@ -267,3 +267,15 @@ test "minimums that only fit by breaking a pin get no layout" {
   items[1].pins = [:bottom]
   expect divide(frame, items, [], Options { effort: 0 }) fails :not_found
 }
+
+test "the walls and the unmet wishes are listed in order" {
+  wishes = [
+    Wish { a: 2, b: 0, length: 1 },
+    Wish { a: 1, b: 0, length: 90 },
+    Wish { a: 0, b: 1, length: 91 },
+  ]
+
+  layout = divide(square, in_a_row(3), wishes, Options { effort: 0 })
+  expect layout.walls.map(wall => (wall.a, wall.b)) == [(0, 1), (1, 2)]
+  expect layout.unmet == [0, 2]
+}

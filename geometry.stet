@@ -67,7 +67,7 @@ pub data Wall { a: Size, b: Size, segment: Segment }
 
 // Lists the wall of each pair of rectangles that touch, in order of a and then b.
 pub fn shared_walls(rects: [Rect]) -> List<Wall> {
-  claim lists_walls(rects, result)
+  claim lists_walls(rects, result) and are_in_order(result)
 
   var walls = List<Wall>()
   for a in 0..rects.size {
@@ -90,6 +90,15 @@ pub spec fn lists_walls(rects: [Rect], walls: [Wall]) -> Bool {
           or any wall in walls { wall.a == a and wall.b == b }
       }
     }
+}
+
+// The walls are in order of a and then b, so no pair is listed twice.
+pub spec fn are_in_order(walls: [Wall]) -> Bool {
+  every j in 0..walls.size {
+    every i in 0..j {
+      walls[i].a < walls[j].a or (walls[i].a == walls[j].a and walls[i].b < walls[j].b)
+    }
+  }
 }
 
 spec fn is_solid(rect: Rect) -> Bool { rect.left < rect.right and rect.top < rect.bottom }

@@ -139,7 +139,7 @@ proof fn corners_are_enough(frame: Frame, rects: [Rect], x: Int, y: Int) {
 // Returns the indexes of the wishes that the rectangles don't meet, in order.
 pub fn unmet_wishes(rects: [Rect], wishes: [Wish]) -> List<Size> {
   require every wish in wishes { 0 <= wish.a < rects.size and 0 <= wish.b < rects.size }
-  claim lists_unmet(rects, wishes, result)
+  claim lists_unmet(rects, wishes, result) and are_rising(result)
 
   var unmet = List<Size>()
   for index, wish in wishes {
@@ -154,6 +154,13 @@ pub spec fn lists_unmet(rects: [Rect], wishes: [Wish], unmet: [Size]) -> Bool {
     0 <= wish.a < rects.size
       and 0 <= wish.b < rects.size
       and unmet.has(index) == (contact(rects[wish.a], rects[wish.b]) < wish.length)
+  }
+}
+
+// The indexes are in order, and none is repeated.
+pub spec fn are_rising(indexes: [Size]) -> Bool {
+  every j in 0..indexes.size {
+    every i in 0..j { indexes[i] < indexes[j] }
   }
 }
 
