@@ -6,6 +6,7 @@ pub module
 import random
 import ./geometry { are_in_order, lists_walls, shared_walls }
 import ./problem { check_options, check_request }
+import ./refusals { are_good_options, calls_malformed, has_fault, is_well_formed }
 import ./request
 import ./rules { are_rising, follows_rules, is_division, lists_unmet, unmet_wishes }
 import ./search/fit { fit_minimums }
@@ -46,6 +47,17 @@ pub fn divide(
   claim if succeeds { lists_walls(result.rects, result.walls) }
   claim if succeeds { lists_unmet(result.rects, wishes, result.unmet) }
   claim if succeeds { are_in_order(result.walls) and are_rising(result.unmet) }
+
+  // It's called malformed exactly when it is, and the fault that's named is a real one.
+  claim (fails problem and calls_malformed(problem))
+    == not (is_well_formed(frame, items, wishes) and are_good_options(options))
+  claim if fails problem {
+    match problem {
+      :bad_options => not are_good_options(options)
+      :not_found => true
+      else => has_fault(frame, items, wishes, problem)
+    }
+  }
 
   check_options(options)
   check_request(frame, items, wishes)

@@ -279,3 +279,9 @@ test "the walls and the unmet wishes are listed in order" {
   expect layout.walls.map(wall => (wall.a, wall.b)) == [(0, 1), (1, 2)]
   expect layout.unmet == [0, 2]
 }
+
+test "bad options and bad requests are refused" {
+  expect divide(square, in_a_row(2), [], Options { area_weight: 0.0 }) fails :bad_options
+  expect divide(square, in_a_row(2), [], Options { shape_weight: 0.0 / 0.0 }) fails :bad_options
+  expect divide(square, in_a_row(2), [Wish { a: 0, b: 2, length: 1 }]) fails :bad_neighbors(0)
+}

@@ -1,6 +1,7 @@
 // The reasons that a request gets no layout, and the ones that can be seen without a search.
 
 import ./geometry { Rect, max_side }
+import ./refusals { are_good_options, calls_malformed, has_fault, is_well_formed }
 import ./request { Edge, Frame, Item, Options, Wish }
 import ./rules { are_apart, suits }
 
@@ -45,6 +46,8 @@ Problem is Shown {
 }
 
 pub fn check_options(options: Options) fails Problem {
+  claim if are_good_options(options) { succeeds } else { fails :bad_options }
+
   weights = [options.area_weight, options.sketch_weight, options.shape_weight]
   if not weights.all(weight => weight.is_finite() and weight >= 0.0) { fail :bad_options }
   if options.area_weight == 0.0 { fail :bad_options }
@@ -52,6 +55,8 @@ pub fn check_options(options: Options) fails Problem {
 
 // Fails if the request is malformed, or is plainly impossible.
 pub fn check_request(frame: Frame, items: [Item], wishes: [Wish]) fails Problem {
+  claim is_well_formed(frame, items, wishes) == not (fails problem and calls_malformed(problem))
+  claim if fails problem { has_fault(frame, items, wishes, problem) }
   claim if fails :pins_conflict(a, b) { a < b < items.size and must_overlap(items[a], items[b]) }
 
   if not (1 <= frame.width <= max_side and 1 <= frame.height <= max_side) { fail :bad_frame }
