@@ -6,7 +6,10 @@ pub module
 import random
 import ./geometry { are_in_order, lists_walls, shared_walls }
 import ./problem { check_options, check_request }
-import ./refusals { are_good_options, calls_malformed, has_fault, is_well_formed }
+import ./refusals {
+  are_good_options, calls_impossible, calls_malformed, faults_leave_no_layout, has_fault,
+  has_no_layout, is_well_formed,
+}
 import ./request
 import ./rules { are_rising, follows_rules, is_division, lists_unmet, unmet_wishes }
 import ./search/fit { fit_minimums }
@@ -59,6 +62,10 @@ pub fn divide(
     }
   }
 
+  // A request that has an answer is never called impossible.
+  claim if fails problem and calls_impossible(problem) { has_no_layout(frame, items) }
+
+  proof faults_leave_no_layout(frame, items, wishes)
   check_options(options)
   check_request(frame, items, wishes)
   rects = search(Goals.new(frame, items, wishes, options)) else fail :not_found

@@ -1,9 +1,11 @@
 // The reasons that a request gets no layout, and the ones that can be seen without a search.
 
-import ./geometry { Rect, max_side }
-import ./refusals { are_good_options, calls_malformed, has_fault, is_well_formed }
+import ./geometry { max_side }
+import ./refusals {
+  are_good_options, calls_impossible, calls_malformed, has_fault, is_well_formed, must_overlap,
+  need_of_area, need_of_edge,
+}
 import ./request { Edge, Frame, Item, Options, Wish }
-import ./rules { are_apart, suits }
 
 // The numbers are indexes into the caller's items or wishes.
 pub type Problem =
@@ -57,7 +59,6 @@ pub fn check_options(options: Options) fails Problem {
 pub fn check_request(frame: Frame, items: [Item], wishes: [Wish]) fails Problem {
   claim is_well_formed(frame, items, wishes) == not (fails problem and calls_malformed(problem))
   claim if fails problem { has_fault(frame, items, wishes, problem) }
-  claim if fails :pins_conflict(a, b) { a < b < items.size and must_overlap(items[a], items[b]) }
 
   if not (1 <= frame.width <= max_side and 1 <= frame.height <= max_side) { fail :bad_frame }
   if items.is_empty() { fail :no_items }
@@ -80,6 +81,10 @@ pub fn check_request(frame: Frame, items: [Item], wishes: [Wish]) fails Problem 
 }
 
 fn check_room(frame: Frame, items: [Item]) fails Problem {
+  claim if fails problem {
+    calls_impossible(problem) and has_fault(frame, items, [], problem)
+  }
+
   for index, item in items {
     if item.min_width > frame.width or item.min_height > frame.height {
       fail :item_too_large(index)
@@ -95,7 +100,11 @@ fn check_room(frame: Frame, items: [Item]) fails Problem {
   for edge in Edge.all {
     is_upright = edge is :left | :right
     var free_length = if is_upright { frame.height } else { frame.width }
-    for item in items {
+    for at, item in items {
+      invariant free_length
+        == (if is_upright { frame.height } else { frame.width })
+          - items[..at].sum(each => need_of_edge(each, edge))
+
       if not item.pins.has(edge) { continue }
       free_length -= if is_upright { item.least_height() } else { item.least_width() }
       if free_length < 0 { fail :edge_too_short(edge) }
@@ -113,16 +122,6 @@ fn find_conflict(items: [Item]) -> (Size, Size)? {
   }
 
   none
-}
-
-spec fn must_overlap(a: Item, b: Item) -> Bool {
-  every frame: Frame {
-    every rect_a: Rect {
-      every rect_b: Rect {
-        not (suits(frame, a, rect_a) and suits(frame, b, rect_b) and are_apart(rect_a, rect_b))
-      }
-    }
-  }
 }
 
 // Whether the pins allow a straight wall with one item on each side.

@@ -70,3 +70,16 @@ test "an item that's pinned to all four edges leaves no room for another" {
 }
 
 expect "{Problem.edge_too_short(:top)}" == "the top edge is too short for the items pinned to it"
+
+test "in the largest frame, minimums may take the last unit, but not one more" {
+  largest = Frame { width: max_side, height: max_side }
+  most = [sized(max_side, max_side - 1), sized(max_side - 1, 1), sized(1, 1)]
+  expect check_request(largest, most, []) succeeds
+  expect check_request(largest, most + [plain], []) fails :minimums_too_large
+
+  edge = each(Edge.all)
+  long = if edge is :left | :right { sized(1, max_side - 1) } else { sized(max_side - 1, 1) }
+  along: List<Item> = [Item { ..long, pins: [edge] }, pinned([edge])]
+  expect check_request(largest, along, []) succeeds
+  expect check_request(largest, along + [pinned([edge])], []) fails :edge_too_short(edge)
+}
