@@ -48,6 +48,7 @@ Problem is Shown {
 }
 
 pub fn check_options(options: Options) fails Problem {
+  claim never panics
   claim if are_good_options(options) { succeeds } else { fails :bad_options }
 
   weights = [options.area_weight, options.sketch_weight, options.shape_weight]
@@ -57,6 +58,7 @@ pub fn check_options(options: Options) fails Problem {
 
 // Fails if the request is malformed, or is plainly impossible.
 pub fn check_request(frame: Frame, items: [Item], wishes: [Wish]) fails Problem {
+  claim never panics
   claim is_well_formed(frame, items, wishes) == not (fails problem and calls_malformed(problem))
   claim if fails problem { has_fault(frame, items, wishes, problem) }
 
@@ -81,6 +83,7 @@ pub fn check_request(frame: Frame, items: [Item], wishes: [Wish]) fails Problem 
 }
 
 fn check_room(frame: Frame, items: [Item]) fails Problem {
+  require 1 <= frame.width <= max_side, 1 <= frame.height <= max_side
   claim if fails problem {
     calls_impossible(problem) and has_fault(frame, items, [], problem)
   }
@@ -93,6 +96,7 @@ fn check_room(frame: Frame, items: [Item]) fails Problem {
 
   var free_area = frame.width * frame.height
   for item in items {
+    prove item.least_width() <= max_side and item.least_height() <= max_side
     free_area -= item.least_width() * item.least_height()
     if free_area < 0 { fail :minimums_too_large }
   }

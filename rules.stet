@@ -47,7 +47,8 @@ spec fn is_covered(rects: [Rect], x: Int, y: Int) -> Bool {
 
 // Tests the rules, in a time that depends on the number of rectangles and not on the frame's size.
 pub fn is_division(frame: Frame, items: [Item], rects: [Rect]) -> Bool {
-  claim if result { follows_rules(frame, items, rects) }
+  // It never turns down a good layout either, which would make divide panic.
+  claim result == follows_rules(frame, items, rects)
 
   if rects.size != items.size { return false }
   for i, rect in rects {
@@ -76,7 +77,7 @@ fn is_suitable(frame: Frame, item: Item, rect: Rect) -> Bool {
 // If there's a gap, it has a top left corner, with a rectangle or the frame on its left and another
 // above it. So only the places where a right side meets a bottom side have to be looked at.
 fn fills(frame: Frame, rects: [Rect]) -> Bool {
-  claim if result { has_no_gap(frame, rects) }
+  claim result == has_no_gap(frame, rects)
 
   if not is_filled_at(frame, rects, 0, 0) { return false }
   if not rects.all(rect => fills_corners_of(frame, rects, rect)) { return false }
@@ -92,7 +93,7 @@ fn fills(frame: Frame, rects: [Rect]) -> Bool {
 }
 
 fn fills_corners_of(frame: Frame, rects: [Rect], rect: Rect) -> Bool {
-  claim if result { has_filled_corners(frame, rects, rect) }
+  claim result == has_filled_corners(frame, rects, rect)
 
   (rect.top > 0 or is_filled_at(frame, rects, rect.right, 0))
     and (rect.left > 0 or is_filled_at(frame, rects, 0, rect.bottom))
