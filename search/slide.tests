@@ -1,6 +1,6 @@
 import random
 import ../geometry { Rect, shared_length }
-import ../request { Frame, Item, Wish }
+import ../request { Frame, Item, Options, Wish }
 import ./moves { apply, random_move }
 import ./plan { steps_per_unit }
 import ./push { push_apart }
@@ -52,16 +52,22 @@ test "the areas come right however the walls meet" (seed: Int) {
 }
 
 // Settles a grid of four equal rooms, and returns how much wall two diagonal ones then share.
-fn diagonal_contact(length: Int) -> Int {
+fn diagonal_contact(length: Int, area_weight: F64 = 10.0) -> Int {
   positions = in_steps([0, 0, 100, 100, 50, 50, 50])
   plan = Plan.new([[0, 1, 4, 5], [4, 1, 2, 6], [0, 5, 4, 3], [4, 6, 2, 3]], positions)
   wishes = [Wish { a: 0, b: 3, length }]
-  rects =
-    settled(plan, Goals.new(Frame { width: 100, height: 100 }, List.filled(4, asking(1)), wishes))
+  frame = Frame { width: 100, height: 100 }
+  goals = Goals.new(frame, List.filled(4, asking(1)), wishes, Options { area_weight })
+  rects = settled(plan, goals)
   shared_length(rects[0], rects[3])
 }
 
 test "walls slide just far enough to meet a wish, unless the areas would suffer too much" {
   expect diagonal_contact(6) == 6
   expect diagonal_contact(40) == 0
+}
+
+test "area_weight decides how far walls slide for a wish" {
+  expect diagonal_contact(6, area_weight: 1000.0) == 0
+  expect diagonal_contact(40, area_weight: 0.1) == 40
 }

@@ -1,0 +1,52 @@
+// What each option does, as a caller sees it.
+import abut { Frame, Item, Layout, Options, Wish, divide }
+import ../bench/planted { Recipe, plant }
+
+const square = Frame { width: 90, height: 90 }
+
+fn in_a_row(count: Size) -> List<Item> { List.filled_by(count, x => Item { x, y: 0, area: 1 }) }
+
+test "the defaults are the ones in the README" {
+  expect Options {}
+    == Options { area_weight: 10.0, sketch_weight: 0.1, shape_weight: 0.03, effort: 4000, seed: 0 }
+  expect Wish { a: 0, b: 1, length: 1 }.weight == 1
+  expect Item { x: 0, y: 0, area: 1 }
+    == Item { x: 0, y: 0, area: 1, min_width: 1, min_height: 1, pins: [] }
+}
+
+test "each seed gives a search of its own" {
+  planted = plant(Recipe { count: 20, stray_percent: 300 }, 1)
+  var layouts = List<Layout>()
+  for seed in [0, 1, -1, 256, 1 << 32, Int.min_value(), Int.max_value()] {
+    layout = divide(planted.frame, planted.items, planted.wishes, Options { effort: 20, seed })
+    expect not layouts.has(layout)
+    layouts.push(layout)
+  }
+}
+
+test "a higher sketch_weight gives up a wish to stay with the sketch" {
+  wishes = [Wish { a: 0, b: 2, length: 20 }]
+  expect divide(square, in_a_row(3), wishes, Options { effort: 200 }).unmet == []
+  held = divide(square, in_a_row(3), wishes, Options { effort: 200, sketch_weight: 100.0 })
+  expect held.rects.map(rect => (rect.left, rect.right)) == [(0, 30), (30, 60), (60, 90)]
+}
+
+test "a higher shape_weight gives up the sketch to avoid slivers" {
+  slivers = divide(square, in_a_row(4), [], Options { effort: 200, shape_weight: 0.0 })
+  expect slivers.rects.all(rect => rect.height() == 90)
+  squares = divide(square, in_a_row(4), [], Options { effort: 200, shape_weight: 1.0 })
+  expect squares.rects.all(rect => rect.width() == 45 and rect.height() == 45)
+}
+
+test "more effort fits tighter minimums" {
+  // With no effort, the search gives up on these.
+  recipe = Recipe { count: 8, min_percent: 100, stray_percent: 1000, pin_percent: 0 }
+  planted = plant(recipe, each(8, 11))
+  expect divide(planted.frame, planted.items, [], Options { effort: 1000 }) succeeds
+}
+
+test "no effort still makes a fair attempt at the minimums" {
+  recipe = Recipe { count: 8, min_percent: 100, stray_percent: 1000, pin_percent: 0 }
+  planted = plant(recipe, each(0..4))
+  expect divide(planted.frame, planted.items, [], Options { effort: 0 }) succeeds
+}
