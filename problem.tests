@@ -71,6 +71,23 @@ test "an item that's pinned to all four edges leaves no room for another" {
 
 expect "{Problem.edge_too_short(:top)}" == "the top edge is too short for the items pinned to it"
 
+fn message(problem: Problem) -> Text { "{problem}" }
+
+test message {
+  :bad_frame           => "the frame's sides must be from 1 to 1,000,000,000"
+  :no_items            => "there are no items to fill the frame"
+  :bad_area(3)         => "item 3 must have an area of at least 1"
+  :bad_minimum(3)      => "item 3 has a negative minimum side"
+  :bad_neighbors(3)    => "wish 3 must name two different items"
+  :bad_length(3)       => "wish 3 must have a length of at least 1"
+  :bad_weight(3)       => "wish 3 must have a weight of at least 1"
+  :bad_options         => "the options' weights must be finite and not negative, and area_weight can't be 0"
+  :item_too_large(3)   => "item 3 has a minimum side that's longer than the frame's"
+  :minimums_too_large  => "the items' minimum sides need more area than the frame has"
+  :pins_conflict(3, 4) => "items 3 and 4 can't both touch the edges that they're pinned to"
+  :not_found           => "no layout was found that keeps every minimum side"
+}
+
 test "in the largest frame, minimums may take the last unit, but not one more" {
   largest = Frame { width: max_side, height: max_side }
   most = [sized(max_side, max_side - 1), sized(max_side - 1, 1), sized(1, 1)]
