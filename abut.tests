@@ -285,3 +285,22 @@ test "bad options and bad requests are refused" {
   expect divide(square, in_a_row(2), [], Options { shape_weight: 0.0 / 0.0 }) fails :bad_options
   expect divide(square, in_a_row(2), [Wish { a: 0, b: 2, length: 1 }]) fails :bad_neighbors(0)
 }
+
+test "any pins that are accepted for many items get a layout" (seed: Int) {
+  expect keeps_many_pins(seed)
+}
+
+// The first cuts leave one of these rooms with no height at all.
+expect keeps_many_pins(-663892850918755)
+
+fn keeps_many_pins(seed: Int) -> Bool {
+  var rng = random.new(seed), items = List<Item>()
+  frame = Frame { width: 60, height: 60 }
+  for _ in 0..30 {
+    pins = Edge.all.filter(_ => rng.chance(0.4))
+    items.push(Item { x: rng.below(9), y: rng.below(9), area: 1 + rng.below(9), pins })
+    check_request(frame, items, []) catch :pins_conflict(_, _) { _ = items.pop() }
+  }
+
+  obeys_spec(frame, items, divide(frame, items, [], Options { effort: 0 }).rects)
+}
