@@ -38,8 +38,22 @@ const settling_group = 12
 pub fn settle(edit plan: Plan, goals: Goals) {
   var slider = Slider.new(plan, goals)
   for _ in 0..max_sweeps {
-    if slider.sweep(edit plan, goals, settling_group) < 1e-9 * goals.options.area_weight { break }
+    gain = slider.sweep(edit plan, goals, settling_group)
+
+    // A room that has been squeezed to a speck grows back by a share of its size in each sweep. So
+    // at first it gains next to nothing, though there's much to gain.
+    if gain < 1e-9 * goals.options.area_weight * least_fullness(plan, goals) { break }
   }
+}
+
+// The smallest share of its desired area that any room has.
+fn least_fullness(plan: Plan, goals: Goals) -> F64 {
+  var least = 1.0
+  for index, room in goals.rooms {
+    least = min(least, F64(plan.extent(index, :x)) * F64(plan.extent(index, :y)) / room.area)
+  }
+
+  least
 }
 
 // Slides each wall once, keeps the changes, and returns how much the cost fell.

@@ -30,7 +30,11 @@ test "a room at its minimum is carried along" {
   expect settled_row([asking(450), asking(100, 200), asking(450)], 700, 900) == [400, 200, 400]
 }
 
-test "the areas come right however the walls meet" (seed: Int) {
+test "the areas come right however the walls meet" (seed: Int) { expect_true_areas(seed) }
+
+test "a room that's squeezed to a speck grows back" { expect_true_areas(90914938502978) }
+
+fn expect_true_areas(seed: Int) {
   var rng = random.new(seed)
   items = List.filled_by(12, i => Item { x: i % 4, y: i / 4, area: 1 << rng.below(8) })
   goals = Goals.new(Frame { width: 1_000_000, height: 1_000_000 }, items)
