@@ -2,7 +2,7 @@
 
 ## Open questions about the spec
 - **Which gives way when wishes and areas disagree?** The spec has neighbors "given" and areas "approached", so wishes come first, though not at any price. The caller can change the balance.
-- **What if the minimum sides can't all be kept?** The call fails, and never returns a layout that breaks one. Deciding whether a packing exists is NP-hard, so a very tight request that has an answer may fail too.
+- **What if the minimum sides can't all be kept?** The call fails, and never returns a layout that breaks one. Deciding whether a packing exists is NP-hard, so a request that has an answer may fail too, if it's tight as a whole or in some of its rows and columns.
 
 ## Rules that must always hold
 1. My rectangles cover the frame exactly: no gap, no overlap, and nothing outside it.

@@ -68,10 +68,12 @@ A `Layout` has `rects`, one for each item in order; `walls`, with a `segment` fo
 Otherwise `divide` fails with a `Problem`, which prints as a sentence:
 - The request is malformed: `bad_frame`, `no_items`, `bad_area`, `bad_minimum`, `bad_neighbors`, `bad_length`, `bad_weight` or `bad_options`.
 - No layout exists: `item_too_large`, `minimums_too_large`, `edge_too_short` or `pins_conflict`.
-- `not_found`: the search couldn't fit the minimum sides, though a layout may exist. In trials of up to 200 items, that didn't happen while the minimums took up 80% of the frame, did now and then at 90%, and was usual when they filled it. More effort or another seed may help.
+- `not_found`: the search couldn't fit the minimum sides and the pins together, though a layout may exist. More effort or another seed may help. If there are pins, it searches twice before it gives up.
+
+In trials at the default effort, `not_found` was rare for up to eight items that had a layout, even with no room to spare. For ten or more, it came now and then when the minimums took up 90% of the frame, and was usual from 15 items when they filled it. A small share is no guarantee, since one row or column can be tight by itself: with many such, about one request in a hundred failed at 100 items and 70%.
 
 ## How it works, and how well
-It cuts the sketch in two again and again, and rearranges the result if the minimum sides don't fit. Simulated annealing then changes how walls meet, by turning junctions, swapping items and moving them elsewhere, and slides the walls after each change. It reaches pinwheels as well as straight cuts. The search is in search/. It finds a good layout, and not always the best.
+It cuts the sketch in two again and again, and rearranges the result if the minimum sides don't fit, letting go of the pins along the way if it has to. Simulated annealing then changes how walls meet, by turning junctions, swapping items and moving them elsewhere, and slides the walls after each change. It reaches pinwheels as well as straight cuts. The search is in search/. It finds a good layout, and not always the best.
 
 bench/main.stet times it on requests that are known to have a perfect answer. With the default options, on one core:
 
@@ -85,11 +87,24 @@ bench/main.stet times it on requests that are known to have a perfect answer. Wi
 | 2,500 | 6,142 of 6,415 | 5.2% | 54 s |
 
 ## What's proved, checked and tested
-**Checked on every call.** Each item has one rectangle, with its minimum sides, on the edges that it's pinned to. The rectangles stay inside the frame, don't overlap and leave no gap. The search isn't proved, but it's proved that `divide` returns only what passes this check, and that what passes follows these rules. A failed check would be a bug, and panics.
+The claims are at the top of `divide` in abut.stet, and their terms are defined in rules.stet, geometry.stet and refusals.stet.
 
-**Proved.**
+**Checked on every call.** Each item has one rectangle, with its minimum sides, on the edges that it's pinned to. The rectangles stay inside the frame, don't overlap and leave no gap. The search isn't proved, but it's proved that `divide` returns only what passes this check, and that the check passes exactly the layouts that follow these rules. A failed check would be a bug, and panics.
+
+**Proved,** for every request.
 - A wish is in `unmet` exactly when its rectangles share less wall than its length.
 - Every wall in `walls` is just the line that its two rectangles have in common, and no pair that shares a wall is left out.
-- Two items that are refused for conflicting pins would overlap in any frame.
+- Both lists are in order, and have no repeats.
+- A request that has a layout is never refused with `item_too_large`, `minimums_too_large`, `edge_too_short` or `pins_conflict`.
+- A request is refused as malformed exactly when it or its options are.
+- Every refusal but `not_found` names a fault that the request really has, in the item, wish or edge that it names.
+- Checking a request and its options never panics, whatever numbers they hold.
 
-**Only tested.** That a layout is found at all, and that the other refusals are right: small requests are compared with an exhaustive search. That the lists are in order and have no repeats. How many wishes are met, how close the areas come, and how well the sketch is followed.
+**Where the proofs stop.** Nothing in search/ is proved. The claims are about calls that return a layout or a problem, and they'd still hold if the search always gave up.
+
+**Only tested.**
+- That a layout is found. Requests of up to four items in a frame of up to 5 by 5 are compared with an exhaustive search. test/tight.stet asks for every division of an uneven 4 by 4 grid into up to six pieces, with no room to spare, with and without pins. Larger requests are only sampled.
+- That the search ends without a panic, even on extreme numbers.
+- That a plainly impossible request gets its own refusal, and not `not_found`, and the wording of each.
+- How many wishes are met, how close the areas come, and how well the sketch is followed.
+- What each option does, and that the same request and seed give the same layout.
