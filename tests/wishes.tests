@@ -1,0 +1,34 @@
+// Requests whose wishes can all be met, with true areas, where something stands in the way.
+import abut { Frame, Item, Options, Wish, divide }
+
+const frame = Frame { width: 1400, height: 1000 }
+
+fn doors(pairs: [(Int, Int)]) -> List<Wish> { pairs.map(((a, b)) => Wish { a, b, length: 90 }) }
+
+test "pins in all four corners don't cost a wish" {
+  items = [
+    Item { x: 160, y: 150, area: 96, pins: [:left, :top] },
+    Item { x: 645, y: 150, area: 195, pins: [:top] },
+    Item { x: 1185, y: 290, area: 249, pins: [:top, :right] },
+    Item { x: 485, y: 440, area: 272, pins: [:left] },
+    Item { x: 160, y: 790, area: 134, pins: [:left, :bottom] },
+    Item { x: 860, y: 790, area: 454, pins: [:right, :bottom] },
+  ]
+
+  wishes = doors([(0, 1), (1, 2), (0, 3), (1, 3), (2, 3), (3, 4), (2, 5), (3, 5), (4, 5)])
+  expect divide(frame, items, wishes, Options { seed: each(0..5) }).unmet == []
+}
+
+test "minimum sides that leave room to spare don't cost a wish" {
+  items = [
+    Item { x: 160, y: 290, area: 186, min_width: 256, min_height: 464 },
+    Item { x: 425, y: 290, area: 122, min_width: 168, min_height: 464 },
+    Item { x: 750, y: 150, area: 132, min_width: 352, min_height: 240 },
+    Item { x: 1185, y: 500, area: 430, min_width: 344, min_height: 800 },
+    Item { x: 750, y: 440, area: 123, min_width: 352, min_height: 224 },
+    Item { x: 485, y: 790, area: 407, min_width: 776, min_height: 336 },
+  ]
+
+  wishes = doors([(0, 1), (1, 2), (2, 3), (1, 4), (2, 4), (3, 4), (0, 5), (1, 5), (3, 5), (4, 5)])
+  expect divide(frame, items, wishes, Options { seed: each(0..5) }).unmet == []
+}
