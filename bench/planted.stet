@@ -60,7 +60,7 @@ pub fn Planted.mean_area_error(self, rects: [Rect]) -> F64 {
   total / F64(rects.size)
 }
 
-fn lies_on(frame: Frame, piece: Rect, edge: Edge) -> Bool {
+pub fn lies_on(frame: Frame, piece: Rect, edge: Edge) -> Bool {
   match edge {
     :left => piece.left == 0
     :top => piece.top == 0
