@@ -30,14 +30,12 @@ test "a room at its minimum is carried along" {
   expect settled_row([asking(450), asking(100, 200), asking(450)], 700, 900) == [400, 200, 400]
 }
 
-test "the areas come right however the walls meet" (seed: Int) { expect_true_areas(seed) }
+const vast = Frame { width: 1_000_000, height: 1_000_000 }
 
-test "a room that's squeezed to a speck grows back" { expect_true_areas(90914938502978) }
-
-fn expect_true_areas(seed: Int) {
+test "the areas come right however the walls meet" (seed: Int) {
   var rng = random.new(seed)
   items = List.filled_by(12, i => Item { x: i % 4, y: i / 4, area: 1 << rng.below(8) })
-  goals = Goals.new(Frame { width: 1_000_000, height: 1_000_000 }, items)
+  goals = Goals.new(vast, items)
   rooms: List<Size> = List.filled_by(12, room => room)
   var plan = first_plan(goals)
   for _ in 0..40 {
@@ -49,8 +47,37 @@ fn expect_true_areas(seed: Int) {
     plan.undo()
   }
 
+  expect_true_areas(plan, items)
+}
+
+test "a room that's squeezed to a speck grows back" {
+  sides: List<[Size; 4]> = [
+    [5, 12, 14, 8],
+    [0, 9, 13, 7],
+    [0, 7, 14, 12],
+    [0, 1, 2, 6],
+    [5, 8, 13, 11],
+    [0, 11, 10, 3],
+    [10, 11, 13, 3],
+    [14, 7, 13, 8],
+    [4, 6, 2, 3],
+    [0, 6, 4, 9],
+    [13, 9, 4, 3],
+    [0, 12, 5, 11],
+  ]
+
+  positions = [
+    0, 0, 1024000000, 1024000000, 512000000, 30114576, 696318566, 696320614, 696322662, 696319590,
+    30113552, 696323686, 696321638, 30117648, 30115600,
+  ]
+
+  items = [64, 2, 64, 128, 8, 2, 8, 8, 4, 32, 16, 64].map(area => asking(area))
+  expect_true_areas(Plan.new(sides, positions), items)
+}
+
+fn expect_true_areas(take plan: Plan, items: [Item]) {
   total = F64(items.sum(item => item.area))
-  for index, rect in settled(plan, goals) {
+  for index, rect in settled(plan, Goals.new(vast, items)) {
     expect (F64(rect.area()) / 1e12 * total / F64(items[index].area) - 1.0).abs() < 0.005
   }
 }
