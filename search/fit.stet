@@ -20,7 +20,7 @@ data Overrun {
 const round_temperatures = [0.05, 0.2, 0.5, 1.0, 2.0, 2.0, 2.0, 2.0]
 
 // A caller who lowers the effort wants a rougher layout, and not a refusal.
-const least_tries = 200
+const least_tries = 500
 
 // Returns false if it gives up. Otherwise every room has its minimum sides and its pins.
 pub fn fit_minimums(edit plan: Plan, goals: Goals, edit rng: Rng) -> Bool {

@@ -13,9 +13,11 @@ fn main() -> u8 {
   for pieces in divisions {
     for is_pinned in [true, false] {
       items = pieces.map(piece => item_for(piece, is_pinned))
-      _ = divide(frame, items, [], Options { effort: 0 }) catch problem {
-        Log.line("{problem}: {items}")
-        lost += 1
+      for seed in 0..12 {
+        _ = divide(frame, items, [], Options { effort: 0, seed }) catch problem {
+          Log.line("{problem}, with seed {seed}: {items}")
+          lost += 1
+        }
       }
     }
   }
