@@ -19,6 +19,14 @@ pub type Move =
   // A room closes up, and opens again in one side of a host. If the host is the neighbor that took
   // over its space, this turns the wall between them.
   | relocate(room: Size, host: Size, side: Edge)
+  // Two rooms face each other across a wall. The walls below them, or to their right, join up and
+  // cut that wall in two. No room leaves an edge of the frame, so pins never rule this out.
+  //
+  //   A | B
+  //   --|          A | B
+  //     |--   =>   -------
+  //   C | D        C   | D
+  | cross(room: Size, other: Size)
 
 // Returns false if the move can't be made here, or breaks a pin. The caller then has to undo it.
 pub fn apply(edit plan: Plan, goals: Goals, move: Move, edit rng: Rng) -> Bool {
@@ -30,6 +38,7 @@ pub fn rearrange(edit plan: Plan, goals: Goals, move: Move, edit rng: Rng) -> Bo
   match move {
     :swap(room, other) => swap_rooms(edit plan, room, other)
     :stretch(room, toward, corner) => stretch(edit plan, room, toward, corner)
+    :cross(room, other) => cross(edit plan, room, other)
     :relocate(room, host, side) => {
       share = goals.rooms[room].area / (goals.rooms[room].area + goals.rooms[host].area)
       if room == host { return false }
@@ -53,9 +62,10 @@ pub fn keeps_pins(plan: Plan, goals: Goals) -> Bool {
 pub fn random_move(room: Size, other: Size, edit rng: Rng) -> Move {
   edge = random_edge(edit rng)
   across = axis_of(edge).other
-  match rng.below(4) {
+  match rng.below(5) {
     0 => :swap(room, other)
     1 => :relocate(room, other, edge)
+    2 => :cross(room, other)
     else => :stretch(room, edge, if rng.chance(0.5) { across.low } else { across.high })
   }
 }
@@ -88,6 +98,39 @@ fn stretch(edit plan: Plan, room: Size, toward: Edge, corner: Edge) -> Bool {
   plan.attach(room, toward, plan.wall(neighbor, toward))
   plan.attach(neighbor, corner, plan.wall(room, corner.opposite))
   true
+}
+
+fn cross(edit plan: Plan, room: Size, other: Size) -> Bool {
+  toward = Edge.all.first_where(edge => plan.wall(room, edge) == plan.wall(other, edge.opposite))
+    else return false
+
+  near = rooms_after(plan, room, toward)
+  far = rooms_after(plan, other, toward.opposite)
+  if near.is_empty() or far.is_empty() { return false }
+
+  along = axis_of(toward).other
+  (joined, spare) = (plan.wall(room, along.high), plan.wall(other, along.high))
+  for edge in [along.low, along.high] {
+    while plan.rooms_on(spare, edge) is [each, ..] { plan.attach(each, edge, joined) }
+  }
+
+  plan.move_wall(spare, plan.side(room, toward))
+  for each in near { plan.attach(each, toward, spare) }
+  for each in far { plan.attach(each, toward.opposite, spare) }
+  true
+}
+
+// The rooms that follow this one along one of its walls, downward or to the right.
+fn rooms_after(plan: Plan, room: Size, edge: Edge) -> List<Size> {
+  along = axis_of(edge).other
+  beside = plan.rooms_on(plan.wall(room, edge), edge)
+  var rooms = List<Size>(), end = plan.wall(room, along.high)
+  while beside.first_where(each => plan.wall(each, along.low) == end) is some(next) {
+    rooms.push(next)
+    end = plan.wall(next, along.high)
+  }
+
+  rooms
 }
 
 // Gives a room's space to the neighbors across a wall that it has to itself, and returns that wall,

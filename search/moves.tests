@@ -34,6 +34,29 @@ test "a room that relocates into the neighbor that took its space turns their wa
   expect plan.rects() == [rect(2, 0, 4, 6), rect(4, 0, 8, 6), rect(0, 0, 2, 6)]
 }
 
+// Rooms 0 and 1 are above 2 and 3, and the wall between left and right runs from top to bottom.
+fn four_rooms() -> Plan {
+  positions = [0, 0, 8, 6, 4, 2, 5].map(units => units * steps_per_unit)
+  Plan.new([[0, 1, 4, 5], [4, 1, 2, 6], [0, 5, 4, 3], [4, 6, 2, 3]], positions)
+}
+
+test "a cross joins two walls, and cuts the one between them into halves that slide apart" {
+  var plan = four_rooms(), rng = random.new(0)
+  expect apply(edit plan, goals_for(4), :cross(0, 1), edit rng)
+  plan.move_wall(plan.wall(2, :right), 6 * steps_per_unit)
+  expect plan.rects() == [rect(0, 0, 4, 2), rect(4, 0, 8, 2), rect(0, 2, 6, 6), rect(6, 2, 8, 6)]
+
+  expect apply(edit plan, goals_for(4), :cross(2, 0), edit rng)
+  plan.move_wall(plan.wall(1, :bottom), 5 * steps_per_unit)
+  expect plan.rects() == [rect(0, 0, 6, 2), rect(6, 0, 8, 5), rect(0, 2, 6, 6), rect(6, 5, 8, 6)]
+}
+
+test "a cross needs two rooms that face each other, and a room after each" {
+  var plan = four_rooms(), rng = random.new(0)
+  move: Move = each(:cross(0, 0), :cross(0, 2), :cross(0, 3), :cross(2, 1), :cross(2, 3))
+  expect not apply(edit plan, goals_for(4), move, edit rng)
+}
+
 test "any moves leave a division with its pins and minimums, and can be undone" (seed: Int) {
   var rng = random.new(seed)
   frame = Frame { width: 14, height: 12 }
