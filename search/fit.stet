@@ -3,7 +3,7 @@
 import random { Rng }
 import ../request { Edge }
 import ./goals { Goals }
-import ./moves { allowed_rise, keeps_pins, random_edge, random_move, rearrange }
+import ./moves { allowed_rise, apply, keeps_pins, random_edge, random_move }
 import ./plan { Axis, Plan, frame_wall }
 import ./push { push_apart }
 
@@ -26,7 +26,7 @@ const least_tries = 500
 pub fn fit_minimums(edit plan: Plan, goals: Goals, edit rng: Rng) -> Bool {
   if not remove_overrun(edit plan, goals, edit rng, may_unpin: false) {
     // Holding the pins is the faster way, but every path to a plan that fits may go through one
-    // that breaks a pin, as when rooms are pinned to all four corners.
+    // that breaks a pin.
     if goals.rooms.all(room => room.pins.is_empty()) { return false }
     if not remove_overrun(edit plan, goals, edit rng, may_unpin: true) { return false }
   }
@@ -48,7 +48,7 @@ fn remove_overrun(edit plan: Plan, goals: Goals, edit rng: Rng, may_unpin: Bool)
       room = if rng.chance(0.2) { rng.below(plan.room_count()) } else { crowded }
       neighbor = rng.choice(plan.rooms_beyond(room, random_edge(edit rng))) else room
       other = if rng.chance(0.5) { neighbor } else { rng.below(plan.room_count()) }
-      is_made = rearrange(edit plan, goals, random_move(room, other, edit rng), edit rng)
+      is_made = apply(edit plan, goals, random_move(room, other, edit rng), edit rng)
       if not (is_made and (may_unpin or keeps_pins(plan, goals))) {
         plan.undo()
         continue

@@ -1,10 +1,10 @@
-// Improves a plan by simulated annealing. Each try makes one move, slides the walls near it, and
+// Improves a plan by simulated annealing. Each try makes a move, slides the walls near it, and
 // keeps or undoes the result. No try that's kept breaks a pin or a minimum side.
 
 import random { Rng }
 import ../request { Edge }
 import ./goals { Goals }
-import ./moves { Move, allowed_rise, apply, random_edge, random_move }
+import ./moves { Move, allowed_rise, apply, keeps_pins, random_edge, random_move }
 import ./plan { Plan, is_frame }
 import ./push { push_apart }
 import ./score { Score }
@@ -20,6 +20,9 @@ const high_heat = 1.0
 
 // A move disturbs several rooms, so it takes a few times one room's cost to get out of a rut.
 const room_heat = 8.0
+
+// A try whose first move breaks a pin or a minimum side proposes up to this many in all.
+const max_moves = 8
 
 // A try slides the walls of the rooms that it touched, up to this many times.
 const max_passes = 4
@@ -92,8 +95,7 @@ fn Search.review(edit self, goals: Goals) -> F64 {
 }
 
 fn Search.try_move(edit self, goals: Goals, temperature: F64) {
-  move = @propose(goals)
-  if @make(goals, move) and @recovers(goals, allowed_rise(temperature, edit @rng)) {
+  if @make(goals) and @recovers(goals, allowed_rise(temperature, edit @rng)) {
     @plan.keep()
     @score.keep()
   } else {
@@ -101,9 +103,8 @@ fn Search.try_move(edit self, goals: Goals, temperature: F64) {
   }
 }
 
-// Picks a room, and a move that involves its neighbors or takes it toward one that it wishes for.
-fn Search.propose(edit self, goals: Goals) -> Move {
-  room = @rng.below(goals.rooms.size)
+// Picks a move that involves this room's neighbors, or takes it toward one that it wishes for.
+fn Search.propose(edit self, goals: Goals, room: Size) -> Move {
   var near = room
   if @rng.choice(goals.rooms[room].links) is some(index)
       and @rng.chance(if @score.is_met(index) { 0.3 } else { 0.6 }) {
@@ -116,15 +117,32 @@ fn Search.propose(edit self, goals: Goals) -> Move {
   random_move(room, other, edit @rng)
 }
 
-// Returns false if the move can't be made, or can't keep the pins and the minimum sides.
-fn Search.make(edit self, goals: Goals, move: Move) -> Bool {
-  if not apply(edit @plan, goals, move, edit @rng) { return false }
+// Makes a move, and returns false if it can't keep the pins and the minimum sides. Every way to a
+// better plan may go through one that breaks them, so it first tries to mend that by moving more of
+// the rooms that it touched.
+fn Search.make(edit self, goals: Goals) -> Bool {
   @touched.clear()
-  for change in @plan.changes {
-    if change is :attached(room, _, _) { @touched.push_unique(room) }
+  for _ in 0..max_moves {
+    room = @rng.choice(@touched) else @rng.below(goals.rooms.size)
+    move = @propose(goals, room)
+    if not apply(edit @plan, goals, move, edit @rng) {
+      if @touched.is_empty() { return false }
+      continue
+    }
+
+    for change in @plan.changes {
+      if change is :attached(each, _, _) { @touched.push_unique(each) }
+    }
+
+    unpushed = @plan.changes.size
+    if keeps_pins(@plan, goals) and push_apart(edit @plan, goals, @touched, edit @rng) {
+      return true
+    }
+
+    @plan.undo(leave: unpushed)
   }
 
-  push_apart(edit @plan, goals, @touched, edit @rng)
+  false
 }
 
 // Slides the walls around a move, and says whether that brings its cost within what's allowed.

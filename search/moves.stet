@@ -28,13 +28,9 @@ pub type Move =
   //   C | D        C   | D
   | cross(room: Size, other: Size)
 
-// Returns false if the move can't be made here, or breaks a pin. The caller then has to undo it.
+// Returns false if the move can't be made here, and then changes nothing. A move may take a room
+// away from an edge that it's pinned to.
 pub fn apply(edit plan: Plan, goals: Goals, move: Move, edit rng: Rng) -> Bool {
-  rearrange(edit plan, goals, move, edit rng) and keeps_pins(plan, goals)
-}
-
-// Like apply, but the move may take a room away from an edge that it's pinned to.
-pub fn rearrange(edit plan: Plan, goals: Goals, move: Move, edit rng: Rng) -> Bool {
   match move {
     :swap(room, other) => swap_rooms(edit plan, room, other)
     :stretch(room, toward, corner) => stretch(edit plan, room, toward, corner)

@@ -78,7 +78,9 @@ test "any moves leave a division with its pins and minimums, and can be undone" 
   for _ in 0..200 {
     before = plan.rects()
     move = random_move(rng.below(9), rng.below(9), edit rng)
-    if apply(edit plan, goals, move, edit rng) and push_apart(edit plan, goals, rooms, edit rng) {
+    is_made = apply(edit plan, goals, move, edit rng)
+    expect is_made or plan.changes.is_empty()
+    if is_made and keeps_pins(plan, goals) and push_apart(edit plan, goals, rooms, edit rng) {
       expect obeys_spec(frame, items, plan.rects())
       plan.keep()
       made += 1

@@ -111,8 +111,9 @@ pub fn Plan.move_wall(edit self, wall: Size, position: Int) {
 
 pub fn Plan.keep(edit self) { @changes.clear() }
 
-pub fn Plan.undo(edit self) {
-  while @changes.pop() is some(change) {
+// Undoes the changes, latest first, until only `leave` of them remain.
+pub fn Plan.undo(edit self, leave: Size = 0) {
+  while @changes.size > leave and @changes.pop() is some(change) {
     match change {
       :attached(room, edge, old_wall) => @set_wall(room, edge, old_wall)
       :moved(wall, old_position) => @lines[wall].position = old_position

@@ -32,3 +32,17 @@ test "minimum sides that leave room to spare don't cost a wish" {
   wishes = doors([(0, 1), (1, 2), (2, 3), (1, 4), (2, 4), (3, 4), (0, 5), (1, 5), (3, 5), (4, 5)])
   expect divide(frame, items, wishes, Options { seed: each(0..5) }).unmet == []
 }
+
+test "a wish is met even if the way to it goes through plans that don't fit" {
+  items = [
+    Item { x: 160, y: 345, area: 221, min_width: 256, min_height: 552 },
+    Item { x: 425, y: 345, area: 145, min_width: 168, min_height: 552 },
+    Item { x: 965, y: 150, area: 261, min_width: 696, min_height: 240 },
+    Item { x: 750, y: 495, area: 172, min_width: 352, min_height: 312 },
+    Item { x: 1185, y: 495, area: 168, min_width: 344, min_height: 312 },
+    Item { x: 700, y: 845, area: 434, min_width: 1120, min_height: 248 },
+  ]
+
+  wishes = doors([(0, 1), (0, 5), (1, 2), (1, 3), (1, 5), (2, 3), (2, 4), (3, 4), (3, 5), (4, 5)])
+  expect divide(frame, items, wishes, Options { seed: each(0..5) }).unmet == []
+}
