@@ -175,6 +175,18 @@ test "the areas come close on a coarse grid" {
   expect usual_error(recipe, with_wishes: true) < 0.035
 }
 
+test "an exact sketch on a coarse grid gets its exact areas" {
+  items = [
+    Item { x: 1, y: 5, area: 30 },
+    Item { x: 7, y: 1, area: 27 },
+    Item { x: 5, y: 6, area: 35 },
+    Item { x: 10, y: 6, area: 28 },
+  ]
+
+  layout = divide(Frame { width: 12, height: 10 }, items, [], Options { seed: each(0..5) })
+  expect layout.rects.map(each => each.area()) == [30, 27, 35, 28]
+}
+
 test "the areas come close when the minimums leave little room" {
   expect usual_error(Recipe { count: 12, min_percent: 85 }, with_wishes: false) < 0.035
 }
