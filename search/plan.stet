@@ -105,6 +105,9 @@ pub fn Plan.attach(edit self, room: Size, edge: Edge, wall: Size) {
 }
 
 pub fn Plan.move_wall(edit self, wall: Size, position: Int) {
+  // Otherwise the plan would be scored on areas that rounding then takes away.
+  require position % @stride == 0
+
   @changes.push(:moved(wall, @position(wall)))
   @lines[wall].position = position
 }
