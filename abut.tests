@@ -172,7 +172,7 @@ fn usual_error(recipe: Recipe, with_wishes: Bool) -> F64 {
 
 test "the areas come close on a coarse grid" {
   recipe = Recipe { count: 8, frame: Frame { width: 13, height: 9 } }
-  expect usual_error(recipe, with_wishes: true) < 0.035
+  expect usual_error(recipe, with_wishes: true) < 0.01
 }
 
 test "an exact sketch on a coarse grid gets its exact areas" {
@@ -188,7 +188,7 @@ test "an exact sketch on a coarse grid gets its exact areas" {
 }
 
 test "the areas come close when the minimums leave little room" {
-  expect usual_error(Recipe { count: 12, min_percent: 85 }, with_wishes: false) < 0.035
+  expect usual_error(Recipe { count: 12, min_percent: 85 }, with_wishes: false) < 0.015
 }
 
 test "a small request gets a layout exactly when trying everything finds one" (seed: Int) {

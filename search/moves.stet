@@ -149,8 +149,7 @@ fn close_room(edit plan: Plan, room: Size, edit rng: Rng) -> Size? {
 
 // Uses a spare wall to give a closed room a share of its host.
 fn open_room(edit plan: Plan, room: Size, wall: Size, host: Size, side: Edge, share: F64) {
-  depth =
-    (F64(plan.extent(host, axis_of(side))) * share).to_int() else panic("a share is at most 1")
+  depth = plan.snap(F64(plan.extent(host, axis_of(side))) * share)
   plan.move_wall(wall, plan.side(host, side) - sign_of(side) * depth)
   for edge in Edge.all {
     plan.attach(room, edge, if edge == side.opposite { wall } else { plan.wall(host, edge) })
