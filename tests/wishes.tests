@@ -1,5 +1,6 @@
 // Requests whose wishes can all be met, with true areas, where something stands in the way.
 import abut { Frame, Item, Options, Wish, divide }
+import ../bench/planted { Recipe, plant }
 
 const frame = Frame { width: 1400, height: 1000 }
 
@@ -45,4 +46,14 @@ test "a wish is met even if the way to it goes through plans that don't fit" {
 
   wishes = doors([(0, 1), (0, 5), (1, 2), (1, 3), (1, 5), (2, 3), (2, 4), (3, 4), (3, 5), (4, 5)])
   expect divide(frame, items, wishes, Options { seed: each(0..5) }).unmet == []
+}
+
+test "light wishes are met when most of the others are heavy" {
+  var request = plant(Recipe { count: 20 }, 0)
+  for index, edit wish in request.wishes {
+    wish.weight = if index % 3 == 0 { 1 } else { 100 }
+  }
+
+  options = Options { seed: each(0..3) }
+  expect divide(request.frame, request.items, request.wishes, options).unmet == []
 }
