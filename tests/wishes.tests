@@ -1,5 +1,6 @@
 // Requests whose wishes can all be met, with true areas, where something stands in the way.
 import abut { Frame, Item, Options, Wish, divide }
+import random
 import ../bench/planted { Recipe, plant }
 
 const frame = Frame { width: 1400, height: 1000 }
@@ -56,4 +57,18 @@ test "light wishes are met when most of the others are heavy" {
 
   options = Options { seed: each(0..3) }
   expect divide(request.frame, request.items, request.wishes, options).unmet == []
+}
+
+test "wishes that can all be met nearly all are, whatever their weights" {
+  set_time_limit(120s)
+  weights = each([1, 100, 100], [1, 1, 100], [1, 1_000_000, 1_000_000], [1, 30, 1000])
+  var asked = 0, unmet = 0
+  for seed in 0..12 {
+    var request = plant(Recipe { count: 14 }, seed), rng = random.new(seed)
+    for edit wish in request.wishes { wish.weight = weights[rng.below(weights.size)] }
+    asked += request.wishes.size
+    unmet += divide(request.frame, request.items, request.wishes).unmet.size
+  }
+
+  expect unmet <= asked / 100
 }
