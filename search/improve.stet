@@ -18,6 +18,11 @@ const rounds_per_cycle = 10
 const mild_heat = 0.4
 const high_heat = 1.0
 
+// Heat that suits the usual wish would drown out one that's much lighter. So in the first few
+// cycles, a light wish starts out worth as much as the usual one, and sinks back as they cool. The
+// rest go by the true weights, or light wishes could crowd out heavy ones.
+const lifted_cycles = 2
+
 // A move disturbs several rooms, so it takes a few times one room's cost to get out of a rut.
 const room_heat = 8.0
 
@@ -64,9 +69,10 @@ fn Search.anneal(edit self, goals: Goals, cycles: Int, usual_cost: F64) {
   tries = (goals.options.effort * goals.rooms.size).ceil_div(all_rounds)
   for cycle in 0..cycles {
     hottest = usual_cost * if cycle % 2 == 0 { mild_heat } else { high_heat }
+    lift = if cycle < lifted_cycles { usual_worth(goals) } else { 0.0 }
     for rounds_left in reverse 0..rounds_per_cycle {
       warmth = F64(rounds_left) / F64(rounds_per_cycle - 1)
-      _ = @score.reset(@plan, goals, attraction: warmth)
+      _ = @score.reset(@plan, goals, attraction: warmth, least_worth: lift * warmth)
       for _ in 0..tries { @try_move(goals, hottest * warmth.pow(1.5)) }
       cost = @review(goals)
       if cost < best_cost { (best, best_cost) = (copy @plan, cost) }
@@ -82,8 +88,11 @@ fn Search.anneal(edit self, goals: Goals, cycles: Int, usual_cost: F64) {
 // that one very heavy wish or one hopeless room doesn't drown out the rest.
 fn Search.usual_cost(self, goals: Goals) -> F64 {
   for_rooms = goals.options.sketch_weight + room_heat * median(@score.room_costs())
-  if goals.links.is_empty() { return for_rooms }
-  max(for_rooms, median(goals.links.map(link => link.worth)))
+  max(for_rooms, usual_worth(goals))
+}
+
+fn usual_worth(goals: Goals) -> F64 {
+  if goals.links.is_empty() { 0.0 } else { median(goals.links.map(link => link.worth)) }
 }
 
 fn median(values: [F64]) -> F64 { values.sorted()[values.size / 2] }

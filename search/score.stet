@@ -13,6 +13,8 @@ pub type Score {
   // How much more a wish costs if its rooms are far apart, as a share of its worth. This leads the
   // search toward a wish that no single move could meet.
   attraction: F64 = 0.0,
+  // A wish that's worth less than this costs as much as if it were worth this.
+  least_worth: F64 = 0.0,
   rooms: Costs,
   links: Costs,
 }
@@ -27,8 +29,15 @@ pub fn Score.new(first: Plan, goals: Goals) -> Score {
 }
 
 // Works out every cost again, and returns their total.
-pub fn Score.reset(edit self, plan: Plan, goals: Goals, attraction: F64) -> F64 {
+pub fn Score.reset(
+  edit self,
+  plan: Plan,
+  goals: Goals,
+  attraction: F64,
+  least_worth: F64 = 0.0,
+) -> F64 {
   @attraction = attraction
+  @least_worth = least_worth
   for room in 0..goals.rooms.size { @rooms.kept[room] = @room_cost(plan, goals, room) }
   for index, link in goals.links { @links.kept[index] = @link_cost(plan, link) }
   @rooms.kept.sum() + @links.kept.sum()
@@ -95,7 +104,7 @@ fn Score.link_cost(self, plan: Plan, link: Link) -> F64 {
   // Two rooms can't overlap on both axes, so this is 0 only if they share enough wall.
   distance = F64(-min(across, down) + max(link.length - max(across, down), 0))
   if distance == 0.0 { return 0.0 }
-  link.worth * (1.0 + @attraction * distance / (distance + @usual_side))
+  max(link.worth, @least_worth) * (1.0 + @attraction * distance / (distance + @usual_side))
 }
 
 fn center(plan: Plan, room: Size) -> [F64; 2] {
