@@ -1,5 +1,6 @@
 // Requests whose areas can only come right if many walls slide together.
 import abut { Frame, Item, Options, Wish, divide }
+import random
 
 fn hall(x: Int) -> Item { Item { x, y: 0, area: 1000, pins: [:top, :bottom] } }
 
@@ -11,4 +12,14 @@ test "two halls are equal, with a long row of stalls at their minimum between th
   layout = divide(Frame { width: 2500, height: 100 }, items, wishes)
   expect (layout.rects[0].width(), layout.rects[31].width()) == (500, 500)
   expect layout.unmet == []
+}
+
+test "sliding alone evens out two halls, however many stalls are between them" (seed: Int) {
+  var rng = random.new(seed)
+  widths = List.filled_by(rng.below(60), _ => 20 + rng.below(60))
+  stalls = widths.map(width => stall(1 + rng.below(9), width))
+  items = stalls + [hall(0), hall(10 + rng.below(90))]
+  frame = Frame { width: 1000 + widths.sum(), height: 1 + rng.below(100) }
+  layout = divide(frame, items, [], Options { effort: 0 })
+  expect layout.rects.map(rect => rect.width()) == widths + [500, 500]
 }
