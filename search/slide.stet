@@ -34,11 +34,15 @@ pub fn Slider.new(plan: Plan, goals: Goals) -> Slider {
 const max_sweeps = 300
 const settling_group = 12
 
+// In a large plan, carrying the blocks takes many times as long as a sweep.
+const max_carries = 8
+
 // Slides every wall until there's little left to gain.
 pub fn settle(edit plan: Plan, goals: Goals) {
   var slider = Slider.new(plan, goals)
-  for _ in 0..max_sweeps {
-    gain = slider.sweep(edit plan, goals, settling_group)
+  for count in 0..max_sweeps {
+    var gain = slider.sweep(edit plan, goals, settling_group)
+    if count < max_carries { gain += slider.carry_blocks(edit plan, goals) }
 
     // A room that has been squeezed to a speck grows back by a share of its size in each sweep. So
     // at first it gains next to nothing, though there's much to gain.
@@ -72,23 +76,51 @@ pub fn Slider.sweep(edit self, edit plan: Plan, goals: Goals, max_group: Size) -
 // A wall alone gets stuck against a room at its minimum, and only creeps beside a thin one. So the
 // wall that held it back joins it and they slide together, and so on, up to max_group walls.
 pub fn Slider.slide(edit self, edit plan: Plan, goals: Goals, wall: Size, max_group: Size) -> F64 {
-  axis = plan.axis_of_wall(wall)
   var gain = 0.0, next = wall
   while @group.size < max_group and not is_frame(next) {
-    @group.push(next)
-    @is_moving[next] = true
-    outcome = @shift_group(edit plan, goals, axis)
+    outcome = @join_and_shift(edit plan, goals, next)
     gain += outcome.gain
     next = outcome.held_by
   }
 
-  while @group.pop() is some(member) { @is_moving[member] = false }
+  @disband()
   gain
 }
 
-data Outcome { gain: F64, held_by: Size }
+// Slides each wall together with all those that block it, however many they are, since a row of
+// rooms at their minimums can only move as a whole. Keeps the changes, and returns their gain.
+fn Slider.carry_blocks(edit self, edit plan: Plan, goals: Goals) -> F64 {
+  var gain = 0.0, is_carried = List.filled(plan.wall_count(), false)
+  for wall in Edge.all.size..plan.wall_count() {
+    if is_carried[wall] { continue }
+    var next = wall
+    while not is_frame(next) {
+      outcome = @join_and_shift(edit plan, goals, next)
+      gain += outcome.gain
+      if not outcome.is_blocked { break }
+      next = outcome.held_by
+    }
 
-fn Slider.shift_group(edit self, edit plan: Plan, goals: Goals, axis: Axis) -> Outcome {
+    for member in @group { is_carried[member] = true }
+    @disband()
+    plan.keep()
+  }
+
+  gain
+}
+
+fn Slider.disband(edit self) {
+  while @group.pop() is some(member) { @is_moving[member] = false }
+}
+
+// A group is blocked if a minimum side or a wish kept it from where the areas would put it.
+data Outcome { gain: F64, held_by: Size, is_blocked: Bool }
+
+// Adds a wall to the group, and then shifts them all to the best place.
+fn Slider.join_and_shift(edit self, edit plan: Plan, goals: Goals, joining: Size) -> Outcome {
+  @group.push(joining)
+  @is_moving[joining] = true
+  axis = plan.axis_of_wall(joining)
   pull = @measure_pull(plan, goals, axis)
   @find_ranges(plan, goals, axis, pull.allowed)
   ideal = plan.snap(-pull.slope / pull.curvature)
@@ -104,7 +136,7 @@ fn Slider.shift_group(edit self, edit plan: Plan, goals: Goals, axis: Axis) -> O
       Limit { shift: ideal, wall: pull.stiffest }
     }
 
-    if index > 0 and choice.shift == ideal { continue }
+    if index > 0 and (choice.shift == ideal or choice.shift == best.shift) { continue }
     shift = F64(choice.shift)
     gain = @ranges.sum(each => each.worth * F64(Int(each.has(choice.shift)) - Int(each.has(0))))
       - goals.options.area_weight * shift * (2.0 * pull.slope + pull.curvature * shift)
@@ -112,9 +144,10 @@ fn Slider.shift_group(edit self, edit plan: Plan, goals: Goals, axis: Axis) -> O
     if gain > best_gain { (best, best_gain) = (choice, gain) }
   }
 
-  if best_gain <= 0.0 { return Outcome { gain: 0.0, held_by: best.wall } }
+  is_blocked = best.shift != ideal
+  if best_gain <= 0.0 { return Outcome { gain: 0.0, held_by: best.wall, is_blocked } }
   for wall in @group { plan.move_wall(wall, plan.position(wall) + best.shift) }
-  Outcome { gain: best_gain, held_by: best.wall }
+  Outcome { gain: best_gain, held_by: best.wall, is_blocked }
 }
 
 // What the rooms make of a shift. The sum of their squared relative errors in area changes by
