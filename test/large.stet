@@ -11,5 +11,5 @@ fn main() -> u8 {
   Console.print(
     "{unmet.to_fixed(3)} of the wishes are unmet, and the areas are off by {error.to_fixed(3)}"
   )
-  if unmet < 0.05 and error < 0.08 { 0 } else { 1 }
+  if unmet < 0.015 and error < 0.03 { 0 } else { 1 }
 }

@@ -39,14 +39,20 @@ test "a higher shape_weight gives up the sketch to avoid slivers" {
 }
 
 test "more effort fits tighter minimums" {
-  // With no effort, the search gives up on these.
   recipe = Recipe { count: 8, min_percent: 100, stray_percent: 1000, pin_percent: 0 }
-  planted = plant(recipe, each(8, 11))
+  planted = plant(recipe, each(99, 188))
+  expect divide(planted.frame, planted.items, [], Options { effort: 0 }) fails :not_found
   expect divide(planted.frame, planted.items, [], Options { effort: 1000 }) succeeds
 }
 
 test "no effort still makes a fair attempt at the minimums" {
   recipe = Recipe { count: 8, min_percent: 100, stray_percent: 1000, pin_percent: 0 }
-  planted = plant(recipe, each(0..4))
+  planted = plant(recipe, each(0..12))
+  expect divide(planted.frame, planted.items, [], Options { effort: 0 }) succeeds
+}
+
+test "the fitting lets go of the pins on its way, if holding them fails" {
+  recipe = Recipe { count: 8, min_percent: 100, stray_percent: 1000, pin_percent: 50 }
+  planted = plant(recipe, each(55, 106))
   expect divide(planted.frame, planted.items, [], Options { effort: 0 }) succeeds
 }
