@@ -91,3 +91,14 @@ test "the README's example gives what it shows" {
     == [(286, 350, 343, 250), (343, 350, 0, 250), (800, 250, 0, 0), (171, 350, 629, 250)]
   expect layout.walls.size == 5 and layout.unmet == []
 }
+
+test "an item that spans the frame gets what that needs, and the others share the rest" {
+  items = [
+    Item { x: 0, y: 0, area: 600 },
+    Item { x: 1, y: 0, area: 1, min_width: 700, pins: [:top, :bottom] },
+    Item { x: 2, y: 0, area: 400 },
+  ]
+
+  layout = divide(Frame { width: 1000, height: 100 }, items)
+  expect layout.rects.map(each => each.area()) == [18_000, 70_000, 12_000]
+}
