@@ -102,3 +102,15 @@ test "an item that spans the frame gets what that needs, and the others share th
   layout = divide(Frame { width: 1000, height: 100 }, items)
   expect layout.rects.map(each => each.area()) == [18_000, 70_000, 12_000]
 }
+
+test "a minimum side that the pins already imply changes nothing" (seed: Int, extra: u8) {
+  var request = plant(Recipe { count: 2 + extra % 5, min_percent: 60, pin_percent: 100 }, seed)
+  for index, edit item in request.items { item.area = 1 << (2 * index) }
+  before = quickly(request)
+  for edit item in request.items {
+    if item.pins.has(:left) and item.pins.has(:right) { item.min_width = request.frame.width }
+    if item.pins.has(:top) and item.pins.has(:bottom) { item.min_height = request.frame.height }
+  }
+
+  expect quickly(request) == before
+}
