@@ -26,9 +26,10 @@ pub fn Goals.new(
   areas = target_areas(frame, items)
   var rooms = List.filled_by(items.size, index => {
     item = items[index]
+    (width, height) = least_sides(frame, item)
     Room {
       area: areas[index] * F64(steps_per_unit * steps_per_unit),
-      least: [item.least_width() * steps_per_unit, item.least_height() * steps_per_unit],
+      least: [width * steps_per_unit, height * steps_per_unit],
       pins: Edge.all.filter(edge => item.pins.has(edge)),
       sketched: [item.x, item.y],
     }
@@ -63,14 +64,27 @@ pub fn Goals.is_pinned(self, room: Size, edge: Edge) -> Bool { @rooms[room].pins
 // what they need, and the others share the rest.
 fn target_areas(frame: Frame, items: [Item]) -> List<F64> {
   var free = frame.width * frame.height, asked = items.sum(item => i128(item.area))
-  for item in items.sorted_by(item => F64(item.area) / F64(least_area(item))) {
-    if F64(item.area) * F64(free) >= F64(least_area(item)) * F64(asked) { break }
-    free -= least_area(item)
+  for item in items.sorted_by(item => F64(item.area) / F64(least_area(frame, item))) {
+    if F64(item.area) * F64(free) >= F64(least_area(frame, item)) * F64(asked) { break }
+    free -= least_area(frame, item)
     asked -= item.area
   }
 
   scale = if asked == 0 { 0.0 } else { F64(free) / F64(asked) }
-  items.map(item => max(F64(item.area) * scale, F64(least_area(item))))
+  items.map(item => max(F64(item.area) * scale, F64(least_area(frame, item))))
 }
 
-fn least_area(item: Item) -> Int { item.least_width() * item.least_height() }
+fn least_area(frame: Frame, item: Item) -> Int {
+  (width, height) = least_sides(frame, item)
+  width * height
+}
+
+// An item that's pinned to opposite edges has to span the frame.
+fn least_sides(frame: Frame, item: Item) -> (Int, Int) {
+  is_full_width = item.pins.has(:left) and item.pins.has(:right)
+  is_full_height = item.pins.has(:top) and item.pins.has(:bottom)
+  (
+    if is_full_width { frame.width } else { item.least_width() },
+    if is_full_height { frame.height } else { item.least_height() },
+  )
+}

@@ -23,3 +23,22 @@ test "sliding alone evens out two halls, however many stalls are between them" (
   layout = divide(frame, items, [], Options { effort: 0 })
   expect layout.rects.map(rect => rect.width()) == widths + [500, 500]
 }
+
+test "two halls are equal, with a long row of stalls along a corridor between them" {
+  var items = List.filled_by(102, x => Item {
+    x,
+    y: 0,
+    area: 1,
+    min_width: 50,
+    min_height: 60 + x % 40,
+    pins: [:top],
+  })
+
+  for x in [0, 101] {
+    items[x] = Item { x, y: 0, area: 1_000_000, min_height: 100, pins: [:top] }
+  }
+
+  items.push(Item { x: 0, y: 9, area: 1, min_height: 100, pins: [:left, :bottom, :right] })
+  layout = divide(Frame { width: 6000, height: 200 }, items, [], Options { effort: 0 })
+  expect (layout.rects[0].width(), layout.rects[101].width()) == (500, 500)
+}
