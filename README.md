@@ -58,7 +58,7 @@ Minimum sides and pins are never traded away. The rest is a balance, in which an
 |-|-|-|
 | `area_weight` | 10 | An item costs this times the square of its relative error in area. Raise it for truer areas, or lower it to meet more wishes. If your weights span a wide range, the heavy wishes will bend the areas a long way unless you raise it |
 | `sketch_weight` | 0.1 | How strongly items are held to their places in the sketch |
-| `shape_weight` | 0.03 | How strongly slivers are avoided |
+| `shape_weight` | 0.03 | How strongly slivers are avoided. A wish may be given up for that, unless it's 0 |
 | `effort` | 4000 | The moves to try for each item. The time grows in step with it |
 | `seed` | 0 | Another seed gives another search. The same request and seed give the same layout |
 
@@ -70,21 +70,21 @@ Otherwise `divide` fails with a `Problem`, which prints as a sentence:
 - No layout exists: `item_too_large`, `minimums_too_large`, `edge_too_short` or `pins_conflict`.
 - `not_found`: the search couldn't fit the minimum sides and the pins together, though a layout may exist. More effort or another seed may help. If there are pins, it searches twice before it gives up.
 
-In trials at the default effort, `not_found` was rare for up to eight items that had a layout, even with no room to spare. For ten or more, it came now and then when the minimums took up 90% of the frame, and was usual from 15 items when they filled it. A small share is no guarantee, since one row or column can be tight by itself: with many such, about one request in a hundred failed at 100 items and 70%.
+In trials at the default effort, `not_found` was rare for up to eight items that had a layout, even with no room to spare. For ten to thirty, it came up to four times in a hundred when the minimums took up 90% of the frame. When they filled it, it came one time in five for 12 items and was usual from 15, even with an exact sketch. A small share is no guarantee, since one row or column can be tight by itself.
 
 ## How it works, and how well
-It cuts the sketch in two again and again, and rearranges the result if the minimum sides don't fit, letting go of the pins along the way if it has to. Simulated annealing then changes how walls meet, by turning junctions, swapping items and moving them elsewhere, and slides the walls after each change. It reaches pinwheels as well as straight cuts. The search is in search/. It finds a good layout, and not always the best.
+It cuts the sketch in two again and again, and rearranges the result if the minimum sides don't fit, letting go of the pins along the way if it has to. Simulated annealing then changes how walls meet, by turning junctions and crossings, swapping items and moving them elsewhere, and slides the walls after each change. If a change breaks a pin or a minimum side, a few more may follow to mend it. It reaches pinwheels as well as straight cuts. The search is in search/. It finds a good layout, and not always the best.
 
 bench/main.stet times it on requests that are known to have a perfect answer. With the default options, on one core:
 
 | Items | Wishes met | Mean error in area | Time |
 |-:|-:|-:|-:|
 | 10 | 19 of 19 | 0.0% | 0.04 s |
-| 30 | 61 of 61 | 0.3% | 0.2 s |
-| 100 | 227 of 228 | 3.5% | 1 s |
-| 300 | 720 of 733 | 4.2% | 4 s |
-| 1,000 | 2,456 of 2,553 | 5.1% | 18 s |
-| 2,500 | 6,142 of 6,415 | 5.2% | 54 s |
+| 30 | 61 of 61 | 0.0% | 0.2 s |
+| 100 | 228 of 228 | 0.9% | 1 s |
+| 300 | 731 of 733 | 1.6% | 4 s |
+| 1,000 | 2,540 of 2,553 | 2.3% | 14 s |
+| 2,500 | 6,370 of 6,415 | 2.3% | 48 s |
 
 ## What's proved, checked and tested
 The claims are at the top of `divide` in abut.stet, and their terms are defined in rules.stet, geometry.stet and refusals.stet.
@@ -103,8 +103,8 @@ The claims are at the top of `divide` in abut.stet, and their terms are defined 
 **Where the proofs stop.** Nothing in search/ is proved. The claims are about calls that return a layout or a problem, and they'd still hold if the search always gave up.
 
 **Only tested.**
-- That a layout is found. Requests of up to four items in a frame of up to 5 by 5 are compared with an exhaustive search. test/tight.stet asks for every division of an uneven 4 by 4 grid into up to six pieces, with no room to spare, with and without pins. Larger requests are only sampled.
+- That a layout is found. Requests of up to four items in a frame of up to 5 by 5 are compared with an exhaustive search. test/tight.stet asks for every division of an uneven 4 by 4 grid into up to six pieces, with no room to spare, with and without pins, and with twelve seeds. Larger requests are only sampled.
 - That the search ends without a panic, even on extreme numbers.
 - That a plainly impossible request gets its own refusal, and not `not_found`, and the wording of each.
-- How many wishes are met, how close the areas come, and how well the sketch is followed.
+- How many wishes are met, how close the areas come, and how well the sketch is followed. The claims would allow a layout that met no wish and ignored the areas, as long as `unmet` said so. test/traps.stet wishes for every wall of those same divisions, with loose and tight minimums, and some effort up to 64,000 has to meet them all.
 - What each option does, and that the same request and seed give the same layout.
