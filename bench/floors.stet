@@ -1,5 +1,6 @@
 // Makes floors of straight corridors with rows of rooms along them, and judges their layouts.
 
+import random { Rng }
 import ../geometry { Rect, shared_walls }
 import ../request { Frame, Item, Wish }
 
@@ -90,4 +91,122 @@ pub fn Floor.strays(self, rects: [Rect]) -> Int {
   }
 
   count
+}
+
+// Whether the sketch might as well have been drawn from these rectangles, at some origin and scale.
+// With only a few rooms to a row, two floors can have the same rough sketch.
+pub fn Floor.could_be(self, rects: [Rect]) -> Bool {
+  narrowest = max(least(rects.map(rect => rect.width())), least(rects.map(rect => rect.height())))
+  for scale in 250..4000 {
+    // These are in two-thousandths of a unit.
+    errors = List.filled_by(rects.size, i => [
+      2 * scale * @items[i].x - 1000 * (rects[i].left + rects[i].right),
+      2 * scale * @items[i].y - 1000 * (rects[i].top + rects[i].bottom),
+    ])
+
+    spread = max(spread_of(errors.map(error => error[0])), spread_of(errors.map(error => error[1])))
+    if spread / 2 <= 2000 * (narrowest / 5 + 2) { return true }
+  }
+
+  false
+}
+
+fn least(values: [Int]) -> Int { values.min() else panic("a floor has items") }
+
+fn spread_of(values: [Int]) -> Int { -least(values.map(value => -value)) - least(values) }
+
+// Each room's door; about half of the doors; the doors and half of the other walls; or nothing.
+pub type Wishing = doors | some_doors | more_than_doors | nothing
+
+pub data Recipe {
+  max_rooms: Size = 200,
+  wishing: Wishing = :doors,
+  // No room is narrower than this, and one is no wider. Rows are 240 to 800 deep.
+  narrowest: Int,
+}
+
+// Draws a floor, and a sketch of it whose points are off by up to a fifth of the narrowest room.
+pub fn draw(recipe: Recipe, seed: Int) -> Floor {
+  var rng = random.new(seed)
+  var floor = Floor(draw_strips(recipe, edit rng))
+  floor.wishes = draw_wishes(floor, recipe.wishing, edit rng)
+  limit = recipe.narrowest / 5
+  (is_exact, is_extreme) = (rng.chance(0.2), rng.chance(0.5))
+  for edit item in floor.items {
+    if is_exact { break }
+    item.x += draw_error(limit, is_extreme, edit rng)
+    item.y += draw_error(limit, is_extreme, edit rng)
+  }
+
+  floor.shuffle(edit rng)
+  if rng.chance(0.5) { floor.turn() }
+  floor
+}
+
+fn draw_error(limit: Int, is_extreme: Bool, edit rng: Rng) -> Int {
+  if not is_extreme { return rng.between(-limit, limit) }
+  if rng.chance(0.5) { -limit } else { limit }
+}
+
+fn draw_strips(recipe: Recipe, edit rng: Rng) -> List<Strip> {
+  // Small floors and short rows are the hardest to tell from other layouts, so they're favored.
+  rooms = rng.between(2, rng.between(2, recipe.max_rooms))
+  wings = rng.between(1, min(max(rooms / 4, 1), if rng.chance(0.8) { 4 } else { 50 }))
+  per_row = max(rooms / (2 * wings), 2)
+  widest = recipe.narrowest * rng.between(1, 4)
+  var first = List.filled_by(per_row, _ => rng.between(recipe.narrowest, widest))
+  first[rng.below(per_row)] = recipe.narrowest
+
+  var strips = List<Strip>()
+  for _ in 0..wings {
+    (has_upper, has_lower) =
+      [(true, true), (true, true), (true, false), (false, true)][rng.below(4)]
+    if has_upper { strips.push(draw_row(first, strips, edit rng)) }
+    strips.push(corridor(first.sum(), rng.between(150, 400)))
+    if has_lower { strips.push(draw_row(first, strips, edit rng)) }
+  }
+
+  strips
+}
+
+// The first row has the given widths. The others have them in any order, and some run together.
+fn draw_row(first: [Int], before: [Strip], edit rng: Rng) -> Strip {
+  var widths = copy first
+  if before.any(strip => not strip.is_corridor) {
+    rng.shuffle(edit widths)
+    for _ in 0..rng.below(widths.size / 2 + 1) {
+      joined = widths.swap_remove(rng.below(widths.size))
+      widths[rng.below(widths.size)] += joined
+    }
+  }
+
+  Strip { depth: rng.between(240, 800), widths }
+}
+
+fn draw_wishes(floor: Floor, wishing: Wishing, edit rng: Rng) -> List<Wish> {
+  var wishes: List<Wish> = match wishing {
+    :doors | :more_than_doors => floor.wishes
+    :some_doors => floor.wishes.filter(_ => rng.chance(0.5))
+    :nothing => []
+  }
+
+  for wall in shared_walls(floor.answer) {
+    if wishing != :more_than_doors or rng.chance(0.5) { continue }
+    wishes.push(Wish { a: wall.b, b: wall.a, length: wall.segment.length() })
+  }
+
+  for edit wish in wishes { wish.weight = rng.between(1, 3) }
+  wishes
+}
+
+// Numbers the items in any order.
+fn Floor.shuffle(edit self, edit rng: Rng) {
+  var order = List.filled_by(@items.size, index => index)
+  rng.shuffle(edit order)
+  @items = order.map(index => @items[index])
+  @answer = order.map(index => @answer[index])
+  for edit wish in @wishes {
+    wish.a = order.find(wish.a) else panic("the order has every item")
+    wish.b = order.find(wish.b) else panic("the order has every item")
+  }
 }

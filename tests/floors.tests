@@ -1,6 +1,6 @@
 // Floors of corridors with rows of rooms along them, which should come back as they were sketched.
 import abut { Frame, Item, Options, Rect, Wish, divide }
-import ../bench/floors { Floor, Strip, corridor, row }
+import ../bench/floors { Floor, Recipe, Strip, corridor, draw, row }
 
 fn expect_as_sketched(floor: Floor) {
   layout = divide(floor.frame, floor.items, floor.wishes, Options { seed: each(0..8) })
@@ -59,4 +59,15 @@ test "a hall in a square frame has a wall with each of its 160 stalls" {
     wishes: List.filled_by(160, i => Wish { a: 0, b: i + 1, length: 10 }),
     answer: [Rect { left: 0, top: 4000, right: 10_000, bottom: 6000 }] + stands,
   })
+}
+
+fn expect_followed(floor: Floor) {
+  layout = divide(floor.frame, floor.items, floor.wishes)
+  expect layout.unmet == []
+  expect floor.wrong_areas(layout.rects) == 0
+  expect floor.strays(layout.rects) == 0 or floor.could_be(layout.rects)
+}
+
+test "on any floor, every room gets its door and keeps its place" {
+  expect_followed(draw(Recipe { narrowest: each(240, 300) }, each(0..40)))
 }
