@@ -13,6 +13,7 @@ import ./refusals {
 import ./request
 import ./rules { are_rising, follows_rules, is_division, lists_unmet, unmet_wishes }
 import ./search/fit { fit_minimums }
+import ./search/floor { find_floor }
 import ./search/goals { Goals }
 import ./search/improve { improve }
 import ./search/score { Score }
@@ -74,6 +75,7 @@ pub fn divide(
 }
 
 fn search(goals: Goals) -> List<Rect>? {
+  if find_floor(goals) is some(floor) and floor.is_final(goals.options) { return floor.rects }
   var plan = first_plan(goals), rng = random.new(goals.options.seed)
   score = Score.new(plan, goals)
   if not fit_minimums(edit plan, goals, edit rng) { return none }

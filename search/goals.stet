@@ -60,6 +60,14 @@ pub fn Goals.least(self, room: Size, axis: Axis) -> Int { @rooms[room].least[Int
 
 pub fn Goals.is_pinned(self, room: Size, edge: Edge) -> Bool { @rooms[room].pins.has(edge) }
 
+pub fn Goals.area_of(self, rooms: [Size]) -> F64 { rooms.sum(room => @rooms[room].area) }
+
+// Where a room is in the sketch. It's measured from the first room, so that a distant origin
+// doesn't cost any precision.
+pub fn Goals.place(self, room: Size, axis: Axis) -> F64 {
+  F64(i128(@rooms[room].sketched[Int(axis)]) - @rooms[0].sketched[Int(axis)])
+}
+
 // Scales the areas to fill the frame. An item whose minimum sides need more than its share gets
 // what they need, and the others share the rest.
 fn target_areas(frame: Frame, items: [Item]) -> List<F64> {

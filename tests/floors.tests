@@ -1,6 +1,7 @@
 // Floors of corridors with rows of rooms along them, which should come back as they were sketched.
 import abut { Frame, Item, Options, Rect, Wish, divide }
 import ../bench/floors { Floor, Recipe, Strip, corridor, draw, row }
+import ../model { obeys_spec }
 
 fn expect_as_sketched(floor: Floor) {
   layout = divide(floor.frame, floor.items, floor.wishes, Options { seed: each(0..8) })
@@ -70,4 +71,56 @@ fn expect_followed(floor: Floor) {
 
 test "on any floor, every room gets its door and keeps its place" {
   expect_followed(draw(Recipe { narrowest: each(240, 300) }, each(0..40)))
+}
+
+test "a floor is found whatever the sketch's origin and scale" {
+  var floor = mixed_widths(4)
+  (origin, scale) = each((-77, 3), (Int.min_value(), 1), (0, 1 << 40))
+  for edit item in floor.items {
+    (item.x, item.y) = (origin + scale * item.x, origin + scale * item.y)
+  }
+
+  expect divide(floor.frame, floor.items, floor.wishes).rects == floor.answer
+}
+
+test "deep, narrow offices stay in their row, unless shape counts for more than by default" {
+  var floor = Floor([row([240], 6, depth: 3000), corridor(1440)])
+  floor.wishes = each(floor.wishes, [])
+  expect divide(floor.frame, floor.items, floor.wishes).rects == floor.answer
+  options = each(Options { shape_weight: 0.3 }, Options { sketch_weight: 0.0 })
+  expect floor.strays(divide(floor.frame, floor.items, floor.wishes, options).rects) > 0
+}
+
+test "a floor that keeps its pins is followed" {
+  var floor = offices(40)
+  floor.items[0].pins = [:left, :right]
+  floor.items[40].pins = [:right, :bottom]
+  expect divide(floor.frame, floor.items, floor.wishes).rects == floor.answer
+}
+
+test "a pin or a minimum side overrides a floor's sketch" {
+  var floor = offices(6)
+  office = floor.items[2]
+  floor.items[2] = each(
+    Item { ..office, pins: [each(:left, :right, :bottom)] },
+    Item { ..office, min_width: 301 },
+    Item { ..office, min_height: 501 },
+  )
+
+  rects = divide(floor.frame, floor.items, floor.wishes, Options { effort: 20 }).rects
+  expect obeys_spec(floor.frame, floor.items, rects)
+}
+
+test "a wish that a floor's sketch doesn't meet is still sought" {
+  var floor = offices(6)
+  floor.wishes.push(Wish { a: 1, b: 3, length: 90 })
+  expect divide(floor.frame, floor.items, floor.wishes).unmet == []
+}
+
+test "a floor whose areas are spoiled by rounding gives way to a layout with true ones" {
+  // The sketched corridor would be 1.5 deep.
+  items = [Item { x: 2, y: 2, area: 5 }, Item { x: 6, y: 2, area: 5 }, Item { x: 4, y: 6, area: 6 }]
+
+  rects = divide(Frame { width: 8, height: 4 }, items).rects
+  expect rects.map(rect => rect.area()) == [10, 10, 12]
 }

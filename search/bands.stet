@@ -1,0 +1,58 @@
+// A division of the frame into bands that run its whole length. A band of one room can be a
+// corridor, and any other is a row. The areas decide where every wall goes.
+
+import ../geometry { Rect }
+import ./goals { Goals }
+import ./plan { Axis, steps_per_unit }
+
+pub data Bands {
+  along: Axis,
+  // The bands in order across the frame, each with its rooms in order along it. None is empty.
+  rooms: List<List<Size>>,
+}
+
+pub fn Bands.rects(self, goals: Goals) -> List<Rect> {
+  var rects = List.filled(goals.rooms.size, Rect { left: 0, top: 0, right: 0, bottom: 0 })
+  areas = @rooms.map(band => goals.area_of(band))
+  total = areas.sum()
+  var above = 0.0, near = 0
+  for index, band in @rooms {
+    above += areas[index]
+    far = unit_at(goals, @along.other, above / total)
+    var before = 0.0, start = 0
+    for room in band {
+      before += goals.rooms[room].area
+      end = unit_at(goals, @along, before / areas[index])
+      rects[room] = match @along {
+        :x => Rect { left: start, top: near, right: end, bottom: far }
+        :y => Rect { left: near, top: start, right: far, bottom: end }
+      }
+
+      start = end
+    }
+
+    near = far
+  }
+
+  rects
+}
+
+// The whole unit that's nearest to this share of the way across the frame.
+fn unit_at(goals: Goals, axis: Axis, share: F64) -> Int {
+  extent = goals.extents[Int(axis)] / steps_per_unit
+  (share * F64(extent) + 0.5).to_int(0, extent) else panic("a share is from 0 to 1")
+}
+
+pub fn Bands.row_count(self) -> Size { @rooms.count(band => band.size > 1) }
+
+pub fn Bands.rows_without_corridor(self) -> Int {
+  var count = 0
+  for index in 0..@rooms.size {
+    nearby = @rooms[max(index - 1, 0)..min(index + 2, @rooms.size)]
+    if nearby.all(band => band.size > 1) { count += 1 }
+  }
+
+  count
+}
+
+pub fn Bands.is_floor(self) -> Bool { @row_count() > 0 and @rows_without_corridor() == 0 }
