@@ -56,3 +56,43 @@ pub fn Bands.rows_without_corridor(self) -> Int {
 }
 
 pub fn Bands.is_floor(self) -> Bool { @row_count() > 0 and @rows_without_corridor() == 0 }
+
+// The ways to put one room in a nearby band: as a band of its own, among that band's rooms, or in
+// exchange for the one of them that's sketched nearest.
+pub fn Bands.changes_for(self, goals: Goals, room: Size) -> List<Bands> {
+  home = @rooms.find_where(band => band.has(room)) else panic("every room is in a band")
+  var without = copy self, changes = List<Bands>()
+  without.rooms[home].retain(each => each != room)
+  for index in max(home - reach, 0)..=min(home + reach, @rooms.size) {
+    var alone = copy without
+    alone.rooms.insert(index, [room])
+    changes.push(alone)
+    if index == home or index == @rooms.size { continue }
+
+    var joined = copy without
+    joined.add(goals, index, room)
+    changes.push(joined)
+
+    place = goals.place(room, @along)
+    other = @rooms[index].min_by(each => (goals.place(each, @along) - place).abs())
+      else panic("no band is empty")
+    joined.rooms[index].retain(each => each != other)
+    joined.add(goals, home, other)
+    changes.push(joined)
+  }
+
+  for edit change in changes { change.rooms.retain(band => not band.is_empty()) }
+  changes
+}
+
+// Far enough to get past a corridor, to the row on its other side.
+const reach = 2
+
+fn Bands.add(edit self, goals: Goals, index: Size, room: Size) {
+  along = @along
+  edit band = @rooms[index]
+  band.insert(
+    band.partition_point(each => goals.place(each, along) <= goals.place(room, along)),
+    room,
+  )
+}

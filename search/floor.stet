@@ -15,6 +15,10 @@ const roughness = 0.2
 // How far an area may be from its aim, as a share of it.
 const area_tolerance = 0.02
 
+// The changes that mending may try in all, for each unit of effort. Each takes time in step with
+// the items, so the most that they can add is a fixed share of the time that annealing takes.
+const tries_per_effort = 5
+
 // How surely the sketch shows a floor that leaves nothing to improve. The surest is first.
 type Verdict = as_drawn | as_stretched | flawed
 
@@ -22,7 +26,15 @@ pub type Floor { pub readonly rects: List<Rect>, verdict: Verdict, misfit: F64 }
 
 // Returns the floor that's most like the sketch, of those that keep the minimum sides and the pins.
 pub fn find_floor(goals: Goals) -> Floor? {
-  floors = readings(goals).filter_map(bands => floor_of(goals, bands))
+  var floors = List<Floor>(), tries = tries_per_effort * Int(goals.options.effort)
+  for bands in readings(goals).sorted_by(each => doubt(goals, each)) {
+    if floor_of(goals, bands) is some(floor) { floors.push(floor) }
+
+    // Bands that are far from a floor are some other kind of layout, and not worth the time.
+    if bands.rows_without_corridor() > max(bands.row_count() / 3, 2) { continue }
+    if floor_of(goals, mend(goals, bands, edit tries)) is some(floor) { floors.push(floor) }
+  }
+
   floors.min_by(floor => (Int(floor.verdict), floor.misfit))
 }
 
@@ -33,6 +45,32 @@ pub fn Floor.is_final(self, options: Options) -> Bool {
   @verdict != :flawed
     and options.shape_weight <= usual.shape_weight
     and options.sketch_weight >= usual.sketch_weight
+}
+
+// Where rooms are wide and shallow, a rough point can lie among those of the next band. So this
+// moves one room at a time, for as long as that leaves less doubt.
+fn mend(goals: Goals, take bands: Bands, edit tries: Int) -> Bands {
+  var best = bands, least_doubt = doubt(goals, best), room = 0, rooms_unmoved = 0
+  while rooms_unmoved < goals.rooms.size and tries > 0 {
+    rooms_unmoved += 1
+    for change in take best.changes_for(goals, room) {
+      tries -= 1
+      its_doubt = doubt(goals, change)
+      if its_doubt < least_doubt { (best, least_doubt, rooms_unmoved) = (change, its_doubt, 0) }
+    }
+
+    room = (room + 1) % goals.rooms.size
+  }
+
+  best
+}
+
+// How unlikely it is that the sketch was drawn from these bands. Their flaws multiply the misfit,
+// which has no unit to add them in.
+fn doubt(goals: Goals, bands: Bands) -> F64 {
+  rects = bands.rects(goals)
+  flaws = unmet_links(goals, rects) + broken_rules(goals, rects) + bands.rows_without_corridor()
+  misfit(goals, rects) * F64(1 + flaws).powi(3)
 }
 
 fn floor_of(goals: Goals, bands: Bands) -> Floor? {

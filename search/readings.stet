@@ -5,20 +5,34 @@ import ./goals { Goals }
 import ./plan { Axis }
 
 // The outermost points lie some way inside the frame, and only the bands can say how far. So the
-// frame is tried at several multiples of their spread. The last suits two equal rooms to a row.
-const frame_sizes = [1.0, 1.4, 2.0]
+// frame is tried at several multiples of their spread. These suit a long row of equal rooms, and
+// rows of eleven, five, three and two.
+const frame_sizes = [1.0, 1.1, 1.25, 1.5, 2.0]
 
 // README.md promises floors of up to this many rooms. The time grows with the square of it.
 const longest_row = 200
+
+data Point {
+  room: Size,
+  along: F64,
+  across: F64,
+  area: F64,
+  // The area of a band that's just deep enough for this room, less a little for rounding.
+  least_band_area: F64,
+}
+
+// The sketch, if the bands run along this axis and the frame has this start and length in it.
+data View { along: Axis, start: F64, length: F64, points: List<Point> }
 
 // Returns no guesses for a sketch that's all on one line, since a floor has both length and depth.
 pub fn readings(goals: Goals) -> List<Bands> {
   var found = List<Bands>()
   if Axis.all.any(axis => spread(goals, axis) == 0.0) { return found }
   for along in Axis.all {
-    if by_doors(goals, along) is some(bands) { found.push(bands) }
     for frame_size in frame_sizes {
-      found.push_unique(by_places(goals, along, frame_size * spread(goals, along)))
+      view = View.new(goals, along, frame_size * spread(goals, along))
+      if view.by_doors(goals) is some(bands) { found.push_unique(bands) }
+      if view.by_places() is some(bands) { found.push_unique(bands) }
     }
   }
 
@@ -26,32 +40,43 @@ pub fn readings(goals: Goals) -> List<Bands> {
 }
 
 fn spread(goals: Goals, axis: Axis) -> F64 {
-  order = in_order(goals, axis)
-  goals.place(order[order.size - 1], axis) - goals.place(order[0], axis)
+  places = List.filled_by(goals.rooms.size, room => goals.place(room, axis)).sorted()
+  places[places.size - 1] - places[0]
 }
 
-fn in_order(goals: Goals, axis: Axis) -> List<Size> {
-  rooms: List<Size> = List.filled_by(goals.rooms.size, room => room)
-  rooms.sorted_by(room => goals.place(room, axis))
+// The points are in order across the frame.
+fn View.new(goals: Goals, along: Axis, length: F64) -> View {
+  points = List.filled_by(goals.rooms.size, room => Point {
+    room,
+    along: goals.place(room, along),
+    across: goals.place(room, along.other),
+    area: goals.rooms[room].area,
+    least_band_area: 0.99 * F64(goals.least(room, along.other)) * F64(goals.extents[Int(along)]),
+  })
+
+  // In any division, the rooms' center of area is the frame's middle.
+  middle = points.sum(point => point.area * point.along) / points.sum(point => point.area)
+  View {
+    along,
+    start: middle - length / 2.0,
+    length,
+    points: points.sorted_by(each => each.across),
+  }
 }
 
-// Takes each room's corridor to be the busiest item that it wishes for, and puts the room on the
-// side where it's sketched. Returns none if one such corridor wishes for a busier one.
-fn by_doors(goals: Goals, along: Axis) -> Bands? {
+// Takes each room's corridor to be the busiest item that it wishes for. Returns none if one such
+// corridor wishes for a busier one.
+fn View.by_doors(self, goals: Goals) -> Bands? {
   corridors = List.filled_by(goals.rooms.size, room => busiest_near(goals, room))
   if corridors.any(corridor => corridors[corridor] != corridor) { return none }
-  order = in_order(goals, along)
-  var rooms = List<List<Size>>()
-  for corridor in in_order(goals, along.other) {
-    if corridors[corridor] != corridor { continue }
-    wing = order.filter(room => corridors[room] == corridor and room != corridor)
-    level = goals.place(corridor, along.other)
-    rooms.push(wing.filter(room => goals.place(room, along.other) < level))
-    rooms.push([corridor])
-    rooms.push(wing.filter(room => goals.place(room, along.other) >= level))
+  var bands = List<List<Point>>()
+  for corridor in @points.filter(point => corridors[point.room] == point.room) {
+    wing = @points.filter(point => corridors[point.room] == corridor.room and point != corridor)
+    count = @rooms_before(corridor, wing)
+    bands.extend([in_line(wing[..count]), [corridor], in_line(wing[count..])])
   }
 
-  Bands { along, rooms: rooms.filter(band => not band.is_empty()) }
+  @bands_of(bands.filter(band => not band.is_empty()))
 }
 
 // The one with the most wishes, of a room and those that it wishes for.
@@ -66,53 +91,90 @@ fn busiest_near(goals: Goals, room: Size) -> Size {
   busiest
 }
 
-data Point { along: F64, across: F64, area: F64 }
+// How many of a corridor's rooms are in the row before it. Its own point may lie among theirs, so
+// that only decides which side a single row is on.
+fn View.rooms_before(self, corridor: Point, wing: [Point]) -> Size {
+  errors = List.filled_by(
+    wing.size,
+    count => @error_of(in_line(wing[..count])) + @error_of(in_line(wing[count..])),
+  )
+
+  count = errors.find_min_by(error => error) else return 0
+  if count == 0 and level_of(wing) < corridor.across { wing.size } else { count }
+}
 
 // The best way that's known to make bands of the first so many points.
-data Split { error: F64 = F64.infinity(), last_band_start: Size = 0 }
+data Split {
+  error: F64 = F64.infinity(),
+  last_band_start: Size = 0,
+  // A point among the last band's that's really the corridor beside it.
+  corridor: Point? = none,
+}
 
-// Takes the points in order across the frame, and splits them into the bands whose rooms have their
-// middles nearest to those points. It's the places along a row that show when the row is full.
-// The length is the frame's, in the sketch's units.
-fn by_places(goals: Goals, along: Axis, length: F64) -> Bands {
-  order = in_order(goals, along.other)
-  points = order.map(room => Point {
-    along: goals.place(room, along),
-    across: goals.place(room, along.other),
-    area: goals.rooms[room].area,
-  })
-
-  // In any division, the rooms' center of area is the frame's middle.
-  middle = points.sum(point => point.area * point.along) / goals.area_of(order)
-  var splits = List.filled(points.size + 1, Split {})
+// Splits the points, in their order, into the bands whose rooms have their middles nearest to them.
+// It's the places along a row that show when the row is full. Returns none if no split has room.
+fn View.by_places(self) -> Bands? {
+  var splits = List.filled(@points.size + 1, Split {})
   splits[0].error = 0.0
-  for start in 0..points.size {
+  for start, first in @points {
     var band = List<Point>()
-    for point in points[start..].first_items(longest_row) {
+    for point in @points[start..].first_items(longest_row) {
+      // Points that are farther apart across the frame than two rooms are wide aren't one row.
+      if (point.across - first.across) * F64(band.size) > 2.0 * @length { break }
       band.insert(band.partition_point(each => each.along <= point.along), point)
-      error = splits[start].error + band_error(band, middle - length / 2.0, length)
+      (own_error, corridor) = @best_row(edit band)
+      error = splits[start].error + own_error
       edit best = splits[start + band.size]
-      if error < best.error { best = Split { error, last_band_start: start } }
+      if error < best.error { best = Split { error, last_band_start: start, corridor } }
     }
   }
 
-  var rooms = List<List<Size>>(), end = order.size
+  if not splits[@points.size].error.is_finite() { return none }
+  var bands = List<List<Point>>(), end = @points.size
   while end > 0 {
-    start = splits[end].last_band_start
-    rooms.push(order[start..end].sorted_by(room => goals.place(room, along)))
-    end = start
+    split = splits[end]
+    row = in_line(@points[split.last_band_start..end].filter(point => point != split.corridor))
+    bands.insert(0, row)
+    if split.corridor is some(corridor) {
+      bands.insert(if corridor.across < level_of(row) { 0 } else { 1 }, [corridor])
+    }
+
+    end = split.last_band_start
   }
 
-  Bands { along, rooms: rooms.reversed() }
+  @bands_of(bands)
 }
 
-// The sum of the squared distances from a band's points to its rooms' middles, if it has this start
-// and length in the sketch, and lies where its points do on average.
-fn band_error(band: [Point], start: F64, length: F64) -> F64 {
-  width_per_area = length / band.sum(point => point.area)
-  level = band.sum(point => point.across) / F64(band.size)
-  var error = 0.0, side = start
+// Returns a band's error, and the point that's better taken out of it as a corridor, if there is
+// one. That would be next to the middle. The band is left as it was.
+fn View.best_row(self, edit band: List<Point>) -> (F64, Point?) {
+  var least = @error_of(band), corridor: Point? = none
+  if band.size < 3 { return (least, corridor) }
+  middle = band.partition_point(point => point.along < @start + @length / 2.0)
+  for index in max(middle - 1, 0)..min(middle + 1, band.size) {
+    point = band.remove(index)
+    error = @error_of(band) + @error_of([point])
+    if error < least { (least, corridor) = (error, point) }
+    band.insert(index, point)
+  }
+
+  (least, corridor)
+}
+
+fn View.bands_of(self, bands: [List<Point>]) -> Bands {
+  Bands { along: @along, rooms: bands.map(band => band.map(point => point.room)) }
+}
+
+// The sum of the squared distances from a band's points to its rooms' middles. It's infinite
+// if the band is too shallow for one of them.
+fn View.error_of(self, band: [Point]) -> F64 {
+  if band.is_empty() { return 0.0 }
+  area = band.sum(point => point.area)
+  width_per_area = @length / area
+  level = level_of(band)
+  var error = 0.0, side = @start
   for point in band {
+    if area < point.least_band_area { return F64.infinity() }
     width = width_per_area * point.area
     error += (side + width / 2.0 - point.along).powi(2) + (level - point.across).powi(2)
     side += width
@@ -120,3 +182,7 @@ fn band_error(band: [Point], start: F64, length: F64) -> F64 {
 
   error
 }
+
+fn level_of(band: [Point]) -> F64 { band.sum(point => point.across) / F64(band.size) }
+
+fn in_line(band: [Point]) -> List<Point> { band.sorted_by(point => point.along) }

@@ -1,6 +1,6 @@
 // Floors of corridors with rows of rooms along them, which should come back as they were sketched.
 import abut { Frame, Item, Options, Rect, Wish, divide }
-import ../bench/floors { Floor, Recipe, Strip, corridor, draw, row }
+import ../bench/floors { Floor, Recipe, Strip, Wishing, corridor, draw, row }
 import ../model { obeys_spec }
 
 fn expect_as_sketched(floor: Floor) {
@@ -71,6 +71,25 @@ fn expect_followed(floor: Floor) {
 
 test "on any floor, every room gets its door and keeps its place" {
   expect_followed(draw(Recipe { narrowest: each(240, 300) }, each(0..40)))
+}
+
+test "rooms keep their places whichever of the floor's walls are wished for" {
+  recipe = Recipe { max_rooms: 60, wishing: each(Wishing.all), narrowest: each(240, 450) }
+  expect_followed(draw(recipe, each(0..25)))
+}
+
+test "wide rooms keep their places, though their points may lie past their corridor's" {
+  expect_followed(draw(Recipe { narrowest: each(600, 900) }, each(0..40)))
+}
+
+test "classrooms keep their sides when the corridor's point is among theirs" {
+  var floor = Floor([row([1000, 1200], 10), corridor(22_000), row([1100], 20)])
+  floor.wishes = each(floor.wishes, [])
+  for index, edit item in floor.items {
+    item.y += if index % 2 == 0 { -200 } else { 200 }
+  }
+
+  expect_as_sketched(floor)
 }
 
 test "a floor is found whatever the sketch's origin and scale" {
