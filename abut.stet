@@ -75,8 +75,12 @@ pub fn divide(
 }
 
 fn search(goals: Goals) -> List<Rect>? {
-  if find_floor(goals) is some(floor) and floor.is_final(goals.options) { return floor.rects }
   var plan = first_plan(goals), rng = random.new(goals.options.seed)
+  if find_floor(goals) is some(floor) {
+    if floor.is_final(goals.options) { return floor.rects }
+    if floor.beats(goals, plan.rects()) { plan = floor.bands.plan(goals) }
+  }
+
   score = Score.new(plan, goals)
   if not fit_minimums(edit plan, goals, edit rng) { return none }
   improve(plan, goals, score, rng).rects()

@@ -3,7 +3,7 @@
 
 import ../geometry { Rect }
 import ./goals { Goals }
-import ./plan { Axis, steps_per_unit }
+import ./plan { Axis, Plan, steps_per_unit }
 
 pub data Bands {
   along: Axis,
@@ -35,6 +35,28 @@ pub fn Bands.rects(self, goals: Goals) -> List<Rect> {
   }
 
   rects
+}
+
+// The same division, for annealing. Each wall between two bands runs the frame's whole length.
+pub fn Bands.plan(self, goals: Goals) -> Plan {
+  corners = @rects(goals).map(rect => [rect.left * steps_per_unit, rect.top * steps_per_unit])
+  var positions: List<Int> = [0, 0, goals.extents[0], goals.extents[1]]
+  var sides = List<[Size; 4]>.filled(goals.rooms.size, [0, 1, 2, 3])
+  for index, band in @rooms {
+    var walls = List<(Axis, [Size], [Size])>()
+    if index > 0 { walls.push((@along.other, @rooms[index - 1][..], band[..])) }
+    for next in 1..band.size {
+      walls.push((@along, band[next - 1..next], band[next..next + 1]))
+    }
+
+    for (axis, before, after) in walls {
+      for room in before { sides[room][Int(axis.high)] = positions.size }
+      for room in after { sides[room][Int(axis.low)] = positions.size }
+      positions.push(corners[after[0]][Int(axis)])
+    }
+  }
+
+  Plan.new(sides, positions)
 }
 
 // The whole unit that's nearest to this share of the way across the frame.

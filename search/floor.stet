@@ -22,7 +22,12 @@ const tries_per_effort = 5
 // How surely the sketch shows a floor that leaves nothing to improve. The surest is first.
 type Verdict = as_drawn | as_stretched | flawed
 
-pub type Floor { pub readonly rects: List<Rect>, verdict: Verdict, misfit: F64 }
+pub type Floor {
+  pub readonly bands: Bands,
+  pub readonly rects: List<Rect>,
+  verdict: Verdict,
+  doubt: F64,
+}
 
 // Returns the floor that's most like the sketch, of those that keep the minimum sides and the pins.
 pub fn find_floor(goals: Goals) -> Floor? {
@@ -35,7 +40,7 @@ pub fn find_floor(goals: Goals) -> Floor? {
     if floor_of(goals, mend(goals, bands, edit tries)) is some(floor) { floors.push(floor) }
   }
 
-  floors.min_by(floor => (Int(floor.verdict), floor.misfit))
+  floors.min_by(floor => (Int(floor.verdict), floor.doubt))
 }
 
 // Whether this is the answer. Annealing could only trade rooms' places for squarer shapes, which
@@ -45,6 +50,13 @@ pub fn Floor.is_final(self, options: Options) -> Bool {
   @verdict != :flawed
     and options.shape_weight <= usual.shape_weight
     and options.sketch_weight >= usual.sketch_weight
+}
+
+// Whether this is a better start for annealing than those rectangles: it's more like the sketch,
+// and meets more of the wishes.
+pub fn Floor.beats(self, goals: Goals, rects: [Rect]) -> Bool {
+  misfit(goals, @rects) < misfit(goals, rects)
+    and unmet_links(goals, @rects) < unmet_links(goals, rects)
 }
 
 // Where rooms are wide and shallow, a rough point can lie among those of the next band. So this
@@ -77,7 +89,7 @@ fn floor_of(goals: Goals, bands: Bands) -> Floor? {
   if not bands.is_floor() { return none }
   rects = bands.rects(goals)
   if broken_rules(goals, rects) > 0 { return none }
-  Floor { verdict: judge(goals, rects, bands.along), misfit: misfit(goals, rects), rects }
+  Floor { bands, verdict: judge(goals, rects, bands.along), doubt: doubt(goals, bands), rects }
 }
 
 fn judge(goals: Goals, rects: [Rect], along: Axis) -> Verdict {

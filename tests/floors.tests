@@ -143,3 +143,24 @@ test "a floor whose areas are spoiled by rounding gives way to a layout with tru
   rects = divide(Frame { width: 8, height: 4 }, items).rects
   expect rects.map(rect => rect.area()) == [10, 10, 12]
 }
+
+test "a floor that can't be returned as it is still keeps its doors" {
+  var floor = offices(40), options = Options { effort: 400 }
+  doors = floor.wishes.size
+  match each(0..3) {
+    0 => floor.wishes.push(Wish { a: 1, b: 2, length: 1200 })
+    1 => floor.items[7].x += 280
+    else => options.shape_weight = 0.04
+  }
+
+  layout = divide(floor.frame, floor.items, floor.wishes, options)
+  expect layout.unmet.all(wish => wish >= doors)
+  expect floor.wrong_areas(layout.rects) == 0
+}
+
+test "rooms get their doors even if they're so wide that two rows' points are mixed" {
+  floor = draw(Recipe { max_rooms: 60, narrowest: 2000 }, each(0..12))
+  layout = divide(floor.frame, floor.items, floor.wishes)
+  expect layout.unmet == []
+  expect floor.wrong_areas(layout.rects) == 0
+}
