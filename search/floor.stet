@@ -12,6 +12,10 @@ import ./readings { readings }
 // How far a point may be from its room's middle, as a share of the narrowest room's width.
 const roughness = 0.2
 
+// Most sketches of a few rooms can be stretched to look like a floor. A row this long is no
+// accident.
+const telling_row = 5
+
 // How far an area may be from its aim, as a share of it.
 const area_tolerance = 0.02
 
@@ -89,19 +93,18 @@ fn floor_of(goals: Goals, bands: Bands) -> Floor? {
   if not bands.is_floor() { return none }
   rects = bands.rects(goals)
   if broken_rules(goals, rects) > 0 { return none }
-  Floor { bands, verdict: judge(goals, rects, bands.along), doubt: doubt(goals, bands), rects }
+  Floor { bands, verdict: judge(goals, bands, rects), doubt: doubt(goals, bands), rects }
 }
 
-fn judge(goals: Goals, rects: [Rect], along: Axis) -> Verdict {
+fn judge(goals: Goals, bands: Bands, rects: [Rect]) -> Verdict {
   if unmet_links(goals, rects) > 0 or not has_true_areas(goals, rects) { return :flawed }
-  narrowest = rects.map(rect => side_of(rect, along)).min() else panic("there's an item")
+  narrowest = rects.map(rect => side_of(rect, bands.along)).min() else panic("there's an item")
 
   // A middle that's between two whole units has to be sketched at one of them.
   if is_within(goals, rects, roughness * F64(narrowest) + 0.5) { return :as_drawn }
 
-  // Many a small sketch can be stretched to look like a floor, so the wishes have to bear that out.
-  is_wished = goals.rooms.all(room => not room.links.is_empty())
-  if is_wished and holds_points(goals, rects) { :as_stretched } else { :flawed }
+  has_long_row = bands.rooms.any(band => band.size >= telling_row)
+  if has_long_row and holds_points(goals, rects) { :as_stretched } else { :flawed }
 }
 
 // Counts the minimum sides and the pins that aren't kept.

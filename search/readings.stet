@@ -31,8 +31,9 @@ pub fn readings(goals: Goals) -> List<Bands> {
   for along in Axis.all {
     for frame_size in frame_sizes {
       view = View.new(goals, along, frame_size * spread(goals, along))
-      if view.by_doors(goals) is some(bands) { found.push_unique(bands) }
-      if view.by_places() is some(bands) { found.push_unique(bands) }
+      for reading in [view.by_levels(), view.by_doors(goals), view.by_places()] {
+        if reading is some(bands) { found.push_unique(bands) }
+      }
     }
   }
 
@@ -62,6 +63,14 @@ fn View.new(goals: Goals, along: Axis, length: F64) -> View {
     length,
     points: points.sorted_by(each => each.across),
   }
+}
+
+// In an exact sketch, a band's points are level with each other, and those that are alone are all
+// halfway along. Returns none for any other sketch.
+fn View.by_levels(self) -> Bands? {
+  bands = @points.chunks_by(point => point.across).map(band => in_line(band))
+  alone = bands.filter(band => band.size == 1)
+  if alone.all(band => band[0].along == alone[0][0].along) { @bands_of(bands) } else { none }
 }
 
 // Takes each room's corridor to be the busiest item that it wishes for. Returns none if one such

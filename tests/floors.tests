@@ -164,3 +164,28 @@ test "rooms get their doors even if they're so wide that two rows' points are mi
   expect layout.unmet == []
   expect floor.wrong_areas(layout.rects) == 0
 }
+
+test "an exact sketch is followed, with no wishes or minimums to go by" {
+  var floor = draw(Recipe { wishing: :nothing, narrowest: 2000 }, each(900..920))
+  for index, home in floor.answer {
+    floor.items[index] = Item {
+      x: home.left + home.right,
+      y: home.top + home.bottom,
+      area: home.area(),
+    }
+  }
+
+  expect divide(floor.frame, floor.items).rects == floor.answer
+}
+
+test "a few rooms aren't made slivers of, just because their sketch could be stretched to a floor" {
+  items = [
+    Item { x: 0, y: 0, area: 10 },
+    Item { x: 100, y: 0, area: 10 },
+    Item { x: 50, y: 1, area: 10 },
+  ]
+
+  wishes = [Wish { a: 2, b: 0, length: 10 }, Wish { a: 2, b: 1, length: 10 }]
+  rects = divide(Frame { width: 900, height: 600 }, items, wishes).rects
+  expect rects.all(rect => rect.width() == 300)
+}
