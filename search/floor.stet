@@ -83,17 +83,18 @@ fn mend(goals: Goals, take bands: Bands, edit tries: Int) -> Bands {
 
 // How unlikely it is that the sketch was drawn from these bands. Their flaws multiply the misfit,
 // which has no unit to add them in.
-fn doubt(goals: Goals, bands: Bands) -> F64 {
+fn doubt(goals: Goals, bands: Bands, may_stretch: Bool = true) -> F64 {
   rects = bands.rects(goals)
   flaws = unmet_links(goals, rects) + broken_rules(goals, rects) + bands.rows_without_corridor()
-  misfit(goals, rects) * F64(1 + flaws).powi(3)
+  misfit(goals, rects, may_stretch) * F64(1 + flaws).powi(3)
 }
 
 fn floor_of(goals: Goals, bands: Bands) -> Floor? {
   if not bands.is_floor() { return none }
   rects = bands.rects(goals)
   if broken_rules(goals, rects) > 0 { return none }
-  Floor { bands, verdict: judge(goals, bands, rects), doubt: doubt(goals, bands), rects }
+  verdict = judge(goals, bands, rects)
+  Floor { bands, rects, verdict, doubt: doubt(goals, bands, may_stretch: verdict != :as_drawn) }
 }
 
 fn judge(goals: Goals, bands: Bands, rects: [Rect]) -> Verdict {

@@ -40,47 +40,57 @@ pub fn is_within(goals: Goals, rects: [Rect], distance: F64) -> Bool {
 // Whether each rectangle holds its own point, once the sketch is stretched to fit them.
 pub fn holds_points(goals: Goals, rects: [Rect]) -> Bool {
   for axis in Axis.all {
-    ruler = best_ruler(goals, rects, axis)
+    trend = Trend.new(goals, rects, axis)
+    scale = scale_of([trend])
     for room, rect in rects {
-      error = goals.place(room, axis) - ruler.place_of(middle_of(rect, axis))
-      if 2.0 * error.abs() >= ruler.scale * F64(side_of(rect, axis)) { return false }
+      error = trend.error(goals.place(room, axis), middle_of(rect, axis), scale)
+      if 2.0 * error.abs() >= scale * F64(side_of(rect, axis)) { return false }
     }
   }
 
   true
 }
 
-// Grows with the points' distances from their rectangles' middles, once the sketch is stretched to
-// fit them. The power is high, since a rough sketch has many small errors but no large one.
-pub fn misfit(goals: Goals, rects: [Rect]) -> F64 {
+// Grows with the points' distances from their rectangles' middles, once the sketch is scaled to fit
+// them. The power is high, since a rough sketch has many small errors but no large one.
+pub fn misfit(goals: Goals, rects: [Rect], may_stretch: Bool = true) -> F64 {
+  trends = [Trend.new(goals, rects, :x), Trend.new(goals, rects, :y)]
   var total = 0.0
   for axis in Axis.all {
-    ruler = best_ruler(goals, rects, axis)
+    trend = trends[Int(axis)]
+    scale = if may_stretch { scale_of([trend]) } else { scale_of(trends) }
     for room, rect in rects {
-      total += (goals.place(room, axis) - ruler.place_of(middle_of(rect, axis))).powi(6)
+      total += trend.error(goals.place(room, axis), middle_of(rect, axis), scale).powi(6)
     }
   }
 
   total
 }
 
-// Turns a position in the frame into a place in the sketch, on one axis.
-data Ruler { origin: F64, scale: F64 }
+// How the places in the sketch go with the rectangles' middles, on one axis.
+data Trend { mean_place: F64, mean_middle: F64, covariance: F64, variance: F64 }
 
-fn Ruler.place_of(self, position: F64) -> F64 { @origin + @scale * position }
-
-// Fits a ruler by least squares. It never mirrors the sketch.
-fn best_ruler(goals: Goals, rects: [Rect], axis: Axis) -> Ruler {
+fn Trend.new(goals: Goals, rects: [Rect], axis: Axis) -> Trend {
   count = F64(rects.size)
-  mean = rects.sum(rect => middle_of(rect, axis)) / count
+  mean_middle = rects.sum(rect => middle_of(rect, axis)) / count
   var places = 0.0, covariance = 0.0, variance = 0.0
   for room, rect in rects {
-    offset = middle_of(rect, axis) - mean
+    offset = middle_of(rect, axis) - mean_middle
     places += goals.place(room, axis)
     covariance += offset * goals.place(room, axis)
     variance += offset * offset
   }
 
-  scale = if covariance > 0.0 { covariance / variance } else { 0.0 }
-  Ruler { origin: places / count - scale * mean, scale }
+  Trend { mean_place: places / count, mean_middle, covariance, variance }
+}
+
+// How far a place in the sketch is from where this middle would be drawn.
+fn Trend.error(self, place: F64, middle: F64, scale: F64) -> F64 {
+  place - @mean_place - scale * (middle - @mean_middle)
+}
+
+// The sketch's units for each of the frame's, by least squares. It never mirrors the sketch.
+fn scale_of(trends: [Trend]) -> F64 {
+  covariance = trends.sum(trend => trend.covariance)
+  if covariance > 0.0 { covariance / trends.sum(trend => trend.variance) } else { 0.0 }
 }

@@ -189,3 +189,10 @@ test "a few rooms aren't made slivers of, just because their sketch could be str
   rects = divide(Frame { width: 900, height: 600 }, items, wishes).rects
   expect rects.all(rect => rect.width() == 300)
 }
+
+test "a corridor runs the way it was sketched, though a stretched sketch would fit the other way" {
+  width = each(500, 550, 600, 650, 700)
+  var floor = Floor([row([width], 2), corridor(2 * width), row([width], 2)])
+  if each(false, true) { floor.turn() }
+  expect divide(floor.frame, floor.items, floor.wishes).rects == floor.answer
+}
