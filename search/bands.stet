@@ -80,7 +80,8 @@ pub fn Bands.rows_without_corridor(self) -> Int {
 pub fn Bands.is_floor(self) -> Bool { @row_count() > 0 and @rows_without_corridor() == 0 }
 
 // The ways to put one room in a nearby band: as a band of its own, among that band's rooms, or in
-// exchange for the one of them that's sketched nearest.
+// exchange for the one of them that's sketched nearest. A band's first room may also take in the
+// whole of the next band, since a rough row can be read as two.
 pub fn Bands.changes_for(self, goals: Goals, room: Size) -> List<Bands> {
   home = @rooms.find_where(band => band.has(room)) else panic("every room is in a band")
   var without = copy self, changes = List<Bands>()
@@ -101,6 +102,12 @@ pub fn Bands.changes_for(self, goals: Goals, room: Size) -> List<Bands> {
     joined.rooms[index].retain(each => each != other)
     joined.add(goals, home, other)
     changes.push(joined)
+  }
+
+  if room == @rooms[home][0] and home + 1 < @rooms.size {
+    var merged = copy self
+    for each in merged.rooms.remove(home + 1) { merged.add(goals, home, each) }
+    changes.push(merged)
   }
 
   for edit change in changes { change.rooms.retain(band => not band.is_empty()) }

@@ -196,3 +196,7 @@ test "a corridor runs the way it was sketched, though a stretched sketch would f
   if each(false, true) { floor.turn() }
   expect divide(floor.frame, floor.items, floor.wishes).rects == floor.answer
 }
+
+test "a row whose rough points lie at two levels is still one row" {
+  expect_followed(draw(Recipe { wishing: :nothing, narrowest: 300 }, 44))
+}
