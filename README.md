@@ -52,7 +52,9 @@ Lengths are whole numbers, so that the cover is exact. Choose a unit that's smal
 | `Wish.length` | The least wall that counts. The search may give no more, so ask for what you need |
 | `Wish.weight` | How much it matters compared with the other wishes. It's 1 by default |
 
-Minimum sides and pins are never traded away. The rest is a balance, in which an unmet wish costs its weight divided by the lightest wish's. `divide` takes `Options` as a fourth argument:
+Minimum sides and pins are never traded away. The rest is a balance, in which an unmet wish costs its weight divided by the lightest wish's. Errors in area are relative, so large items bear most of one that can't be avoided, and an item can then end up smaller than one that asked for less.
+
+`divide` takes `Options` as a fourth argument:
 
 | Option | Default | Meaning |
 |-|-|-|
@@ -60,7 +62,7 @@ Minimum sides and pins are never traded away. The rest is a balance, in which an
 | `sketch_weight` | 0.1 | How strongly items are held to their places in the sketch |
 | `shape_weight` | 0.03 | How strongly slivers are avoided. A wish may be given up for that, unless it's 0 |
 | `effort` | 4000 | The moves to try for each item. The time grows in step with it |
-| `seed` | 0 | Another seed gives another search. The same request and seed give the same layout |
+| `seed` | 0 | Another seed gives another search, if one is needed. The same request and seed give the same layout |
 
 ## What comes out
 A `Layout` has `rects`, one for each item in order; `walls`, with a `segment` for each pair `a`, `b` of rectangles that touch; and `unmet`, the indexes of the wishes that aren't met.
@@ -72,8 +74,27 @@ Otherwise `divide` fails with a `Problem`, which prints as a sentence:
 
 In trials at the default effort, `not_found` was rare for up to eight items that had a layout, even with no room to spare. For ten to thirty, it came up to four times in a hundred when the minimums took up 90% of the frame. When they filled it, it came one time in five for 12 items and was usual from 15, even with an exact sketch. A small share is no guarantee, since one row or column can be tight by itself.
 
+## Floors of corridors
+A floor comes back as it was sketched, with every wish met, every area within 2% and every room in its place, if:
+- It has up to 200 rooms, and is made of straight corridors that run the frame's whole length, across or down. Each has a row of rooms along one side or both. The rooms may differ in width, and some row has at least two.
+- Each item is sketched at its middle, give or take a fifth of the narrowest room's width.
+- The sketched floor keeps the minimum sides and any pins, and meets every wish with true areas.
+- `shape_weight` is no higher than its default, and `sketch_weight` no lower. Slivers then don't count against the floor.
+
+This is tested and not proved, and it has a limit. If even the narrowest room is more than about twice as wide as a row is deep, a rough point can lie past its corridor's, and the floor may be misread. So wish for each room's door, which says what its corridor is. And with only two rooms to a row, a rough sketch may fit two floors, and you can get either.
+
+test/floors.stet draws floors with rows 240 to 800 deep and corridors 150 to 400, most of them as rough as is allowed. Of 1,000 of each kind, this many came back wrong, and in brackets, as another floor that fits the sketch:
+
+| Narrowest room | Every door wished for | Doors and other walls | Half the doors | No wishes |
+|-:|-:|-:|-:|-:|
+| 300 | 0 | 0 | 0 | 0 |
+| 600 | 0 | 0 | 3 (1) | 5 (2) |
+| 900 | 5 (2) | 5 | 57 (8) | 58 (20) |
+
+Three of those lost a wish, and none where just the doors were wished for. It gets worse with wider rooms: at 2,000, a quarter of the floors with doors were misread, and 1 of 200 lost a door.
+
 ## How it works, and how well
-It cuts the sketch in two again and again, and rearranges the result if the minimum sides don't fit, letting go of the pins along the way if it has to. Simulated annealing then changes how walls meet, by turning junctions and crossings, swapping items and moving them elsewhere, and slides the walls after each change. If a change breaks a pin or a minimum side, a few more may follow to mend it. It reaches pinwheels as well as straight cuts. The search is in search/. It finds a good layout, and not always the best.
+It first tries to read the sketch as a floor of corridors. One that needs nothing more is the answer, and one that's only close is where the annealing starts. Otherwise it cuts the sketch in two again and again, and rearranges the result if the minimum sides don't fit, letting go of the pins along the way if it has to. Simulated annealing then changes how walls meet, by turning junctions and crossings, swapping items and moving them elsewhere, and slides the walls after each change. If a change breaks a pin or a minimum side, a few more may follow to mend it. It reaches pinwheels as well as straight cuts. The search is in search/. It finds a good layout, and not always the best.
 
 bench/main.stet times it on requests that are known to have a perfect answer. With the default options, on one core:
 
@@ -107,4 +128,5 @@ The claims are at the top of `divide` in abut.stet, and their terms are defined 
 - That the search ends without a panic, even on extreme numbers.
 - That a plainly impossible request gets its own refusal, and not `not_found`, and the wording of each.
 - How many wishes are met, how close the areas come, and how well the sketch is followed. The claims would allow a layout that met no wish and ignored the areas, as long as `unmet` said so. test/traps.stet wishes for every wall of those same divisions, with loose and tight minimums, and some effort up to 64,000 has to meet them all.
+- That a floor of corridors comes back as it was sketched. Its cover, minimum sides and pins are checked like any other layout's, and the proofs about `walls` and `unmet` hold for it too.
 - What each option does, and that the same request and seed give the same layout.
