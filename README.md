@@ -91,7 +91,7 @@ test/floors.stet draws floors with rows 240 to 800 deep and corridors 150 to 400
 | 600 | 0 | 0 | 3 (1) | 5 (2) |
 | 900 | 5 (2) | 5 | 57 (8) | 58 (20) |
 
-Three of those lost a wish, and none where just the doors were wished for. It gets worse with wider rooms: at 2,000, a quarter of the floors with doors were misread, and 1 of 200 lost a door.
+Three of those lost a wish, and none where just the doors were wished for. It gets worse with wider rooms: at 2,000, a quarter of 200 floors with doors came back wrong, though none lost a door.
 
 ## How it works, and how well
 It first tries to read the sketch as a floor of corridors. One that needs nothing more is the answer, and one that's only close is where the annealing starts. Otherwise it cuts the sketch in two again and again, and rearranges the result if the minimum sides don't fit, letting go of the pins along the way if it has to. Simulated annealing then changes how walls meet, by turning junctions and crossings, swapping items and moving them elsewhere, and slides the walls after each change. If a change breaks a pin or a minimum side, a few more may follow to mend it. It reaches pinwheels as well as straight cuts. The search is in search/. It finds a good layout, and not always the best.
