@@ -1,8 +1,7 @@
 # Notes
 
 ## Open questions about the spec
-- **Is a guess good enough when a rough sketch doesn't settle the floor?** A fifth of a wide room's width can carry its point past its corridor's, or into another row. And with two rooms to a row, two floors can have the same sketch, since its origin and scale are free. The program takes the floor that's most like the sketch, of those that it finds, and README.md gives how often that's wrong. To be sure of it, a caller would have to name the corridors and their rows.
-- **Is one room a row?** It is beside longer rows. But items that are all sketched in one line are taken as a chain and not a floor, so that a wish may still be given up to avoid slivers.
+- **Should a kept rectangle with no inside be refused?** Its right side may be at or before its left, or its bottom at or above its top. A kept rectangle may break its minimum sides, so the program accepts it. No line runs through its inside, so it has no sides to keep, and it's placed afresh near its middle. A locked one is refused, as too small for its item.
 
 ## Rules that must always hold
 1. My rectangles cover the frame exactly: no gap, no overlap, and nothing outside it.
@@ -12,6 +11,10 @@
 5. The walls that I'm given are the ones that the rectangles really share, and none is missing.
 6. I'm never told that a request is impossible when it has an answer. (`not_found` says only that the search gave up.)
 7. On a floor of corridors that README.md covers, every room gets its door and keeps its place in its row.
+8. A locked item gets exactly its rectangle.
+9. Kept and locked items never change sides. If a horizontal line ran through the inside of both given rectangles, the left one is still wholly left of the other, and likewise for a vertical line and the upper one.
+10. Rules 1 to 6 hold for a revision too.
+11. If no item is loose, and the given rectangles cover the frame and keep every minimum side and pin, I'm never refused, at any effort. If they also meet every wish, with every area within 1% of its aim, they come back untouched.
 
 ## Other rules
 - Wishes come before areas, though not at any price, and `area_weight` sets the balance.
@@ -21,8 +24,13 @@
 - A wish that's longer than both sides of the frame is unmet, and not an error. It isn't counted in finding the lightest wish.
 - Two wishes may name the same pair, and each is judged by its own length.
 - A pin overrides the sketch. An item may be pinned to opposite edges, and then spans the frame, which counts as its minimum side.
-- An item's place in the sketch is taken to be the middle of the rectangle that the first cuts give it, or the floor if the search starts from one.
+- In `divide`, an item's place in the sketch is taken to be the middle of the rectangle that the first cuts give it, or the floor if the search starts from one.
 - A low effort still makes a fair attempt to fit the minimum sides. An effort of 0 still recognizes a plainly sketched floor, and otherwise only slides the walls.
 - A floor that's returned as it was sketched is the same for every seed.
 - A sketch with different scales across and down is only returned as a floor if some row has five rooms or more, and each rectangle holds its own point.
+- When a rough sketch doesn't settle the floor, a guess is good enough: the floor that's most like the sketch, of those that are found.
+- One room is a row beside longer rows. But items that are all sketched in one line are a chain and not a floor, so a wish may still be given up to avoid slivers.
+- In a revision, a locked item's area isn't used, though it still has to be at least 1. The other areas are scaled to fill what the locks leave.
+- In a revision, only a loose item's point is used. It's in the frame's units, and one outside the frame counts as the nearest point within. If every item is loose, the answer is `divide`'s.
+- A revision is refused if a rectangle reaches outside the frame, two overlap, or a locked one breaks its item's minimum sides or pins. `divide`'s checks come first.
 - If a request has several faults, only one is reported.
