@@ -101,7 +101,7 @@ pub spec fn are_in_order(walls: [Wall]) -> Bool {
   }
 }
 
-spec fn is_solid(rect: Rect) -> Bool { rect.left < rect.right and rect.top < rect.bottom }
+pub spec fn is_solid(rect: Rect) -> Bool { rect.left < rect.right and rect.top < rect.bottom }
 
 // Whether a point is inside or on the outline of both rectangles.
 spec fn is_on_both(a: Rect, b: Rect, x: Int, y: Int) -> Bool {

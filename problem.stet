@@ -2,10 +2,11 @@
 
 import ./geometry { max_side }
 import ./refusals {
-  are_good_options, calls_impossible, calls_malformed, has_fault, is_well_formed, must_overlap,
-  need_of_area, need_of_edge,
+  are_good_options, calls_impossible, are_good_rects, calls_malformed, has_bad_rect, has_fault,
+  is_well_formed, must_overlap, need_of_area, need_of_edge,
 }
-import ./request { Edge, Frame, Item, Options, Wish }
+import ./request { Edge, Entry, Frame, Item, Options, Wish }
+import ./rules { is_suitable }
 
 // The numbers are indexes into the caller's items or wishes.
 pub type Problem =
@@ -18,12 +19,16 @@ pub type Problem =
   | bad_length(Size)
   | bad_weight(Size)
   | bad_options
+  // A revision's rectangles are malformed.
+  | outside_frame(Size)
+  | overlap(Size, Size)
+  | bad_lock(Size)
   // No layout exists.
   | item_too_large(Size)
   | minimums_too_large
   | edge_too_short(Edge)
   | pins_conflict(Size, Size)
-  // The search found no layout that keeps every minimum side, though there may be one.
+  // The search found no layout that follows every rule, though there may be one.
   | not_found
 
 Problem is Shown {
@@ -38,11 +43,16 @@ Problem is Shown {
       :bad_weight(wish) => "wish {wish} must have a weight of at least 1"
       :bad_options =>
         "the options' weights must be finite and not negative, and area_weight can't be 0"
+      :outside_frame(item) => "item {item} has a rectangle that reaches outside the frame"
+      :overlap(a, b) => "items {a} and {b} have rectangles that overlap"
+      :bad_lock(item) =>
+        "item {item} is locked to a rectangle that breaks its minimum sides or pins"
       :item_too_large(item) => "item {item} has a minimum side that's longer than the frame's"
       :minimums_too_large => "the items' minimum sides need more area than the frame has"
       :edge_too_short(edge) => "the {edge.name} edge is too short for the items pinned to it"
       :pins_conflict(a, b) => "items {a} and {b} can't both touch the edges that they're pinned to"
-      :not_found => "no layout was found that keeps every minimum side"
+      :not_found =>
+        "no layout was found that fills the frame and keeps every minimum, pin, lock and side"
     }
   }
 }
@@ -80,6 +90,28 @@ pub fn check_request(frame: Frame, items: [Item], wishes: [Wish]) fails Problem 
 
   check_room(frame, items)
   if find_conflict(items) is some((a, b)) { fail :pins_conflict(a, b) }
+}
+
+// Fails if a revision's rectangles are malformed.
+pub fn check_rects(frame: Frame, entries: [Entry]) fails Problem {
+  claim never panics
+  claim succeeds == are_good_rects(frame, entries)
+  claim if fails problem { has_bad_rect(frame, entries, problem) }
+
+  for index, entry in entries {
+    rect = entry.given() else continue
+    if max(rect.left, rect.right) > frame.width or max(rect.top, rect.bottom) > frame.height {
+      fail :outside_frame(index)
+    }
+
+    if entry.kind is :locked(_) and not is_suitable(frame, entry.item, rect) {
+      fail :bad_lock(index)
+    }
+
+    earlier =
+      entries[..index].find_where(each => each.given() is some(other) and other.overlaps(rect))
+    if earlier is some(other) { fail :overlap(other, index) }
+  }
 }
 
 fn check_room(frame: Frame, items: [Item]) fails Problem {

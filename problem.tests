@@ -1,3 +1,6 @@
+import ./model { rect }
+import ./request { Kind }
+
 const frame = Frame { width: 10, height: 6 }
 const plain: Item = Item { x: 0, y: 0, area: 1 }
 
@@ -82,10 +85,13 @@ test message {
   :bad_length(3)       => "wish 3 must have a length of at least 1"
   :bad_weight(3)       => "wish 3 must have a weight of at least 1"
   :bad_options         => "the options' weights must be finite and not negative, and area_weight can't be 0"
+  :outside_frame(3)    => "item 3 has a rectangle that reaches outside the frame"
+  :overlap(3, 4)       => "items 3 and 4 have rectangles that overlap"
+  :bad_lock(3)         => "item 3 is locked to a rectangle that breaks its minimum sides or pins"
   :item_too_large(3)   => "item 3 has a minimum side that's longer than the frame's"
   :minimums_too_large  => "the items' minimum sides need more area than the frame has"
   :pins_conflict(3, 4) => "items 3 and 4 can't both touch the edges that they're pinned to"
-  :not_found           => "no layout was found that keeps every minimum side"
+  :not_found           => "no layout was found that fills the frame and keeps every minimum, pin, lock and side"
 }
 
 test "in the largest frame, minimums may take the last unit, but not one more" {
@@ -99,4 +105,35 @@ test "in the largest frame, minimums may take the last unit, but not one more" {
   along: List<Item> = [Item { ..long, pins: [edge] }, pinned([edge])]
   expect check_request(largest, along, []) succeeds
   expect check_request(largest, along + [pinned([edge])], []) fails :edge_too_short(edge)
+}
+
+fn entry(kind: Kind, take item: Item = plain) -> Entry { Entry { item, kind } }
+
+test "a given rectangle may reach the frame's edge, but not cross it" {
+  expect check_rects(frame, [entry(:loose), entry(:kept(rect(0, 0, 10, 6)))]) succeeds
+  outside = each(rect(0, 0, 11, 6), rect(0, 0, 10, 7), rect(11, 0, 10, 6), rect(0, 7, 10, 6))
+  kind: Kind = each(:kept(outside), :locked(outside))
+  expect check_rects(frame, [entry(:loose), entry(kind)]) fails :outside_frame(1)
+}
+
+test "given rectangles may touch, but not overlap" {
+  first = entry(each(:kept(rect(0, 0, 5, 3)), :locked(rect(0, 0, 5, 3))))
+  expect check_rects(frame, [first, entry(:loose), entry(:kept(rect(5, 0, 9, 3)))]) succeeds
+  expect check_rects(frame, [first, entry(:loose), entry(:kept(rect(4, 2, 9, 6)))]) fails :overlap(
+    0,
+    2,
+  )
+}
+
+test "a kept rectangle may break its item's minimum sides and pins, but a locked one may not" {
+  (item, given) = each(
+    (sized(4, 1), rect(1, 1, 4, 3)),
+    (sized(1, 3), rect(1, 1, 4, 3)),
+    (pinned([each(Edge.all)]), rect(1, 1, 4, 3)),
+    (sized(0, 0), rect(1, 1, 1, 3)),
+    (sized(0, 0), rect(4, 3, 1, 1)),
+  )
+
+  expect check_rects(frame, [entry(:kept(given), item)]) succeeds
+  expect check_rects(frame, [entry(:locked(given), item)]) fails :bad_lock(0)
 }

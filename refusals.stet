@@ -1,9 +1,9 @@
 // What each refusal tells the caller, stated apart from the code that refuses. Nothing here runs.
 
-import ./geometry { Rect }
+import ./geometry { Rect, is_solid }
 import ./packing { area_of, areas_fit, column_fits, in_column, in_row, row_fits }
 import ./problem { Problem }
-import ./request { Edge, Frame, Item, Options, Wish }
+import ./request { Edge, Entry, Frame, Item, Options, Wish }
 import ./rules { are_apart, follows_rules, suits }
 
 pub spec fn is_well_formed(frame: Frame, items: [Item], wishes: [Wish]) -> Bool {
@@ -30,6 +30,7 @@ pub spec fn calls_malformed(problem: Problem) -> Bool {
   match problem {
     :bad_frame | :no_items | :bad_area(_) | :bad_minimum(_) => true
     :bad_neighbors(_) | :bad_length(_) | :bad_weight(_) | :bad_options => true
+    :outside_frame(_) | :overlap(_, _) | :bad_lock(_) => true
     :item_too_large(_) | :minimums_too_large | :edge_too_short(_) | :pins_conflict(_, _) => false
     :not_found => false
   }
@@ -59,8 +60,49 @@ pub spec fn has_fault(frame: Frame, items: [Item], wishes: [Wish], problem: Prob
     :minimums_too_large => items.sum(item => need_of_area(item)) > frame.width * frame.height
     :edge_too_short(edge) => items.sum(item => need_of_edge(item, edge)) > length_of(frame, edge)
     :pins_conflict(a, b) => a < b < items.size and must_overlap(items[a], items[b])
-    :bad_options | :not_found => false
+    :bad_options | :outside_frame(_) | :overlap(_, _) | :bad_lock(_) | :not_found => false
   }
+}
+
+pub spec fn are_good_rects(frame: Frame, entries: [Entry]) -> Bool {
+  every b in 0..entries.size {
+    not reaches_outside(frame, entries[b])
+      and not is_badly_locked(frame, entries[b])
+      and every a in 0..b { not share_a_square(entries[a], entries[b]) }
+  }
+}
+
+// Whether a revision's rectangles have the fault that the problem names, in the items that it
+// names.
+pub spec fn has_bad_rect(frame: Frame, entries: [Entry], problem: Problem) -> Bool {
+  match problem {
+    :outside_frame(i) => i < entries.size and reaches_outside(frame, entries[i])
+    :overlap(a, b) => a < b < entries.size and share_a_square(entries[a], entries[b])
+    :bad_lock(i) => i < entries.size and is_badly_locked(frame, entries[i])
+    else => false
+  }
+}
+
+spec fn reaches_outside(frame: Frame, entry: Entry) -> Bool {
+  entry.kind is :locked(rect) | :kept(rect)
+    and (rect.left > frame.width
+      or rect.right > frame.width
+      or rect.top > frame.height
+      or rect.bottom > frame.height)
+}
+
+spec fn is_badly_locked(frame: Frame, entry: Entry) -> Bool {
+  entry.kind is :locked(rect)
+    and not reaches_outside(frame, entry)
+    and not suits(frame, entry.item, rect)
+}
+
+spec fn share_a_square(a: Entry, b: Entry) -> Bool {
+  a.kind is :locked(first) | :kept(first)
+    and b.kind is :locked(second) | :kept(second)
+    and is_solid(first)
+    and is_solid(second)
+    and not are_apart(first, second)
 }
 
 spec fn is_good_frame(frame: Frame) -> Bool {

@@ -1,5 +1,7 @@
 // What a caller asks for. All lengths are in the same whole units, which the caller chooses.
 
+import ./geometry { Rect }
+
 // The frame's top left corner is at 0, 0.
 pub data Frame { width: Int, height: Int }
 
@@ -26,6 +28,27 @@ pub data Item {
 // A rectangle is never empty, even if its minimum is 0.
 pub fn Item.least_width(self) -> Int { max(@min_width, 1) }
 pub fn Item.least_height(self) -> Int { max(@min_height, 1) }
+
+// What a revision may do with an item.
+pub type Kind =
+  // It gets exactly this rectangle.
+  | locked(Rect)
+  // It had this rectangle. Its walls may slide, but it stays on the same side of each kept or
+  // locked item that it was in line with.
+  | kept(Rect)
+  // It's placed afresh, near its point, which is in the frame's own units.
+  | loose
+
+// An item of a revision.
+pub data Entry { item: Item, kind: Kind = :loose }
+
+// The rectangle that the caller gave, unless the item is loose.
+pub fn Entry.given(self) -> Rect? {
+  match @kind {
+    :locked(rect) | :kept(rect) => rect
+    :loose => none
+  }
+}
 
 // Asks that the items with indexes a and b share a wall that's at least this long.
 pub data Wish { a: Int, b: Int, length: Int, weight: Int = 1 }

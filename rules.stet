@@ -59,7 +59,7 @@ pub fn is_division(frame: Frame, items: [Item], rects: [Rect]) -> Bool {
   fills(frame, rects)
 }
 
-fn is_suitable(frame: Frame, item: Item, rect: Rect) -> Bool {
+pub fn is_suitable(frame: Frame, item: Item, rect: Rect) -> Bool {
   claim result == suits(frame, item, rect)
 
   rect.right <= frame.width
