@@ -12,6 +12,7 @@ pub data Rect { left: Coordinate, top: Coordinate, right: Coordinate, bottom: Co
 pub fn Rect.width(self) -> Int { @right - @left }
 pub fn Rect.height(self) -> Int { @bottom - @top }
 pub fn Rect.area(self) -> Int { @width() * @height() }
+pub fn Rect.is_empty(self) -> Bool { @right <= @left or @bottom <= @top }
 
 // Whether this covers the unit square whose top left corner is at x, y.
 pub fn Rect.covers(self, x: Int, y: Int) -> Bool { @left <= x < @right and @top <= y < @bottom }

@@ -1,7 +1,7 @@
 // A slow and plain reading of the spec, which works on unit squares. It calls none of the package's
 // code.
 import ./geometry { Coordinate, Rect }
-import ./request { Frame, Item }
+import ./request { Entry, Frame, Item }
 
 pub fn rect(left: Coordinate, top: Coordinate, right: Coordinate, bottom: Coordinate) -> Rect {
   Rect { left, top, right, bottom }
@@ -44,6 +44,45 @@ pub fn obeys_spec(frame: Frame, items: [Item], rects: [Rect]) -> Bool {
   }
 
   true
+}
+
+// Whether the locks and the sides are kept. It walks along each row and each column of the given
+// rectangles, and checks every two items that it comes to.
+pub fn obeys_kinds(frame: Frame, entries: [Entry], rects: [Rect]) -> Bool {
+  for index, entry in entries {
+    if entry.kind is :locked(given) and rects[index] != given { return false }
+  }
+
+  for y in 0..frame.height {
+    row = owners_along(entries, List.filled_by(frame.width, x => (x, y)))
+    for at, later in row {
+      if row[..at].any(earlier => rects[earlier].right > rects[later].left) { return false }
+    }
+  }
+
+  for x in 0..frame.width {
+    column = owners_along(entries, List.filled_by(frame.height, y => (x, y)))
+    for at, later in column {
+      if column[..at].any(earlier => rects[earlier].bottom > rects[later].top) { return false }
+    }
+  }
+
+  true
+}
+
+// The items whose given rectangles cover these squares, in the order that they're met.
+fn owners_along(entries: [Entry], squares: [(Int, Int)]) -> List<Size> {
+  var owners = List<Size>()
+  for (x, y) in squares {
+    for index, entry in entries {
+      :locked(given) | :kept(given) = entry.kind else continue
+      if given.left <= x < given.right and given.top <= y < given.bottom {
+        owners.push_unique(index)
+      }
+    }
+  }
+
+  owners
 }
 
 // Counts the pairs of squares that are side by side, and belong one to a and one to b.

@@ -3,8 +3,8 @@
 
 must only panic explicitly
 
-import ./geometry { Rect, shared_length }
-import ./request { Frame, Item, Wish }
+import ./geometry { Rect, is_solid, shared_length }
+import ./request { Entry, Frame, Item, Wish }
 
 // Each item has a rectangle that suits it, and each unit square of the frame is in exactly one.
 pub spec fn follows_rules(frame: Frame, items: [Item], rects: [Rect]) -> Bool {
@@ -135,6 +135,58 @@ proof fn corners_are_enough(frame: Frame, rects: [Rect], x: Int, y: Int) {
 
   if x > 0 { corners_are_enough(frame, rects, x - 1, y) }
   if y > 0 { corners_are_enough(frame, rects, x, y - 1) }
+}
+
+// Each locked item has exactly its rectangle.
+pub spec fn keeps_locks(entries: [Entry], rects: [Rect]) -> Bool {
+  rects.size == entries.size and every i in 0..entries.size {
+    if entries[i].kind is :locked(given) { rects[i] == given }
+  }
+}
+
+// No two items that are kept or locked have changed sides.
+pub spec fn keeps_sides(entries: [Entry], rects: [Rect]) -> Bool {
+  rects.size == entries.size and every a in 0..entries.size {
+    every b in 0..entries.size { keep_sides(entries[a], entries[b], rects[a], rects[b]) }
+  }
+}
+
+// If a was left of b on some horizontal line, it's still wholly left of it, and likewise above.
+spec fn keep_sides(a: Entry, b: Entry, new_a: Rect, new_b: Rect) -> Bool {
+  :locked(old_a) | :kept(old_a) = a.kind else return true
+  :locked(old_b) | :kept(old_b) = b.kind else return true
+  if not (is_solid(old_a) and is_solid(old_b)) { return true }
+  share_a_row = old_a.top < old_b.bottom and old_b.top < old_a.bottom
+  share_a_column = old_a.left < old_b.right and old_b.left < old_a.right
+  (if share_a_row and old_a.left < old_b.left { new_a.right <= new_b.left })
+    and (if share_a_column and old_a.top < old_b.top { new_a.bottom <= new_b.top })
+}
+
+// Tests the rules that a revision has besides those of a division.
+pub fn is_revision(entries: [Entry], rects: [Rect]) -> Bool {
+  claim result == (keeps_locks(entries, rects) and keeps_sides(entries, rects))
+
+  if rects.size != entries.size { return false }
+  for a, entry in entries {
+    if entry.kind is :locked(given) and rects[a] != given { return false }
+    for b, other in entries {
+      if changes_sides(entry, other, rects[a], rects[b]) { return false }
+    }
+  }
+
+  true
+}
+
+fn changes_sides(a: Entry, b: Entry, new_a: Rect, new_b: Rect) -> Bool {
+  claim result == not keep_sides(a, b, new_a, new_b)
+
+  old_a = a.given() else return false
+  old_b = b.given() else return false
+  if old_a.is_empty() or old_b.is_empty() { return false }
+  across = min(old_a.right, old_b.right) - max(old_a.left, old_b.left)
+  down = min(old_a.bottom, old_b.bottom) - max(old_a.top, old_b.top)
+  (down > 0 and old_a.left < old_b.left and new_a.right > new_b.left)
+    or (across > 0 and old_a.top < old_b.top and new_a.bottom > new_b.top)
 }
 
 // Returns the indexes of the wishes that the rectangles don't meet, in order.

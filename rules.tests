@@ -1,4 +1,6 @@
-import ./model { obeys_spec, rect }
+import random
+import ./request { Kind }
+import ./model { obeys_kinds, obeys_spec, rect }
 import ./request { Edge }
 
 const frame = Frame { width: 3, height: 3 }
@@ -62,4 +64,35 @@ test "a wish is met by a wall of its length, and not by a shorter one" {
   ]
 
   expect unmet_wishes(rects, wishes) == [1, 3]
+}
+
+fn any_rect(edit rng: random.Rng) -> Rect {
+  (left, top) = (rng.below(4), rng.below(4))
+  rect(left, top, left + 1 + rng.below(4 - left), top + 1 + rng.below(4 - top))
+}
+
+test "the check of locks and sides agrees with walking along the rows and columns" (seed: Int) {
+  var rng = random.new(seed), entries = List<Entry>(), rects = List<Rect>()
+  for _ in 0..4 {
+    given = if rng.chance(0.1) { rect(2, 0, 2, 4) } else { any_rect(edit rng) }
+    is_free = entries.all(entry => not (entry.given() is some(other) and other.overlaps(given)))
+    kind: Kind = if not is_free {
+      :loose
+    } else if rng.chance(0.3) {
+      :locked(given)
+    } else {
+      :kept(given)
+    }
+
+    entries.push(Entry { item: Item { x: 0, y: 0, area: 1 }, kind })
+    rects.push(if rng.chance(0.6) { given } else { any_rect(edit rng) })
+  }
+
+  expect is_revision(entries, rects) == obeys_kinds(Frame { width: 4, height: 4 }, entries, rects)
+}
+
+test "two items that only met at a corner may change sides" {
+  kept = [rect(0, 0, 2, 2), rect(2, each(1, 2), 4, 4)]
+  entries = kept.map(given => Entry { item: Item { x: 0, y: 0, area: 1 }, kind: :kept(given) })
+  expect is_revision(entries, [rect(2, 0, 4, 4), rect(0, 0, 2, 4)]) == (kept[1].top == 2)
 }
