@@ -1,6 +1,7 @@
 // A request that has been checked, in the form that the search uses. Lengths are in steps.
 
-import ../request { Edge, Frame, Item, Options, Wish }
+import ../request { Edge, Entry, Frame, Item, Options, Wish }
+import ./holds { Hold, holds_for, position_of }
 import ./plan { Axis, steps_per_unit }
 
 pub data Room {
@@ -15,7 +16,14 @@ pub data Room {
 // A wish that's short enough to fit in the frame. The lightest is worth 1.
 pub data Link { a: Size, b: Size, length: Int, worth: F64 }
 
-pub data Goals { extents: [Int; 2], rooms: List<Room>, links: List<Link>, options: Options }
+pub data Goals {
+  extents: [Int; 2],
+  rooms: List<Room>,
+  links: List<Link>,
+  options: Options,
+  // One for each room in a revision, and otherwise none.
+  holds: List<Hold> = [],
+}
 
 pub fn Goals.new(
   frame: Frame,
@@ -45,6 +53,28 @@ pub fn Goals.new(
   Goals { extents, rooms, links, options }
 }
 
+pub fn Goals.of_revision(
+  frame: Frame,
+  entries: [Entry],
+  wishes: [Wish] = [],
+  options: Options = Options {},
+) -> Goals {
+  holds = holds_for(frame, entries)
+  var items = entries.map(entry => entry.item)
+  for index, edit item in items {
+    [x, y] = holds[index].home
+    item.x = (x / F64(steps_per_unit)).to_int() else panic("a home is in the frame")
+    item.y = (y / F64(steps_per_unit)).to_int() else panic("a home is in the frame")
+
+    // It asks for no share of the area, so it's aimed at just what its sides need.
+    if entries[index].kind is :locked(rect) {
+      (item.area, item.min_width, item.min_height) = (0, rect.width(), rect.height())
+    }
+  }
+
+  Goals { ..Goals.new(frame, items, wishes, options), holds }
+}
+
 fn links_for(frame: Frame, wishes: [Wish]) -> List<Link> {
   possible = wishes.filter(wish => wish.length <= max(frame.width, frame.height))
   lightest = possible.min_by(wish => wish.weight) else return []
@@ -59,6 +89,20 @@ fn links_for(frame: Frame, wishes: [Wish]) -> List<Link> {
 pub fn Goals.least(self, room: Size, axis: Axis) -> Int { @rooms[room].least[Int(axis)] }
 
 pub fn Goals.is_pinned(self, room: Size, edge: Edge) -> Bool { @rooms[room].pins.has(edge) }
+
+pub fn Goals.is_revision(self) -> Bool { not @holds.is_empty() }
+
+pub fn Goals.is_locked(self, room: Size) -> Bool { @is_revision() and @holds[room].is_locked }
+
+// Where one side of a room has to be, if the room is locked.
+pub fn Goals.locked_side(self, room: Size, edge: Edge) -> Int? {
+  if @is_locked(room) { position_of(try @holds[room].given, edge) } else { none }
+}
+
+// The rooms that have to stay wholly past one of this room's edges.
+pub fn Goals.beyond(self, room: Size, edge: Edge) -> [Size] {
+  if @is_revision() { @holds[room].beyond[Int(edge)] } else { [] }
+}
 
 pub fn Goals.area_of(self, rooms: [Size]) -> F64 { rooms.sum(room => @rooms[room].area) }
 

@@ -1,9 +1,10 @@
 import random
-import ../model { obeys_spec, rect }
-import ../request { Frame, Item }
+import ../model { obeys_kinds, obeys_spec, rect }
+import ../request { Entry, Frame, Item, Kind }
 import ./plan { steps_per_unit }
 import ./push { push_apart }
 import ./sketch { first_plan }
+import ./slide { settle }
 
 fn goals_for(count: Size) -> Goals {
   Goals.new(Frame { width: 8, height: 6 }, List.filled(count, Item { x: 0, y: 0, area: 1 }))
@@ -91,4 +92,35 @@ test "any moves leave a division with its pins and minimums, and can be undone" 
   }
 
   expect made > 10
+}
+
+test "in a revision, any moves and slides keep the locks and the sides" (seed: Int) {
+  var rng = random.new(seed), made = 0
+  frame = Frame { width: 30, height: 20 }
+  var items = List.filled_by(9, i => Item { x: i % 3, y: i / 3, area: 1 + rng.below(4) })
+  var plan = first_plan(Goals.new(frame, items)), entries = List<Entry>()
+  plan.round_to_units()
+  for index, given in plan.rects() {
+    kinds: List<Kind> = [:locked(given), :kept(given), :kept(given), :loose]
+    kind = if index < 2 { :loose } else { kinds[rng.below(4)] }
+    entries.push(Entry { item: Item { ..items[index], area: 1 + rng.below(9) }, kind })
+  }
+
+  goals = Goals.of_revision(frame, entries)
+  for _ in 0..300 {
+    if apply(edit plan, goals, random_move(rng.below(9), rng.below(9), edit rng), edit rng) {
+      touched =
+        plan.changes.filter_map(change => if change is :attached(room, _, _) { room } else { none })
+      if push_apart(edit plan, goals, touched, edit rng) {
+        plan.keep()
+        made += 1
+        if made % 4 == 0 { settle(edit plan, goals) }
+        expect obeys_spec(frame, items, plan.rects()) and obeys_kinds(frame, entries, plan.rects())
+      }
+    }
+
+    plan.undo()
+  }
+
+  expect made > 0
 }

@@ -1,42 +1,126 @@
-// Pushes walls apart until every room has its minimum sides.
+// Pushes walls apart until every room has its minimum sides, and in a revision, its lock and its
+// sides too.
 
 import random { Rng }
 import ../request { Edge }
 import ./goals { Goals }
 import ./plan { Axis, Plan, axis_of, is_frame, sign_of }
 
-// Only the given rooms may be too small to begin with. Returns false if no positions of these walls
-// would do, and the caller then has to undo the pushes.
+// Only the given rooms may break those rules to begin with. Returns false if no positions of these
+// walls would do, and the caller then has to undo the pushes.
 pub fn push_apart(edit plan: Plan, goals: Goals, rooms: [Size], edit rng: Rng) -> Bool {
   for axis in Axis.all {
-    if rooms.all(room => plan.extent(room, axis) >= goals.least(room, axis)) { continue }
+    if not goals.is_revision()
+        and rooms.all(room => plan.extent(room, axis) >= goals.least(room, axis)) {
+      continue
+    }
+
+    suspects = place_locks(edit plan, goals, rooms, axis) else return false
 
     // What doesn't fit against one side of the frame is pushed back toward the other.
     toward = if rng.chance(0.5) { axis.low } else { axis.high }
-    stuck = push_toward(edit plan, goals, copy rooms, toward)
-    if not push_toward(edit plan, goals, stuck, toward.opposite).is_empty() { return false }
+    stuck = push_toward(edit plan, goals, suspects, toward) else return false
+    still_stuck = push_toward(edit plan, goals, stuck, toward.opposite) else return false
+    if not still_stuck.is_empty() { return false }
   }
 
   true
 }
 
-// Returns the rooms that are still too small, because the frame is in their way.
-fn push_toward(edit plan: Plan, goals: Goals, take rooms: List<Size>, toward: Edge) -> List<Size> {
-  axis = axis_of(toward)
-  var queue = rooms, next = 0, stuck = List<Size>()
-  while next < queue.size {
-    room = queue[next]
-    next += 1
-    shortfall = goals.least(room, axis) - plan.extent(room, axis)
-    if shortfall <= 0 { continue }
-    wall = plan.wall(room, toward)
-    if is_frame(wall) {
-      stuck.push(room)
-    } else {
-      plan.move_wall(wall, plan.position(wall) + sign_of(toward) * shortfall)
-      queue.extend(plan.rooms_beyond(room, toward))
+// Where a wall has to be, if it's the frame's or a locked room's.
+pub fn fixed_position(plan: Plan, goals: Goals, wall: Size, axis: Axis) -> Int? {
+  if is_frame(wall) { return plan.position(wall) }
+  if not goals.is_revision() { return none }
+  for edge in [axis.low, axis.high] {
+    for room in plan.rooms_on(wall, edge) {
+      if goals.locked_side(room, edge) is some(position) { return position }
     }
   }
 
-  stuck
+  none
+}
+
+// Puts the walls of any locked rooms among these where they belong. Returns the rooms that may now
+// need a push, or none if a wall would have to be in two places.
+fn place_locks(edit plan: Plan, goals: Goals, rooms: [Size], axis: Axis) -> List<Size>? {
+  var suspects = copy rooms
+  if not goals.is_revision() { return suspects }
+  for room in rooms {
+    for edge in [axis.low, axis.high] {
+      position = goals.locked_side(room, edge) else continue
+      wall = plan.wall(room, edge)
+      if plan.position(wall) == position { continue }
+      if is_frame(wall) { return none }
+      plan.move_wall(wall, position)
+      for side in [axis.low, axis.high] {
+        for other in plan.rooms_on(wall, side) {
+          if goals.locked_side(other, side) is some(its) and its != position { return none }
+          suspects.push(other)
+        }
+      }
+    }
+  }
+
+  // A room that has moved onto another may be the one that has to be pushed, and by that one.
+  for index in 0..suspects.size {
+    for edge in [axis.low, axis.high] { suspects.extend(goals.beyond(suspects[index], edge)) }
+  }
+
+  suspects
+}
+
+type Pushing {
+  toward: Edge,
+  queue: List<Size>,
+  stuck: List<Size> = [],
+  // In a revision, the wall that last pushed each wall.
+  pushers: Map<Size, Size> = Map(),
+}
+
+// Returns the rooms that still break a rule, because the frame or a lock is in their way. Returns
+// none if the sides would have some walls push each other around in a circle.
+fn push_toward(edit plan: Plan, goals: Goals, take rooms: List<Size>, toward: Edge) -> List<Size>? {
+  var pushing = Pushing { toward, queue: rooms }, next = 0
+  while next < pushing.queue.size {
+    room = pushing.queue[next]
+    next += 1
+    (back, front) = (plan.wall(room, toward.opposite), plan.wall(room, toward))
+    least = goals.least(room, axis_of(toward))
+    if not pushing.push(edit plan, goals, back, room, toward, least) { return none }
+    for other in goals.beyond(room, toward) {
+      if not pushing.push(edit plan, goals, front, other, toward.opposite, 0) { return none }
+    }
+  }
+
+  pushing.stuck
+}
+
+// Pushes one side of a room until it's this far past another wall. Returns false if that wall is
+// only where it is because this side pushed it.
+fn Pushing.push(
+  edit self,
+  edit plan: Plan,
+  goals: Goals,
+  pusher: Size,
+  room: Size,
+  side: Edge,
+  distance: Int,
+) -> Bool {
+  (wall, sign) = (plan.wall(room, side), sign_of(@toward))
+  position = plan.position(pusher) + sign * distance
+  if sign * (position - plan.position(wall)) <= 0 { return true }
+  if fixed_position(plan, goals, wall, axis_of(side)) is not none {
+    @stuck.push(room)
+    return true
+  }
+
+  plan.move_wall(wall, position)
+  @queue.extend(plan.rooms_on(wall, @toward.opposite))
+  if not goals.is_revision() { return true }
+
+  @queue.extend(plan.rooms_on(wall, @toward))
+  var cause = pusher
+  while @pushers.get(cause) is some(earlier) and cause != wall { cause = earlier }
+  @pushers[wall] = pusher
+  cause != wall
 }

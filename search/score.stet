@@ -7,7 +7,8 @@ import ./plan { Plan }
 type Costs { kept: List<F64>, proposed: List<(Size, F64)> = [], is_proposed: List<Bool> }
 
 pub type Score {
-  // Each room's center in the first plan, which stands for its place in the sketch.
+  // Each room's center in the first plan, which stands for its place in the sketch. In a
+  // revision, its hold says where that is.
   homes: List<[F64; 2]>,
   usual_side: F64,
   // How much more a wish costs if its rooms are far apart, as a share of its worth. This leads the
@@ -21,7 +22,11 @@ pub type Score {
 
 pub fn Score.new(first: Plan, goals: Goals) -> Score {
   Score {
-    homes: List.filled_by(first.room_count(), room => center(first, room)),
+    homes: List.filled_by(first.room_count(), room => if goals.is_revision() {
+      goals.holds[room].home
+    } else {
+      center(first, room)
+    }),
     usual_side: (F64(goals.extents[0]) * F64(goals.extents[1]) / F64(first.room_count())).sqrt(),
     rooms: Costs.new(goals.rooms.size),
     links: Costs.new(goals.links.size),
@@ -93,8 +98,9 @@ fn Score.room_cost(self, plan: Plan, goals: Goals, room: Size) -> F64 {
   [home_x, home_y] = @homes[room]
   error = width * height / goals.rooms[room].area - 1.0
   drift = ((x - home_x).powi(2) + (y - home_y).powi(2)).sqrt() / @usual_side
+  pull = if goals.is_revision() { goals.holds[room].pull } else { 1.0 }
   goals.options.area_weight * error.powi(2)
-    + goals.options.sketch_weight * (1.0 + drift).ln()
+    + goals.options.sketch_weight * pull * (1.0 + drift).ln()
     + goals.options.shape_weight * (width / height).ln().powi(2)
 }
 

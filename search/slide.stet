@@ -5,12 +5,13 @@
 
 import ../request { Edge }
 import ./goals { Goals, Link }
-import ./plan { Axis, Plan, is_frame, sign_of }
+import ./plan { Axis, Plan, frame_wall, is_frame, sign_of }
 
 // How far the moving walls may shift, and the still wall that they would then run up against.
 data Limit { shift: Int, wall: Size }
 
-// The shifts that keep the minimum sides, and that also meet a wish if it has any worth.
+// The shifts that keep the minimum sides and any holds, and that also meet a wish if it has any
+// worth.
 data Range { low: Limit, high: Limit, worth: F64 = 0.0 }
 
 // Holds the working space for a slide, so that one doesn't have to allocate.
@@ -189,7 +190,29 @@ fn Slider.measure_pull(self, plan: Plan, goals: Goals, axis: Axis) -> Pull {
     }
   }
 
+  if goals.is_revision() { @narrow_to_holds(edit pull.allowed, plan, goals, axis) }
   pull
+}
+
+fn Slider.narrow_to_holds(self, edit range: Range, plan: Plan, goals: Goals, axis: Axis) {
+  for wall in @group {
+    for edge in [axis.low, axis.high] {
+      for room in plan.rooms_on(wall, edge) {
+        // A lock holds a wall as the frame does, so no group that has this wall can move.
+        if goals.is_locked(room) {
+          still = Limit { shift: 0, wall: frame_wall(edge) }
+          range = Range { low: still, high: still }
+          return
+        }
+
+        for other in goals.beyond(room, edge) {
+          far = plan.wall(other, edge.opposite)
+          (low, high) = if edge == axis.high { (wall, far) } else { (far, wall) }
+          @narrow(edit range, plan, low, high, 0)
+        }
+      }
+    }
+  }
 }
 
 // Lists the allowed range, and then the part of it that meets each wish that a shift could decide.
