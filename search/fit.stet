@@ -1,14 +1,15 @@
-// Changes how the walls meet until the minimum sides fit in the frame.
+// Changes how the walls meet until the minimum sides fit in the frame, around any locks and sides.
 
 import random { Rng }
 import ../request { Edge }
 import ./goals { Goals }
 import ./moves { allowed_rise, apply, keeps_pins, random_edge, random_move }
-import ./plan { Axis, Plan, frame_wall }
-import ./push { push_apart }
+import ./plan { Axis, Plan, axis_of, frame_wall }
+import ./push { fixed_position, push_apart }
 
 // How badly a plan's minimum sides overrun the frame, wherever its walls are slid. What stands
-// between a room and an edge that it's pinned to counts as overrun too.
+// between a room and an edge that it's pinned to counts as overrun too, and so does the distance
+// from a locked room to its place.
 data Overrun {
   amount: F64 = 0.0,
   // The rooms that are in a row or a column that's too long, or are away from their edges.
@@ -74,14 +75,21 @@ fn remove_overrun(edit plan: Plan, goals: Goals, edit rng: Rng, may_unpin: Bool)
 fn measure_overrun(plan: Plan, goals: Goals) -> Overrun {
   var overrun = Overrun {}
   for axis in Axis.all {
-    before = least_distances(plan, goals, axis, axis.low)
-    after = least_distances(plan, goals, axis, axis.high)
+    before = least_distances(plan, goals, axis, axis.low) else return endless_overrun(plan)
+    after = least_distances(plan, goals, axis, axis.high) else return endless_overrun(plan)
     extent = goals.extents[Int(axis)]
     for room in 0..plan.room_count() {
       (low, high) = (before[plan.wall(room, axis.low)], after[plan.wall(room, axis.high)])
       var excess = max(low + goals.least(room, axis) + high - extent, 0)
       if goals.is_pinned(room, axis.low) { excess += low }
       if goals.is_pinned(room, axis.high) { excess += high }
+      if goals.locked_side(room, axis.low) is some(side) { excess += (low - side).abs() }
+      if goals.locked_side(room, axis.high) is some(side) { excess += (extent - high - side).abs() }
+      for other in goals.beyond(room, axis.high) {
+        (near, far) = (plan.wall(room, axis.high), plan.wall(other, axis.low))
+        if near != far { excess += max(before[near] + after[far] - extent, 0) }
+      }
+
       if excess == 0 { continue }
       overrun.amount += F64(excess) / F64(extent)
       overrun.rooms.push(room)
@@ -91,18 +99,50 @@ fn measure_overrun(plan: Plan, goals: Goals) -> Overrun {
   overrun
 }
 
-// How close each wall on this axis can come to one edge of the frame.
-fn least_distances(plan: Plan, goals: Goals, axis: Axis, from: Edge) -> List<Int> {
-  var distances = List.filled(plan.wall_count(), 0), reached = List.filled(plan.wall_count(), 0)
-  var ready: List<Size> = [frame_wall(from)]
-  while ready.pop() is some(wall) {
-    for room in plan.rooms_on(wall, from) {
-      far = plan.wall(room, from.opposite)
-      distances[far] = max(distances[far], distances[wall] + goals.least(room, axis))
-      reached[far] += 1
-      if reached[far] == plan.rooms_on(far, from.opposite).size { ready.push(far) }
-    }
+fn endless_overrun(plan: Plan) -> Overrun {
+  Overrun { amount: F64.infinity(), rooms: List.filled_by(plan.room_count(), room => room) }
+}
+
+// How close each wall on this axis can come to one edge of the frame. A locked room's wall is just
+// where the lock has it. Returns none if the sides would put some wall beyond itself.
+fn least_distances(plan: Plan, goals: Goals, axis: Axis, from: Edge) -> List<Int>? {
+  // For each wall, the rooms and the sides that lie behind it and have yet to be measured.
+  var distances = List.filled(plan.wall_count(), 0), waiting = List.filled(plan.wall_count(), 0)
+  for room in 0..plan.room_count() {
+    near = plan.wall(room, from)
+    waiting[plan.wall(room, from.opposite)] += 1
+    waiting[near] += goals.beyond(room, from)
+      .count(other => plan.wall(other, from.opposite) != near)
   }
 
-  distances
+  if waiting[frame_wall(from)] > 0 { return none }
+  var ready: List<Size> = [frame_wall(from)]
+  while ready.pop() is some(wall) {
+    if goals.is_revision() and fixed_position(plan, goals, wall, axis) is some(position) {
+      distances[wall] = (position - plan.position(frame_wall(from))).abs()
+    }
+
+    each_wall_after(plan, goals, wall, from.opposite, (far, least) => {
+      distances[far] = max(distances[far], distances[wall] + least)
+      waiting[far] -= 1
+      if waiting[far] == 0 { ready.push(far) }
+    })
+  }
+
+  if waiting.any(count => count > 0) { none } else { distances }
+}
+
+// Visits each wall that a room or a side keeps past this one, with how far past it has to be.
+fn each_wall_after(plan: Plan, goals: Goals, wall: Size, toward: Edge, visit: fn(Size, Int)) {
+  for room in plan.rooms_on(wall, toward.opposite) {
+    visit(plan.wall(room, toward), goals.least(room, axis_of(toward)))
+  }
+
+  if not goals.is_revision() { return }
+  for room in plan.rooms_on(wall, toward) {
+    for other in goals.beyond(room, toward) {
+      far = plan.wall(other, toward.opposite)
+      if far != wall { visit(far, 0) }
+    }
+  }
 }
