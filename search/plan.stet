@@ -61,6 +61,24 @@ pub fn Plan.new(take sides: List<[Size; 4]>, positions: [Int]) -> Plan {
   Plan { sides, lines }
 }
 
+// The same, but leaves out the walls that no room has, and numbers the rest afresh.
+pub fn Plan.compact(take sides: List<[Size; 4]>, positions: [Int]) -> Plan {
+  var numbers = Map<Size, Size>(), used = copy positions[..Edge.all.size]
+  for edit walls in sides {
+    for edit wall in walls {
+      if is_frame(wall) { continue }
+      if not numbers.has(wall) {
+        numbers[wall] = used.size
+        used.push(positions[wall])
+      }
+
+      wall = numbers[wall]
+    }
+  }
+
+  Plan.new(sides, used)
+}
+
 pub fn Plan.room_count(self) -> Size { @sides.size }
 
 pub fn Plan.wall_count(self) -> Size { @lines.size }
