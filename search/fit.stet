@@ -4,8 +4,8 @@ import random { Rng }
 import ../request { Edge }
 import ./goals { Goals }
 import ./moves { allowed_rise, apply, keeps_pins, random_edge, random_move }
-import ./plan { Axis, Plan, axis_of, frame_wall }
-import ./push { fixed_position, push_apart }
+import ./plan { Axis, Plan, frame_wall }
+import ./push { each_wall_after, fixed_position, push_apart }
 
 // How badly a plan's minimum sides overrun the frame, wherever its walls are slid. What stands
 // between a room and an edge that it's pinned to counts as overrun too, and so does the distance
@@ -122,7 +122,8 @@ fn least_distances(plan: Plan, goals: Goals, axis: Axis, from: Edge) -> List<Int
       distances[wall] = (position - plan.position(frame_wall(from))).abs()
     }
 
-    each_wall_after(plan, goals, wall, from.opposite, (far, least) => {
+    each_wall_after(plan, goals, wall, from.opposite, (far, room) => {
+      least = if room is some(between) { goals.least(between, axis) } else { 0 }
       distances[far] = max(distances[far], distances[wall] + least)
       waiting[far] -= 1
       if waiting[far] == 0 { ready.push(far) }
@@ -130,19 +131,4 @@ fn least_distances(plan: Plan, goals: Goals, axis: Axis, from: Edge) -> List<Int
   }
 
   if waiting.any(count => count > 0) { none } else { distances }
-}
-
-// Visits each wall that a room or a side keeps past this one, with how far past it has to be.
-fn each_wall_after(plan: Plan, goals: Goals, wall: Size, toward: Edge, visit: fn(Size, Int)) {
-  for room in plan.rooms_on(wall, toward.opposite) {
-    visit(plan.wall(room, toward), goals.least(room, axis_of(toward)))
-  }
-
-  if not goals.is_revision() { return }
-  for room in plan.rooms_on(wall, toward) {
-    for other in goals.beyond(room, toward) {
-      far = plan.wall(other, toward.opposite)
-      if far != wall { visit(far, 0) }
-    }
-  }
 }

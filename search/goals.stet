@@ -21,7 +21,7 @@ pub data Goals {
   rooms: List<Room>,
   links: List<Link>,
   options: Options,
-  // One for each room in a revision, and otherwise none.
+  // One for each room in a revision, and otherwise none. Nothing holds a room that has none.
   holds: List<Hold> = [],
 }
 
@@ -92,7 +92,7 @@ pub fn Goals.is_pinned(self, room: Size, edge: Edge) -> Bool { @rooms[room].pins
 
 pub fn Goals.is_revision(self) -> Bool { not @holds.is_empty() }
 
-pub fn Goals.is_locked(self, room: Size) -> Bool { @is_revision() and @holds[room].is_locked }
+pub fn Goals.is_locked(self, room: Size) -> Bool { room < @holds.size and @holds[room].is_locked }
 
 // Where one side of a room has to be, if the room is locked.
 pub fn Goals.locked_side(self, room: Size, edge: Edge) -> Int? {
@@ -101,7 +101,7 @@ pub fn Goals.locked_side(self, room: Size, edge: Edge) -> Int? {
 
 // The rooms that have to stay wholly past one of this room's edges.
 pub fn Goals.beyond(self, room: Size, edge: Edge) -> [Size] {
-  if @is_revision() { @holds[room].beyond[Int(edge)] } else { [] }
+  if room < @holds.size { @holds[room].beyond[Int(edge)] } else { [] }
 }
 
 pub fn Goals.area_of(self, rooms: [Size]) -> F64 { rooms.sum(room => @rooms[room].area) }

@@ -85,6 +85,10 @@ pub fn Plan.wall_count(self) -> Size { @lines.size }
 
 pub fn Plan.wall(self, room: Size, edge: Edge) -> Size { @sides[room][Int(edge)] }
 
+pub fn Plan.walls_of(self, room: Size) -> [Size; 4] { @sides[room] }
+
+pub fn Plan.positions(self) -> List<Int> { @lines.map(line => line.position) }
+
 pub fn Plan.position(self, wall: Size) -> Int { @lines[wall].position }
 
 // The position of one side of a room.
@@ -128,6 +132,14 @@ pub fn Plan.move_wall(edit self, wall: Size, position: Int) {
 
   @changes.push(:moved(wall, @position(wall)))
   @lines[wall].position = position
+}
+
+// Takes a room off its walls' lists, for a plan that's about to be compacted without it. This can't
+// be undone.
+pub fn Plan.remove_room(edit self, room: Size) {
+  for edge in Edge.all {
+    @lines[@wall(room, edge)].rooms[Int(edge) / 2].retain(each => each != room)
+  }
 }
 
 pub fn Plan.keep(edit self) { @changes.clear() }

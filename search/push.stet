@@ -40,6 +40,19 @@ pub fn fixed_position(plan: Plan, goals: Goals, wall: Size, axis: Axis) -> Int? 
   none
 }
 
+// Visits each wall that has to stay past this one, with the room that's between them, or with none
+// if it's a side that keeps it there.
+pub fn each_wall_after(plan: Plan, goals: Goals, wall: Size, toward: Edge, visit: fn(Size, Size?)) {
+  for room in plan.rooms_on(wall, toward.opposite) { visit(plan.wall(room, toward), room) }
+  if not goals.is_revision() { return }
+  for room in plan.rooms_on(wall, toward) {
+    for other in goals.beyond(room, toward) {
+      far = plan.wall(other, toward.opposite)
+      if far != wall { visit(far, none) }
+    }
+  }
+}
+
 // Puts the walls of any locked rooms among these where they belong. Returns the rooms that may now
 // need a push, or none if a wall would have to be in two places.
 fn place_locks(edit plan: Plan, goals: Goals, rooms: [Size], axis: Axis) -> List<Size>? {

@@ -4,7 +4,7 @@ import ./goals { Goals }
 import ./plan { Axis, Plan }
 
 // A part of the frame, and the rooms that it still has to be divided among.
-data Region { rooms: List<Size>, walls: [Size; 4] }
+pub data Region { rooms: List<Size>, walls: [Size; 4] }
 
 data Cut {
   axis: Axis,
@@ -19,13 +19,19 @@ data Cut {
 
 // The plan keeps every pin, as long as no two conflict. It may break a minimum side.
 pub fn first_plan(goals: Goals) -> Plan {
-  var positions: List<Int> = [0, 0, goals.extents[0], goals.extents[1]]
-  var sides = List<[Size; 4]>.filled(goals.rooms.size, [0, 1, 2, 3])
-  var regions: List<Region> = [
-    Region { rooms: List.filled_by(goals.rooms.size, room => room), walls: [0, 1, 2, 3] },
-  ]
+  whole = Region { rooms: List.filled_by(goals.rooms.size, room => room), walls: [0, 1, 2, 3] }
+  cut_regions(goals, [whole], [0, 0, goals.extents[0], goals.extents[1]])
+}
 
+// Divides each region among its rooms. One that has none becomes an extra room, after the others.
+pub fn cut_regions(goals: Goals, take regions: List<Region>, take positions: List<Int>) -> Plan {
+  var sides = List<[Size; 4]>.filled(goals.rooms.size, [0, 1, 2, 3])
   while regions.pop() is some(region) {
+    if region.rooms.is_empty() {
+      sides.push(region.walls)
+      continue
+    }
+
     if region.rooms is [room] {
       sides[room] = region.walls
       continue

@@ -1,0 +1,68 @@
+import random
+import ../bench/planted { Recipe, plant }
+import ../model { obeys_kinds, obeys_spec, rect }
+import ../request { Entry, Item }
+import ./fit { fit_minimums }
+
+const frame = Frame { width: 60, height: 40 }
+
+fn kept(given: Rect) -> Entry {
+  Entry { item: Item { x: 0, y: 0, area: 1 }, kind: :kept(given) }
+}
+
+fn started(entries: [Entry], seed: Int) -> List<Rect> {
+  var rng = random.new(seed)
+  (draw_start(Goals.of_revision(frame, entries), edit rng) else panic("it has a start")).rects()
+}
+
+test "rectangles that cover the frame are the start" (seed: Int) {
+  given = plant(Recipe { count: 12, frame }, seed).answer
+  expect started(given.map(each => kept(each)), seed) == given
+}
+
+test "a loose room is cut into the kept room that's at its point" (seed: Int) {
+  loose = Entry { item: Item { x: 55, y: 20, area: 1 } }
+  expect started([kept(rect(0, 0, 10, 40)), kept(rect(10, 0, 60, 40)), loose], seed)
+    == [rect(0, 0, 10, 40), rect(10, 0, 35, 40), rect(35, 0, 60, 40)]
+}
+
+test "a gap beside a lock is closed by the other neighbor" (seed: Int) {
+  lock = Entry { ..kept(rect(0, 0, 10, 40)), kind: :locked(rect(0, 0, 10, 40)) }
+  expect started([lock, kept(rect(30, 0, 60, 40))], seed)
+    == [rect(0, 0, 10, 40), rect(10, 0, 60, 40)]
+}
+
+test "the middle of a pinwheel is closed, and the arms keep their sides" (seed: Int) {
+  arms = [rect(0, 0, 40, 10), rect(40, 0, 60, 30), rect(20, 30, 60, 40), rect(0, 10, 20, 40)]
+  entries = arms.map(each => kept(each))
+  rects = started(entries, seed)
+  expect obeys_spec(frame, entries.map(entry => entry.item), rects)
+  expect obeys_kinds(frame, entries, rects)
+}
+
+test "rooms with gaps all around them get a start that keeps their sides" (seed: Int) {
+  var rng = random.new(seed), entries = List<Entry>()
+  for piece in plant(Recipe { count: 12, frame }, seed).answer {
+    if piece.width() < 3 or piece.height() < 3 or rng.chance(0.2) { continue }
+    entries.push(
+      kept(
+        rect(
+          piece.left + rng.below(2),
+          piece.top + rng.below(2),
+          piece.right - rng.below(2),
+          piece.bottom - rng.below(2),
+        )
+      )
+    )
+  }
+
+  goals = Goals.of_revision(frame, entries)
+  var plan = copy List
+      .filled_by(8, _ => draw_start(goals, edit rng))
+      .filter_map(each => each)
+      .first()
+    else panic("one of eight is a start")
+  expect fit_minimums(edit plan, goals, edit rng)
+  expect obeys_spec(frame, entries.map(entry => entry.item), plan.rects())
+  expect obeys_kinds(frame, entries, plan.rects())
+}
