@@ -5,22 +5,28 @@ pub module
 
 import random
 import ./geometry { are_in_order, lists_walls, shared_walls }
-import ./problem { check_options, check_request }
+import ./problem { check_options, check_rects, check_request }
 import ./refusals {
-  are_good_options, calls_impossible, calls_malformed, faults_leave_no_layout, has_fault,
-  has_no_layout, is_well_formed,
+  are_good_options, are_good_rects, has_bad_rect, calls_impossible, calls_malformed,
+  faults_leave_no_layout, has_fault, has_no_layout, is_well_formed,
 }
 import ./request
-import ./rules { are_rising, follows_rules, is_division, lists_unmet, unmet_wishes }
+import ./rules {
+  are_rising, follows_rules, is_division, is_revision, keeps_locks, keeps_sides, lists_unmet,
+  unmet_wishes,
+}
 import ./search/fit { fit_minimums }
 import ./search/floor { find_floor }
 import ./search/goals { Goals }
 import ./search/improve { improve }
+import ./search/revision { find_revision }
 import ./search/score { Score }
 import ./search/sketch { first_plan }
 
 pub type Frame = request.Frame
 pub type Item = request.Item
+pub type Entry = request.Entry
+pub type Kind = request.Kind
 pub type Edge = request.Edge
 pub type Wish = request.Wish
 pub type Options = request.Options
@@ -71,6 +77,27 @@ pub fn divide(
   check_request(frame, items, wishes)
   rects = search(Goals.new(frame, items, wishes, options)) else fail :not_found
   if not is_division(frame, items, rects) { panic("the search broke a rule of the division") }
+  Layout { rects, walls: shared_walls(rects), unmet: unmet_wishes(rects, wishes) }
+}
+
+// Like divide, but each locked item gets exactly its rectangle, and the kept and locked items stay
+// on the same sides of each other. If every item is loose, it gives just what divide does.
+pub fn revise(
+  frame: Frame,
+  entries: [Entry],
+  wishes: [Wish] = [],
+  options: Options = Options {},
+) -> Layout fails Problem {
+  items = entries.map(entry => entry.item)
+  if entries.all(entry => entry.kind is :loose) { return divide(frame, items, wishes, options) }
+  check_options(options)
+  check_request(frame, items, wishes)
+  check_rects(frame, entries)
+  rects = find_revision(Goals.of_revision(frame, entries, wishes, options)) else fail :not_found
+  if not (is_division(frame, items, rects) and is_revision(entries, rects)) {
+    panic("the search broke a rule of the revision")
+  }
+
   Layout { rects, walls: shared_walls(rects), unmet: unmet_wishes(rects, wishes) }
 }
 

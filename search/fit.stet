@@ -25,13 +25,22 @@ const least_tries = 500
 
 // Returns false if it gives up. Otherwise every room has its minimum sides and its pins.
 pub fn fit_minimums(edit plan: Plan, goals: Goals, edit rng: Rng) -> Bool {
-  if not remove_overrun(edit plan, goals, edit rng, may_unpin: false) {
-    // Holding the pins is the faster way, but every path to a plan that fits may go through one
-    // that breaks a pin.
-    if goals.rooms.all(room => room.pins.is_empty()) { return false }
-    if not remove_overrun(edit plan, goals, edit rng, may_unpin: true) { return false }
-  }
+  // Holding the pins is the faster way, but every path to a plan that fits may go through one that
+  // breaks a pin.
+  fit_within(edit plan, goals, edit rng, round_temperatures.size, may_unpin: false)
+    or (goals.rooms.any(room => not room.pins.is_empty())
+      and fit_within(edit plan, goals, edit rng, round_temperatures.size, may_unpin: true))
+}
 
+// The same, with only the first few rounds.
+pub fn fit_within(
+  edit plan: Plan,
+  goals: Goals,
+  edit rng: Rng,
+  rounds: Size,
+  may_unpin: Bool,
+) -> Bool {
+  if not remove_overrun(edit plan, goals, edit rng, rounds, may_unpin) { return false }
   rooms: List<Size> = List.filled_by(plan.room_count(), room => room)
   if not push_apart(edit plan, goals, rooms, edit rng) { panic("the minimums were found to fit") }
   plan.keep()
@@ -39,9 +48,15 @@ pub fn fit_minimums(edit plan: Plan, goals: Goals, edit rng: Rng) -> Bool {
 }
 
 // Anneals until there's no overrun, and returns false if some is left.
-fn remove_overrun(edit plan: Plan, goals: Goals, edit rng: Rng, may_unpin: Bool) -> Bool {
+fn remove_overrun(
+  edit plan: Plan,
+  goals: Goals,
+  edit rng: Rng,
+  rounds: Size,
+  may_unpin: Bool,
+) -> Bool {
   var overrun = measure_overrun(plan, goals), tries = max(Int(goals.options.effort), least_tries)
-  for hottest in round_temperatures {
+  for hottest in round_temperatures[..rounds] {
     for attempt in 0..tries {
       crowded = rng.choice(overrun.rooms) else break
 

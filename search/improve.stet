@@ -37,6 +37,9 @@ const max_passes = 4
 const notable_gain = 0.05
 const few_rooms = 3
 
+// Polishing takes one part in this many of the effort.
+const polish_share = 50
+
 type Search {
   plan: Plan,
   score: Score,
@@ -62,6 +65,24 @@ pub fn improve(take plan: Plan, goals: Goals, take score: Score, take rng: Rng) 
   search.plan
 }
 
+// Gives each loose room of a revision a few tries with no heat, and returns the plan with its cost.
+// Heat would scatter those rooms before they had found the best of the places near their points.
+pub fn polish(take plan: Plan, goals: Goals, edit rng: Rng) -> (Plan, F64) {
+  settle(edit plan, goals)
+  var search = Search { slider: Slider.new(plan, goals), score: Score.new(plan, goals), plan, rng }
+  _ = search.review(goals)
+  for _ in 0..goals.options.effort.ceil_div(polish_share) {
+    for room, hold in goals.holds {
+      if hold.given is none { search.try_move(goals, room, temperature: 0.0) }
+    }
+  }
+
+  settle(edit search.plan, goals)
+  cost = search.review(goals)
+  rng = search.rng
+  (search.plan, cost)
+}
+
 // Starts each cycle from the best plan so far, and ends with the best of all.
 fn Search.anneal(edit self, goals: Goals, cycles: Int, usual_cost: F64) {
   var best_cost = @review(goals), best = @plan
@@ -73,7 +94,10 @@ fn Search.anneal(edit self, goals: Goals, cycles: Int, usual_cost: F64) {
     for rounds_left in reverse 0..rounds_per_cycle {
       warmth = F64(rounds_left) / F64(rounds_per_cycle - 1)
       _ = @score.reset(@plan, goals, attraction: warmth, least_worth: lift * warmth)
-      for _ in 0..tries { @try_move(goals, hottest * warmth.pow(1.5)) }
+      for _ in 0..tries {
+        @try_move(goals, @rng.below(goals.rooms.size), hottest * warmth.pow(1.5))
+      }
+
       cost = @review(goals)
       if cost < best_cost { (best, best_cost) = (copy @plan, cost) }
     }
@@ -103,8 +127,8 @@ fn Search.review(edit self, goals: Goals) -> F64 {
   @score.reset(@plan, goals, attraction: 0.0)
 }
 
-fn Search.try_move(edit self, goals: Goals, temperature: F64) {
-  if @make(goals) and @recovers(goals, allowed_rise(temperature, edit @rng)) {
+fn Search.try_move(edit self, goals: Goals, room: Size, temperature: F64) {
+  if @make(goals, room) and @recovers(goals, allowed_rise(temperature, edit @rng)) {
     @plan.keep()
     @score.keep()
   } else {
@@ -129,10 +153,10 @@ fn Search.propose(edit self, goals: Goals, room: Size) -> Move {
 // Makes a move, and returns false if it can't keep the pins and the minimum sides. Every way to a
 // better plan may go through one that breaks them, so it first tries to mend that by moving more of
 // the rooms that it touched.
-fn Search.make(edit self, goals: Goals) -> Bool {
+fn Search.make(edit self, goals: Goals, first: Size) -> Bool {
   @touched.clear()
   for _ in 0..max_moves {
-    room = @rng.choice(@touched) else @rng.below(goals.rooms.size)
+    room = @rng.choice(@touched) else first
     move = @propose(goals, room)
     if not apply(edit @plan, goals, move, edit @rng) {
       if @touched.is_empty() { return false }

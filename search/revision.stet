@@ -1,0 +1,30 @@
+// The search for a revision. It fits a few first plans, and anneals from the cheapest.
+
+import random
+import ../geometry { Rect }
+import ./fit { fit_within }
+import ./goals { Goals }
+import ./improve { improve, polish }
+import ./plan { Plan }
+import ./score { Score }
+import ./start { draw_start }
+
+// How many first plans to draw, and how many rounds each gets to fit in. If none of a batch fits,
+// the next has fewer, and tries harder.
+const batches = [(8, 1), (4, 3), (1, 5)]
+
+pub fn find_revision(goals: Goals) -> List<Rect>? {
+  var rng = random.new(goals.options.seed), starts = List<(Plan, F64)>()
+  for (count, rounds) in batches {
+    if not starts.is_empty() { break }
+    for _ in 0..count {
+      var plan = draw_start(goals, edit rng) else continue
+      if fit_within(edit plan, goals, edit rng, rounds, may_unpin: true) {
+        starts.push(polish(plan, goals, edit rng))
+      }
+    }
+  }
+
+  (plan, _) = try starts.min_by(((_, cost)) => cost)
+  improve(plan, goals, Score.new(plan, goals), rng).rects()
+}

@@ -1,0 +1,231 @@
+// Revisions as a caller sees them. Each is tried with the default options and eight seeds.
+import abut { Entry, Frame, Item, Layout, Options, Rect, Wish, revise }
+import ../model { rect }
+
+data Request { frame: Frame, entries: List<Entry>, wishes: List<Wish> = [] }
+
+fn Request.revised(self, seed: Int) -> Layout {
+  revise(@frame, @entries, @wishes, Options { seed })
+}
+
+fn Request.lock(edit self, index: Size) {
+  @entries[index].kind = :locked(@entries[index].given() else panic("it's kept"))
+}
+
+fn Request.ask(edit self, index: Size, area: Int) { @entries[index].item.area = area }
+
+// Whether each item that isn't locked is within 2% of its share of what the locks leave.
+fn Request.has_true_areas(self, layout: Layout) -> Bool {
+  var free = @frame.width * @frame.height, asked = 0
+  for entry in @entries {
+    if entry.kind is :locked(given) { free -= given.area() } else { asked += entry.item.area }
+  }
+
+  for index, entry in @entries {
+    aim = F64(free) * F64(entry.item.area) / F64(asked)
+    error = F64(layout.rects[index].area()) / aim - 1.0
+    if entry.kind is not :locked(_) and error.abs() > 0.02 { return false }
+  }
+
+  true
+}
+
+// Expects every wish to be met with true areas.
+fn Request.satisfied(self, seed: Int) -> List<Rect> {
+  layout = @revised(seed)
+  expect layout.unmet == [] and @has_true_areas(layout)
+  layout.rects
+}
+
+fn kept(given: Rect, area: Int, min_side: Int = 1) -> Entry {
+  Entry {
+    item: Item { x: 0, y: 0, area, min_width: min_side, min_height: min_side },
+    kind: :kept(given),
+  }
+}
+
+fn loose(x: Int, y: Int, area: Int, min_side: Int = 1) -> Entry {
+  Entry { item: Item { x, y, area, min_width: min_side, min_height: min_side } }
+}
+
+fn doors_to(a: Size, count: Size) -> List<Wish> {
+  List.filled_by(count, b => Wish { a, b, length: 90 }).filter(wish => wish.b != a)
+}
+
+const living = 0
+const kitchen = 1
+const hall = 2
+const bedroom = 3
+const stair = 4
+const study = 5
+
+fn flat() -> Request {
+  entries: List<Entry> = [
+    kept(rect(0, 0, 700, 400), 28, 100),
+    kept(rect(700, 0, 1200, 400), 20, 100),
+    kept(rect(0, 400, 1200, 500), 12, 100),
+    kept(rect(0, 500, 500, 900), 20, 100),
+    kept(rect(500, 500, 700, 900), 8, 100),
+    kept(rect(700, 500, 1200, 900), 20, 100),
+  ]
+
+  Request { frame: Frame { width: 1200, height: 900 }, entries, wishes: doors_to(hall, 6) }
+}
+
+test "the flat comes back as it was if nothing has changed, kept or locked" {
+  var request = flat()
+  if each(true, false) {
+    for index in 0..6 { request.lock(index) }
+  }
+
+  expect request.satisfied(each(0..8)) == request.entries.filter_map(entry => entry.given())
+}
+
+test "a wall slides to give the living room more of the kitchen's area" {
+  var request = flat()
+  request.ask(living, 32)
+  request.ask(kitchen, 16)
+  expect 790 <= request.satisfied(each(0..8))[living].right <= 810
+}
+
+test "a kept stair grows to its new minimum width, between the bedroom and the study" {
+  var request = flat()
+  request.entries[stair].item.min_width = 300
+  Layout { rects, unmet, .. } = request.revised(each(0..8))
+  expect rects[stair].width() >= 300 and unmet == []
+  expect rects[bedroom].right <= rects[stair].left and rects[stair].right <= rects[study].left
+}
+
+test "a locked stair stays put, and its area isn't used" {
+  var request = flat()
+  request.lock(stair)
+  request.ask(stair, 999)
+  request.ask(living, 32)
+  request.ask(kitchen, 16)
+  expect request.satisfied(each(0..8))[stair] == rect(500, 500, 700, 900)
+}
+
+test "no area outweighs a lock" {
+  var request = flat()
+  request.lock(stair)
+  request.ask(bedroom, 25)
+  request.ask(study, 15)
+  Layout { rects, unmet, .. } = request.revised(each(0..8))
+  expect rects[stair] == rect(500, 500, 700, 900) and unmet == []
+  expect rects[bedroom].right <= 500 and rects[study].left >= 700
+}
+
+test "the neighbors take up the space of a room that's dropped" {
+  var request = flat()
+  request.ask(bedroom, 24)
+  request.ask(study, 24)
+  _ = request.entries.remove(stair)
+  request.wishes = doors_to(hall, 5)
+  rects = request.satisfied(each(0..8))
+  expect 590 <= rects[bedroom].right <= 610 and rects[4].left == rects[bedroom].right
+}
+
+test "a room that's added holds its point" {
+  var request = flat()
+  request.lock(stair)
+  request.ask(study, 14)
+  request.entries.push(loose(1125, 700, 6, 100))
+  request.wishes = doors_to(hall, 7)
+  expect request.satisfied(each(0..8))[6].covers(1125, 700)
+}
+
+fn three_squares() -> Request {
+  Request {
+    frame: Frame { width: 900, height: 300 },
+    entries: List.filled_by(3, i => kept(rect(300 * i, 0, 300 * i + 300, 300), 1)),
+    wishes: [Wish { a: 0, b: 2, length: 50, weight: 100 }],
+  }
+}
+
+test "no wish outweighs a side" {
+  layout = three_squares().revised(each(0..8))
+  expect layout.unmet == [0] and three_squares().has_true_areas(layout)
+  expect layout.rects[0].right <= layout.rects[1].left
+    and layout.rects[1].right <= layout.rects[2].left
+}
+
+test "a loose item may change sides to meet a wish" {
+  var request = three_squares()
+  request.entries[2] = loose(750, 150, 1)
+  rects = request.satisfied(each(0..8))
+  expect rects[0].right <= rects[1].left
+}
+
+test "a pin on the far side is refused for a kept item, and met for a loose one" {
+  seed = each(0..8)
+  var request = Request { ..three_squares(), wishes: [] }
+  request.entries[2].item = Item { x: 750, y: 150, area: 1, pins: [:left] }
+  expect request.revised(seed) fails :not_found
+  request.entries[2].kind = :loose
+  expect request.satisfied(seed)[2].left == 0
+}
+
+test "an office that's added goes to its own point, and not where another was dropped" {
+  var entries: List<Entry> = [kept(rect(0, 500, 6000, 700), 120, 150)]
+  for top in [0, 700] {
+    for i in 0..20 {
+      if top > 0 or i != 2 {
+        entries.push(kept(rect(300 * i, top, 300 * i + 300, top + 500), 15, 240))
+      }
+    }
+  }
+
+  entries.push(loose(4500, 950, 15, 240))
+  request = Request { frame: Frame { width: 6000, height: 1200 }, entries, wishes: doors_to(0, 41) }
+  rects = request.satisfied(each(0..8))
+  for i in 2..40 { expect i == 20 or rects[i - 1].right <= rects[i].left }
+  (corridor, added) = (rects[0], rects[40])
+  (across, down) = ((added.left + added.right) / 2 - 4500, (added.top + added.bottom) / 2 - 950)
+  expect added.top >= corridor.bottom and across * across + down * down <= 300 * 300
+  expect 465 <= corridor.top <= 485 and 665 <= corridor.bottom <= 685
+}
+
+fn around_a_stair(count: Size) -> Request {
+  all = [
+    kept(rect(300, 300, 600, 600), 1),
+    loose(300, 150, 1),
+    loose(750, 300, 1),
+    loose(600, 750, 1),
+    loose(150, 600, 1),
+  ]
+  var request = Request {
+    frame: Frame { width: 900, height: 900 },
+    entries: copy all[..count],
+    wishes: doors_to(0, count),
+  }
+
+  request.lock(0)
+  request
+}
+
+test "four loose rooms make a pinwheel around a locked stair" {
+  rects = around_a_stair(5).satisfied(each(0..8))
+  expect rects[0] == rect(300, 300, 600, 600)
+  expect rects[1..].all(
+    room => room.width() * room.height() == 600 * 300 and room.width() + room.height() == 900
+  )
+}
+
+test "three rooms can't surround a stair" {
+  expect around_a_stair(4).revised(each(0..8)) fails :not_found
+}
+
+test "each bad rectangle gets its own problem" {
+  seed = each(0..8)
+  var outside = flat(), overlapping = flat(), narrow = flat(), pinned = flat()
+  outside.entries[study].kind = :kept(rect(700, 500, 1201, 900))
+  expect outside.revised(seed) fails :outside_frame(5)
+  overlapping.entries[living].kind = :kept(rect(0, 0, 701, 400))
+  expect overlapping.revised(seed) fails :overlap(0, 1)
+  narrow.lock(stair)
+  narrow.entries[stair].item.min_width = 201
+  expect narrow.revised(seed) fails :bad_lock(4)
+  pinned.lock(stair)
+  pinned.entries[stair].item.pins = [:left]
+  expect pinned.revised(seed) fails :bad_lock(4)
+}
