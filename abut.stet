@@ -19,7 +19,7 @@ import ./search/fit { fit_minimums }
 import ./search/floor { find_floor }
 import ./search/goals { Goals }
 import ./search/improve { improve }
-import ./search/revision { find_revision }
+import ./search/revision { find_revision, leaves_nothing_to_do }
 import ./search/score { Score }
 import ./search/sketch { first_plan }
 
@@ -93,12 +93,25 @@ pub fn revise(
   check_options(options)
   check_request(frame, items, wishes)
   check_rects(frame, entries)
-  rects = find_revision(Goals.of_revision(frame, entries, wishes, options)) else fail :not_found
+  goals = Goals.of_revision(frame, entries, wishes, options)
+  rects = if given_division(frame, items, entries) is some(given) {
+    if leaves_nothing_to_do(goals, given) { given } else { find_revision(goals) else given }
+  } else {
+    find_revision(goals) else fail :not_found
+  }
+
   if not (is_division(frame, items, rects) and is_revision(entries, rects)) {
     panic("the search broke a rule of the revision")
   }
 
   Layout { rects, walls: shared_walls(rects), unmet: unmet_wishes(rects, wishes) }
+}
+
+// The given rectangles, if every item has one, and they follow the rules as they are.
+fn given_division(frame: Frame, items: [Item], entries: [Entry]) -> List<Rect>? {
+  var rects = List<Rect>()
+  for entry in entries { rects.push(try entry.given()) }
+  if is_division(frame, items, rects) { rects } else { none }
 }
 
 fn search(goals: Goals) -> List<Rect>? {

@@ -1,7 +1,7 @@
 // Recognizes a floor of straight corridors with rows of rooms along them. The first cuts would make
 // a block of a corridor, and no run of small moves would stretch it out again.
 
-import ../geometry { Rect, shared_length }
+import ../geometry { Rect }
 import ../request { Options }
 import ./bands { Bands }
 import ./goals { Goals }
@@ -16,7 +16,8 @@ const roughness = 0.2
 // accident.
 const telling_row = 5
 
-// How far an area may be from its aim, as a share of it.
+// How far an area may be from its aim, as a share of it. Rounding to whole units can spoil the
+// areas, on a coarse grid.
 const area_tolerance = 0.02
 
 // The changes that mending may try in all, for each unit of effort. Each takes time in step with
@@ -60,7 +61,7 @@ pub fn Floor.is_final(self, options: Options) -> Bool {
 // and meets more of the wishes.
 pub fn Floor.beats(self, goals: Goals, rects: [Rect]) -> Bool {
   misfit(goals, @rects) < misfit(goals, rects)
-    and unmet_links(goals, @rects) < unmet_links(goals, rects)
+    and goals.unmet_links(@rects) < goals.unmet_links(rects)
 }
 
 // Where rooms are wide and shallow, a rough point can lie among those of the next band. So this
@@ -85,7 +86,7 @@ fn mend(goals: Goals, take bands: Bands, edit tries: Int) -> Bands {
 // which has no unit to add them in.
 fn doubt(goals: Goals, bands: Bands, may_stretch: Bool = true) -> F64 {
   rects = bands.rects(goals)
-  flaws = unmet_links(goals, rects) + broken_rules(goals, rects) + bands.rows_without_corridor()
+  flaws = goals.unmet_links(rects) + broken_rules(goals, rects) + bands.rows_without_corridor()
   misfit(goals, rects, may_stretch) * F64(1 + flaws).powi(3)
 }
 
@@ -98,7 +99,10 @@ fn floor_of(goals: Goals, bands: Bands) -> Floor? {
 }
 
 fn judge(goals: Goals, bands: Bands, rects: [Rect]) -> Verdict {
-  if unmet_links(goals, rects) > 0 or not has_true_areas(goals, rects) { return :flawed }
+  if goals.unmet_links(rects) > 0 or not goals.has_true_areas(rects, area_tolerance) {
+    return :flawed
+  }
+
   narrowest = rects.map(rect => side_of(rect, bands.along)).min() else panic("there's an item")
 
   // A middle that's between two whole units has to be sketched at one of them.
@@ -122,20 +126,4 @@ fn broken_rules(goals: Goals, rects: [Rect]) -> Int {
   }
 
   count
-}
-
-fn unmet_links(goals: Goals, rects: [Rect]) -> Int {
-  goals.links.count(
-    link => shared_length(rects[link.a], rects[link.b]) * steps_per_unit < link.length
-  )
-}
-
-// Rounding to whole units can spoil the areas, on a coarse grid.
-fn has_true_areas(goals: Goals, rects: [Rect]) -> Bool {
-  for room, rect in rects {
-    area = F64(rect.area()) * F64(steps_per_unit * steps_per_unit)
-    if (area / goals.rooms[room].area - 1.0).abs() > area_tolerance { return false }
-  }
-
-  true
 }

@@ -1,5 +1,6 @@
 // A request that has been checked, in the form that the search uses. Lengths are in steps.
 
+import ../geometry { Rect, shared_length }
 import ../request { Edge, Entry, Frame, Item, Options, Wish }
 import ./holds { Hold, holds_for, position_of }
 import ./plan { Axis, steps_per_unit }
@@ -105,6 +106,20 @@ pub fn Goals.beyond(self, room: Size, edge: Edge) -> [Size] {
 }
 
 pub fn Goals.area_of(self, rooms: [Size]) -> F64 { rooms.sum(room => @rooms[room].area) }
+
+pub fn Goals.unmet_links(self, rects: [Rect]) -> Int {
+  @links.count(link => shared_length(rects[link.a], rects[link.b]) * steps_per_unit < link.length)
+}
+
+// Whether every area is within this share of its aim.
+pub fn Goals.has_true_areas(self, rects: [Rect], tolerance: F64) -> Bool {
+  for room, rect in rects {
+    area = F64(rect.area()) * F64(steps_per_unit * steps_per_unit)
+    if (area / @rooms[room].area - 1.0).abs() > tolerance { return false }
+  }
+
+  true
+}
 
 // Where a room is in the sketch. It's measured from the first room, so that a distant origin
 // doesn't cost any precision.

@@ -13,6 +13,14 @@ import ./start { draw_start }
 // the next has fewer, and tries harder.
 const batches = [(8, 1), (4, 3), (1, 5)]
 
+// An area that's off by exactly 1% has to count, however the floats round.
+const area_tolerance = 0.01 + 1e-12
+
+// Whether these rectangles meet every wish, with areas that are close enough to leave alone.
+pub fn leaves_nothing_to_do(goals: Goals, rects: [Rect]) -> Bool {
+  goals.unmet_links(rects) == 0 and goals.has_true_areas(rects, area_tolerance)
+}
+
 pub fn find_revision(goals: Goals) -> List<Rect>? {
   var rng = random.new(goals.options.seed), starts = List<(Plan, F64)>()
   for (count, rounds) in batches {

@@ -1,5 +1,7 @@
-// Revisions as a caller sees them. Each is tried with the default options and eight seeds.
-import abut { Entry, Frame, Item, Layout, Options, Rect, Wish, revise }
+// Revisions as a caller sees them. The ticket's cases are tried with the default options and eight
+// seeds.
+import abut { Entry, Frame, Item, Layout, Options, Rect, Wish, divide, revise }
+import ../bench/planted { Recipe, plant }
 import ../model { rect }
 
 data Request { frame: Frame, entries: List<Entry>, wishes: List<Wish> = [] }
@@ -228,4 +230,90 @@ test "each bad rectangle gets its own problem" {
   pinned.lock(stair)
   pinned.entries[stair].item.pins = [:left]
   expect pinned.revised(seed) fails :bad_lock(4)
+}
+
+test "areas that are within 1% of their aims are left alone, and any further off are corrected" {
+  (wall, expected) = each((990, 990), (1010, 1010), (989, 1000), (1011, 1000))
+  entries = [kept(rect(0, 0, wall, 700), 1), kept(rect(wall, 0, 2000, 700), 1)]
+  expect revise(Frame { width: 2000, height: 700 }, entries).rects[0].right == expected
+}
+
+test "true areas don't keep a wall from sliding to meet a wish" {
+  grid =
+    List.filled_by(4, i => kept(rect(i % 2 * 50, i / 2 * 50, i % 2 * 50 + 50, i / 2 * 50 + 50), 1))
+  wish = each(Wish { a: 0, b: 3, length: 4 }, Wish { a: 1, b: 2, length: 4 })
+  expect revise(Frame { width: 100, height: 100 }, grid, [wish]).unmet == []
+}
+
+// A planted answer with every piece kept, or locked if it's every third.
+fn planted_request(recipe: Recipe, seed: Int) -> Request {
+  planted = plant(recipe, seed)
+  entries = List.filled_by(recipe.count, i => Entry {
+    item: planted.items[i],
+    kind: if i % 3 == 2 { :locked(planted.answer[i]) } else { :kept(planted.answer[i]) },
+  })
+
+  Request { frame: planted.frame, entries, wishes: planted.wishes }
+}
+
+test "a layout that leaves nothing to do comes back untouched, whatever the options" (seed: Int) {
+  request = planted_request(Recipe { count: 14 }, seed)
+  options = Options { shape_weight: 100.0, sketch_weight: 0.0, seed }
+  expect revise(request.frame, request.entries, request.wishes, options).rects
+    == request.entries.filter_map(entry => entry.given())
+}
+
+test "a layout that follows the rules is never refused, however tight and at no effort" (
+  seed: Int,
+) {
+  var request = planted_request(Recipe { count: 14, min_percent: 100, pin_percent: 100 }, seed)
+  request.wishes.push(Wish { a: 0, b: 1, length: request.frame.width })
+  expect revise(request.frame, request.entries, request.wishes, Options {
+    effort: 0,
+    seed,
+  }) succeeds
+}
+
+test "if every item is loose, the answer is divide's, and the sketch may have any scale" (
+  seed: Int,
+) {
+  var planted = plant(Recipe { count: 7 }, seed)
+  for edit item in planted.items { item.x = 1000 * item.x - 5_000_000 }
+  options = Options { effort: 20, seed }
+  expect revise(planted.frame, planted.items.map(item => Entry { item }), planted.wishes, options)
+    == divide(planted.frame, planted.items, planted.wishes, options)
+}
+
+test "unused points and areas change nothing, and a far point counts as the nearest" (seed: Int) {
+  var request = planted_request(Recipe { count: 8 }, seed)
+  request.entries.push(loose(request.frame.width, 0, 1_000_000))
+  var other = copy request
+  for edit entry in other.entries[..8] {
+    (entry.item.x, entry.item.y) = (Int.min_value(), Int.max_value())
+    if entry.kind is :locked(_) { entry.item.area = Int.max_value() }
+  }
+
+  (other.entries[8].item.x, other.entries[8].item.y) = (Int.max_value(), -1)
+  options = Options { effort: 20, seed }
+  expect revise(other.frame, other.entries, other.wishes, options)
+    == revise(request.frame, request.entries, request.wishes, options)
+}
+
+test "divide's checks apply to every kind of item" {
+  var request = flat()
+  request.lock(stair)
+  expect revise(request.frame, request.entries, [], Options { area_weight: 0.0 }) fails :bad_options
+  expect revise(request.frame, []) fails :no_items
+  index = each(study, stair)
+  request.entries[index].item.min_width = 1201
+  expect request.revised(0) fails :item_too_large(item) and item == index
+  request.ask(index, 0)
+  expect request.revised(0) fails :bad_area(item) and item == index
+}
+
+test "a kept rectangle with no inside has no sides, and is placed near its middle" {
+  empty = each(rect(800, 0, 800, 300), rect(900, 300, 700, 0))
+  entries = [kept(empty, 1), kept(rect(0, 0, 900, 300), 2)]
+  expect revise(Frame { width: 900, height: 300 }, entries).rects
+    == [rect(600, 0, 900, 300), rect(0, 0, 600, 300)]
 }
