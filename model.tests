@@ -100,10 +100,18 @@ pub fn touching_squares(frame: Frame, owners: [Int], a: Int, b: Int) -> Int {
   count
 }
 
-// Whether any layout at all obeys the spec. It tries every way to place the remaining items.
+// Whether any layout at all obeys the spec.
 pub fn has_layout(frame: Frame, items: [Item], placed: [Rect?]) -> Bool {
+  has_revision(frame, items.map(item => Entry { item }), placed)
+}
+
+// The same, with its locks and sides. It tries every way to place the remaining items.
+pub fn has_revision(frame: Frame, entries: [Entry], placed: [Rect?]) -> Bool {
   rects = placed.filter_map(each => each)
-  if rects.size == items.size { return obeys_spec(frame, items, rects) }
+  items = entries.map(entry => entry.item)
+  if rects.size == items.size {
+    return obeys_spec(frame, items, rects) and obeys_kinds(frame, entries, rects)
+  }
 
   // Some item has to have its top left corner on the first square that's still free.
   for square in 0..frame.width * frame.height {
@@ -115,7 +123,7 @@ pub fn has_layout(frame: Frame, items: [Item], placed: [Rect?]) -> Bool {
         for bottom in y + max(item.min_height, 1)..=frame.height {
           var next = copy placed
           next[index] = rect(x, y, right, bottom)
-          if has_layout(frame, items, next) { return true }
+          if has_revision(frame, entries, next) { return true }
         }
       }
     }
