@@ -51,10 +51,12 @@ pub fn find_floor(goals: Goals) -> Floor? {
 // Whether this is the answer. Annealing could only trade rooms' places for squarer shapes, which
 // isn't wanted unless the caller has put more weight on shape, or less on the sketch.
 pub fn Floor.is_final(self, options: Options) -> Bool {
+  @verdict != :flawed and puts_sketch_before_shape(options)
+}
+
+pub fn puts_sketch_before_shape(options: Options) -> Bool {
   usual = Options {}
-  @verdict != :flawed
-    and options.shape_weight <= usual.shape_weight
-    and options.sketch_weight >= usual.sketch_weight
+  options.shape_weight <= usual.shape_weight and options.sketch_weight >= usual.sketch_weight
 }
 
 // Whether this is a better start for annealing than those rectangles: it's more like the sketch,

@@ -16,6 +16,15 @@ pub data Hold {
   pull: F64 = 1.0,
 }
 
+// Whether this rectangle, or its outline, has the room's home in it.
+pub fn Hold.is_at_home(self, rect: Rect) -> Bool {
+  Axis.all.all(
+    axis => F64(position_of(rect, axis.low))
+      <= @home[Int(axis)]
+      <= F64(position_of(rect, axis.high))
+  )
+}
+
 pub fn holds_for(frame: Frame, entries: [Entry]) -> List<Hold> {
   var holds = entries.map(entry => Hold {
     given: if entry.given() is some(rect) and not rect.is_empty() { rect } else { none },

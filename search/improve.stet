@@ -4,7 +4,7 @@
 import random { Rng }
 import ../request { Edge }
 import ./goals { Goals }
-import ./moves { Move, allowed_rise, apply, keeps_pins, random_edge, random_move }
+import ./moves { Move, allowed_rise, apply, flouts_holds, keeps_pins, random_edge, random_move }
 import ./plan { Plan, is_frame }
 import ./push { push_apart }
 import ./score { Score }
@@ -158,7 +158,9 @@ fn Search.make(edit self, goals: Goals, first: Size) -> Bool {
   for _ in 0..max_moves {
     room = @rng.choice(@touched) else first
     move = @propose(goals, room)
-    if not apply(edit @plan, goals, move, edit @rng) {
+    unmoved = @plan.changes.size
+    if not apply(edit @plan, goals, move, edit @rng) or flouts_holds(@plan, goals) {
+      @plan.undo(leave: unmoved)
       if @touched.is_empty() { return false }
       continue
     }

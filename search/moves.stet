@@ -54,6 +54,17 @@ pub fn keeps_pins(plan: Plan, goals: Goals) -> Bool {
   })
 }
 
+// Whether the plan's changes have taken a room right off its lock, or to the far side of a room
+// that it has to stay short of. That's quick to see, and pushing would seldom mend it.
+pub fn flouts_holds(plan: Plan, goals: Goals) -> Bool {
+  goals.is_revision() and plan.changes.any(change => {
+    :attached(room, edge, _) = change else return false
+    reach = sign_of(edge) * plan.side(room, edge)
+    (goals.locked_side(room, edge.opposite) is some(back) and reach <= sign_of(edge) * back)
+      or goals.beyond(room, edge).any(other => reach >= sign_of(edge) * plan.side(other, edge))
+  })
+}
+
 // Proposes any move of this room, in which other is the second room if it takes one.
 pub fn random_move(room: Size, other: Size, edit rng: Rng) -> Move {
   edge = random_edge(edit rng)

@@ -124,3 +124,18 @@ test "in a revision, any moves and slides keep the locks and the sides" (seed: I
 
   expect made > 0
 }
+
+test "a move that carries a kept room past another is seen at once, and one that may fit isn't" {
+  given = three_rooms().rects()
+  kinds: List<Kind> = [:kept(given[0]), :kept(given[1]), :loose]
+  goals = Goals.of_revision(Frame { width: 8, height: 6 }, kinds.map(kind => Entry {
+    item: Item { x: 0, y: 0, area: 1 },
+    kind,
+  }))
+
+  var plan = three_rooms(), rng = random.new(0)
+  (move, flouts): (Move, Bool) =
+    each((:swap(0, 1), true), (:stretch(0, :right, :top), true), (:swap(0, 2), false))
+  expect apply(edit plan, goals, move, edit rng)
+  expect flouts_holds(plan, goals) == flouts
+}

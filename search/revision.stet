@@ -3,6 +3,7 @@
 import random
 import ../geometry { Rect }
 import ./fit { fit_within }
+import ./floor { puts_sketch_before_shape }
 import ./goals { Goals }
 import ./improve { improve, polish }
 import ./plan { Plan }
@@ -34,5 +35,15 @@ pub fn find_revision(goals: Goals) -> List<Rect>? {
   }
 
   (plan, _) = try starts.min_by(((_, cost)) => cost)
+  if is_final(goals, plan.rects()) { return plan.rects() }
   improve(plan, goals, Score.new(plan, goals), rng).rects()
+}
+
+// Whether annealing could only trade the rooms' places for squarer shapes.
+fn is_final(goals: Goals, rects: [Rect]) -> Bool {
+  for room, hold in goals.holds {
+    if hold.given is none and not hold.is_at_home(rects[room]) { return false }
+  }
+
+  puts_sketch_before_shape(goals.options) and leaves_nothing_to_do(goals, rects)
 }
