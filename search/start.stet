@@ -9,7 +9,10 @@ import ./holds { position_of }
 import ./plan { Axis, Plan, is_frame, steps_per_unit }
 import ./push { each_wall_after, fixed_position }
 import ./sketch { Region, cut_regions }
-import ./tiles { gaps_among, plan_of }
+import ./tiles { gaps_among, plan_of, spread_out }
+
+// A rectangle, and the rooms that will divide it among them.
+data Lot { rect: Rect, rooms: List<Size> = [], is_locked: Bool = false }
 
 // Each call makes its own choices. The plan may break a minimum side, a pin or a lock, but its
 // walls can be put in an order that keeps the sides. Returns none if a gap can't be closed that
@@ -20,41 +23,48 @@ pub fn draw_start(goals: Goals, edit rng: Rng) -> Plan? {
     height: goals.extents[1] / steps_per_unit,
   }
 
-  var tiles = List<Rect>(), tenants = List<List<Size>>()
-  for room, hold in goals.holds {
-    tiles.push(hold.given else continue)
-    tenants.push([room])
-  }
+  lots = lots_for(frame, goals, edit rng)
+  var tiles = lots.map(lot => lot.rect)
 
-  first_gap = tiles.size
+  // Closing many gaps by joining walls would soon tie the sides in a circle. Growing can't do that,
+  // and only leaves gaps at the middles of pinwheels and beside locks.
+  spread_out(frame, edit tiles, lots.map(lot => lot.is_locked), edit rng)
   tiles.append(gaps_among(frame, tiles, edit rng))
-  tenants.grow_to(tiles.size, [])
-
-  // A room may have been made loose to fill a gap, whatever its point says.
-  first_host = if first_gap < tiles.size and rng.chance(0.3) { first_gap } else { 0 }
-  hosts = List.filled_by(tiles.size - first_host, index => first_host + index)
-  for room, hold in goals.holds {
-    if hold.given is not none { continue }
-    host = hosts.min_by(
-      tile => (
-        tile < first_gap and goals.is_locked(tenants[tile][0]),
-        distance_to(goals, room, tiles[tile]),
-      )
-    ) else panic("some tile covers the frame")
-    tenants[host].push(room)
-  }
-
   tiling = plan_of(frame, tiles, edit rng)
   regions = List.filled_by(tiles.size, tile => Region {
-    rooms: tenants[tile],
+    rooms: if tile < lots.size { copy lots[tile].rooms } else { [] },
     walls: tiling.walls_of(tile),
   })
 
   close_gaps(cut_regions(goals, regions, tiling.positions()), goals, edit rng)
 }
 
-// How far a tile is from a loose room's point. A pin takes that point to its edge.
-fn distance_to(goals: Goals, room: Size, tile: Rect) -> F64 {
+// Gives every room a lot. Each is a given rectangle, or a gap that some loose room went to.
+fn lots_for(frame: Frame, goals: Goals, edit rng: Rng) -> List<Lot> {
+  var lots = List<Lot>()
+  for room, hold in goals.holds {
+    if hold.given is some(rect) {
+      lots.push(Lot { rect, rooms: [room], is_locked: hold.is_locked })
+    }
+  }
+
+  gaps = gaps_among(frame, lots.map(lot => lot.rect), edit rng)
+
+  // A room may have been made loose to fill a gap, whatever its point says.
+  first = if not gaps.is_empty() and rng.chance(0.3) { lots.size } else { 0 }
+  lots.append(gaps.map(rect => Lot { rect }))
+  for room, hold in goals.holds {
+    if hold.given is not none { continue }
+    nearest = lots[first..].find_min_by(lot => (lot.is_locked, distance_to(goals, room, lot.rect)))
+      else panic("some lot covers the frame")
+    lots[first + nearest].rooms.push(room)
+  }
+
+  lots.filter(lot => not lot.rooms.is_empty())
+}
+
+// How far a lot is from a loose room's point. A pin takes that point to its edge.
+fn distance_to(goals: Goals, room: Size, lot: Rect) -> F64 {
   Axis.all.sum(axis => {
     place = if goals.is_pinned(room, axis.low) {
       0.0
@@ -64,7 +74,7 @@ fn distance_to(goals: Goals, room: Size, tile: Rect) -> F64 {
       goals.holds[room].home[Int(axis)]
     }
 
-    (place - place.clamp(F64(position_of(tile, axis.low)), F64(position_of(tile, axis.high)))).abs()
+    (place - place.clamp(F64(position_of(lot, axis.low)), F64(position_of(lot, axis.high)))).abs()
   })
 }
 

@@ -40,28 +40,18 @@ test "the middle of a pinwheel is closed, and the arms keep their sides" (seed: 
   expect obeys_kinds(frame, entries, rects)
 }
 
-test "rooms with gaps all around them get a start that keeps their sides" (seed: Int) {
+test "many rooms with wide gaps all around them get a start that keeps their sides" (seed: Int) {
   var rng = random.new(seed), entries = List<Entry>()
-  for piece in plant(Recipe { count: 12, frame }, seed).answer {
-    if piece.width() < 3 or piece.height() < 3 or rng.chance(0.2) { continue }
-    entries.push(
-      kept(
-        rect(
-          piece.left + rng.below(2),
-          piece.top + rng.below(2),
-          piece.right - rng.below(2),
-          piece.bottom - rng.below(2),
-        )
-      )
-    )
+  for _ in 0..100 {
+    (left, top) = (rng.below(50), rng.below(32))
+    given = rect(left, top, left + rng.between(1, 10), top + rng.between(1, 8))
+    if not entries.any(entry => entry.given() is some(other) and other.overlaps(given)) {
+      entries.push(kept(given))
+    }
   }
 
   goals = Goals.of_revision(frame, entries)
-  var plan = copy List
-      .filled_by(8, _ => draw_start(goals, edit rng))
-      .filter_map(each => each)
-      .first()
-    else panic("one of eight is a start")
+  var plan = draw_start(goals, edit rng) else panic("it has a start")
   expect fit_minimums(edit plan, goals, edit rng)
   expect obeys_spec(frame, entries.map(entry => entry.item), plan.rects())
   expect obeys_kinds(frame, entries, plan.rects())

@@ -6,7 +6,20 @@ import random { Rng }
 import ../geometry { Rect, shared_walls }
 import ../request { Edge, Frame }
 import ./holds { position_of }
-import ./plan { Axis, Plan, frame_wall }
+import ./plan { Plan, frame_wall }
+
+// Grows each rectangle that isn't locked until its sides meet the frame or another rectangle. None
+// can pass one that it was in line with, so they keep their sides.
+pub fn spread_out(frame: Frame, edit rects: List<Rect>, is_locked: [Bool], edit rng: Rng) {
+  whole = Rect { left: 0, top: 0, right: frame.width, bottom: frame.height }
+  var edges = copy Edge.all[..]
+  rng.shuffle(edit edges)
+  for edge in edges {
+    for index in 0..rects.size {
+      if not is_locked[index] { rects[index] = grown(rects[index], edge, whole, rects) }
+    }
+  }
+}
 
 // Cuts what these rectangles leave of the frame into rectangles, in one of the many ways. They have
 // to be inside the frame, and can't be empty or overlap.
@@ -26,8 +39,12 @@ pub fn gaps_among(frame: Frame, rects: [Rect], edit rng: Rng) -> List<Rect> {
     } else {
       level = depths[first..].find_where(depth => depth != top) else depths.size - first
       bounds = Rect { left, top, right: lines[first + level], bottom: frame.height }
-      for axis in if rng.chance(0.5) { [Axis.x, Axis.y] } else { [Axis.y, Axis.x] } {
-        tile = grown(tile, axis, bounds, rects)
+      for edge in if rng.chance(0.5) {
+        [Edge.right, Edge.bottom]
+      } else {
+        [Edge.bottom, Edge.right]
+      } {
+        tile = grown(tile, edge, bounds, rects)
       }
 
       gaps.push(tile)
@@ -41,20 +58,23 @@ pub fn gaps_among(frame: Frame, rects: [Rect], edit rng: Rng) -> List<Rect> {
   gaps
 }
 
-// Extends a tile to the right or downward, as far as the bounds and the rectangles let it.
-fn grown(tile: Rect, axis: Axis, bounds: Rect, rects: [Rect]) -> Rect {
-  var larger = if axis is :x {
-    Rect { ..tile, right: bounds.right }
-  } else {
-    Rect { ..tile, bottom: bounds.bottom }
-  }
-
+// Moves one side of a tile outward, as far as the bounds and the other rectangles let it.
+fn grown(tile: Rect, edge: Edge, bounds: Rect, rects: [Rect]) -> Rect {
+  var larger = with_side(tile, edge, bounds, edge)
   for rect in rects {
-    if not rect.overlaps(larger) { continue }
-    if axis is :x { larger.right = rect.left } else { larger.bottom = rect.top }
+    if rect != tile and rect.overlaps(larger) {
+      larger = with_side(larger, edge, rect, edge.opposite)
+    }
   }
 
   larger
+}
+
+// Puts one side of a rectangle in line with a side of another.
+fn with_side(rect: Rect, edge: Edge, other: Rect, others_edge: Edge) -> Rect {
+  var sides = [rect.left, rect.top, rect.right, rect.bottom]
+  sides[Int(edge)] = [other.left, other.top, other.right, other.bottom][Int(others_edge)]
+  Rect { left: sides[0], top: sides[1], right: sides[2], bottom: sides[3] }
 }
 
 // The plan whose rooms are these tiles, which have to cover the frame exactly. Where four meet at a
