@@ -3,11 +3,13 @@
 import random
 import ../geometry { Rect }
 import ./fit { fit_within }
-import ./floor { puts_sketch_before_shape }
+import ./floor { find_floor, puts_sketch_before_shape }
 import ./goals { Goals }
 import ./improve { improve, polish }
-import ./plan { Plan }
+import ./plan { Plan, steps_per_unit }
 import ./score { Score }
+import ./sketch { first_plan }
+import ./slide { settle }
 import ./start { draw_start }
 
 // How many first plans to draw, and how many rounds each gets to fit in. If none of a batch fits,
@@ -24,19 +26,49 @@ pub fn leaves_nothing_to_do(goals: Goals, rects: [Rect]) -> Bool {
 
 pub fn find_revision(goals: Goals) -> List<Rect>? {
   var rng = random.new(goals.options.seed), starts = List<(Plan, F64)>()
+
+  loose = goals.holds.count(hold => hold.given is none)
+  if loose > 0 and find_floor(without_lock_sizes(goals)) is some(floor) {
+    var plan = floor.bands.plan(goals)
+    if fit_within(edit plan, goals, edit rng, 1, may_unpin: true) {
+      settle(edit plan, goals)
+      if floor.is_final(goals.options) and is_final(goals, plan.rects()) { return plan.rects() }
+      starts.push(polish(plan, goals, edit rng))
+    }
+  }
+
+  // If most rooms are loose, the sketch as a whole may say more than the gaps do.
+  if 2 * loose > goals.rooms.size {
+    var plan = first_plan(goals)
+    if fit_within(edit plan, goals, edit rng, 1, may_unpin: true) {
+      starts.push(polish(plan, goals, edit rng))
+    }
+  }
+
   for (count, rounds) in batches {
-    if not starts.is_empty() { break }
     for _ in 0..count {
       var plan = draw_start(goals, edit rng) else continue
       if fit_within(edit plan, goals, edit rng, rounds, may_unpin: true) {
         starts.push(polish(plan, goals, edit rng))
       }
     }
+
+    if not starts.is_empty() { break }
   }
 
   (plan, _) = try starts.min_by(((_, cost)) => cost)
   if is_final(goals, plan.rects()) { return plan.rects() }
   improve(plan, goals, Score.new(plan, goals), rng).rects()
+}
+
+// A floor's areas decide its walls, so it can only come near a lock's size until it's fitted.
+fn without_lock_sizes(goals: Goals) -> Goals {
+  var relaxed = copy goals
+  for room in 0..goals.rooms.size {
+    if goals.is_locked(room) { relaxed.rooms[room].least = [steps_per_unit, steps_per_unit] }
+  }
+
+  relaxed
 }
 
 // Whether annealing could only trade the rooms' places for squarer shapes.

@@ -1,6 +1,7 @@
 // Revisions as a caller sees them. The ticket's cases are tried with the default options and eight
 // seeds.
 import abut { Entry, Frame, Item, Layout, Options, Rect, Wish, divide, revise }
+import ../bench/floors { Floor, corridor, row }
 import ../bench/planted { Recipe, plant }
 import ../model { rect }
 
@@ -316,4 +317,13 @@ test "a kept rectangle with no inside has no sides, and is placed near its middl
   entries = [kept(empty, 1), kept(rect(0, 0, 900, 300), 2)]
   expect revise(Frame { width: 900, height: 300 }, entries).rects
     == [rect(600, 0, 900, 300), rect(0, 0, 600, 300)]
+}
+
+test "a first draft of a floor of corridors comes back as it was sketched, around its lock" {
+  var floor = Floor.new([row([300], 20), corridor(6000), row([300, 450], 8)])
+  if each(true, false) { floor.turn() }
+  var entries = floor.items.map(item => Entry { item })
+  lock = each(0, 1, 12, 30)
+  entries[lock].kind = :locked(floor.answer[lock])
+  expect revise(floor.frame, entries, floor.wishes).rects == floor.answer
 }
