@@ -37,8 +37,11 @@ const max_passes = 4
 const notable_gain = 0.05
 const few_rooms = 3
 
-// Polishing takes one part in this many of the effort.
-const polish_share = 50
+// Polishing takes one part in this many of the effort. It's done to several plans, and in a large
+// one, settling each in full would take longer than annealing.
+const polish_share = 80
+const sweeps_before_polish = 4
+const sweeps_after_polish = 20
 
 type Search {
   plan: Plan,
@@ -68,7 +71,7 @@ pub fn improve(take plan: Plan, goals: Goals, take score: Score, take rng: Rng) 
 // Gives each loose room of a revision a few tries with no heat, and returns the plan with its cost.
 // Heat would scatter those rooms before they had found the best of the places near their points.
 pub fn polish(take plan: Plan, goals: Goals, edit rng: Rng) -> (Plan, F64) {
-  settle(edit plan, goals)
+  settle(edit plan, goals, sweeps_before_polish)
   var search = Search { slider: Slider.new(plan, goals), score: Score.new(plan, goals), plan, rng }
   _ = search.review(goals)
   for _ in 0..goals.options.effort.ceil_div(polish_share) {
@@ -77,7 +80,7 @@ pub fn polish(take plan: Plan, goals: Goals, edit rng: Rng) -> (Plan, F64) {
     }
   }
 
-  settle(edit search.plan, goals)
+  settle(edit search.plan, goals, sweeps_after_polish)
   cost = search.review(goals)
   rng = search.rng
   (search.plan, cost)

@@ -16,6 +16,10 @@ import ./start { draw_start }
 // the next has fewer, and tries harder.
 const batches = [(8, 1), (4, 3), (1, 5)]
 
+// Large plans are slow to polish and differ little in all, so fewer of them are compared.
+const rooms_in_all_starts = 800
+const least_starts = 3
+
 // An area that's off by exactly 1% has to count, however the floats round.
 const area_tolerance = 0.01 + 1e-12
 
@@ -46,8 +50,9 @@ pub fn find_revision(goals: Goals) -> List<Rect>? {
   }
 
   for (count, rounds) in batches {
-    for _ in 0..count {
-      var plan = draw_start(goals, edit rng) else continue
+    for attempt in 0..count {
+      if starts.size >= max(least_starts, rooms_in_all_starts / goals.rooms.size) { break }
+      var plan = draw_start(goals, edit rng, gaps_first: attempt % 3 == 1) else continue
       if fit_within(edit plan, goals, edit rng, rounds, may_unpin: true) {
         starts.push(polish(plan, goals, edit rng))
       }
@@ -56,7 +61,8 @@ pub fn find_revision(goals: Goals) -> List<Rect>? {
     if not starts.is_empty() { break }
   }
 
-  (plan, _) = try starts.min_by(((_, cost)) => cost)
+  var plan = copy (try starts.min_by(((_, cost)) => cost)).0
+  settle(edit plan, goals)
   if is_final(goals, plan.rects()) { return plan.rects() }
   improve(plan, goals, Score.new(plan, goals), rng).rects()
 }

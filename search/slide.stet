@@ -39,9 +39,9 @@ const settling_group = 12
 const max_carries = 8
 
 // Slides every wall until there's little left to gain.
-pub fn settle(edit plan: Plan, goals: Goals) {
+pub fn settle(edit plan: Plan, goals: Goals, sweeps: Int = max_sweeps) {
   var slider = Slider.new(plan, goals)
-  for count in 0..max_sweeps {
+  for count in 0..sweeps {
     var gain = slider.sweep(edit plan, goals, settling_group)
     if count < max_carries { gain += slider.carry_blocks(edit plan, goals) }
 

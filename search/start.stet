@@ -17,13 +17,16 @@ data Lot { rect: Rect, rooms: List<Size> = [], is_locked: Bool = false }
 // Each call makes its own choices. The plan may break a minimum side, a pin or a lock, but its
 // walls can be put in an order that keeps the sides. Returns none if a gap can't be closed that
 // way.
-pub fn draw_start(goals: Goals, edit rng: Rng) -> Plan? {
+//
+// With gaps_first, a loose room goes to the nearest gap, since it may have been made loose to fill
+// one.
+pub fn draw_start(goals: Goals, edit rng: Rng, gaps_first: Bool = false) -> Plan? {
   frame = Frame {
     width: goals.extents[0] / steps_per_unit,
     height: goals.extents[1] / steps_per_unit,
   }
 
-  lots = lots_for(frame, goals, edit rng)
+  lots = lots_for(frame, goals, edit rng, gaps_first)
   var tiles = lots.map(lot => lot.rect)
 
   // Closing many gaps by joining walls would soon tie the sides in a circle. Growing can't do that,
@@ -40,7 +43,7 @@ pub fn draw_start(goals: Goals, edit rng: Rng) -> Plan? {
 }
 
 // Gives every room a lot. Each is a given rectangle, or a gap that some loose room went to.
-fn lots_for(frame: Frame, goals: Goals, edit rng: Rng) -> List<Lot> {
+fn lots_for(frame: Frame, goals: Goals, edit rng: Rng, gaps_first: Bool) -> List<Lot> {
   var lots = List<Lot>()
   for room, hold in goals.holds {
     if hold.given is some(rect) {
@@ -49,9 +52,7 @@ fn lots_for(frame: Frame, goals: Goals, edit rng: Rng) -> List<Lot> {
   }
 
   gaps = gaps_among(frame, lots.map(lot => lot.rect), edit rng)
-
-  // A room may have been made loose to fill a gap, whatever its point says.
-  first = if not gaps.is_empty() and rng.chance(0.3) { lots.size } else { 0 }
+  first = if gaps_first and not gaps.is_empty() { lots.size } else { 0 }
   lots.append(gaps.map(rect => Lot { rect }))
   for room, hold in goals.holds {
     if hold.given is not none { continue }

@@ -56,3 +56,18 @@ test "many rooms with wide gaps all around them get a start that keeps their sid
   expect obeys_spec(frame, entries.map(entry => entry.item), plan.rects())
   expect obeys_kinds(frame, entries, plan.rects())
 }
+
+test "a loose room goes to its point, or to a gap if those come first" (
+  seed: Int,
+  gaps_first: Bool,
+) {
+  var rng = random.new(seed)
+  entries = [
+    kept(rect(0, 0, 40, 20)),
+    kept(rect(0, 20, 60, 40)),
+    Entry { item: Item { x: 0, y: 40, area: 1 } },
+  ]
+  plan =
+    draw_start(Goals.of_revision(frame, entries), edit rng, gaps_first) else panic("it has a start")
+  expect plan.rects()[2] == if gaps_first { rect(40, 0, 60, 20) } else { rect(0, 20, 30, 40) }
+}
