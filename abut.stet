@@ -12,8 +12,8 @@ import ./refusals {
 }
 import ./request
 import ./rules {
-  are_rising, follows_rules, is_division, is_revision, keeps_locks, keeps_sides, lists_unmet,
-  unmet_wishes,
+  are_given, are_rising, follows_rules, is_division, is_revision, keeps_locks, keeps_sides,
+  lists_unmet, unmet_wishes,
 }
 import ./search/fit { fit_minimums }
 import ./search/floor { find_floor }
@@ -88,7 +88,48 @@ pub fn revise(
   wishes: [Wish] = [],
   options: Options = Options {},
 ) -> Layout fails Problem {
+  spec asked = entries.map(entry => entry.item)
+
+  claim if succeeds {
+    keeps_locks(entries, result.rects) and keeps_sides(entries, result.rects)
+  }
+
+  claim if succeeds { follows_rules(frame, asked, result.rects) }
+  claim if succeeds { lists_walls(result.rects, result.walls) }
+  claim if succeeds { lists_unmet(result.rects, wishes, result.unmet) }
+  claim if succeeds { are_in_order(result.walls) and are_rising(result.unmet) }
+
+  // Bad input never gets a layout or a mere not_found, and the fault that's named is a real one.
+  claim if succeeds or fails :not_found {
+    is_well_formed(frame, asked, wishes)
+      and are_good_options(options)
+      and are_good_rects(frame, entries)
+  }
+
+  claim if fails problem {
+    match problem {
+      :bad_options => not are_good_options(options)
+      :not_found => true
+      :outside_frame(_) | :overlap(_, _) | :bad_lock(_) => has_bad_rect(frame, entries, problem)
+      else => has_fault(frame, asked, wishes, problem)
+    }
+  }
+
+  // A request that has an answer is never called impossible.
+  claim if fails problem and calls_impossible(problem) { has_no_layout(frame, asked) }
+
+  // Nor is it refused at all, if the given rectangles are an answer already.
+  claim every rects: List<Rect> {
+    if are_given(entries, rects)
+        and follows_rules(frame, asked, rects)
+        and is_well_formed(frame, asked, wishes)
+        and are_good_options(options) {
+      succeeds
+    }
+  }
+
   items = entries.map(entry => entry.item)
+  proof faults_leave_no_layout(frame, items, wishes)
   if entries.all(entry => entry.kind is :loose) { return divide(frame, items, wishes, options) }
   check_options(options)
   check_request(frame, items, wishes)
@@ -109,6 +150,10 @@ pub fn revise(
 
 // The given rectangles, if every item has one, and they follow the rules as they are.
 fn given_division(frame: Frame, items: [Item], entries: [Entry]) -> List<Rect>? {
+  claim every given: List<Rect> {
+    if are_given(entries, given) and follows_rules(frame, items, given) { result is not none }
+  }
+
   var rects = List<Rect>()
   for entry in entries { rects.push(try entry.given()) }
   if is_division(frame, items, rects) { rects } else { none }

@@ -137,6 +137,13 @@ proof fn corners_are_enough(frame: Frame, rects: [Rect], x: Int, y: Int) {
   if y > 0 { corners_are_enough(frame, rects, x, y - 1) }
 }
 
+// No item is loose, and these are the rectangles that they were given.
+pub spec fn are_given(entries: [Entry], rects: [Rect]) -> Bool {
+  rects.size == entries.size and every i in 0..entries.size {
+    entries[i].kind is :locked(given) | :kept(given) and rects[i] == given
+  }
+}
+
 // Each locked item has exactly its rectangle.
 pub spec fn keeps_locks(entries: [Entry], rects: [Rect]) -> Bool {
   rects.size == entries.size and every i in 0..entries.size {
