@@ -98,11 +98,8 @@ fn measure_overrun(plan: Plan, goals: Goals) -> Overrun {
       var excess = max(low + goals.least(room, axis) + high - extent, 0)
       if goals.is_pinned(room, axis.low) { excess += low }
       if goals.is_pinned(room, axis.high) { excess += high }
-      if goals.locked_side(room, axis.low) is some(side) { excess += (low - side).abs() }
-      if goals.locked_side(room, axis.high) is some(side) { excess += (extent - high - side).abs() }
-      for other in goals.beyond(room, axis.high) {
-        (near, far) = (plan.wall(room, axis.high), plan.wall(other, axis.low))
-        if near != far { excess += max(before[near] + after[far] - extent, 0) }
+      if goals.is_revision() {
+        excess += excess_of_hold(plan, goals, room, axis, before, after)
       }
 
       if excess == 0 { continue }
@@ -114,6 +111,31 @@ fn measure_overrun(plan: Plan, goals: Goals) -> Overrun {
   overrun
 }
 
+// How far a room is from its lock, and how far its sides overrun.
+fn excess_of_hold(
+  plan: Plan,
+  goals: Goals,
+  room: Size,
+  axis: Axis,
+  before: [Int],
+  after: [Int],
+) -> Int {
+  (low, high) = (plan.wall(room, axis.low), plan.wall(room, axis.high))
+  extent = goals.extents[Int(axis)]
+  var excess = 0
+  if goals.locked_side(room, axis.low) is some(side) { excess += (before[low] - side).abs() }
+  if goals.locked_side(room, axis.high) is some(side) {
+    excess += (extent - after[high] - side).abs()
+  }
+
+  for other in goals.beyond(room, axis.high) {
+    far = plan.wall(other, axis.low)
+    if far != high { excess += max(before[high] + after[far] - extent, 0) }
+  }
+
+  excess
+}
+
 fn endless_overrun(plan: Plan) -> Overrun {
   Overrun { amount: F64.infinity(), rooms: List.filled_by(plan.room_count(), room => room) }
 }
@@ -121,16 +143,15 @@ fn endless_overrun(plan: Plan) -> Overrun {
 // How close each wall on this axis can come to one edge of the frame. A locked room's wall is just
 // where the lock has it. Returns none if the sides would put some wall beyond itself.
 fn least_distances(plan: Plan, goals: Goals, axis: Axis, from: Edge) -> List<Int>? {
-  // For each wall, the rooms and the sides that lie behind it and have yet to be measured.
-  var distances = List.filled(plan.wall_count(), 0), waiting = List.filled(plan.wall_count(), 0)
-  for room in 0..plan.room_count() {
+  var distances = List.filled(plan.wall_count(), 0), reached = List.filled(plan.wall_count(), 0)
+
+  // A wall is ready once it's been reached through each room behind it, and by each side.
+  for room, hold in goals.holds {
     near = plan.wall(room, from)
-    waiting[plan.wall(room, from.opposite)] += 1
-    waiting[near] += goals.beyond(room, from)
-      .count(other => plan.wall(other, from.opposite) != near)
+    reached[near] -= hold.beyond[Int(from)].count(other => plan.wall(other, from.opposite) != near)
   }
 
-  if waiting[frame_wall(from)] > 0 { return none }
+  if reached[frame_wall(from)] < 0 { return none }
   var ready: List<Size> = [frame_wall(from)]
   while ready.pop() is some(wall) {
     if goals.is_revision() and fixed_position(plan, goals, wall, axis) is some(position) {
@@ -140,10 +161,12 @@ fn least_distances(plan: Plan, goals: Goals, axis: Axis, from: Edge) -> List<Int
     each_wall_after(plan, goals, wall, from.opposite, (far, room) => {
       least = if room is some(between) { goals.least(between, axis) } else { 0 }
       distances[far] = max(distances[far], distances[wall] + least)
-      waiting[far] -= 1
-      if waiting[far] == 0 { ready.push(far) }
+      reached[far] += 1
+      if reached[far] == plan.rooms_on(far, from.opposite).size { ready.push(far) }
     })
   }
 
-  if waiting.any(count => count > 0) { none } else { distances }
+  // Every wall leads on to the frame's far side, so a circle anywhere keeps that from being ready.
+  end = frame_wall(from.opposite)
+  if reached[end] == plan.rooms_on(end, from.opposite).size { distances } else { none }
 }
