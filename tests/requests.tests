@@ -1,5 +1,5 @@
 // What the parts of a request mean, by README.md and NOTES.md, as a caller sees it.
-import abut { Frame, Item, Layout, Options, Wish, divide }
+import abut { Entry, Frame, Item, Layout, Options, Wish, divide, revise }
 import ../bench/planted { Planted, Recipe, plant }
 import ../model { rect }
 
@@ -72,7 +72,7 @@ test "an item with no minimum and next to no area still gets a unit square" {
   expect divide(Frame { width: 5, height: 1 }, items).rects == [rect(0, 0, 1, 1), rect(1, 0, 5, 1)]
 }
 
-test "the README's example gives what it shows" {
+test "the README's examples give what they show" {
   items = [
     Item { x: 5, y: 9, area: 10, min_width: 120, min_height: 120, pins: [:bottom] },
     Item { x: 1, y: 8, area: 12, min_width: 200, min_height: 200 },
@@ -90,6 +90,23 @@ test "the README's example gives what it shows" {
   expect layout.rects.map(each => (each.width(), each.height(), each.left, each.top))
     == [(286, 350, 343, 250), (343, 350, 0, 250), (800, 250, 0, 0), (171, 350, 629, 250)]
   expect layout.walls.size == 5 and layout.unmet == []
+
+  entries = [
+    Entry { item: Item { ..items[0], area: 8 }, kind: :kept(layout.rects[0]) },
+    Entry { item: Item { ..items[1], area: 14 }, kind: :kept(layout.rects[1]) },
+    Entry { item: Item { ..items[2], area: 14 }, kind: :kept(layout.rects[2]) },
+    Entry { item: items[3], kind: :locked(layout.rects[3]) },
+    Entry { item: Item { x: 700, y: 100, area: 6, min_width: 200, min_height: 200 } },
+  ]
+
+  revised = revise(Frame { width: 800, height: 600 }, entries, wishes)
+  expect revised.rects.map(each => (each.width(), each.height(), each.left, each.top)) == [
+    (229, 350, 400, 250),
+    (400, 350, 0, 250),
+    (560, 250, 0, 0),
+    (171, 350, 629, 250),
+    (240, 250, 560, 0),
+  ]
 }
 
 test "an item that spans the frame gets what that needs, and the others share the rest" {

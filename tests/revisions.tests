@@ -327,3 +327,47 @@ test "a first draft of a floor of corridors comes back as it was sketched, aroun
   entries[lock].kind = :locked(floor.answer[lock])
   expect revise(floor.frame, entries, floor.wishes).rects == floor.answer
 }
+
+test "a kept room with no sides to hold it still stays near where it was" {
+  given = each(rect(0, 0, 300, 300), rect(600, 300, 900, 600))
+  var entries: List<Entry> = List.filled(5, loose(450, 300, 1))
+  entries.push(kept(given, 1))
+  rects = revise(Frame { width: 900, height: 600 }, entries, [], Options { seed: each(0..3) }).rects
+  expect rects[5].covers(given.left + 150, given.top + 150)
+}
+
+test "sketch_weight decides whether a wish draws a loose room from its point" {
+  var request = three_squares()
+  request.entries[2] = loose(750, 150, 1, 300)
+  request.wishes[0].length = 300
+  (sketch_weight, unmet): (F64, List<Size>) = each((0.1, []), (10.0, [0]))
+  expect revise(request.frame, request.entries, request.wishes, Options { sketch_weight }).unmet
+    == unmet
+}
+
+test "area_weight decides whether kept walls slide for a wish" {
+  grid =
+    List.filled_by(4, i => kept(rect(i % 2 * 50, i / 2 * 50, i % 2 * 50 + 50, i / 2 * 50 + 50), 1))
+  (area_weight, unmet): (F64, List<Size>) = each((0.1, []), (1000.0, [0]))
+  wishes = [Wish { a: 0, b: 3, length: 30 }]
+  expect revise(Frame { width: 100, height: 100 }, grid, wishes, Options { area_weight }).unmet
+    == unmet
+}
+
+test "a tenth more area for one room of a house moves no room from its place" {
+  seed = each(0..4)
+  planted = plant(Recipe { count: 13 }, seed)
+  before = divide(planted.frame, planted.items, planted.wishes)
+  var entries =
+    List.filled_by(13, i => Entry { item: planted.items[i], kind: :kept(before.rects[i]) })
+  entries[seed].item.area += entries[seed].item.area / 10
+  after = revise(planted.frame, entries, planted.wishes)
+
+  // The areas aren't all true even before, where a minimum side is in the way.
+  growth = F64(after.rects[seed].area()) / F64(before.rects[seed].area())
+  expect after.unmet == [] and 1.07 <= growth <= 1.1
+  for index, now in after.rects {
+    was = before.rects[index]
+    expect now.covers((was.left + was.right) / 2, (was.top + was.bottom) / 2)
+  }
+}
