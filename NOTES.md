@@ -13,7 +13,7 @@
 7. On a floor of corridors that README.md covers, every room gets its door and keeps its place in its row.
 8. A locked item gets exactly its rectangle.
 9. Kept and locked items never change sides. If a horizontal line ran through the inside of both given rectangles, the left one is still wholly left of the other, and likewise for a vertical line and the upper one.
-10. Rules 1 to 6 hold for a revision too.
+10. Rules 1 to 6 hold for a revision too. Rule 7 is about `divide`.
 11. If no item is loose, and the given rectangles cover the frame and keep every minimum side and pin, I'm never refused, at any effort. If they also meet every wish, with every area within 1% of its aim, they come back untouched.
 
 ## Other rules
@@ -32,5 +32,7 @@
 - One room is a row beside longer rows. But items that are all sketched in one line are a chain and not a floor, so a wish may still be given up to avoid slivers.
 - In a revision, a locked item's area isn't used, though it still has to be at least 1. The other areas are scaled to fill what the locks leave.
 - In a revision, only a loose item's point is used. It's in the frame's units, and one outside the frame counts as the nearest point within. If every item is loose, the answer is `divide`'s.
+- A kept item is drawn to the middle of the rectangle that it had, so that one with few sides doesn't wander. The kept items together pull no harder than the loose ones, so a row will slide to let a new room in at its point.
+- A revision stops early once every wish is met, every area is within 1% of its aim and every loose item holds its point, unless `shape_weight` is above its default or `sketch_weight` below.
 - A revision is refused if a rectangle reaches outside the frame, two overlap, or a locked one breaks its item's minimum sides or pins. `divide`'s checks come first.
 - If a request has several faults, only one is reported.

@@ -39,6 +39,59 @@ bath: 171 by 350 at 629, 250
 ```
 demo/main.stet lays out a flat of ten rooms and prints it as an SVG picture, with a doorway for each wish that's met.
 
+## Revising a layout
+`revise` changes a layout without starting afresh. It takes what `divide` does, but each item comes in an `Entry` with its `kind`:
+
+| Kind | What it gets |
+|-|-|
+| `:locked(rect)` | Exactly that rectangle. Its area isn't used, and the other areas are scaled to fill what the locks leave |
+| `:kept(rect)` | Its walls may slide, but it keeps its sides |
+| `:loose`, the default | It's placed afresh, and `sketch_weight` draws it to its point. That's in the frame's own units, and a point outside the frame counts as the nearest one within |
+
+To go on from the example, and import `Entry` too, this locks the bath, gives the kitchen some of the hall, and adds a study:
+
+```stet
+entries = [
+  Entry { item: Item { ..items[0], area: 8 }, kind: :kept(layout.rects[0]) },
+  Entry { item: Item { ..items[1], area: 14 }, kind: :kept(layout.rects[1]) },
+  Entry { item: Item { ..items[2], area: 14 }, kind: :kept(layout.rects[2]) },
+  Entry { item: items[3], kind: :locked(layout.rects[3]) },
+  Entry { item: Item { x: 700, y: 100, area: 6, min_width: 200, min_height: 200 } },
+]
+
+revised = abut.revise(Frame { width: 800, height: 600 }, entries, wishes)
+for index, name in ["hall", "kitchen", "living", "bath", "study"] {
+  rect = revised.rects[index]
+  Console.print("{name}: {rect.width()} by {rect.height()} at {rect.left}, {rect.top}")
+}
+```
+```text
+hall: 229 by 350 at 400, 250
+kitchen: 400 by 350 at 0, 250
+living: 560 by 250 at 0, 0
+bath: 171 by 350 at 629, 250
+study: 240 by 250 at 560, 0
+```
+- **Sides.** Of two items that are kept or locked, if a horizontal line ran through the inside of both given rectangles, the one on the left is still wholly left of the other. Likewise for a vertical line and the upper one. No wish or area outweighs a lock or a side, so to rearrange, make an item loose.
+- **Gaps.** The rectangles needn't cover the frame. To drop a room, leave it out. A first draft can be one locked stair among loose rooms, and if every item is loose, the answer is just `divide`'s.
+- **Nothing to do.** If no item is loose, and the rectangles cover the frame and keep every minimum side and pin, you get a layout at any effort. If they also meet every wish, with every area within 1% of its aim, they come back untouched.
+- **Refusals.** Besides `divide`'s, there are `outside_frame`, `overlap`, and `bad_lock` for a locked rectangle that breaks its item's minimum sides or pins. A kept one may break them, and its walls then slide. A `Rect` can't hold a negative number at all. Locks and sides that leave no layout get `not_found`.
+
+test/edits.stet draws edits that are known to have an answer, with up to three locks. Each minimum side is a share of the item's side in that answer, and each loose point is within half a typical side of its middle there. Of 200 edits each of 6, 13 and 30 items, at the default effort, this many got `not_found`:
+
+| Edit | Minimums of 30% | 70% | 90% |
+|-|-:|-:|-:|
+| Three areas changed | 0, 0, 0 | 0, 0, 0 | 0, 0, 0 |
+| A room added | 0, 0, 0 | 0, 0, 0 | 0, 0, 0 |
+| A room dropped | 0, 0, 0 | 0, 0, 0 | 0, 0, 0 |
+| A first draft around one to three locks | 0, 0, 0 | 0, 0, 0 | 0, 5, 13 |
+| A third of the rooms made loose | 0, 0, 0 | 0, 0, 0 | 0, 1, 2 |
+| Rectangles drawn by hand, with gaps between | 0, 0, 0 | 0, 0, 0 | 0, 0, 0 |
+
+Minimums that tight also cost a first draft around locks some wishes: at 90%, about a tenth of them for 13 items, and a quarter for 20. With no room to spare at all, a third of such drafts of 13 items got `not_found`.
+
+An edit of a few rooms takes half as long as `divide` does for that many items, or less, and a first draft around locks up to a quarter longer. A floor of 200 offices, which `divide` reads in 0.15 s, takes from 0.1 to 0.6 s to edit.
+
 ## What goes in
 Lengths are whole numbers, so that the cover is exact. Choose a unit that's small beside the items, such as centimeters for rooms, or rounding will spoil the areas. The origin is at the top left, and y grows downward. A frame's side can be up to 1,000,000,000.
 
@@ -75,7 +128,7 @@ Otherwise `divide` fails with a `Problem`, which prints as a sentence:
 In trials at the default effort, `not_found` was rare for up to eight items that had a layout, even with no room to spare. For ten to thirty, it came up to four times in a hundred when the minimums took up 90% of the frame. When they filled it, it came one time in five for 12 items and was usual from 15, even with an exact sketch. A small share is no guarantee, since one row or column can be tight by itself.
 
 ## Floors of corridors
-A floor comes back as it was sketched, with every wish met, every area within 2% and every room in its place, if:
+From `divide`, a floor comes back as it was sketched, with every wish met, every area within 2% and every room in its place, if:
 - It has up to 200 rooms, and is made of straight corridors that run the frame's whole length, across or down. Each has a row of rooms along one side or both. The rooms may differ in width, and some row has at least two.
 - Each item is sketched at its middle, give or take a fifth of the narrowest room's width.
 - The sketched floor keeps the minimum sides and any pins, and meets every wish with true areas.
@@ -96,7 +149,9 @@ Three of those lost a wish, and none where just the doors were wished for. It ge
 ## How it works, and how well
 It first tries to read the sketch as a floor of corridors. One that needs nothing more is the answer, and one that's only close is where the annealing starts. Otherwise it cuts the sketch in two again and again, and rearranges the result if the minimum sides don't fit, letting go of the pins along the way if it has to. Simulated annealing then changes how walls meet, by turning junctions and crossings, swapping items and moving them elsewhere, and slides the walls after each change. If a change breaks a pin or a minimum side, a few more may follow to mend it. It reaches pinwheels as well as straight cuts. The search is in search/. It finds a good layout, and not always the best.
 
-bench/main.stet times it on requests that are known to have a perfect answer. With the default options, on one core:
+A revision starts from the given rectangles. It cuts each loose item into the gap or the kept room at its point, and grows the rooms into the gaps that are left. It does that in several ways, tries the sketch as a whole too, and anneals from the best, unless that needs nothing more. No move or slide that it keeps breaks a lock or a side.
+
+bench/main.stet times `divide` on requests that are known to have a perfect answer. With the default options, on one core:
 
 | Items | Wishes met | Mean error in area | Time |
 |-:|-:|-:|-:|
@@ -108,25 +163,27 @@ bench/main.stet times it on requests that are known to have a perfect answer. Wi
 | 2,500 | 6,370 of 6,415 | 2.3% | 48 s |
 
 ## What's proved, checked and tested
-The claims are at the top of `divide` in abut.stet, and their terms are defined in rules.stet, geometry.stet and refusals.stet.
+The claims are at the top of `divide` and `revise` in abut.stet, and their terms are defined in rules.stet, geometry.stet and refusals.stet.
 
-**Checked on every call.** Each item has one rectangle, with its minimum sides, on the edges that it's pinned to. The rectangles stay inside the frame, don't overlap and leave no gap. The search isn't proved, but it's proved that `divide` returns only what passes this check, and that the check passes exactly the layouts that follow these rules. A failed check would be a bug, and panics.
+**Checked on every call.** Each item has one rectangle, with its minimum sides, on the edges that it's pinned to. The rectangles stay inside the frame, don't overlap and leave no gap. In a revision, each locked item has exactly its rectangle, and no kept or locked items have changed sides. The search isn't proved, but it's proved that both calls return only what passes this check, and that the check passes exactly the layouts that follow these rules. A failed check would be a bug, and panics.
 
-**Proved,** for every request.
+**Proved,** for every request to either call.
 - A wish is in `unmet` exactly when its rectangles share less wall than its length.
 - Every wall in `walls` is just the line that its two rectangles have in common, and no pair that shares a wall is left out.
 - Both lists are in order, and have no repeats.
 - A request that has a layout is never refused with `item_too_large`, `minimums_too_large`, `edge_too_short` or `pins_conflict`.
-- A request is refused as malformed exactly when it or its options are.
+- `divide` refuses a request as malformed exactly when it or its options are. `revise` never gives a layout or `not_found` for such a request, or for one with a bad rectangle.
+- A well-formed revision is never refused if no item is loose and its rectangles cover the frame and keep every minimum side and pin.
 - Every refusal but `not_found` names a fault that the request really has, in the item, wish or edge that it names.
-- Checking a request and its options never panics, whatever numbers they hold.
+- Checking a request, its options and its rectangles never panics, whatever numbers they hold.
 
 **Where the proofs stop.** Nothing in search/ is proved. The claims are about calls that return a layout or a problem, and they'd still hold if the search always gave up.
 
 **Only tested.**
-- That a layout is found. Requests of up to four items in a frame of up to 5 by 5 are compared with an exhaustive search. test/tight.stet asks for every division of an uneven 4 by 4 grid into up to six pieces, with no room to spare, with and without pins, and with twelve seeds. Larger requests are only sampled.
+- That a layout is found. Requests and revisions of up to four items in a frame of up to 5 by 5 are compared with an exhaustive search. test/tight.stet asks for every division of an uneven 4 by 4 grid into up to six pieces, with no room to spare, with and without pins, and with twelve seeds. Larger requests are only sampled.
 - That the search ends without a panic, even on extreme numbers.
 - That a plainly impossible request gets its own refusal, and not `not_found`, and the wording of each.
 - How many wishes are met, how close the areas come, and how well the sketch is followed. The claims would allow a layout that met no wish and ignored the areas, as long as `unmet` said so. test/traps.stet wishes for every wall of those same divisions, with loose and tight minimums, and some effort up to 64,000 has to meet them all.
 - That a floor of corridors comes back as it was sketched. Its cover, minimum sides and pins are checked like any other layout's, and the proofs about `walls` and `unmet` hold for it too.
+- That a revision with nothing to do comes back untouched, that one with every item loose gives `divide`'s answer, and that points and areas which aren't used change nothing.
 - What each option does, and that the same request and seed give the same layout.
