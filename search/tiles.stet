@@ -1,6 +1,5 @@
 // Fills the gaps among some rectangles, and finds the walls of the division that this makes.
 
-import arrays
 import graph { UnionFind }
 import random { Rng }
 import ../geometry { Rect, shared_walls }
@@ -113,13 +112,11 @@ pub fn plan_of(frame: Frame, tiles: [Rect], edit rng: Rng) -> Plan {
     positions.append(Edge.all.map(edge => position_of(tile, edge)))
   }
 
-  sides = List.filled_by(
-    tiles.size,
-    index => arrays.map(
-      [Edge.left, Edge.top, Edge.right, Edge.bottom],
-      edge => joins.find(side_number(index, edge)),
-    ),
-  )
+  var sides = List<[Size; 4]>.filled(tiles.size, [0; 4])
+  for index, edit walls in sides {
+    for edge in Edge.all { walls[Int(edge)] = joins.find(side_number(index, edge)) }
+  }
+
   Plan.compact(sides, positions)
 }
 
