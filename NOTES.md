@@ -1,7 +1,9 @@
 # Notes
 
 ## Open questions about the spec
-- **Should a kept rectangle with no inside be refused?** Its right side may be at or before its left, or its bottom at or above its top. A kept rectangle may break its minimum sides, so the program accepts it. No line runs through its inside, so it has no sides to keep, and it's placed afresh near its middle. A locked one is refused, as too small for its item.
+- **Should a layout that can't be rounded be refused?** Rule 11 says that a valid layout is never refused, and the grid's ticket doesn't lift that. So if none is found on the grid, the given rectangles come back as they were, off the grid, and only their numbers show it.
+- **May a wall run on from a lock that's off the grid?** At a corner of a lock, one of its two sides has to run on between other items. The program takes such a wall to be placed by the lock, and allows it as rule 12 says. Otherwise most locks that are off the grid would get `not_found`.
+- **Is a floor of corridors still promised if the grid has no room for its minimum sides and doors?** Rules 7 and 12 can't both hold there. The program keeps to the grid, and searches as for any other sketch.
 
 ## Rules that must always hold
 1. My rectangles cover the frame exactly: no gap, no overlap, and nothing outside it.
@@ -14,7 +16,9 @@
 8. A locked item gets exactly its rectangle.
 9. Kept and locked items never change sides. If a horizontal line ran through the inside of both given rectangles, the left one is still wholly left of the other, and likewise for a vertical line and the upper one.
 10. Rules 1 to 6 hold for a revision too. Rule 7 is about `divide`.
-11. If no item is loose, and the given rectangles cover the frame and keep every minimum side and pin, I'm never refused, at any effort. If they also meet every wish, with every area within 1% of its aim, they come back untouched.
+11. If no item is loose, and the given rectangles cover the frame and keep every minimum side and pin, I'm never refused, at any effort. If they also meet every wish, with every area within 1% of its aim and every wall between two kept items on the grid, they come back untouched.
+12. Every wall that the package places is on my grid. It doesn't place the frame, a lock's sides, or the rectangles that rule 11 gives back. A wall runs on from a lock's side, off the grid, only if no layout is found without that.
+13. With a grid of 1, every layout is just what it was before there was a grid, seed for seed.
 
 ## Other rules
 - Wishes come before areas, though not at any price, and `area_weight` sets the balance.
@@ -34,5 +38,7 @@
 - In a revision, only a loose item's point is used. It's in the frame's units, and one outside the frame counts as the nearest point within. If every item is loose, the answer is `divide`'s.
 - A kept item is drawn to the middle of the rectangle that it had, so that one with few sides doesn't wander. The kept items together pull no harder than the loose ones, so a row will slide to let a new room in at its point.
 - A revision stops early once every wish is met, every area is within 1% of its aim and every loose item holds its point, unless `shape_weight` is above its default or `sketch_weight` below.
+- A kept rectangle with no inside is accepted, has no sides, and is placed near its middle. A locked one is refused, as too small for its item.
 - A revision is refused if a rectangle reaches outside the frame, two overlap, or a locked one breaks its item's minimum sides or pins. `divide`'s checks come first.
+- A grid changes no area's aim, and no minimum side or wish's length. If the frame isn't a multiple of it, the last cells are narrower, and an item may have just those.
 - If a request has several faults, only one is reported.
