@@ -28,6 +28,13 @@ pub data Segment { x1: Coordinate, y1: Coordinate, x2: Coordinate, y2: Coordinat
 
 pub fn Segment.length(self) -> Int { @x2 - @x1 + @y2 - @y1 }
 
+// Whether this lies on a line of a grid that starts at 0, 0.
+pub fn Segment.is_on_grid(self, grid: Int) -> Bool {
+  require grid > 0
+
+  (if @x1 == @x2 { @x1 } else { @y1 }) % grid == 0
+}
+
 // Returns the line along which two rectangles touch. Meeting at a corner doesn't count.
 pub fn shared_segment(a: Rect, b: Rect) -> Segment? {
   // It's a straight line, and is made of just the points that the two have in common.

@@ -85,6 +85,39 @@ fn owners_along(entries: [Entry], squares: [(Int, Int)]) -> List<Size> {
   owners
 }
 
+// Whether every wall that the package placed is on the grid. It looks between each two squares that
+// are side by side. With may_run_on, a wall may also be in line with a lock's side.
+pub fn obeys_grid(
+  frame: Frame,
+  entries: [Entry],
+  rects: [Rect],
+  grid: Int,
+  may_run_on: Bool = false,
+) -> Bool {
+  owners = paint(frame, rects) else return false
+  var columns = Set<Int>(), rows = Set<Int>()
+  for entry in entries {
+    if may_run_on and entry.kind is :locked(given) {
+      columns.extend([Int(given.left), Int(given.right)])
+      rows.extend([Int(given.top), Int(given.bottom)])
+    }
+  }
+
+  for square, owner in owners {
+    (x, y) = (square % frame.width, square / frame.width)
+    var past_stray_lines = List<Int>()
+    if x % grid != 0 and not columns.has(x) { past_stray_lines.push(owners[square - 1]) }
+    if y % grid != 0 and not rows.has(y) { past_stray_lines.push(owners[square - frame.width]) }
+    for other in past_stray_lines {
+      if other != owner and [owner, other].all(each => entries[each].kind is not :locked(_)) {
+        return false
+      }
+    }
+  }
+
+  true
+}
+
 // Counts the pairs of squares that are side by side, and belong one to a and one to b.
 pub fn touching_squares(frame: Frame, owners: [Int], a: Int, b: Int) -> Int {
   var count = 0

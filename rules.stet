@@ -3,7 +3,7 @@
 
 must only panic explicitly
 
-import ./geometry { Rect, is_solid, shared_length }
+import ./geometry { Rect, Segment, Wall, is_solid, shared_length }
 import ./request { Entry, Frame, Item, Wish }
 
 // Each item has a rectangle that suits it, and each unit square of the frame is in exactly one.
@@ -194,6 +194,44 @@ fn changes_sides(a: Entry, b: Entry, new_a: Rect, new_b: Rect) -> Bool {
   down = min(old_a.bottom, old_b.bottom) - max(old_a.top, old_b.top)
   (down > 0 and old_a.left < old_b.left and new_a.right > new_b.left)
     or (across > 0 and old_a.top < old_b.top and new_a.bottom > new_b.top)
+}
+
+// Each wall lies on a grid line, unless it's in line with a side of a locked item.
+pub spec fn follows_grid(grid: Int, entries: [Entry], walls: [Wall]) -> Bool {
+  every wall in walls {
+    lies_on_grid(grid, wall.segment) or any entry in entries { lies_by_lock(entry, wall.segment) }
+  }
+}
+
+pub spec fn lies_on_grid(grid: Int, line: Segment) -> Bool {
+  grid > 0 and if line.x1 == line.x2 { line.x1 % grid == 0 } else { line.y1 % grid == 0 }
+}
+
+spec fn lies_by_lock(entry: Entry, line: Segment) -> Bool {
+  :locked(lock) = entry.kind else return false
+  (line.x1 == line.x2 and (line.x1 == lock.left or line.x1 == lock.right))
+    or (line.x1 != line.x2 and (line.y1 == lock.top or line.y1 == lock.bottom))
+}
+
+// Tests the rule on the grid. A first draft has no entries.
+pub fn are_on_grid(grid: Int, entries: [Entry], walls: [Wall]) -> Bool {
+  require grid > 0
+  claim result == follows_grid(grid, entries, walls)
+
+  walls.all(wall => {
+    wall.segment.is_on_grid(grid) or entries.any(entry => is_in_line(entry, wall.segment))
+  })
+}
+
+fn is_in_line(entry: Entry, line: Segment) -> Bool {
+  claim result == lies_by_lock(entry, line)
+
+  :locked(lock) = entry.kind else return false
+  if line.x1 == line.x2 {
+    [lock.left, lock.right].has(line.x1)
+  } else {
+    [lock.top, lock.bottom].has(line.y1)
+  }
 }
 
 // Returns the indexes of the wishes that the rectangles don't meet, in order.

@@ -1,6 +1,7 @@
 import random
 import ./request { Kind }
-import ./model { obeys_kinds, obeys_spec, rect }
+import ./geometry { shared_walls }
+import ./model { obeys_grid, obeys_kinds, obeys_spec, rect }
 import ./request { Edge }
 
 const frame = Frame { width: 3, height: 3 }
@@ -95,4 +96,22 @@ test "two items that only met at a corner may change sides" {
   kept = [rect(0, 0, 2, 2), rect(2, each(1, 2), 4, 4)]
   entries = kept.map(given => Entry { item: Item { x: 0, y: 0, area: 1 }, kind: :kept(given) })
   expect is_revision(entries, [rect(2, 0, 4, 4), rect(0, 0, 2, 4)]) == (kept[1].top == 2)
+}
+
+test "the check of the grid agrees with looking between the squares" {
+  (x1, x2, y1, y2) = (each(1..4), each(4..7), each(1..3), each(3..5))
+  rects = [
+    rect(0, 0, x2, y1),
+    rect(x2, 0, 7, y2),
+    rect(x1, y2, 7, 5),
+    rect(0, y1, x1, 5),
+    rect(x1, y1, x2, y2),
+  ]
+
+  var entries = plain_items(5).map(item => Entry { item })
+  if each(none, 0, 2, 4) is some(lock) { entries[lock].kind = :locked(rects[lock]) }
+  for grid in 1..4 {
+    expect are_on_grid(grid, entries, shared_walls(rects))
+      == obeys_grid(Frame { width: 7, height: 5 }, entries, rects, grid, may_run_on: true)
+  }
 }
