@@ -12,12 +12,13 @@ import ./refusals {
 }
 import ./request
 import ./rules {
-  are_given, are_rising, follows_rules, is_division, is_revision, keeps_locks, keeps_sides,
-  lists_unmet, unmet_wishes,
+  are_given, are_on_grid, are_rising, follows_rules, is_division, is_revision, keeps_locks,
+  keeps_sides, lists_unmet, unmet_wishes,
 }
 import ./search/fit { fit_minimums }
 import ./search/floor { find_floor }
 import ./search/goals { Goals }
+import ./search/grid { needs_no_rounding }
 import ./search/improve { improve }
 import ./search/revision { find_revision, leaves_nothing_to_do }
 import ./search/score { Score }
@@ -77,7 +78,9 @@ pub fn divide(
   check_request(frame, items, wishes)
   rects = search(Goals.new(frame, items, wishes, options)) else fail :not_found
   if not is_division(frame, items, rects) { panic("the search broke a rule of the division") }
-  Layout { rects, walls: shared_walls(rects), unmet: unmet_wishes(rects, wishes) }
+  walls = shared_walls(rects)
+  if not are_on_grid(options.grid, [], walls) { panic("the search put a wall off the grid") }
+  Layout { rects, walls, unmet: unmet_wishes(rects, wishes) }
 }
 
 // Like divide, but each locked item gets exactly its rectangle, and the kept and locked items stay
@@ -135,8 +138,11 @@ pub fn revise(
   check_request(frame, items, wishes)
   check_rects(frame, entries)
   goals = Goals.of_revision(frame, entries, wishes, options)
-  rects = if given_division(frame, items, entries) is some(given) {
-    if leaves_nothing_to_do(goals, given) { given } else { find_revision(goals) else given }
+  division = given_division(frame, items, entries)
+  rects = if division is some(given) {
+    // It's never refused, so it stays as it was if no layout is found on the grid.
+    is_done = leaves_nothing_to_do(goals, given) and needs_no_rounding(goals, given)
+    if is_done { given } else { find_revision(goals) else given }
   } else {
     find_revision(goals) else fail :not_found
   }
@@ -145,7 +151,12 @@ pub fn revise(
     panic("the search broke a rule of the revision")
   }
 
-  Layout { rects, walls: shared_walls(rects), unmet: unmet_wishes(rects, wishes) }
+  walls = shared_walls(rects)
+  if division != rects and not are_on_grid(options.grid, entries, walls) {
+    panic("the search put a wall off the grid")
+  }
+
+  Layout { rects, walls, unmet: unmet_wishes(rects, wishes) }
 }
 
 // The given rectangles, if every item has one, and they follow the rules as they are.
@@ -162,7 +173,10 @@ fn given_division(frame: Frame, items: [Item], entries: [Entry]) -> List<Rect>? 
 fn search(goals: Goals) -> List<Rect>? {
   var plan = first_plan(goals), rng = random.new(goals.options.seed)
   if find_floor(goals) is some(floor) {
-    if floor.is_final(goals.options) { return floor.rects }
+    if floor.is_final(goals.options) and needs_no_rounding(goals, floor.rects) {
+      return floor.rects
+    }
+
     if floor.beats(goals, plan.rects()) { plan = floor.bands.plan(goals) }
   }
 

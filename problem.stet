@@ -42,7 +42,8 @@ Problem is Shown {
       :bad_length(wish) => "wish {wish} must have a length of at least 1"
       :bad_weight(wish) => "wish {wish} must have a weight of at least 1"
       :bad_options =>
-        "the options' weights must be finite and not negative, and area_weight can't be 0"
+        "the options' weights must be finite and not negative, area_weight can't be 0, "
+          + "and grid must be at least 1"
       :outside_frame(item) => "item {item} has a rectangle that reaches outside the frame"
       :overlap(a, b) => "items {a} and {b} have rectangles that overlap"
       :bad_lock(item) =>
@@ -51,8 +52,8 @@ Problem is Shown {
       :minimums_too_large => "the items' minimum sides need more area than the frame has"
       :edge_too_short(edge) => "the {edge.name} edge is too short for the items pinned to it"
       :pins_conflict(a, b) => "items {a} and {b} can't both touch the edges that they're pinned to"
-      :not_found =>
-        "no layout was found that fills the frame and keeps every minimum, pin, lock and side"
+      :not_found => "no layout was found on the grid that fills the frame "
+        + "and keeps every minimum, pin, lock and side"
     }
   }
 }
@@ -63,7 +64,7 @@ pub fn check_options(options: Options) fails Problem {
 
   weights = [options.area_weight, options.sketch_weight, options.shape_weight]
   if not weights.all(weight => weight.is_finite() and weight >= 0.0) { fail :bad_options }
-  if options.area_weight == 0.0 { fail :bad_options }
+  if options.area_weight == 0.0 or options.grid < 1 { fail :bad_options }
 }
 
 // Fails if the request is malformed, or is plainly impossible.

@@ -84,14 +84,14 @@ test message {
   :bad_neighbors(3)    => "wish 3 must name two different items"
   :bad_length(3)       => "wish 3 must have a length of at least 1"
   :bad_weight(3)       => "wish 3 must have a weight of at least 1"
-  :bad_options         => "the options' weights must be finite and not negative, and area_weight can't be 0"
+  :bad_options         => "the options' weights must be finite and not negative, area_weight can't be 0, and grid must be at least 1"
   :outside_frame(3)    => "item 3 has a rectangle that reaches outside the frame"
   :overlap(3, 4)       => "items 3 and 4 have rectangles that overlap"
   :bad_lock(3)         => "item 3 is locked to a rectangle that breaks its minimum sides or pins"
   :item_too_large(3)   => "item 3 has a minimum side that's longer than the frame's"
   :minimums_too_large  => "the items' minimum sides need more area than the frame has"
   :pins_conflict(3, 4) => "items 3 and 4 can't both touch the edges that they're pinned to"
-  :not_found           => "no layout was found that fills the frame and keeps every minimum, pin, lock and side"
+  :not_found           => "no layout was found on the grid that fills the frame and keeps every minimum, pin, lock and side"
 }
 
 test "in the largest frame, minimums may take the last unit, but not one more" {

@@ -24,6 +24,7 @@ pub spec fn are_good_options(options: Options) -> Bool {
     and options.area_weight > 0.0
     and options.sketch_weight >= 0.0
     and options.shape_weight >= 0.0
+    and options.grid > 0
 }
 
 pub spec fn calls_malformed(problem: Problem) -> Bool {

@@ -67,4 +67,6 @@ pub data Options {
   effort: u32 = 4000,
   // Another seed gives another search, and often another layout.
   seed: Int = 0,
+  // Walls are placed at multiples of this, counted from the frame's top left corner.
+  grid: Int = 1,
 }

@@ -4,7 +4,7 @@ import random { Rng }
 import ../request { Edge }
 import ./goals { Goals }
 import ./moves { allowed_rise, apply, keeps_pins, random_edge, random_move }
-import ./plan { Axis, Plan, frame_wall }
+import ./plan { Axis, Plan, frame_wall, steps_per_unit }
 import ./push { each_wall_after, fixed_position, push_apart }
 
 // How badly a plan's minimum sides overrun the frame, wherever its walls are slid. What stands
@@ -141,7 +141,8 @@ fn endless_overrun(plan: Plan) -> Overrun {
 }
 
 // How close each wall on this axis can come to one edge of the frame. A locked room's wall is just
-// where the lock has it. Returns none if the sides would put some wall beyond itself.
+// where the lock has it, and any other is on the grid. Returns none if the sides would put some
+// wall beyond itself.
 fn least_distances(plan: Plan, goals: Goals, axis: Axis, from: Edge) -> List<Int>? {
   var distances = List.filled(plan.wall_count(), 0), reached = List.filled(plan.wall_count(), 0)
 
@@ -152,10 +153,13 @@ fn least_distances(plan: Plan, goals: Goals, axis: Axis, from: Edge) -> List<Int
   }
 
   if reached[frame_wall(from)] < 0 { return none }
+  start = plan.position(frame_wall(from))
   var ready: List<Size> = [frame_wall(from)]
   while ready.pop() is some(wall) {
     if goals.is_revision() and fixed_position(plan, goals, wall, axis) is some(position) {
-      distances[wall] = (position - plan.position(frame_wall(from))).abs()
+      distances[wall] = (position - start).abs()
+    } else if goals.grid > steps_per_unit {
+      distances[wall] = (distances[wall] - start).round_up(goals.grid) + start
     }
 
     each_wall_after(plan, goals, wall, from.opposite, (far, room) => {

@@ -2,7 +2,7 @@
 
 import ../geometry { Rect, shared_length }
 import ../request { Edge, Entry, Frame, Item, Options, Wish }
-import ./holds { Hold, holds_for, position_of }
+import ./holds { Hold, StraySide, holds_for, position_of, stray_sides }
 import ./plan { Axis, steps_per_unit }
 
 pub data Room {
@@ -22,8 +22,10 @@ pub data Goals {
   rooms: List<Room>,
   links: List<Link>,
   options: Options,
+  grid: Int,
   // One for each room in a revision, and otherwise none. Nothing holds a room that has none.
   holds: List<Hold> = [],
+  stray_sides: Map<Int, List<StraySide>> = Map(),
 }
 
 pub fn Goals.new(
@@ -51,7 +53,10 @@ pub fn Goals.new(
   }
 
   extents = [frame.width * steps_per_unit, frame.height * steps_per_unit]
-  Goals { extents, rooms, links, options }
+
+  // A grid that's any coarser has no lines inside the frame either, and might not fit in an Int.
+  grid = min(options.grid, max(frame.width, frame.height)) * steps_per_unit
+  Goals { extents, rooms, links, options, grid }
 }
 
 pub fn Goals.of_revision(
@@ -73,7 +78,8 @@ pub fn Goals.of_revision(
     }
   }
 
-  Goals { ..Goals.new(frame, items, wishes, options), holds }
+  goals = Goals.new(frame, items, wishes, options)
+  Goals { ..goals, stray_sides: stray_sides(holds, goals.extents, goals.grid), holds }
 }
 
 fn links_for(frame: Frame, wishes: [Wish]) -> List<Link> {

@@ -2,7 +2,7 @@
 
 import ../geometry { Rect }
 import ../request { Edge, Entry, Frame }
-import ./plan { Axis, steps_per_unit }
+import ./plan { Axis, axis_of, steps_per_unit }
 
 pub data Hold {
   // The rectangle that it starts from, in whole units, if it's kept or locked.
@@ -23,6 +23,25 @@ pub fn Hold.is_at_home(self, rect: Rect) -> Bool {
       <= @home[Int(axis)]
       <= F64(position_of(rect, axis.high))
   )
+}
+
+// A side of a lock that's inside the frame, and off the grid.
+pub data StraySide { room: Size, edge: Edge }
+
+// Lists them by their positions.
+pub fn stray_sides(holds: [Hold], extents: [Int; 2], grid: Int) -> Map<Int, List<StraySide>> {
+  var sides = Map<Int, List<StraySide>>()
+  for room, hold in holds {
+    if not hold.is_locked { continue }
+    lock = hold.given else panic("a lock has an inside")
+    for edge in Edge.all {
+      position = position_of(lock, edge)
+      if position % grid == 0 or position == extents[Int(axis_of(edge))] { continue }
+      sides.get_or_insert(position, []).push(StraySide { room, edge })
+    }
+  }
+
+  sides
 }
 
 pub fn holds_for(frame: Frame, entries: [Entry]) -> List<Hold> {

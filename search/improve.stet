@@ -4,6 +4,7 @@
 import random { Rng }
 import ../request { Edge }
 import ./goals { Goals }
+import ./grid { round_to_grid }
 import ./moves { Move, allowed_rise, apply, flouts_holds, keeps_pins, random_edge, random_move }
 import ./plan { Plan, is_frame }
 import ./push { push_apart }
@@ -13,7 +14,7 @@ import ./slide { Slider, settle }
 // The numbers in this file were tuned on bench/planted.stet's requests. Many short cycles did
 // better than one long one. Mild ones suit a good sketch, and hot ones rescue a poor one.
 const fine_cycles = 8
-const whole_unit_cycles = 4
+const grid_cycles = 4
 const rounds_per_cycle = 10
 const mild_heat = 0.4
 const high_heat = 1.0
@@ -53,7 +54,7 @@ type Search {
   walls: List<Size> = [],
 }
 
-// Returns the cheapest plan that it finds, in whole units. The plan that it's given has to have its
+// Returns the cheapest plan that it finds, on the grid. The plan that it's given has to have its
 // minimum sides.
 pub fn improve(take plan: Plan, goals: Goals, take score: Score, take rng: Rng) -> Plan {
   var search = Search { slider: Slider.new(plan, goals), plan, score, rng }
@@ -61,10 +62,10 @@ pub fn improve(take plan: Plan, goals: Goals, take score: Score, take rng: Rng) 
   usual_cost = search.usual_cost(goals)
   search.anneal(goals, fine_cycles, usual_cost)
 
-  // If the rooms are only a few units across, rounding spoils their areas, and other shapes may
+  // If the rooms are only a few cells across, rounding spoils their areas, and other shapes may
   // suit them better.
-  search.plan.round_to_units()
-  search.anneal(goals, whole_unit_cycles, usual_cost)
+  round_to_grid(edit search.plan, goals)
+  search.anneal(goals, grid_cycles, usual_cost)
   search.plan
 }
 
@@ -89,7 +90,7 @@ pub fn polish(take plan: Plan, goals: Goals, edit rng: Rng) -> (Plan, F64) {
 // Starts each cycle from the best plan so far, and ends with the best of all.
 fn Search.anneal(edit self, goals: Goals, cycles: Int, usual_cost: F64) {
   var best_cost = @review(goals), best = @plan
-  all_rounds = (fine_cycles + whole_unit_cycles) * rounds_per_cycle
+  all_rounds = (fine_cycles + grid_cycles) * rounds_per_cycle
   tries = (goals.options.effort * goals.rooms.size).ceil_div(all_rounds)
   for cycle in 0..cycles {
     hottest = usual_cost * if cycle % 2 == 0 { mild_heat } else { high_heat }

@@ -121,7 +121,7 @@ fn cross(edit plan: Plan, room: Size, other: Size) -> Bool {
     while plan.rooms_on(spare, edge) is [each, ..] { plan.attach(each, edge, joined) }
   }
 
-  plan.move_wall(spare, plan.side(room, toward))
+  plan.move_wall_near(spare, plan.side(room, toward))
   for each in near { plan.attach(each, toward, spare) }
   for each in far { plan.attach(each, toward.opposite, spare) }
   true
@@ -161,7 +161,7 @@ fn close_room(edit plan: Plan, room: Size, edit rng: Rng) -> Size? {
 // Uses a spare wall to give a closed room a share of its host.
 fn open_room(edit plan: Plan, room: Size, wall: Size, host: Size, side: Edge, share: F64) {
   depth = plan.snap(F64(plan.extent(host, axis_of(side))) * share)
-  plan.move_wall(wall, plan.side(host, side) - sign_of(side) * depth)
+  plan.move_wall_near(wall, plan.side(host, side) - sign_of(side) * depth)
   for edge in Edge.all {
     plan.attach(room, edge, if edge == side.opposite { wall } else { plan.wall(host, edge) })
   }

@@ -1,6 +1,7 @@
 import random
 import ../model { obeys_kinds, obeys_spec, rect }
 import ../request { Entry, Frame, Item, Kind }
+import ./grid { round_to_grid }
 import ./plan { steps_per_unit }
 import ./push { push_apart }
 import ./sketch { first_plan }
@@ -99,7 +100,7 @@ test "in a revision, any moves and slides keep the locks and the sides" (seed: I
   frame = Frame { width: 30, height: 20 }
   var items = List.filled_by(9, i => Item { x: i % 3, y: i / 3, area: 1 + rng.below(4) })
   var plan = first_plan(Goals.new(frame, items)), entries = List<Entry>()
-  plan.round_to_units()
+  round_to_grid(edit plan, Goals.new(frame, items))
   for index, given in plan.rects() {
     kinds: List<Kind> = [:locked(given), :kept(given), :kept(given), :loose]
     kind = if index < 2 { :loose } else { kinds[rng.below(4)] }

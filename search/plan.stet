@@ -44,7 +44,7 @@ pub type Change =
 pub type Plan {
   sides: List<[Size; 4]>,
   lines: List<Line>,
-  // Every position is a multiple of this.
+  // Every position is a multiple of this, but for the frame's and the locks'.
   pub readonly stride: Int = 1,
   // The edits since the last keep or undo.
   pub readonly changes: List<Change> = [],
@@ -130,6 +130,11 @@ pub fn Plan.move_wall(edit self, wall: Size, position: Int) {
   // Otherwise the plan would be scored on areas that rounding then takes away.
   require position % @stride == 0
 
+  @hold_wall(wall, position)
+}
+
+// Moves a wall to where a lock has it, which may be off the stride.
+pub fn Plan.hold_wall(edit self, wall: Size, position: Int) {
   @changes.push(:moved(wall, @position(wall)))
   @lines[wall].position = position
 }
@@ -167,17 +172,21 @@ pub fn Plan.snap(self, distance: F64) -> Int {
   (distance / F64(@stride)).round().to_int_clamped(-limit, limit) * @stride
 }
 
-// Rounding every wall the same way never takes a distance below a whole number that it had reached.
-// So minimum sides and met wishes survive it.
+// Rounding every wall the same way never takes a distance below a whole number of strides that it
+// had reached. So minimum sides and met wishes survive it.
+pub fn Plan.move_wall_near(edit self, wall: Size, position: Int) {
+  @move_wall(wall, (position + @stride / 2).floor_div(@stride) * @stride)
+}
+
 fn nearest_unit(position: Int) -> Int { (position + steps_per_unit / 2) / steps_per_unit }
 
-// Puts every wall on a whole unit, where moves and slides then keep it.
-pub fn Plan.round_to_units(edit self) {
+// Puts every wall that isn't held on a multiple of this, where moves and slides then keep it.
+pub fn Plan.round_to(edit self, stride: Int, is_held: [Bool]) {
+  @stride = stride
   for wall in 0..@wall_count() {
-    @move_wall(wall, nearest_unit(@position(wall)) * steps_per_unit)
+    if not is_held[wall] { @move_wall_near(wall, @position(wall)) }
   }
 
-  @stride = steps_per_unit
   @keep()
 }
 

@@ -4,14 +4,14 @@
 import random { Rng }
 import ../request { Edge }
 import ./goals { Goals }
+import ./grid { is_held, least_gap }
 import ./plan { Axis, Plan, axis_of, is_frame, sign_of }
 
 // Only the given rooms may break those rules to begin with. Returns false if no positions of these
 // walls would do, and the caller then has to undo the pushes.
 pub fn push_apart(edit plan: Plan, goals: Goals, rooms: [Size], edit rng: Rng) -> Bool {
   for axis in Axis.all {
-    if not goals.is_revision()
-        and rooms.all(room => plan.extent(room, axis) >= goals.least(room, axis)) {
+    if not goals.is_revision() and rooms.all(room => has_minimum(plan, goals, room, axis)) {
       continue
     }
 
@@ -25,6 +25,11 @@ pub fn push_apart(edit plan: Plan, goals: Goals, rooms: [Size], edit rng: Rng) -
   }
 
   true
+}
+
+fn has_minimum(plan: Plan, goals: Goals, room: Size, axis: Axis) -> Bool {
+  (low, high) = (plan.wall(room, axis.low), plan.wall(room, axis.high))
+  plan.extent(room, axis) >= least_gap(plan, goals, low, high, goals.least(room, axis))
 }
 
 // Where a wall has to be, if it's the frame's or a locked room's.
@@ -64,7 +69,7 @@ fn place_locks(edit plan: Plan, goals: Goals, rooms: [Size], axis: Axis) -> List
       wall = plan.wall(room, edge)
       if plan.position(wall) == position { continue }
       if is_frame(wall) { return none }
-      plan.move_wall(wall, position)
+      plan.hold_wall(wall, position)
       for side in [axis.low, axis.high] {
         for other in plan.rooms_on(wall, side) {
           if goals.locked_side(other, side) is some(its) and its != position { return none }
@@ -74,12 +79,34 @@ fn place_locks(edit plan: Plan, goals: Goals, rooms: [Size], axis: Axis) -> List
     }
   }
 
+  // A wall that a lock has left goes back onto the grid. That changes what its rooms need, and so
+  // does a lock's coming.
+  for wall in walls_changed_by_locks(plan, goals, axis) {
+    if not is_held(plan, goals, wall) { plan.move_wall_near(wall, plan.position(wall)) }
+    for side in [axis.low, axis.high] { suspects.extend(plan.rooms_on(wall, side)) }
+  }
+
   // A room that has moved onto another may be the one that has to be pushed, and by that one.
   for index in 0..suspects.size {
     for edge in [axis.low, axis.high] { suspects.extend(goals.beyond(suspects[index], edge)) }
   }
 
   suspects
+}
+
+// The walls that the plan's changes have given to a lock's side that's off the grid, or taken away.
+fn walls_changed_by_locks(plan: Plan, goals: Goals, axis: Axis) -> List<Size> {
+  var walls = List<Size>()
+  if goals.stray_sides.is_empty() { return walls }
+  for change in plan.changes {
+    :attached(room, edge, old_wall) = change else continue
+    position = goals.locked_side(room, edge) else continue
+    if axis_of(edge) != axis or position % goals.grid == 0 { continue }
+    walls.push_unique(old_wall)
+    walls.push_unique(plan.wall(room, edge))
+  }
+
+  walls
 }
 
 type Pushing {
@@ -120,7 +147,8 @@ fn Pushing.push(
   distance: Int,
 ) -> Bool {
   (wall, sign) = (plan.wall(room, side), sign_of(@toward))
-  position = plan.position(pusher) + sign * distance
+  (low, high) = if sign > 0 { (pusher, wall) } else { (wall, pusher) }
+  position = plan.position(pusher) + sign * least_gap(plan, goals, low, high, distance)
   if sign * (position - plan.position(wall)) <= 0 { return true }
   if fixed_position(plan, goals, wall, axis_of(side)) is not none {
     @stuck.push(room)

@@ -5,6 +5,7 @@ import ../geometry { Rect }
 import ./fit { fit_within }
 import ./floor { find_floor, puts_sketch_before_shape }
 import ./goals { Goals }
+import ./grid { round_to_grid }
 import ./improve { improve, polish }
 import ./plan { Plan, steps_per_unit }
 import ./score { Score }
@@ -36,7 +37,7 @@ pub fn find_revision(goals: Goals) -> List<Rect>? {
     var plan = floor.bands.plan(goals)
     if fit_within(edit plan, goals, edit rng, 1, may_unpin: true) {
       settle(edit plan, goals)
-      if floor.is_final(goals.options) and is_final(goals, plan.rects()) { return plan.rects() }
+      if floor.is_final(goals.options) and final_rects(plan, goals) is some(rects) { return rects }
       starts.push(polish(plan, goals, edit rng))
     }
   }
@@ -63,8 +64,7 @@ pub fn find_revision(goals: Goals) -> List<Rect>? {
 
   var plan = copy (try starts.min_by(((_, cost)) => cost)).0
   settle(edit plan, goals)
-  if is_final(goals, plan.rects()) { return plan.rects() }
-  improve(plan, goals, Score.new(plan, goals), rng).rects()
+  final_rects(plan, goals) else improve(plan, goals, Score.new(plan, goals), rng).rects()
 }
 
 // A floor's areas decide its walls, so it can only come near a lock's size until it's fitted.
@@ -75,6 +75,12 @@ fn without_lock_sizes(goals: Goals) -> Goals {
   }
 
   relaxed
+}
+
+// A settled plan's rectangles on the grid, if it needs no annealing.
+fn final_rects(take plan: Plan, goals: Goals) -> List<Rect>? {
+  round_to_grid(edit plan, goals)
+  if is_final(goals, plan.rects()) { plan.rects() } else { none }
 }
 
 // Whether annealing could only trade the rooms' places for squarer shapes.

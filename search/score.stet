@@ -1,7 +1,8 @@
 // What a plan costs, kept up to date by looking only at the rooms that a move changed.
 
 import ./goals { Goals, Link }
-import ./plan { Plan }
+import ./grid { least_gap }
+import ./plan { Axis, Plan, steps_per_unit }
 
 // The cost of each room or each link, and the new costs that a move would give some of them.
 type Costs { kept: List<F64>, proposed: List<(Size, F64)> = [], is_proposed: List<Bool> }
@@ -44,7 +45,7 @@ pub fn Score.reset(
   @attraction = attraction
   @least_worth = least_worth
   for room in 0..goals.rooms.size { @rooms.kept[room] = @room_cost(plan, goals, room) }
-  for index, link in goals.links { @links.kept[index] = @link_cost(plan, link) }
+  for index, link in goals.links { @links.kept[index] = @link_cost(plan, goals, link) }
   @rooms.kept.sum() + @links.kept.sum()
 }
 
@@ -88,7 +89,9 @@ fn Score.rescore(edit self, plan: Plan, goals: Goals, room: Size) {
   if @rooms.is_proposed[room] { return }
   @rooms.propose(room, @room_cost(plan, goals, room))
   for index in goals.rooms[room].links {
-    if not @links.is_proposed[index] { @links.propose(index, @link_cost(plan, goals.links[index])) }
+    if not @links.is_proposed[index] {
+      @links.propose(index, @link_cost(plan, goals, goals.links[index]))
+    }
   }
 }
 
@@ -104,13 +107,23 @@ fn Score.room_cost(self, plan: Plan, goals: Goals, room: Size) -> F64 {
     + goals.options.shape_weight * (width / height).ln().powi(2)
 }
 
-fn Score.link_cost(self, plan: Plan, link: Link) -> F64 {
+fn Score.link_cost(self, plan: Plan, goals: Goals, link: Link) -> F64 {
   (across, down) = (plan.overlap(link.a, link.b, :x), plan.overlap(link.a, link.b, :y))
+  length = length_needed(plan, goals, link, if across > down { :x } else { :y })
 
   // Two rooms can't overlap on both axes, so this is 0 only if they share enough wall.
-  distance = F64(-min(across, down) + max(link.length - max(across, down), 0))
+  distance = F64(-min(across, down) + max(length - max(across, down), 0))
   if distance == 0.0 { return 0.0 }
   max(link.worth, @least_worth) * (1.0 + @attraction * distance / (distance + @usual_side))
+}
+
+// How far a link's rooms have to run side by side, for it to be met on the grid.
+fn length_needed(plan: Plan, goals: Goals, link: Link, axis: Axis) -> Int {
+  Link { a, b, length, .. } = link
+  if goals.grid == steps_per_unit { return length }
+  last_in = if plan.side(a, axis.low) > plan.side(b, axis.low) { a } else { b }
+  first_out = if plan.side(a, axis.high) < plan.side(b, axis.high) { a } else { b }
+  least_gap(plan, goals, plan.wall(last_in, axis.low), plan.wall(first_out, axis.high), length)
 }
 
 fn center(plan: Plan, room: Size) -> [F64; 2] {

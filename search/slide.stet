@@ -5,6 +5,7 @@
 
 import ../request { Edge }
 import ./goals { Goals, Link }
+import ./grid { least_gap }
 import ./plan { Axis, Plan, frame_wall, is_frame, sign_of }
 
 // How far the moving walls may shift, and the still wall that they would then run up against.
@@ -182,6 +183,7 @@ fn Slider.measure_pull(self, plan: Plan, goals: Goals, axis: Axis) -> Pull {
         @narrow(
           edit pull.allowed,
           plan,
+          goals,
           plan.wall(room, axis.low),
           plan.wall(room, axis.high),
           goals.least(room, axis),
@@ -208,7 +210,7 @@ fn Slider.narrow_to_holds(self, edit range: Range, plan: Plan, goals: Goals, axi
         for other in goals.beyond(room, edge) {
           far = plan.wall(other, edge.opposite)
           (low, high) = if edge == axis.high { (wall, far) } else { (far, wall) }
-          @narrow(edit range, plan, low, high, 0)
+          @narrow(edit range, plan, goals, low, high, 0)
         }
       }
     }
@@ -228,7 +230,7 @@ fn Slider.find_ranges(edit self, plan: Plan, goals: Goals, axis: Axis, allowed: 
           if @link_visits[index] == @shift_count { continue }
           @link_visits[index] = @shift_count
           if not plan.are_facing(link.a, link.b, axis.other) { continue }
-          range = @range_meeting(plan, link, axis, allowed)
+          range = @range_meeting(plan, goals, link, axis, allowed)
           if range.low.shift <= range.high.shift { @ranges.push(range) }
         }
       }
@@ -237,13 +239,21 @@ fn Slider.find_ranges(edit self, plan: Plan, goals: Goals, axis: Axis, allowed: 
 }
 
 // Two facing rooms share enough wall if each of their ends is far enough from each of their starts.
-fn Slider.range_meeting(self, plan: Plan, link: Link, axis: Axis, allowed: Range) -> Range {
+fn Slider.range_meeting(
+  self,
+  plan: Plan,
+  goals: Goals,
+  link: Link,
+  axis: Axis,
+  allowed: Range,
+) -> Range {
   var range = Range { ..allowed, worth: link.worth }
   for first in [link.a, link.b] {
     for second in [link.a, link.b] {
       @narrow(
         edit range,
         plan,
+        goals,
         plan.wall(first, axis.low),
         plan.wall(second, axis.high),
         link.length,
@@ -254,9 +264,17 @@ fn Slider.range_meeting(self, plan: Plan, link: Link, axis: Axis, allowed: Range
   range
 }
 
-// Narrows a range to the shifts that leave high at least this far past low.
-fn Slider.narrow(self, edit range: Range, plan: Plan, low: Size, high: Size, distance: Int) {
-  slack = plan.position(high) - plan.position(low) - distance
+// Narrows a range to the shifts that leave high at least this far past low, on the grid.
+fn Slider.narrow(
+  self,
+  edit range: Range,
+  plan: Plan,
+  goals: Goals,
+  low: Size,
+  high: Size,
+  distance: Int,
+) {
+  slack = plan.position(high) - plan.position(low) - least_gap(plan, goals, low, high, distance)
   if @is_moving[low] == @is_moving[high] {
     if slack < 0 { range.high.shift = range.low.shift - 1 }
   } else if @is_moving[low] {

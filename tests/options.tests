@@ -7,8 +7,15 @@ const square = Frame { width: 90, height: 90 }
 fn in_a_row(count: Size) -> List<Item> { List.filled_by(count, x => Item { x, y: 0, area: 1 }) }
 
 test "the defaults are the ones in the README" {
-  expect Options {}
-    == Options { area_weight: 10.0, sketch_weight: 0.1, shape_weight: 0.03, effort: 4000, seed: 0 }
+  expect Options {} == Options {
+    area_weight: 10.0,
+    sketch_weight: 0.1,
+    shape_weight: 0.03,
+    effort: 4000,
+    seed: 0,
+    grid: 1,
+  }
+
   expect Wish { a: 0, b: 1, length: 1 }.weight == 1
   expect Item { x: 0, y: 0, area: 1 }
     == Item { x: 0, y: 0, area: 1, min_width: 1, min_height: 1, pins: [] }

@@ -1,0 +1,39 @@
+// Puts the walls on the caller's grid. The frame's far sides and a lock's sides may be off it, and
+// they stay where they are. Everything here takes the locks to be in their places.
+
+import ../geometry { Rect, shared_walls }
+import ./goals { Goals }
+import ./plan { Plan, is_frame, steps_per_unit }
+
+// How far high has to be past low, to still be this distance past it once the walls are rounded.
+// So the search can slide walls in fine steps, and rounding breaks no minimum side, side or wish.
+pub fn least_gap(plan: Plan, goals: Goals, low: Size, high: Size, distance: Int) -> Int {
+  if goals.grid == steps_per_unit { return distance }
+  match (is_held(plan, goals, low), is_held(plan, goals, high)) {
+    (false, false) => distance.round_up(goals.grid)
+    (true, false) => (plan.position(low) + distance).round_up(goals.grid) - plan.position(low)
+    (false, true) => (distance - plan.position(high)).round_up(goals.grid) + plan.position(high)
+    (true, true) => distance
+  }
+}
+
+// Whether a wall is the frame's, or a lock holds it off the grid.
+pub fn is_held(plan: Plan, goals: Goals, wall: Size) -> Bool {
+  is_frame(wall)
+    or (goals.stray_sides.get(plan.position(wall)) is some(sides)
+      and sides.any(side => plan.wall(side.room, side.edge) == wall))
+}
+
+// Puts every wall that isn't held on its nearest grid line, where moves and slides then keep it.
+pub fn round_to_grid(edit plan: Plan, goals: Goals) {
+  plan.round_to(goals.grid, List.filled_by(plan.wall_count(), wall => is_held(plan, goals, wall)))
+}
+
+// Whether each wall between two of these rectangles is on the grid, unless one of them is locked.
+pub fn needs_no_rounding(goals: Goals, rects: [Rect]) -> Bool {
+  goals.grid == steps_per_unit or shared_walls(rects).all(wall => {
+    wall.segment.is_on_grid(goals.grid / steps_per_unit)
+      or goals.is_locked(wall.a)
+      or goals.is_locked(wall.b)
+  })
+}

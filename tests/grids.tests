@@ -1,0 +1,122 @@
+// The grid, as a caller sees it. The ticket's cases are tried with eight seeds.
+import abut { Entry, Frame, Item, Layout, Options, Rect, Wish, divide, revise }
+import ../bench/floors { Floor, corridor, row }
+import ../model { rect }
+
+fn on(grid: Int) -> Options { Options { grid, seed: each(0..8) } }
+
+// Expects every wall to be on the grid, and every wish to be met.
+fn checked(layout: Layout, grid: Int) -> List<Rect> {
+  expect layout.unmet == []
+  expect layout.rects.all(each => each.left % grid == 0 and each.top % grid == 0)
+  layout.rects
+}
+
+fn has_areas(rects: [Rect], aims: [Int], percent: Int) -> Bool {
+  for index, aim in aims {
+    if 100 * (rects[index].area() - aim).abs() > percent * aim { return false }
+  }
+
+  true
+}
+
+const strip = Frame { width: 1000, height: 400 }
+
+const pair: List<Item> = [
+  Item { x: 0, y: 0, area: 37, pins: [:top, :bottom] },
+  Item { x: 1, y: 0, area: 63, pins: [:top, :bottom] },
+]
+
+test "one wall goes to the nearest grid line" {
+  (grid, wall) = each((1, 370), (50, 350), (100, 400))
+  expect divide(strip, pair, [], on(grid)).rects
+    == [rect(0, 0, wall, 400), rect(wall, 0, 1000, 400)]
+}
+
+test "the README's four rooms come within 3% of their areas on a grid of 10" {
+  items = [
+    Item { x: 5, y: 9, area: 10, min_width: 120, min_height: 120, pins: [:bottom] },
+    Item { x: 1, y: 8, area: 12, min_width: 200, min_height: 200 },
+    Item { x: 4, y: 2, area: 20, min_width: 300, min_height: 250, pins: [:top] },
+    Item { x: 9, y: 8, area: 6, min_width: 150, min_height: 150 },
+  ]
+
+  wishes = [
+    Wish { a: 0, b: 2, length: 90, weight: 3 },
+    Wish { a: 0, b: 3, length: 80, weight: 3 },
+    Wish { a: 1, b: 2, length: 200 },
+  ]
+
+  rects = checked(divide(Frame { width: 800, height: 600 }, items, wishes, on(10)), 10)
+  expect has_areas(rects, items.map(item => 10_000 * item.area), percent: 3)
+}
+
+test "an office floor that was meant for the grid comes back exactly" {
+  floor = Floor([row([300], 20), corridor(6000), row([300], 20)])
+  items = floor.items.map(item => Item {
+    ..item,
+    area: item.area / 10_000,
+    min_width: 200,
+    min_height: 200,
+  })
+
+  wishes = floor.wishes.map(wish => Wish { ..wish, length: 100 })
+  expect checked(divide(floor.frame, items, wishes, on(100)), 100) == floor.answer
+}
+
+fn kept(given: Rect, area: Int) -> Entry {
+  Entry { item: Item { x: 0, y: 0, area, min_width: 100, min_height: 100 }, kind: :kept(given) }
+}
+
+const plot = Frame { width: 1200, height: 900 }
+const doors: List<Wish> = [0, 1, 3, 4, 5].map(b => Wish { a: 2, b, length: 90 })
+
+// The living room, the kitchen, the hall, the bedroom, the stair and the study.
+fn flat(kitchen_wall: Int = 700) -> List<Rect> {
+  [
+    rect(0, 0, kitchen_wall, 400),
+    rect(kitchen_wall, 0, 1200, 400),
+    rect(0, 400, 1200, 500),
+    rect(0, 500, 500, 900),
+    rect(500, 500, 700, 900),
+    rect(700, 500, 1200, 900),
+  ]
+}
+
+fn all_kept(rects: [Rect]) -> List<Entry> { rects.map(each => kept(each, each.area() / 1000)) }
+
+test "a layout is rounded, even if it would have come back untouched" {
+  (given, grid, expected) = each((700, 100, 700), (720, 1, 720), (720, 100, 700))
+  expect checked(revise(plot, all_kept(flat(given)), doors, on(grid)), grid) == flat(expected)
+}
+
+test "an edit moves one wall to a grid line, and leaves the others" {
+  var entries = all_kept(flat())
+  entries[4].kind = :locked(flat()[4])
+  (entries[0].item.area, entries[1].item.area) = (310, 170)
+  expect checked(revise(plot, entries, doors, on(100)), 100) == flat(800)
+}
+
+test "a door is worth the farther line" {
+  entries = [
+    kept(rect(0, 0, 540, 300), 54),
+    kept(rect(540, 0, 1000, 300), 46),
+    kept(rect(0, 300, 460, 600), 46),
+    kept(rect(460, 300, 1000, 600), 54),
+  ]
+
+  wishes = [Wish { a: 0, b: 3, length: 80 }]
+  rects = checked(revise(Frame { width: 1000, height: 600 }, entries, wishes, on(100)), 100)
+  expect has_areas(rects, entries.map(entry => 3000 * entry.item.area), percent: 14)
+}
+
+test "a grid below 1 is a bad option" {
+  options = Options { grid: each(0, -100, Int.min_value()) }
+  expect divide(strip, pair, [], options) fails :bad_options
+  expect revise(plot, all_kept(flat()), doors, options) fails :bad_options
+}
+
+test "three items don't fit in two cells" {
+  items: List<Item> = List.filled(3, Item { x: 0, y: 0, area: 1 })
+  expect divide(Frame { width: 200, height: 100 }, items, [], on(100)) fails :not_found
+}
