@@ -248,6 +248,12 @@ test "extreme numbers get a layout" (seed: Int) {
   }
 
   expect divide(frame, items, wishes, options).rects.size == items.size
+
+  // The frame has a row of cells for each item, unless the grid is coarser than that.
+  grid = pick([frame.height / 6, 999_999_999, most], edit rng)
+  _ = divide(frame, items, wishes, Options { ..options, grid }) catch :not_found {
+    expect grid > frame.height / 6
+  }
 }
 
 fn pick<T: Copy>(choices: [T], edit rng: random.Rng) -> T { choices[rng.below(choices.size)] }

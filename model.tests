@@ -138,12 +138,20 @@ pub fn has_layout(frame: Frame, items: [Item], placed: [Rect?]) -> Bool {
   has_revision(frame, items.map(item => Entry { item }), placed)
 }
 
-// The same, with its locks and sides. It tries every way to place the remaining items.
-pub fn has_revision(frame: Frame, entries: [Entry], placed: [Rect?]) -> Bool {
+// The same, with its locks, sides and grid. It tries every way to place the remaining items.
+pub fn has_revision(
+  frame: Frame,
+  entries: [Entry],
+  placed: [Rect?],
+  grid: Int = 1,
+  may_run_on: Bool = false,
+) -> Bool {
   rects = placed.filter_map(each => each)
   items = entries.map(entry => entry.item)
   if rects.size == items.size {
-    return obeys_spec(frame, items, rects) and obeys_kinds(frame, entries, rects)
+    return obeys_spec(frame, items, rects)
+      and obeys_kinds(frame, entries, rects)
+      and obeys_grid(frame, entries, rects, grid, may_run_on)
   }
 
   // Some item has to have its top left corner on the first square that's still free.
@@ -156,7 +164,7 @@ pub fn has_revision(frame: Frame, entries: [Entry], placed: [Rect?]) -> Bool {
         for bottom in y + max(item.min_height, 1)..=frame.height {
           var next = copy placed
           next[index] = rect(x, y, right, bottom)
-          if has_revision(frame, entries, next) { return true }
+          if has_revision(frame, entries, next, grid, may_run_on) { return true }
         }
       }
     }

@@ -4,7 +4,7 @@ import random { Rng }
 import ../request { Edge }
 import ./goals { Goals }
 import ./moves { allowed_rise, apply, keeps_pins, random_edge, random_move }
-import ./plan { Axis, Plan, frame_wall, steps_per_unit }
+import ./plan { Axis, Plan, frame_wall, is_frame, steps_per_unit }
 import ./push { each_wall_after, fixed_position, push_apart }
 
 // How badly a plan's minimum sides overrun the frame, wherever its walls are slid. What stands
@@ -158,7 +158,7 @@ fn least_distances(plan: Plan, goals: Goals, axis: Axis, from: Edge) -> List<Int
   while ready.pop() is some(wall) {
     if goals.is_revision() and fixed_position(plan, goals, wall, axis) is some(position) {
       distances[wall] = (position - start).abs()
-    } else if goals.grid > steps_per_unit {
+    } else if goals.grid > steps_per_unit and not is_frame(wall) {
       distances[wall] = (distances[wall] - start).round_up(goals.grid) + start
     }
 

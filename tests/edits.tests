@@ -3,7 +3,7 @@ import abut { Edge, Entry, Frame, Item, Kind, Options, Rect, Wish, revise }
 import random { Rng }
 import ../bench/edits { Change, draw_edit }
 import ../bench/planted { Recipe }
-import ../model { has_revision, obeys_kinds, obeys_spec, paint, rect, touching_squares }
+import ../model { has_revision, obeys_grid, obeys_kinds, obeys_spec, paint, rect, touching_squares }
 
 fn obeys_all(frame: Frame, entries: [Entry], rects: [Rect]) -> Bool {
   obeys_spec(frame, entries.map(entry => entry.item), rects) and obeys_kinds(frame, entries, rects)
@@ -47,7 +47,7 @@ fn any_kind(frame: Frame, before: [Entry], edit rng: Rng) -> Kind {
   if rng.chance(0.2) { :loose } else if rng.chance(0.3) { :locked(given) } else { :kept(given) }
 }
 
-fn agrees_with_trying_everything(seed: Int) -> Bool {
+fn small_request(seed: Int) -> (Frame, List<Entry>) {
   var rng = random.new(seed), entries = List<Entry>()
   frame = Frame { width: 1 + rng.below(5), height: 1 + rng.below(5) }
   for _ in 0..1 + rng.below(4) {
@@ -63,6 +63,11 @@ fn agrees_with_trying_everything(seed: Int) -> Bool {
     entries.push(Entry { item, kind: any_kind(frame, entries, edit rng) })
   }
 
+  (frame, entries)
+}
+
+fn agrees_with_trying_everything(seed: Int) -> Bool {
+  (frame, entries) = small_request(seed)
   exists = has_revision(frame, entries, List<Rect?>.filled(entries.size, none))
   layout = revise(frame, entries, [], Options { effort: 20 }) catch _ { return not exists }
   exists and obeys_all(frame, entries, layout.rects)
@@ -70,6 +75,44 @@ fn agrees_with_trying_everything(seed: Int) -> Bool {
 
 test "a small revision gets a layout exactly when trying everything finds one" (seed: Int) {
   expect agrees_with_trying_everything(seed)
+}
+
+// The rectangles that rule 11 may give back, if they're a layout already.
+fn given_layout(frame: Frame, entries: [Entry]) -> List<Rect>? {
+  given = entries.filter_map(entry => entry.given())
+  if obeys_spec(frame, entries.map(entry => entry.item), given) { given } else { none }
+}
+
+fn agrees_on_a_grid(seed: Int, grid: Int) -> Bool {
+  (frame, entries) = small_request(seed)
+  unplaced = List<Rect?>.filled(entries.size, none)
+  found: List<Rect>? = revise(frame, entries, [], Options { effort: 20, grid }).rects catch _ {
+    none
+  }
+
+  if not has_revision(frame, entries, unplaced, grid, may_run_on: true) {
+    return found == given_layout(frame, entries)
+  }
+
+  rects = found else return false
+  obeys_all(frame, entries, rects) and obeys_grid(frame, entries, rects, grid, may_run_on: true)
+}
+
+test "a small request gets a layout on a grid exactly when trying everything finds one" (
+  seed: Int,
+) {
+  expect agrees_on_a_grid(seed, 2) and agrees_on_a_grid(seed, 3)
+}
+
+test "a drawn edit gets a layout on a grid that its frame and its locks are off" (
+  seed: Int,
+  change: Change,
+) {
+  drawn = draw_edit(Recipe { count: 7, frame: Frame { width: 83, height: 61 } }, change, seed)
+  grid = 2 + seed.floor_mod(4)
+  rects = revise(drawn.frame, drawn.entries, drawn.wishes, Options { effort: 20, seed, grid }).rects
+  expect obeys_all(drawn.frame, drawn.entries, rects)
+  expect obeys_grid(drawn.frame, drawn.entries, rects, grid, may_run_on: true)
 }
 
 fn pick<T: Copy>(choices: [T], edit rng: Rng) -> T { choices[rng.below(choices.size)] }
@@ -124,4 +167,10 @@ test "extreme numbers get a revision" (seed: Int) {
   }
 
   expect revise(frame, entries, wishes, options).rects.size == entries.size
+
+  // The frame has a row of cells for each item, unless the grid is coarser than that.
+  grid = pick([max(step / 2, 1), 999_999_999, most], edit rng)
+  _ = revise(frame, entries, wishes, Options { ..options, grid }) catch :not_found {
+    expect grid > step
+  }
 }

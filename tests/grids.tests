@@ -120,3 +120,40 @@ test "three items don't fit in two cells" {
   items: List<Item> = List.filled(3, Item { x: 0, y: 0, area: 1 })
   expect divide(Frame { width: 200, height: 100 }, items, [], on(100)) fails :not_found
 }
+
+test "a grid that's coarser than the frame has room for one item" {
+  options = Options { grid: each(1000, 1001, Int.max_value()) }
+  expect divide(strip, pair[..1], [], options).rects == [rect(0, 0, 1000, 400)]
+  expect divide(strip, pair, [], options) fails :not_found
+}
+
+test "the lines are counted from the top left, and an item may have just the last, narrow cells" {
+  items: List<Item> = [
+    Item { ..pair[0], min_width: 901, pins: [:left, :top, :bottom] },
+    Item { ..pair[1], min_width: 40 },
+  ]
+  expect divide(Frame { width: 1040, height: 430 }, items, [], on(100)).rects
+    == [rect(0, 0, 1000, 430), rect(1000, 0, 1040, 430)]
+  expect divide(Frame { width: 1039, height: 430 }, items, [], on(100)) fails :not_found
+}
+
+test "a minimum side takes a wall to the farther line" {
+  items = [pair[0], Item { ..pair[1], min_width: 601, pins: [:top, :right, :bottom] }]
+  expect divide(strip, items, [], on(100)).rects[0].right == 300
+}
+
+test "a lock that's off the grid keeps its rectangle, and the other walls are rounded" {
+  var given = flat(720)
+  (given[3].right, given[4].left, given[4].right, given[5].left) = (510, 510, 730, 730)
+  var entries = all_kept(given)
+  entries[4].kind = :locked(given[4])
+  expect revise(plot, entries, doors, on(100)).rects == flat()[..3] + given[3..]
+}
+
+test "a layout that can't be rounded comes back as it was, and isn't refused" {
+  given = [rect(0, 0, 130, 100), rect(130, 0, 260, 100), rect(260, 0, 400, 100)]
+  entries =
+    all_kept(given).map(entry => Entry { ..entry, item: Item { ..entry.item, min_width: 110 } })
+  options = Options { ..on(100), effort: each(0, 100) }
+  expect revise(Frame { width: 400, height: 100 }, entries, [], options).rects == given
+}
