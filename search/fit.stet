@@ -3,13 +3,14 @@
 import random { Rng }
 import ../request { Edge }
 import ./goals { Goals }
+import ./grid { runs_on }
 import ./moves { allowed_rise, apply, keeps_pins, random_edge, random_move }
 import ./plan { Axis, Plan, frame_wall, is_frame, steps_per_unit }
 import ./push { each_wall_after, fixed_position, push_apart }
 
 // How badly a plan's minimum sides overrun the frame, wherever its walls are slid. What stands
 // between a room and an edge that it's pinned to counts as overrun too, and so does the distance
-// from a locked room to its place.
+// from a locked room to its place, and a wall that runs on from one off the grid.
 data Overrun {
   amount: F64 = 0.0,
   // The rooms that are in a row or a column that's too long, or are away from their edges.
@@ -19,6 +20,8 @@ data Overrun {
 // Each round is twice as long as the last. The early ones are cool, so that a plan that nearly fits
 // stays close to the sketch.
 const round_temperatures = [0.05, 0.2, 0.5, 1.0, 2.0, 2.0, 2.0, 2.0]
+
+const overrun_for_running_on = 0.1
 
 // A caller who lowers the effort wants a rougher layout, and not a refusal.
 const least_tries = 500
@@ -105,6 +108,15 @@ fn measure_overrun(plan: Plan, goals: Goals) -> Overrun {
       if excess == 0 { continue }
       overrun.amount += F64(excess) / F64(extent)
       overrun.rooms.push(room)
+    }
+  }
+
+  for _, sides in goals.stray_sides {
+    for side in sides {
+      if not runs_on(plan, side) { continue }
+      overrun.amount += overrun_for_running_on
+      overrun.rooms.push(side.room)
+      overrun.rooms.extend(plan.rooms_beyond(side.room, side.edge))
     }
   }
 

@@ -1,8 +1,9 @@
 // Puts the walls on the caller's grid. The frame's far sides and a lock's sides may be off it, and
-// they stay where they are. Everything here takes the locks to be in their places.
+// they stay where they are. The locks have to be in their places.
 
 import ../geometry { Rect, shared_walls }
 import ./goals { Goals }
+import ./holds { StraySide }
 import ./plan { Plan, is_frame, steps_per_unit }
 
 // How far high has to be past low, to still be this distance past it once the walls are rounded.
@@ -22,6 +23,24 @@ pub fn is_held(plan: Plan, goals: Goals, wall: Size) -> Bool {
   is_frame(wall)
     or (goals.stray_sides.get(plan.position(wall)) is some(sides)
       and sides.any(side => plan.wall(side.room, side.edge) == wall))
+}
+
+// Whether the wall along a lock's side runs on past a corner where it has to end. This goes by how
+// the walls meet, so the lock needn't be in its place.
+pub fn runs_on(plan: Plan, side: StraySide) -> Bool {
+  facing = plan.rooms_beyond(side.room, side.edge)
+  side.ends.any(
+    corner => facing.all(other => plan.wall(other, corner) != plan.wall(side.room, corner))
+  )
+}
+
+// Whether the plan's changes have left each wall that's off the grid ending where it has to.
+pub fn keeps_ends(plan: Plan, goals: Goals) -> Bool {
+  goals.stray_sides.is_empty() or plan.changes.all(change => {
+    :attached(room, edge, _) = change else return true
+    sides = goals.stray_sides.get(plan.side(room, edge)) else return true
+    not sides.any(side => runs_on(plan, side))
+  })
 }
 
 // Puts every wall that isn't held on its nearest grid line, where moves and slides then keep it.

@@ -4,7 +4,7 @@
 import random { Rng }
 import ../request { Edge }
 import ./goals { Goals }
-import ./grid { round_to_grid }
+import ./grid { keeps_ends, round_to_grid }
 import ./moves { Move, allowed_rise, apply, flouts_holds, keeps_pins, random_edge, random_move }
 import ./plan { Plan, is_frame }
 import ./push { push_apart }
@@ -174,7 +174,9 @@ fn Search.make(edit self, goals: Goals, first: Size) -> Bool {
     }
 
     unpushed = @plan.changes.size
-    if keeps_pins(@plan, goals) and push_apart(edit @plan, goals, @touched, edit @rng) {
+    if keeps_pins(@plan, goals)
+        and push_apart(edit @plan, goals, @touched, edit @rng)
+        and keeps_ends(@plan, goals) {
       return true
     }
 

@@ -29,7 +29,18 @@ pub fn leaves_nothing_to_do(goals: Goals, rects: [Rect]) -> Bool {
   goals.unmet_links(rects) == 0 and goals.has_true_areas(rects, area_tolerance)
 }
 
+// Lets walls run on from the locks that are off the grid, if it finds no layout without that.
 pub fn find_revision(goals: Goals) -> List<Rect>? {
+  if search(goals) is some(rects) { return rects }
+  var relaxed = copy goals
+  for _, edit sides in relaxed.stray_sides {
+    for edit side in sides { side.ends.clear() }
+  }
+
+  if relaxed.stray_sides == goals.stray_sides { none } else { search(relaxed) }
+}
+
+fn search(goals: Goals) -> List<Rect>? {
   var rng = random.new(goals.options.seed), starts = List<(Plan, F64)>()
 
   loose = goals.holds.count(hold => hold.given is none)

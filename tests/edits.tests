@@ -95,7 +95,8 @@ fn agrees_on_a_grid(seed: Int, grid: Int) -> Bool {
   }
 
   rects = found else return false
-  obeys_all(frame, entries, rects) and obeys_grid(frame, entries, rects, grid, may_run_on: true)
+  may_run_on = not has_revision(frame, entries, unplaced, grid)
+  obeys_all(frame, entries, rects) and obeys_grid(frame, entries, rects, grid, may_run_on)
 }
 
 test "a small request gets a layout on a grid exactly when trying everything finds one" (

@@ -134,7 +134,10 @@ test "the lines are counted from the top left, and an item may have just the las
   ]
   expect divide(Frame { width: 1040, height: 430 }, items, [], on(100)).rects
     == [rect(0, 0, 1000, 430), rect(1000, 0, 1040, 430)]
-  expect divide(Frame { width: 1039, height: 430 }, items, [], on(100)) fails :not_found
+  expect divide(Frame { width: 1039, height: 430 }, items, [], Options {
+    grid: 100,
+    effort: 0,
+  }) fails :not_found
 }
 
 test "a minimum side takes a wall to the farther line" {
@@ -156,4 +159,29 @@ test "a layout that can't be rounded comes back as it was, and isn't refused" {
     all_kept(given).map(entry => Entry { ..entry, item: Item { ..entry.item, min_width: 110 } })
   options = Options { ..on(100), effort: each(0, 100) }
   expect revise(Frame { width: 400, height: 100 }, entries, [], options).rects == given
+}
+
+test "a wall doesn't run on from a lock that's off the grid, however true the areas would be" {
+  given = [
+    rect(0, 0, 540, 300),
+    rect(540, 0, 1000, 300),
+    rect(0, 300, 540, 600),
+    rect(540, 300, 1000, 600),
+  ]
+
+  var entries = all_kept(given)
+  entries[0].kind = :locked(given[0])
+  expect revise(Frame { width: 1000, height: 600 }, entries, [], on(100)).rects
+    == given[..2] + [rect(0, 300, 500, 600), rect(500, 300, 1000, 600)]
+}
+
+test "a wall runs on from a lock if there's no other way, and the rest are still rounded" {
+  // With a grid of 20, only the stair's top is off it. With 30, its sides are too.
+  (grid, kitchen_wall, hall_top) = each((20, 700, 400), (30, 690, 390))
+  var given = flat(703)
+  (given[2].bottom, given[3].top, given[4].top, given[5].top) = (505, 505, 505, 505)
+  var entries = all_kept(given)
+  entries[4].kind = :locked(given[4])
+  rects = revise(plot, entries, doors, Options { grid }).rects
+  expect rects[3..] == given[3..] and rects[0] == rect(0, 0, kitchen_wall, hall_top)
 }
