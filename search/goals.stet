@@ -5,9 +5,16 @@ import ../request { Edge, Entry, Frame, Item, Options, Wish }
 import ./holds { Hold, StraySide, holds_for, position_of, stray_sides }
 import ./plan { Axis, steps_per_unit }
 
+// A length that was asked for, and the same in whole cells of the grid.
+pub data Length { exact: Int = 0, on_grid: Int = 0 }
+
+pub fn Length.new(units: Int, grid: Int) -> Length {
+  Length { exact: units * steps_per_unit, on_grid: (units * steps_per_unit).round_up(grid) }
+}
+
 pub data Room {
   area: F64,
-  least: [Int; 2],
+  least: [Length; 2],
   pins: List<Edge>,
   sketched: [Int; 2],
   // The indexes of the links that name this room.
@@ -15,7 +22,7 @@ pub data Room {
 }
 
 // A wish that's short enough to fit in the frame. The lightest is worth 1.
-pub data Link { a: Size, b: Size, length: Int, worth: F64 }
+pub data Link { a: Size, b: Size, length: Length, worth: F64 }
 
 pub data Goals {
   extents: [Int; 2],
@@ -23,6 +30,8 @@ pub data Goals {
   links: List<Link>,
   options: Options,
   grid: Int,
+  // Whether the frame's sides and the locks' all lie on grid lines.
+  is_all_on_grid: Bool,
   // One for each room in a revision, and otherwise none. Nothing holds a room that has none.
   holds: List<Hold> = [],
   stray_sides: Map<Int, List<StraySide>> = Map(),
@@ -34,29 +43,29 @@ pub fn Goals.new(
   wishes: [Wish] = [],
   options: Options = Options {},
 ) -> Goals {
+  // A grid that's any coarser has no lines inside the frame either, and might not fit in an Int.
+  grid = min(options.grid, max(frame.width, frame.height)) * steps_per_unit
   areas = target_areas(frame, items)
   var rooms = List.filled_by(items.size, index => {
     item = items[index]
     (width, height) = least_sides(frame, item)
     Room {
       area: areas[index] * F64(steps_per_unit * steps_per_unit),
-      least: [width * steps_per_unit, height * steps_per_unit],
+      least: [Length(width, grid), Length(height, grid)],
       pins: Edge.all.filter(edge => item.pins.has(edge)),
       sketched: [item.x, item.y],
     }
   })
 
-  links = links_for(frame, wishes)
+  links = links_for(frame, wishes, grid)
   for index, link in links {
     rooms[link.a].links.push(index)
     rooms[link.b].links.push(index)
   }
 
   extents = [frame.width * steps_per_unit, frame.height * steps_per_unit]
-
-  // A grid that's any coarser has no lines inside the frame either, and might not fit in an Int.
-  grid = min(options.grid, max(frame.width, frame.height)) * steps_per_unit
-  Goals { extents, rooms, links, options, grid }
+  is_all_on_grid = extents.all(extent => extent % grid == 0)
+  Goals { extents, rooms, links, options, grid, is_all_on_grid }
 }
 
 pub fn Goals.of_revision(
@@ -79,21 +88,25 @@ pub fn Goals.of_revision(
   }
 
   goals = Goals.new(frame, items, wishes, options)
-  Goals { ..goals, stray_sides: stray_sides(holds, goals.extents, goals.grid), holds }
+  strays = stray_sides(holds, goals.extents, goals.grid)
+  is_all_on_grid = goals.is_all_on_grid and strays.is_empty()
+  Goals { ..goals, is_all_on_grid, holds, stray_sides: strays }
 }
 
-fn links_for(frame: Frame, wishes: [Wish]) -> List<Link> {
+fn links_for(frame: Frame, wishes: [Wish], grid: Int) -> List<Link> {
   possible = wishes.filter(wish => wish.length <= max(frame.width, frame.height))
   lightest = possible.min_by(wish => wish.weight) else return []
   possible.map(wish => Link {
     a: wish.a,
     b: wish.b,
-    length: wish.length * steps_per_unit,
+    length: Length(wish.length, grid),
     worth: F64(wish.weight) / F64(lightest.weight),
   })
 }
 
-pub fn Goals.least(self, room: Size, axis: Axis) -> Int { @rooms[room].least[Int(axis)] }
+pub fn Goals.least(self, room: Size, axis: Axis) -> Int { @least_length(room, axis).exact }
+
+pub fn Goals.least_length(self, room: Size, axis: Axis) -> Length { @rooms[room].least[Int(axis)] }
 
 pub fn Goals.is_pinned(self, room: Size, edge: Edge) -> Bool { @rooms[room].pins.has(edge) }
 
@@ -114,7 +127,9 @@ pub fn Goals.beyond(self, room: Size, edge: Edge) -> [Size] {
 pub fn Goals.area_of(self, rooms: [Size]) -> F64 { rooms.sum(room => @rooms[room].area) }
 
 pub fn Goals.unmet_links(self, rects: [Rect]) -> Int {
-  @links.count(link => shared_length(rects[link.a], rects[link.b]) * steps_per_unit < link.length)
+  @links.count(
+    link => shared_length(rects[link.a], rects[link.b]) * steps_per_unit < link.length.exact
+  )
 }
 
 // Whether every area is within this share of its aim.

@@ -2,16 +2,21 @@
 // they stay where they are. The locks have to be in their places.
 
 import ../geometry { Rect, shared_walls }
-import ./goals { Goals }
+import ./goals { Goals, Length }
 import ./holds { StraySide }
 import ./plan { Plan, is_frame, steps_per_unit }
 
-// How far high has to be past low, to still be this distance past it once the walls are rounded.
+// How far high has to be past low, to still be this length past it once the walls are rounded.
 // So the search can slide walls in fine steps, and rounding breaks no minimum side, side or wish.
-pub fn least_gap(plan: Plan, goals: Goals, low: Size, high: Size, distance: Int) -> Int {
-  if goals.grid == steps_per_unit { return distance }
+pub inline fn least_gap(plan: Plan, goals: Goals, low: Size, high: Size, length: Length) -> Int {
+  is_plain = goals.is_all_on_grid or (goals.stray_sides.is_empty() and not is_frame(high))
+  if is_plain { length.on_grid } else { gap_by_held_walls(plan, goals, low, high, length) }
+}
+
+fn gap_by_held_walls(plan: Plan, goals: Goals, low: Size, high: Size, length: Length) -> Int {
+  distance = length.exact
   match (is_held(plan, goals, low), is_held(plan, goals, high)) {
-    (false, false) => distance.round_up(goals.grid)
+    (false, false) => length.on_grid
     (true, false) => (plan.position(low) + distance).round_up(goals.grid) - plan.position(low)
     (false, true) => (distance - plan.position(high)).round_up(goals.grid) + plan.position(high)
     (true, true) => distance
@@ -19,9 +24,14 @@ pub fn least_gap(plan: Plan, goals: Goals, low: Size, high: Size, distance: Int)
 }
 
 // Whether a wall is the frame's, or a lock holds it off the grid.
-pub fn is_held(plan: Plan, goals: Goals, wall: Size) -> Bool {
+pub inline fn is_held(plan: Plan, goals: Goals, wall: Size) -> Bool {
+  // Most walls are between two whole units or on the grid, which is quicker to see.
+  position = plan.position(wall)
   is_frame(wall)
-    or (goals.stray_sides.get(plan.position(wall)) is some(sides)
+    or (not goals.stray_sides.is_empty()
+      and position % steps_per_unit == 0
+      and position % goals.grid != 0
+      and goals.stray_sides.get(position) is some(sides)
       and sides.any(side => plan.wall(side.room, side.edge) == wall))
 }
 

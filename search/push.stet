@@ -3,7 +3,7 @@
 
 import random { Rng }
 import ../request { Edge }
-import ./goals { Goals }
+import ./goals { Goals, Length }
 import ./grid { is_held, least_gap }
 import ./plan { Axis, Plan, axis_of, is_frame, sign_of }
 
@@ -29,7 +29,7 @@ pub fn push_apart(edit plan: Plan, goals: Goals, rooms: [Size], edit rng: Rng) -
 
 fn has_minimum(plan: Plan, goals: Goals, room: Size, axis: Axis) -> Bool {
   (low, high) = (plan.wall(room, axis.low), plan.wall(room, axis.high))
-  plan.extent(room, axis) >= least_gap(plan, goals, low, high, goals.least(room, axis))
+  plan.extent(room, axis) >= least_gap(plan, goals, low, high, goals.least_length(room, axis))
 }
 
 // Where a wall has to be, if it's the frame's or a locked room's.
@@ -125,10 +125,12 @@ fn push_toward(edit plan: Plan, goals: Goals, take rooms: List<Size>, toward: Ed
     room = pushing.queue[next]
     next += 1
     (back, front) = (plan.wall(room, toward.opposite), plan.wall(room, toward))
-    least = goals.least(room, axis_of(toward))
+    least = goals.least_length(room, axis_of(toward))
     if not pushing.push(edit plan, goals, back, room, toward, least) { return none }
     for other in goals.beyond(room, toward) {
-      if not pushing.push(edit plan, goals, front, other, toward.opposite, 0) { return none }
+      if not pushing.push(edit plan, goals, front, other, toward.opposite, Length {}) {
+        return none
+      }
     }
   }
 
@@ -144,7 +146,7 @@ fn Pushing.push(
   pusher: Size,
   room: Size,
   side: Edge,
-  distance: Int,
+  distance: Length,
 ) -> Bool {
   (wall, sign) = (plan.wall(room, side), sign_of(@toward))
   (low, high) = if sign > 0 { (pusher, wall) } else { (wall, pusher) }

@@ -4,10 +4,10 @@ import random
 import ../geometry { Rect }
 import ./fit { fit_within }
 import ./floor { find_floor, puts_sketch_before_shape }
-import ./goals { Goals }
+import ./goals { Goals, Length }
 import ./grid { round_to_grid }
 import ./improve { improve, polish }
-import ./plan { Plan, steps_per_unit }
+import ./plan { Plan }
 import ./score { Score }
 import ./sketch { first_plan }
 import ./slide { settle }
@@ -82,7 +82,7 @@ fn search(goals: Goals) -> List<Rect>? {
 fn without_lock_sizes(goals: Goals) -> Goals {
   var relaxed = copy goals
   for room in 0..goals.rooms.size {
-    if goals.is_locked(room) { relaxed.rooms[room].least = [steps_per_unit, steps_per_unit] }
+    if goals.is_locked(room) { relaxed.rooms[room].least = [Length(1, goals.grid); 2] }
   }
 
   relaxed

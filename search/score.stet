@@ -2,7 +2,7 @@
 
 import ./goals { Goals, Link }
 import ./grid { least_gap }
-import ./plan { Axis, Plan, steps_per_unit }
+import ./plan { Axis, Plan }
 
 // The cost of each room or each link, and the new costs that a move would give some of them.
 type Costs { kept: List<F64>, proposed: List<(Size, F64)> = [], is_proposed: List<Bool> }
@@ -120,7 +120,7 @@ fn Score.link_cost(self, plan: Plan, goals: Goals, link: Link) -> F64 {
 // How far a link's rooms have to run side by side, for it to be met on the grid.
 fn length_needed(plan: Plan, goals: Goals, link: Link, axis: Axis) -> Int {
   Link { a, b, length, .. } = link
-  if goals.grid == steps_per_unit { return length }
+  if goals.is_all_on_grid { return length.on_grid }
   last_in = if plan.side(a, axis.low) > plan.side(b, axis.low) { a } else { b }
   first_out = if plan.side(a, axis.high) < plan.side(b, axis.high) { a } else { b }
   least_gap(plan, goals, plan.wall(last_in, axis.low), plan.wall(first_out, axis.high), length)

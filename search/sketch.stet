@@ -112,10 +112,10 @@ fn best_cut(goals: Goals, rooms: [Size], extents: [Int; 2], axis: Axis) -> Cut? 
 fn packed_extents(goals: Goals, order: [Size], axis: Axis, strip_length: Int) -> List<Int> {
   var extents = List<Int>(), strip_start = 0, strip_end = 0, used = 0
   for room in order {
-    length = goals.least(room, axis.other).round_up(goals.grid)
+    length = goals.least_length(room, axis.other).on_grid
     if used + length > strip_length { (strip_start, used) = (strip_end, 0) }
     used += length
-    strip_end = max(strip_end, strip_start + goals.least(room, axis).round_up(goals.grid))
+    strip_end = max(strip_end, strip_start + goals.least_length(room, axis).on_grid)
     extents.push(strip_end)
   }
 

@@ -4,7 +4,7 @@
 // is met over one range of positions. So the best position can be found exactly.
 
 import ../request { Edge }
-import ./goals { Goals, Link }
+import ./goals { Goals, Length, Link }
 import ./grid { least_gap }
 import ./plan { Axis, Plan, frame_wall, is_frame, sign_of }
 
@@ -186,7 +186,7 @@ fn Slider.measure_pull(self, plan: Plan, goals: Goals, axis: Axis) -> Pull {
           goals,
           plan.wall(room, axis.low),
           plan.wall(room, axis.high),
-          goals.least(room, axis),
+          goals.least_length(room, axis),
         )
       }
     }
@@ -210,7 +210,7 @@ fn Slider.narrow_to_holds(self, edit range: Range, plan: Plan, goals: Goals, axi
         for other in goals.beyond(room, edge) {
           far = plan.wall(other, edge.opposite)
           (low, high) = if edge == axis.high { (wall, far) } else { (far, wall) }
-          @narrow(edit range, plan, goals, low, high, 0)
+          @narrow(edit range, plan, goals, low, high, Length {})
         }
       }
     }
@@ -272,7 +272,7 @@ fn Slider.narrow(
   goals: Goals,
   low: Size,
   high: Size,
-  distance: Int,
+  distance: Length,
 ) {
   slack = plan.position(high) - plan.position(low) - least_gap(plan, goals, low, high, distance)
   if @is_moving[low] == @is_moving[high] {
