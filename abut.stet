@@ -173,8 +173,8 @@ fn given_division(frame: Frame, items: [Item], entries: [Entry]) -> List<Rect>? 
 fn search(goals: Goals) -> List<Rect>? {
   var plan = first_plan(goals), rng = random.new(goals.options.seed)
   if find_floor(goals) is some(floor) {
-    if floor.is_final(goals.options) and needs_no_rounding(goals, floor.rects) {
-      return floor.rects
+    if floor.is_final(goals.options) and floor.on_grid(goals, edit rng) is some(rects) {
+      return rects
     }
 
     if floor.beats(goals, plan.rects()) { plan = floor.bands.plan(goals) }

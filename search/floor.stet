@@ -1,13 +1,17 @@
 // Recognizes a floor of straight corridors with rows of rooms along them. The first cuts would make
 // a block of a corridor, and no run of small moves would stretch it out again.
 
+import random { Rng }
 import ../geometry { Rect }
 import ../request { Options }
 import ./bands { Bands }
+import ./fit { fit_within }
 import ./goals { Goals }
+import ./grid { needs_no_rounding, round_to_grid }
 import ./likeness { holds_points, is_within, misfit, side_of }
 import ./plan { Axis, steps_per_unit }
 import ./readings { readings }
+import ./slide { settle }
 
 // How far a point may be from its room's middle, as a share of the narrowest room's width.
 const roughness = 0.2
@@ -17,7 +21,7 @@ const roughness = 0.2
 const telling_row = 5
 
 // How far an area may be from its aim, as a share of it. Rounding to whole units can spoil the
-// areas, on a coarse grid.
+// areas, if the rooms are only a few across.
 const area_tolerance = 0.02
 
 // The changes that mending may try in all, for each unit of effort. Each takes time in step with
@@ -52,6 +56,40 @@ pub fn find_floor(goals: Goals) -> Floor? {
 // isn't wanted unless the caller has put more weight on shape, or less on the sketch.
 pub fn Floor.is_final(self, options: Options) -> Bool {
   @verdict != :flawed and puts_sketch_before_shape(options)
+}
+
+// The same floor with its walls slid onto the grid, if that has room for its minimum sides and
+// doors. No door is given up for the areas, and no room leaves its place in its row.
+pub fn Floor.on_grid(self, goals: Goals, edit rng: Rng) -> List<Rect>? {
+  if needs_no_rounding(goals, @rects) { return @rects }
+  for is_thrifty in [false, true] {
+    with_doors = @with_doors(goals, is_thrifty)
+    var plan = @bands.plan(goals)
+    if not fit_within(edit plan, with_doors, edit rng, rounds: 0, may_unpin: false) { continue }
+    settle(edit plan, with_doors)
+    round_to_grid(edit plan, with_doors)
+    settle(edit plan, with_doors)
+    return plan.rects()
+  }
+
+  none
+}
+
+// Makes each room wide enough for its wishes with corridors, or if thrifty, for the shortest. A
+// corridor runs the whole length, so that's all that they need.
+fn Floor.with_doors(self, goals: Goals, is_thrifty: Bool) -> Goals {
+  corridors = Set.of(@bands.rooms.filter(band => band.size == 1).map(band => band[0]))
+  var widened = copy goals
+  for index, edit room in widened.rooms {
+    links = room.links.map(each => goals.links[each])
+    doors = links.filter(link => corridors.has(if link.a == index { link.b } else { link.a }))
+    door = doors.min_by(link => if is_thrifty { link.length.exact } else { -link.length.exact })
+      else continue
+    edit least = room.least[Int(@bands.along)]
+    if least.exact < door.length.exact { least = door.length }
+  }
+
+  widened
 }
 
 pub fn puts_sketch_before_shape(options: Options) -> Bool {

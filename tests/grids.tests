@@ -1,6 +1,6 @@
 // The grid, as a caller sees it. The ticket's cases are tried with eight seeds.
 import abut { Entry, Frame, Item, Layout, Options, Rect, Wish, divide, revise }
-import ../bench/floors { Floor, corridor, row }
+import ../bench/floors { Floor, Recipe, corridor, draw, row }
 import ../model { rect }
 
 fn on(grid: Int) -> Options { Options { grid, seed: each(0..8) } }
@@ -184,4 +184,55 @@ test "a wall runs on from a lock if there's no other way, and the rest are still
   entries[4].kind = :locked(given[4])
   rects = revise(plot, entries, doors, Options { grid }).rects
   expect rects[3..] == given[3..] and rects[0] == rect(0, 0, kitchen_wall, hall_top)
+}
+
+// Whether every two rooms that were side by side in a row still are, in the same order.
+fn keeps_rows(floor: Floor, rects: [Rect]) -> Bool {
+  for a, first in floor.answer {
+    for b, second in floor.answer {
+      in_a_row =
+        first.right == second.left and first.top == second.top and first.bottom == second.bottom
+      if in_a_row and (rects[a].right != rects[b].left or rects[a].top != rects[b].top) {
+        return false
+      }
+    }
+  }
+
+  true
+}
+
+test "a floor that's off the grid keeps its doors and its rows" {
+  floor = Floor([row([300, 410, 520], 6), corridor(7380, 170), row([615], 12, depth: 455)])
+  grid = each(7, 30, 100, 250)
+  rects = checked(divide(floor.frame, floor.items, floor.wishes, on(grid)), grid)
+  expect keeps_rows(floor, rects) and floor.strays(rects) == 0
+}
+
+test "no office gives up its door for the areas, however much they weigh" {
+  var floor = Floor([row([310, 490], 5), corridor(4000)])
+  for edit wish in floor.wishes { wish.length = 305 }
+  layout = divide(floor.frame, floor.items, floor.wishes, Options { grid: 100, area_weight: 1e6 })
+  expect keeps_rows(floor, checked(layout, 100))
+}
+
+test "a drawn floor keeps its doors and its places on a grid" (seed: Int) {
+  floor = draw(Recipe { narrowest: 300, max_rooms: 40 }, seed)
+  grid = [10, 30][seed.floor_mod(2)]
+  unrounded = Floor { ..floor, answer: divide(floor.frame, floor.items, floor.wishes).rects }
+  rects = checked(divide(floor.frame, floor.items, floor.wishes, Options { grid }), grid)
+  expect unrounded.strays(rects) == 0
+}
+
+test "a floor that the grid has no room for gets another layout" {
+  floor = Floor([row([250], 4), corridor(1000, 1000)])
+  expect checked(divide(floor.frame, floor.items, [], Options { grid: 100, effort: 100 }), 100).size
+    == 5
+}
+
+test "a floor keeps its doors and its rows, though the grid has no room for some longer wishes" {
+  floor = Floor([row([350], 10), corridor(3500)])
+  wishes = floor.wishes + floor.wishes.map(wish => Wish { ..wish, length: 350 })
+  layout = divide(floor.frame, floor.items, wishes, Options { grid: 100 })
+  expect layout.unmet.size == 5 and layout.unmet.all(index => index >= floor.wishes.size)
+  expect keeps_rows(floor, layout.rects)
 }
