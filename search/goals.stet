@@ -93,6 +93,17 @@ pub fn Goals.of_revision(
   Goals { ..goals, is_all_on_grid, holds, stray_sides: strays }
 }
 
+// The same goals, for a grid of 1.
+pub fn Goals.without_grid(self) -> Goals {
+  var goals = Goals { ..self, grid: steps_per_unit, is_all_on_grid: true, stray_sides: Map() }
+  for edit room in goals.rooms {
+    for edit least in room.least { least.on_grid = least.exact }
+  }
+
+  for edit link in goals.links { link.length.on_grid = link.length.exact }
+  goals
+}
+
 fn links_for(frame: Frame, wishes: [Wish], grid: Int) -> List<Link> {
   possible = wishes.filter(wish => wish.length <= max(frame.width, frame.height))
   lightest = possible.min_by(wish => wish.weight) else return []

@@ -7,7 +7,7 @@ import ./floor { find_floor, puts_sketch_before_shape }
 import ./goals { Goals, Length }
 import ./grid { round_to_grid }
 import ./improve { improve, polish }
-import ./plan { Plan }
+import ./plan { Plan, steps_per_unit }
 import ./score { Score }
 import ./sketch { first_plan }
 import ./slide { settle }
@@ -88,17 +88,34 @@ fn without_lock_sizes(goals: Goals) -> Goals {
   relaxed
 }
 
-// A settled plan's rectangles on the grid, if it needs no annealing.
+// A settled plan's rectangles, if annealing could only trade the rooms' places for squarer shapes.
 fn final_rects(take plan: Plan, goals: Goals) -> List<Rect>? {
+  if not puts_sketch_before_shape(goals.options) { return none }
+  if goals.grid == steps_per_unit {
+    rects = plan.rects()
+    return if are_at_home(goals, rects) and leaves_nothing_to_do(goals, rects) {
+      rects
+    } else {
+      none
+    }
+  }
+
+  // The grid spoils the areas of any plan, so they're judged without it.
+  var unrounded = copy plan
+  gridless = goals.without_grid()
+  settle(edit unrounded, gridless)
+  if not leaves_nothing_to_do(gridless, unrounded.rects()) { return none }
   round_to_grid(edit plan, goals)
-  if is_final(goals, plan.rects()) { plan.rects() } else { none }
+  settle(edit plan, goals)
+  rects = plan.rects()
+  if are_at_home(goals, rects) and goals.unmet_links(rects) == 0 { rects } else { none }
 }
 
-// Whether annealing could only trade the rooms' places for squarer shapes.
-fn is_final(goals: Goals, rects: [Rect]) -> Bool {
+// Whether each loose room holds its point.
+fn are_at_home(goals: Goals, rects: [Rect]) -> Bool {
   for room, hold in goals.holds {
     if hold.given is none and not hold.is_at_home(rects[room]) { return false }
   }
 
-  puts_sketch_before_shape(goals.options) and leaves_nothing_to_do(goals, rects)
+  true
 }

@@ -1,6 +1,7 @@
 // The grid, as a caller sees it. The ticket's cases are tried with eight seeds.
 import abut { Entry, Frame, Item, Layout, Options, Rect, Wish, divide, revise }
 import ../bench/floors { Floor, Recipe, corridor, draw, row }
+import ../bench/planted { plant }
 import ../model { rect }
 
 fn on(grid: Int) -> Options { Options { grid, seed: each(0..8) } }
@@ -235,4 +236,23 @@ test "a floor keeps its doors and its rows, though the grid has no room for some
   layout = divide(floor.frame, floor.items, wishes, Options { grid: 100 })
   expect layout.unmet.size == 5 and layout.unmet.all(index => index >= floor.wishes.size)
   expect keeps_rows(floor, layout.rects)
+}
+
+test "rounding a large floor stops early, however much effort is allowed" {
+  floor = Floor([row([310], 20), corridor(6200), row([310], 20)])
+  entries = List.filled_by(41, i => Entry { item: floor.items[i], kind: :kept(floor.answer[i]) })
+  options = Options { grid: each(30, 100), effort: 10_000_000 }
+  rects = checked(revise(floor.frame, entries, floor.wishes, options), options.grid)
+  expect keeps_rows(floor, rects) and floor.strays(rects) == 0
+}
+
+test "a house that's rounded keeps its wishes and its places" (seed: Int) {
+  house = plant(planted.Recipe { count: 10 }, seed)
+  entries = List.filled_by(10, i => Entry { item: house.items[i], kind: :kept(house.answer[i]) })
+  rects = checked(revise(house.frame, entries, house.wishes, Options { grid: 30, seed }), 30)
+  for index, was in house.answer {
+    expect rects[index].covers((was.left + was.right) / 2, (was.top + was.bottom) / 2)
+  }
+
+  expect house.mean_area_error(rects) < 0.02
 }
