@@ -18,9 +18,8 @@ import ./rules {
 import ./search/fit { fit_minimums }
 import ./search/floor { find_floor }
 import ./search/goals { Goals }
-import ./search/grid { needs_no_rounding }
 import ./search/improve { improve }
-import ./search/revision { find_revision, leaves_nothing_to_do }
+import ./search/revision { find_revision, revise_division }
 import ./search/score { Score }
 import ./search/sketch { first_plan }
 
@@ -140,9 +139,7 @@ pub fn revise(
   goals = Goals.of_revision(frame, entries, wishes, options)
   division = given_division(frame, items, entries)
   rects = if division is some(given) {
-    // It's never refused, so it stays as it was if no layout is found on the grid.
-    is_done = leaves_nothing_to_do(goals, given) and needs_no_rounding(goals, given)
-    if is_done { given } else { find_revision(goals) else given }
+    revise_division(goals, given)
   } else {
     find_revision(goals) else fail :not_found
   }

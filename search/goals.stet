@@ -146,11 +146,21 @@ pub fn Goals.unmet_links(self, rects: [Rect]) -> Int {
 // Whether every area is within this share of its aim.
 pub fn Goals.has_true_areas(self, rects: [Rect], tolerance: F64) -> Bool {
   for room, rect in rects {
-    area = F64(rect.area()) * F64(steps_per_unit * steps_per_unit)
-    if (area / @rooms[room].area - 1.0).abs() > tolerance { return false }
+    if @error_of(room, rect).abs() > tolerance { return false }
   }
 
   true
+}
+
+// The sum of the squares of the areas' relative errors.
+pub fn Goals.area_error(self, rects: [Rect]) -> F64 {
+  var total = 0.0
+  for room, rect in rects { total += @error_of(room, rect).powi(2) }
+  total
+}
+
+fn Goals.error_of(self, room: Size, rect: Rect) -> F64 {
+  F64(rect.area()) * F64(steps_per_unit * steps_per_unit) / @rooms[room].area - 1.0
 }
 
 // Where a room is in the sketch. It's measured from the first room, so that a distant origin

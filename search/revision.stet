@@ -5,7 +5,7 @@ import ../geometry { Rect }
 import ./fit { fit_within }
 import ./floor { find_floor, puts_sketch_before_shape }
 import ./goals { Goals, Length }
-import ./grid { round_to_grid }
+import ./grid { needs_no_rounding, round_to_grid }
 import ./improve { improve, polish }
 import ./plan { Plan, steps_per_unit }
 import ./score { Score }
@@ -25,8 +25,25 @@ const least_starts = 3
 const area_tolerance = 0.01 + 1e-12
 
 // Whether these rectangles meet every wish, with areas that are close enough to leave alone.
-pub fn leaves_nothing_to_do(goals: Goals, rects: [Rect]) -> Bool {
+fn leaves_nothing_to_do(goals: Goals, rects: [Rect]) -> Bool {
   goals.unmet_links(rects) == 0 and goals.has_true_areas(rects, area_tolerance)
+}
+
+// Revises rectangles that already follow the rules. They're never refused, so they stay as they
+// were if no layout is found on the grid.
+pub fn revise_division(goals: Goals, take given: List<Rect>) -> List<Rect> {
+  is_on_grid = needs_no_rounding(goals, given)
+  if is_on_grid and leaves_nothing_to_do(goals, given) { return given }
+  found = find_revision(goals) else return given
+
+  // The search rounds the walls afresh, and may do that less well than they were.
+  is_no_gain = goals.grid > steps_per_unit
+    and is_on_grid
+    and puts_sketch_before_shape(goals.options)
+    and goals.unmet_links(given) == 0
+    and goals.area_error(given) <= goals.area_error(found)
+
+  if is_no_gain { given } else { found }
 }
 
 // Lets walls run on from the locks that are off the grid, if it finds no layout without that.

@@ -256,3 +256,21 @@ test "a house that's rounded keeps its wishes and its places" (seed: Int) {
 
   expect house.mean_area_error(rects) < 0.02
 }
+
+fn squared_error(items: [Item], rects: [Rect]) -> F64 {
+  var total = 0.0
+  for index, item in items {
+    total += (F64(rects[index].area()) / F64(item.area) - 1.0).powi(2)
+  }
+
+  total
+}
+
+test "a layout that's on the grid already doesn't come back with worse areas" {
+  house = plant(planted.Recipe { count: 6, min_percent: 50 }, each(0..40))
+  options = Options { grid: each(100, 400), effort: 400 }
+  first = divide(house.frame, house.items, house.wishes, options).rects
+  entries = List.filled_by(6, i => Entry { item: house.items[i], kind: :kept(first[i]) })
+  second = revise(house.frame, entries, house.wishes, options).rects
+  expect squared_error(house.items, second) <= squared_error(house.items, first)
+}
