@@ -3,7 +3,7 @@
 import random { Rng }
 import ../request { Edge }
 import ./goals { Goals }
-import ./grid { runs_on }
+import ./grid { lacks_cells, runs_on }
 import ./moves { allowed_rise, apply, keeps_pins, random_edge, random_move }
 import ./plan { Axis, Plan, frame_wall, is_frame, steps_per_unit }
 import ./push { each_wall_after, fixed_position, push_apart }
@@ -43,6 +43,7 @@ pub fn fit_within(
   rounds: Size,
   may_unpin: Bool,
 ) -> Bool {
+  if lacks_cells(goals) { return false }
   if not remove_overrun(edit plan, goals, edit rng, rounds, may_unpin) { return false }
   rooms: List<Size> = List.filled_by(plan.room_count(), room => room)
   if not push_apart(edit plan, goals, rooms, edit rng) { panic("the minimums were found to fit") }

@@ -58,6 +58,17 @@ pub fn round_to_grid(edit plan: Plan, goals: Goals) {
   plan.round_to(goals.grid, List.filled_by(plan.wall_count(), wall => is_held(plan, goals, wall)))
 }
 
+// Whether the minimum sides need more cells than the frame has, counting its narrow ones. A lock
+// that's off the grid cuts cells in two, so then it can't say.
+pub fn lacks_cells(goals: Goals) -> Bool {
+  (columns, rows) = (goals.extents[0].ceil_div(goals.grid), goals.extents[1].ceil_div(goals.grid))
+  needed = goals.rooms.sum(
+    room => i128(room.least[0].on_grid / goals.grid) * (room.least[1].on_grid / goals.grid)
+  )
+
+  goals.stray_sides.is_empty() and needed > columns * rows
+}
+
 // Whether each wall between two of these rectangles is on the grid, unless one of them is locked.
 pub fn needs_no_rounding(goals: Goals, rects: [Rect]) -> Bool {
   goals.grid == steps_per_unit or shared_walls(rects).all(wall => {

@@ -122,6 +122,12 @@ test "three items don't fit in two cells" {
   expect divide(Frame { width: 200, height: 100 }, items, [], on(100)) fails :not_found
 }
 
+test "too few cells are seen at once, however much effort is allowed" {
+  items: List<Item> = List.filled(5, Item { x: 0, y: 0, area: 1, min_width: 101 })
+  options = Options { grid: 100, effort: 1_000_000_000 }
+  expect divide(Frame { width: 300, height: 300 }, items, [], options) fails :not_found
+}
+
 test "a grid that's coarser than the frame has room for one item" {
   options = Options { grid: each(1000, 1001, Int.max_value()) }
   expect divide(strip, pair[..1], [], options).rects == [rect(0, 0, 1000, 400)]
