@@ -2,7 +2,7 @@
 
 import random { Rng }
 import ../geometry { Rect, shared_length }
-import ../request { Edge, Entry, Frame, Wish }
+import ../request { Edge, Entry, Frame, Options, Wish }
 import ../rules { is_division, is_revision }
 import ./planted { Planted, Recipe, plant }
 
@@ -35,6 +35,22 @@ pub fn draw_edit(recipe: Recipe, change: Change, seed: Int) -> Edit {
       return drawn
     }
   }
+}
+
+// An edit in a small frame, with a grid that the frame and the locks are mostly off. It may have no
+// answer on that grid.
+pub fn draw_off_grid(seed: Int) -> (Edit, Options) {
+  var rng = random.new(seed)
+  recipe = Recipe {
+    count: rng.between(5, 14),
+    frame: Frame { width: rng.between(60, 400), height: rng.between(60, 400) },
+    min_percent: rng.between(0, 70),
+  }
+
+  // A shape_weight above the default keeps a revision from stopping early.
+  shape_weight = if rng.chance(0.3) { 0.03 } else { 0.1 }
+  options = Options { grid: rng.between(2, 20), effort: 200, shape_weight, seed }
+  (draw_edit(recipe, Change.all[rng.below(Change.all.size)], seed), options)
 }
 
 // The result's answer may not follow the rules, as when a lock would have had to move.

@@ -9,7 +9,8 @@ import ./plan { Plan, is_frame, steps_per_unit }
 // How far high has to be past low, to still be this length past it once the walls are rounded.
 // So the search can slide walls in fine steps, and rounding breaks no minimum side, side or wish.
 pub inline fn least_gap(plan: Plan, goals: Goals, low: Size, high: Size, length: Length) -> Int {
-  is_plain = goals.is_all_on_grid or (goals.stray_sides.is_empty() and not is_frame(high))
+  is_plain = goals.is_all_on_grid
+    or (goals.stray_sides.is_empty() and not is_frame(low) and not is_frame(high))
   if is_plain { length.on_grid } else { gap_by_held_walls(plan, goals, low, high, length) }
 }
 

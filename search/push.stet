@@ -70,6 +70,9 @@ fn place_locks(edit plan: Plan, goals: Goals, rooms: [Size], axis: Axis) -> List
       if plan.position(wall) == position { continue }
       if is_frame(wall) { return none }
       plan.hold_wall(wall, position)
+
+      // Then this side belongs on the frame, and no wall inside it can take it.
+      if position % goals.grid != 0 and not is_held(plan, goals, wall) { return none }
       for side in [axis.low, axis.high] {
         for other in plan.rooms_on(wall, side) {
           if goals.locked_side(other, side) is some(its) and its != position { return none }

@@ -1,7 +1,7 @@
 // Revisions of drawn requests, judged by the slow model or by an answer that's known.
 import abut { Edge, Entry, Frame, Item, Kind, Options, Rect, Wish, revise }
 import random { Rng }
-import ../bench/edits { Change, draw_edit }
+import ../bench/edits { Change, draw_edit, draw_off_grid }
 import ../bench/planted { Recipe }
 import ../model { has_revision, obeys_grid, obeys_kinds, obeys_spec, paint, rect, touching_squares }
 
@@ -114,6 +114,14 @@ test "a drawn edit gets a layout on a grid that its frame and its locks are off"
   rects = revise(drawn.frame, drawn.entries, drawn.wishes, Options { effort: 20, seed, grid }).rects
   expect obeys_all(drawn.frame, drawn.entries, rects)
   expect obeys_grid(drawn.frame, drawn.entries, rects, grid, may_run_on: true)
+}
+
+// The search once panicked on these, where a wall met a side of the frame that was off the grid.
+test "a frame's side that's off the grid isn't taken for a wall" {
+  (drawn, options) = draw_off_grid(each(3909, 6262, 7387, 7822))
+  rects = revise(drawn.frame, drawn.entries, drawn.wishes, options).rects
+  expect obeys_all(drawn.frame, drawn.entries, rects)
+  expect obeys_grid(drawn.frame, drawn.entries, rects, options.grid, may_run_on: true)
 }
 
 fn pick<T: Copy>(choices: [T], edit rng: Rng) -> T { choices[rng.below(choices.size)] }
