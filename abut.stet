@@ -12,8 +12,8 @@ import ./refusals {
 }
 import ./request
 import ./rules {
-  are_given, are_on_grid, are_rising, follows_rules, is_division, is_revision, keeps_locks,
-  keeps_sides, lists_unmet, unmet_wishes,
+  are_given, are_on_grid, are_rising, follows_grid, follows_rules, is_division, is_revision,
+  keeps_locks, keeps_sides, lies_on_grid, lists_unmet, unmet_wishes,
 }
 import ./search/fit { fit_minimums }
 import ./search/floor { find_floor }
@@ -58,6 +58,10 @@ pub fn divide(
   claim if succeeds { lists_unmet(result.rects, wishes, result.unmet) }
   claim if succeeds { are_in_order(result.walls) and are_rising(result.unmet) }
 
+  claim if succeeds {
+    every wall in result.walls { lies_on_grid(options.grid, wall.segment) }
+  }
+
   // It's called malformed exactly when it is, and the fault that's named is a real one.
   claim (fails problem and calls_malformed(problem))
     == not (is_well_formed(frame, items, wishes) and are_good_options(options))
@@ -100,6 +104,11 @@ pub fn revise(
   claim if succeeds { lists_walls(result.rects, result.walls) }
   claim if succeeds { lists_unmet(result.rects, wishes, result.unmet) }
   claim if succeeds { are_in_order(result.walls) and are_rising(result.unmet) }
+
+  // Only a lock puts a wall off the grid, unless the rectangles are just those that were given.
+  claim if succeeds {
+    follows_grid(options.grid, entries, result.walls) or are_given(entries, result.rects)
+  }
 
   // Bad input never gets a layout or a mere not_found, and the fault that's named is a real one.
   claim if succeeds or fails :not_found {
@@ -161,6 +170,8 @@ fn given_division(frame: Frame, items: [Item], entries: [Entry]) -> List<Rect>? 
   claim every given: List<Rect> {
     if are_given(entries, given) and follows_rules(frame, items, given) { result is not none }
   }
+
+  claim if result is some(rects) { are_given(entries, rects) }
 
   var rects = List<Rect>()
   for entry in entries { rects.push(try entry.given()) }
