@@ -137,10 +137,14 @@ pub fn Goals.beyond(self, room: Size, edge: Edge) -> [Size] {
 
 pub fn Goals.area_of(self, rooms: [Size]) -> F64 { rooms.sum(room => @rooms[room].area) }
 
-pub fn Goals.unmet_links(self, rects: [Rect]) -> Int {
-  @links.count(
-    link => shared_length(rects[link.a], rects[link.b]) * steps_per_unit < link.length.exact
-  )
+pub fn Goals.unmet_links(self, rects: [Rect]) -> Int { @links.count(link => link.is_unmet(rects)) }
+
+pub fn Goals.unmet_worth(self, rects: [Rect]) -> F64 {
+  @links.sum(link => if link.is_unmet(rects) { link.worth } else { 0.0 })
+}
+
+fn Link.is_unmet(self, rects: [Rect]) -> Bool {
+  shared_length(rects[@a], rects[@b]) * steps_per_unit < @length.exact
 }
 
 // Whether every area is within this share of its aim.

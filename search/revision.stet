@@ -5,7 +5,7 @@ import ../geometry { Rect }
 import ./fit { fit_within }
 import ./floor { find_floor, puts_sketch_before_shape }
 import ./goals { Goals, Length }
-import ./grid { needs_no_rounding, round_to_grid }
+import ./grid { needs_no_rounding, round_to_grid, runs_on }
 import ./improve { improve, polish }
 import ./plan { Plan, steps_per_unit }
 import ./score { Score }
@@ -20,6 +20,9 @@ const batches = [(8, 1), (4, 3), (1, 5)]
 // Large plans are slow to polish and differ little in all, so fewer of them are compared.
 const rooms_in_all_starts = 800
 const least_starts = 3
+
+// A search that stops early takes about as long as one with one part in this many of the effort.
+const early_share = 20
 
 // An area that's off by exactly 1% has to count, however the floats round.
 const area_tolerance = 0.01 + 1e-12
@@ -46,18 +49,28 @@ pub fn revise_division(goals: Goals, take given: List<Rect>) -> List<Rect> {
   if is_no_gain { given } else { found }
 }
 
-// Lets walls run on from the locks that are off the grid, if it finds no layout without that.
+// A wall may run on from a lock that's off the grid. If one does, a second search tries to end it
+// at the lock's corner, and its layout is taken unless that costs a wish.
 pub fn find_revision(goals: Goals) -> List<Rect>? {
-  if search(goals) is some(rects) { return rects }
-  var relaxed = copy goals
+  var relaxed = copy goals, strict = copy goals
   for _, edit sides in relaxed.stray_sides {
     for edit side in sides { side.ends.clear() }
   }
 
-  if relaxed.stray_sides == goals.stray_sides { none } else { search(relaxed) }
+  Found { plan, stopped_early } = try search(relaxed)
+  rects = plan.rects()
+  if not goals.stray_sides.any((_, sides) => sides.any(side => runs_on(plan, side))) {
+    return rects
+  }
+
+  if stopped_early { strict.options.effort /= early_share }
+  ended = search(strict)?.plan.rects() else return rects
+  if goals.unmet_worth(ended) <= goals.unmet_worth(rects) { ended } else { rects }
 }
 
-fn search(goals: Goals) -> List<Rect>? {
+data Found { plan: Plan, stopped_early: Bool }
+
+fn search(goals: Goals) -> Found? {
   var rng = random.new(goals.options.seed), starts = List<(Plan, F64)>()
 
   loose = goals.holds.count(hold => hold.given is none)
@@ -65,7 +78,10 @@ fn search(goals: Goals) -> List<Rect>? {
     var plan = floor.bands.plan(goals)
     if fit_within(edit plan, goals, edit rng, 1, may_unpin: true) {
       settle(edit plan, goals)
-      if floor.is_final(goals.options) and final_rects(plan, goals) is some(rects) { return rects }
+      if floor.is_final(goals.options) and finished(plan, goals) is some(done) {
+        return Found { plan: done, stopped_early: true }
+      }
+
       starts.push(polish(plan, goals, edit rng))
     }
   }
@@ -92,7 +108,8 @@ fn search(goals: Goals) -> List<Rect>? {
 
   var plan = copy (try starts.min_by(((_, cost)) => cost)).0
   settle(edit plan, goals)
-  final_rects(plan, goals) else improve(plan, goals, Score.new(plan, goals), rng).rects()
+  if finished(plan, goals) is some(done) { return Found { plan: done, stopped_early: true } }
+  Found { plan: improve(plan, goals, Score.new(plan, goals), rng), stopped_early: false }
 }
 
 // A floor's areas decide its walls, so it can only come near a lock's size until it's fitted.
@@ -105,27 +122,21 @@ fn without_lock_sizes(goals: Goals) -> Goals {
   relaxed
 }
 
-// A settled plan's rectangles, if annealing could only trade the rooms' places for squarer shapes.
-fn final_rects(take plan: Plan, goals: Goals) -> List<Rect>? {
+// Puts a settled plan on the grid, if annealing could only trade the rooms' places for squarer
+// shapes.
+fn finished(take plan: Plan, goals: Goals) -> Plan? {
   if not puts_sketch_before_shape(goals.options) { return none }
-  if goals.grid == steps_per_unit {
-    rects = plan.rects()
-    return if are_at_home(goals, rects) and leaves_nothing_to_do(goals, rects) {
-      rects
-    } else {
-      none
-    }
-  }
 
-  // The grid spoils the areas of any plan, so they're judged without it.
+  // A grid spoils the areas of any plan, so they're judged without it.
   var unrounded = copy plan
-  gridless = goals.without_grid()
-  settle(edit unrounded, gridless)
-  if not leaves_nothing_to_do(gridless, unrounded.rects()) { return none }
+  has_grid = goals.grid > steps_per_unit
+  if has_grid { settle(edit unrounded, goals.without_grid()) }
+  if not leaves_nothing_to_do(goals, unrounded.rects()) { return none }
+
   round_to_grid(edit plan, goals)
-  settle(edit plan, goals)
+  if has_grid { settle(edit plan, goals) }
   rects = plan.rects()
-  if are_at_home(goals, rects) and goals.unmet_links(rects) == 0 { rects } else { none }
+  if are_at_home(goals, rects) and goals.unmet_links(rects) == 0 { plan } else { none }
 }
 
 // Whether each loose room holds its point.

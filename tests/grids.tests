@@ -280,3 +280,12 @@ test "a layout that's on the grid already doesn't come back with worse areas" {
   second = revise(house.frame, entries, house.wishes, options).rects
   expect squared_error(house.items, second) <= squared_error(house.items, first)
 }
+
+test "a corridor's wall runs on from a locked office, since cutting it would cost doors" {
+  floor = Floor([row([300], 20), corridor(6000), row([300], 20)])
+  var entries = floor.items.map(item => Entry { item })
+  entries[5].kind = :locked(floor.answer[5])
+  layout = revise(floor.frame, entries, floor.wishes, Options { grid: 30 })
+  expect layout.unmet == [] and keeps_rows(floor, layout.rects)
+  expect layout.rects[0] == rect(0, 500, 6000, 690)
+}
