@@ -107,9 +107,13 @@ fn Score.room_cost(self, plan: Plan, goals: Goals, room: Size) -> F64 {
     + goals.options.shape_weight * (width / height).ln().powi(2)
 }
 
-fn Score.link_cost(self, plan: Plan, goals: Goals, link: Link) -> F64 {
+inline fn Score.link_cost(self, plan: Plan, goals: Goals, link: Link) -> F64 {
   (across, down) = (plan.overlap(link.a, link.b, :x), plan.overlap(link.a, link.b, :y))
-  length = length_needed(plan, goals, link, if across > down { :x } else { :y })
+  length = if goals.is_all_on_grid {
+    link.length.on_grid
+  } else {
+    length_needed(plan, goals, link, if across > down { :x } else { :y })
+  }
 
   // Two rooms can't overlap on both axes, so this is 0 only if they share enough wall.
   distance = F64(-min(across, down) + max(length - max(across, down), 0))
@@ -120,7 +124,6 @@ fn Score.link_cost(self, plan: Plan, goals: Goals, link: Link) -> F64 {
 // How far a link's rooms have to run side by side, for it to be met on the grid.
 fn length_needed(plan: Plan, goals: Goals, link: Link, axis: Axis) -> Int {
   Link { a, b, length, .. } = link
-  if goals.is_all_on_grid { return length.on_grid }
   last_in = if plan.side(a, axis.low) > plan.side(b, axis.low) { a } else { b }
   first_out = if plan.side(a, axis.high) < plan.side(b, axis.high) { a } else { b }
   least_gap(plan, goals, plan.wall(last_in, axis.low), plan.wall(first_out, axis.high), length)

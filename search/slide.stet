@@ -180,14 +180,9 @@ fn Slider.measure_pull(self, plan: Plan, goals: Goals, axis: Axis) -> Pull {
         pull.slope += F64(sign_of(edge)) * rate * error
         pull.curvature += rate * rate
         if rate > fastest { (fastest, pull.stiffest) = (rate, far) }
-        @narrow(
-          edit pull.allowed,
-          plan,
-          goals,
-          plan.wall(room, axis.low),
-          plan.wall(room, axis.high),
-          goals.least_length(room, axis),
-        )
+        (low, high) = (plan.wall(room, axis.low), plan.wall(room, axis.high))
+        least = least_gap(plan, goals, low, high, goals.least_length(room, axis))
+        @narrow(edit pull.allowed, plan, low, high, least)
       }
     }
   }
@@ -210,7 +205,7 @@ fn Slider.narrow_to_holds(self, edit range: Range, plan: Plan, goals: Goals, axi
         for other in goals.beyond(room, edge) {
           far = plan.wall(other, edge.opposite)
           (low, high) = if edge == axis.high { (wall, far) } else { (far, wall) }
-          @narrow(edit range, plan, goals, low, high, Length {})
+          @narrow(edit range, plan, low, high, least_gap(plan, goals, low, high, Length {}))
         }
       }
     }
@@ -230,7 +225,20 @@ fn Slider.find_ranges(edit self, plan: Plan, goals: Goals, axis: Axis, allowed: 
           if @link_visits[index] == @shift_count { continue }
           @link_visits[index] = @shift_count
           if not plan.are_facing(link.a, link.b, axis.other) { continue }
-          range = @range_meeting(plan, goals, link, axis, allowed)
+
+          // This is the search's hottest code, so the usual case gets a copy of its own.
+          range = if goals.is_all_on_grid {
+            @range_meeting(plan, link, axis, allowed, (_, _) => link.length.on_grid)
+          } else {
+            @range_meeting(
+              plan,
+              link,
+              axis,
+              allowed,
+              (low, high) => least_gap(plan, goals, low, high, link.length),
+            )
+          }
+
           if range.low.shift <= range.high.shift { @ranges.push(range) }
         }
       }
@@ -242,39 +250,25 @@ fn Slider.find_ranges(edit self, plan: Plan, goals: Goals, axis: Axis, allowed: 
 fn Slider.range_meeting(
   self,
   plan: Plan,
-  goals: Goals,
   link: Link,
   axis: Axis,
   allowed: Range,
+  gap: fn(Size, Size) -> Int,
 ) -> Range {
   var range = Range { ..allowed, worth: link.worth }
   for first in [link.a, link.b] {
     for second in [link.a, link.b] {
-      @narrow(
-        edit range,
-        plan,
-        goals,
-        plan.wall(first, axis.low),
-        plan.wall(second, axis.high),
-        link.length,
-      )
+      (low, high) = (plan.wall(first, axis.low), plan.wall(second, axis.high))
+      @narrow(edit range, plan, low, high, gap(low, high))
     }
   }
 
   range
 }
 
-// Narrows a range to the shifts that leave high at least this far past low, on the grid.
-fn Slider.narrow(
-  self,
-  edit range: Range,
-  plan: Plan,
-  goals: Goals,
-  low: Size,
-  high: Size,
-  distance: Length,
-) {
-  slack = plan.position(high) - plan.position(low) - least_gap(plan, goals, low, high, distance)
+// Narrows a range to the shifts that leave high at least this far past low.
+fn Slider.narrow(self, edit range: Range, plan: Plan, low: Size, high: Size, distance: Int) {
+  slack = plan.position(high) - plan.position(low) - distance
   if @is_moving[low] == @is_moving[high] {
     if slack < 0 { range.high.shift = range.low.shift - 1 }
   } else if @is_moving[low] {
