@@ -41,5 +41,5 @@
 - With a grid above 1 and those same weights, a valid layout that's on the grid and meets every wish comes back as it was, unless truer areas are found.
 - A kept rectangle with no inside is accepted, has no sides, and is placed near its middle. A locked one is refused, as too small for its item.
 - A revision is refused if a rectangle reaches outside the frame, two overlap, or a locked one breaks its item's minimum sides or pins. `divide`'s checks come first.
-- A grid changes no area's aim, and no minimum side or wish's length. If the frame isn't a multiple of it, the last cells are narrower, and an item may have just those.
+- If the frame isn't a multiple of the grid, an item may have just the last, narrow cells.
 - If a request has several faults, only one is reported.

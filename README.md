@@ -39,6 +39,25 @@ bath: 171 by 350 at 629, 250
 ```
 demo/main.stet lays out a flat of ten rooms and prints it as an SVG picture, with a doorway for each wish that's met.
 
+## Drawing on a grid
+The option `grid` puts the walls on a building grid, in `divide` and `revise` alike. Its lines run across and down at each multiple of it, from the frame's top left corner. For the first example on a grid of 10, import `Options` too, and change one line:
+
+```stet
+layout = abut.divide(Frame { width: 800, height: 600 }, items, wishes, Options { grid: 10 })
+```
+```text
+hall: 290 by 350 at 340, 250
+kitchen: 340 by 350 at 0, 250
+living: 800 by 250 at 0, 0
+bath: 170 by 350 at 630, 250
+5 walls, and unmet wishes: []
+```
+- **Areas and wishes.** The aims and the balance are the same as without a grid. So a wall may go to a farther line to meet a wish, and a light wish may be given up if that line would spoil the areas too much.
+- **The frame** needn't be a multiple of the grid. Its last cells are then narrower.
+- **To round a layout** that you like, `revise` it with every item kept. If no layout is found on the grid, one that was valid isn't refused, but **comes back as it was, off the grid**. `wall.segment.is_on_grid(grid)` tells you. Any other request gets `not_found`.
+- **A lock** keeps its rectangle even if that's off the grid, and so the walls along it are off the grid too. At each of its corners, one of those walls has to run on between other items. One that's off the grid runs on only if no layout is found without that, or the one that is loses a wish.
+- **Time** is about the same as without a grid, or a fifth more if the frame isn't a multiple of it. Rounding a layout takes as long as a small edit. A lock that's off the grid may need a second search: that doubles the time, and a small edit can take several times as long.
+
 ## Revising a layout
 `revise` changes a layout without starting afresh. It takes what `divide` does, but each item comes in an `Entry` with its `kind`:
 
@@ -74,7 +93,7 @@ study: 240 by 250 at 560, 0
 ```
 - **Sides.** Of two items that are kept or locked, if a horizontal line ran through the inside of both given rectangles, the one on the left is still wholly left of the other. Likewise for a vertical line and the upper one. No wish or area outweighs a lock or a side, so to rearrange, make an item loose.
 - **Gaps.** The rectangles needn't cover the frame. To drop a room, leave it out. A first draft can be one locked stair among loose rooms, and if every item is loose, the answer is just `divide`'s.
-- **Nothing to do.** If no item is loose, and the rectangles cover the frame and keep every minimum side and pin, you get a layout at any effort. If they also meet every wish, with every area within 1% of its aim, they come back untouched.
+- **Nothing to do.** If no item is loose, and the rectangles cover the frame and keep every minimum side and pin, you get a layout at any effort. If they also meet every wish, with every area within 1% of its aim and every wall between two kept items on the grid, they come back untouched.
 - **Refusals.** Besides `divide`'s, there are `outside_frame`, `overlap`, and `bad_lock` for a locked rectangle that breaks its item's minimum sides or pins. A kept one may break them, and its walls then slide. A `Rect` can't hold a negative number at all. Locks and sides that leave no layout get `not_found`.
 
 test/edits.stet draws edits that are known to have an answer, with up to three locks. Each minimum side is a share of the item's side in that answer, and each loose point is within half a typical side of its middle there. Of 200 edits each of 6, 13 and 30 items, at the default effort, this many got `not_found`:
@@ -116,6 +135,7 @@ Minimum sides and pins are never traded away. The rest is a balance, in which an
 | `shape_weight` | 0.03 | How strongly slivers are avoided. A wish may be given up for that, unless it's 0 |
 | `effort` | 4000 | The moves to try for each item. The time grows in step with it |
 | `seed` | 0 | Another seed gives another search, if one is needed. The same request and seed give the same layout |
+| `grid` | 1 | Walls are placed at multiples of this, in the frame's units. Below 1, it's refused as `bad_options` |
 
 ## What comes out
 A `Layout` has `rects`, one for each item in order; `walls`, with a `segment` for each pair `a`, `b` of rectangles that touch; and `unmet`, the indexes of the wishes that aren't met.
@@ -123,7 +143,7 @@ A `Layout` has `rects`, one for each item in order; `walls`, with a `segment` fo
 Otherwise `divide` fails with a `Problem`, which prints as a sentence:
 - The request is malformed: `bad_frame`, `no_items`, `bad_area`, `bad_minimum`, `bad_neighbors`, `bad_length`, `bad_weight` or `bad_options`.
 - No layout exists: `item_too_large`, `minimums_too_large`, `edge_too_short` or `pins_conflict`.
-- `not_found`: the search couldn't fit the minimum sides and the pins together, though a layout may exist. More effort or another seed may help. If there are pins, it searches twice before it gives up.
+- `not_found`: the search couldn't fit the minimum sides and the pins together on the grid, though a layout may exist. More effort or another seed may help. If there are pins, it searches twice before it gives up.
 
 In trials at the default effort, `not_found` was rare for up to eight items that had a layout, even with no room to spare. For ten to thirty, it came up to four times in a hundred when the minimums took up 90% of the frame. When they filled it, it came one time in five for 12 items and was usual from 15, even with an exact sketch. A small share is no guarantee, since one row or column can be tight by itself.
 
@@ -133,6 +153,8 @@ From `divide`, a floor comes back as it was sketched, with every wish met, every
 - Each item is sketched at its middle, give or take a fifth of the narrowest room's width.
 - The sketched floor keeps the minimum sides and any pins, and meets every wish with true areas.
 - `shape_weight` is no higher than its default, and `sketch_weight` no lower. Slivers then don't count against the floor.
+
+With a grid, that floor's walls are then slid onto it. Every room keeps its door and its place in its row, as long as the grid has room for the minimum sides and the doors. The areas come as close as the grid lets them, and a wish for some other wall may be lost. If it has no room, the sketch is treated like any other.
 
 This is tested and not proved, and it has a limit. If even the narrowest room is more than about twice as wide as a row is deep, a rough point can lie past its corridor's, and the floor may be misread. So wish for each room's door, which says what its corridor is. And with only two rooms to a row, a rough sketch may fit two floors, and you can get either.
 
@@ -148,6 +170,8 @@ Three of those lost a wish, and none where just the doors were wished for. It ge
 
 ## How it works, and how well
 It first tries to read the sketch as a floor of corridors. One that needs nothing more is the answer, and one that's only close is where the annealing starts. Otherwise it cuts the sketch in two again and again, and rearranges the result if the minimum sides don't fit, letting go of the pins along the way if it has to. Simulated annealing then changes how walls meet, by turning junctions and crossings, swapping items and moving them elsewhere, and slides the walls after each change. If a change breaks a pin or a minimum side, a few more may follow to mend it. It reaches pinwheels as well as straight cuts. The search is in search/. It finds a good layout, and not always the best.
+
+With a grid, each minimum side and wish is held to the length that will survive rounding. The walls are rounded partway through, and the last third of the annealing is done on the grid.
 
 A revision starts from the given rectangles. It cuts each loose item into the gap or the kept room at its point, and grows the rooms into the gaps that are left. It does that in several ways, tries the sketch as a whole too, and anneals from the best, unless that needs nothing more. No move or slide that it keeps breaks a lock or a side.
 
@@ -165,7 +189,7 @@ bench/main.stet times `divide` on requests that are known to have a perfect answ
 ## What's proved, checked and tested
 The claims are at the top of `divide` and `revise` in abut.stet, and their terms are defined in rules.stet, geometry.stet and refusals.stet.
 
-**Checked on every call.** Each item has one rectangle, with its minimum sides, on the edges that it's pinned to. The rectangles stay inside the frame, don't overlap and leave no gap. In a revision, each locked item has exactly its rectangle, and no kept or locked items have changed sides. The search isn't proved, but it's proved that both calls return only what passes this check, and that the check passes exactly the layouts that follow these rules. A failed check would be a bug, and panics.
+**Checked on every call.** Each item has one rectangle, with its minimum sides, on the edges that it's pinned to. The rectangles stay inside the frame, don't overlap and leave no gap. In a revision, each locked item has exactly its rectangle, and no kept or locked items have changed sides. Each wall is on the grid or in line with a lock's side, unless a revision's rectangles are just the given ones. The search isn't proved, but it's proved that both calls return only what passes this check, and that the check passes exactly the layouts that follow these rules. A failed check would be a bug, and panics.
 
 **Proved,** for every request to either call.
 - A wish is in `unmet` exactly when its rectangles share less wall than its length.
@@ -180,10 +204,11 @@ The claims are at the top of `divide` and `revise` in abut.stet, and their terms
 **Where the proofs stop.** Nothing in search/ is proved. The claims are about calls that return a layout or a problem, and they'd still hold if the search always gave up.
 
 **Only tested.**
-- That a layout is found. Requests and revisions of up to four items in a frame of up to 5 by 5 are compared with an exhaustive search. test/tight.stet asks for every division of an uneven 4 by 4 grid into up to six pieces, with no room to spare, with and without pins, and with twelve seeds. Larger requests are only sampled.
+- That a layout is found. Requests and revisions of up to four items in a frame of up to 5 by 5 are compared with an exhaustive search, on grids of 1, 2 and 3. test/tight.stet asks for every division of an uneven 4 by 4 grid into up to six pieces, with no room to spare, with and without pins, and with twelve seeds. Larger requests are only sampled.
 - That the search ends without a panic, even on extreme numbers.
 - That a plainly impossible request gets its own refusal, and not `not_found`, and the wording of each.
 - How many wishes are met, how close the areas come, and how well the sketch is followed. The claims would allow a layout that met no wish and ignored the areas, as long as `unmet` said so. test/traps.stet wishes for every wall of those same divisions, with loose and tight minimums, and some effort up to 64,000 has to meet them all.
 - That a floor of corridors comes back as it was sketched. Its cover, minimum sides and pins are checked like any other layout's, and the proofs about `walls` and `unmet` hold for it too.
 - That a revision with nothing to do comes back untouched, that one with every item loose gives `divide`'s answer, and that points and areas which aren't used change nothing.
+- That a revision only gives back rectangles that are off the grid when it finds no layout on it, that a wall runs on from a lock only as described above, and that a grid of 1 gives the layouts that there were before the option.
 - What each option does, and that the same request and seed give the same layout.

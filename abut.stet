@@ -46,7 +46,8 @@ pub data Layout {
   unmet: List<Size>,
 }
 
-// Gives each item a rectangle. They cover the frame exactly, and keep every minimum side and pin.
+// Gives each item a rectangle. They cover the frame exactly, keep every minimum side and pin, and
+// have their walls on the grid.
 pub fn divide(
   frame: Frame,
   items: [Item],
@@ -88,6 +89,9 @@ pub fn divide(
 
 // Like divide, but each locked item gets exactly its rectangle, and the kept and locked items stay
 // on the same sides of each other. If every item is loose, it gives just what divide does.
+//
+// Kept rectangles that already follow the rules are never refused. If no layout is found on the
+// grid, they come back as they were, even though they're off it.
 pub fn revise(
   frame: Frame,
   entries: [Entry],

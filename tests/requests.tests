@@ -91,6 +91,12 @@ test "the README's examples give what they show" {
     == [(286, 350, 343, 250), (343, 350, 0, 250), (800, 250, 0, 0), (171, 350, 629, 250)]
   expect layout.walls.size == 5 and layout.unmet == []
 
+  on_grid = divide(Frame { width: 800, height: 600 }, items, wishes, Options { grid: 10 })
+  expect on_grid.rects.map(each => (each.width(), each.height(), each.left, each.top))
+    == [(290, 350, 340, 250), (340, 350, 0, 250), (800, 250, 0, 0), (170, 350, 630, 250)]
+  expect on_grid.walls.size == 5 and on_grid.unmet == []
+  expect on_grid.walls.all(wall => wall.segment.is_on_grid(10))
+
   entries = [
     Entry { item: Item { ..items[0], area: 8 }, kind: :kept(layout.rects[0]) },
     Entry { item: Item { ..items[1], area: 14 }, kind: :kept(layout.rects[1]) },
