@@ -189,15 +189,21 @@ bench/main.stet times `divide` on requests that are known to have a perfect answ
 ## What's proved, checked and tested
 The claims are at the top of `divide` and `revise` in abut.stet, and their terms are defined in rules.stet, geometry.stet and refusals.stet.
 
-**Checked on every call.** Each item has one rectangle, with its minimum sides, on the edges that it's pinned to. The rectangles stay inside the frame, don't overlap and leave no gap. In a revision, each locked item has exactly its rectangle, and no kept or locked items have changed sides. Each wall is on the grid or in line with a lock's side, unless a revision's rectangles are just the given ones. The search isn't proved, but it's proved that both calls return only what passes this check, and that the check passes exactly the layouts that follow these rules. A failed check would be a bug, and panics.
+**Checked on every call.**
+- Each item has one rectangle, with its minimum sides, on the edges that it's pinned to.
+- The rectangles stay inside the frame, don't overlap and leave no gap.
+- In a revision, each locked item has exactly its rectangle, and no kept or locked items have changed sides.
+- From `divide`, every wall is on the grid. From `revise`, the check also accepts any wall that's in line with a lock's side, however far from the lock, and your own rectangles given back unchanged.
+
+The search isn't proved, but it's proved that both calls return only what passes this check, and that the check passes exactly the layouts that follow these rules. A failed check would be a bug, and panics.
 
 **Proved,** for every request to either call.
 - A wish is in `unmet` exactly when its rectangles share less wall than its length.
 - Every wall in `walls` is just the line that its two rectangles have in common, and no pair that shares a wall is left out.
-- Both lists are in order, and have no repeats.
+- `walls` and `unmet` are in order, and have no repeats.
 - A request that has a layout is never refused with `item_too_large`, `minimums_too_large`, `edge_too_short` or `pins_conflict`.
-- `divide` refuses a request as malformed exactly when it or its options are. `revise` never gives a layout or `not_found` for such a request, or for one with a bad rectangle.
-- A well-formed revision is never refused if no item is loose and its rectangles cover the frame and keep every minimum side and pin.
+- `divide` refuses a request as malformed exactly when it or its options are. `revise` never gives a layout or `not_found` for such a request, or for one whose rectangles reach outside the frame, overlap, or are locked against their minimum sides or pins.
+- A well-formed revision is never refused if no item is loose and its rectangles cover the frame and keep every minimum side and pin. But the answer may be just those rectangles, neither rounded nor edited.
 - Every refusal but `not_found` names a fault that the request really has, in the item, wish or edge that it names.
 - Checking a request, its options and its rectangles never panics, whatever numbers they hold.
 
@@ -210,5 +216,6 @@ The claims are at the top of `divide` and `revise` in abut.stet, and their terms
 - How many wishes are met, how close the areas come, and how well the sketch is followed. The claims would allow a layout that met no wish and ignored the areas, as long as `unmet` said so. test/traps.stet wishes for every wall of those same divisions, with loose and tight minimums, and some effort up to 64,000 has to meet them all.
 - That a floor of corridors comes back as it was sketched. Its cover, minimum sides and pins are checked like any other layout's, and the proofs about `walls` and `unmet` hold for it too.
 - That a revision with nothing to do comes back untouched, that one with every item loose gives `divide`'s answer, and that points and areas which aren't used change nothing.
-- That a revision only gives back rectangles that are off the grid when it finds no layout on it, that a wall runs on from a lock only as described above, and that a grid of 1 gives the layouts that there were before the option.
+- That `revise` leaves a wall off the grid only in the cases that "Drawing on a grid" gives.
+- That a grid of 1 gives the same layouts as before the option was added.
 - What each option does, and that the same request and seed give the same layout.
