@@ -200,3 +200,30 @@ test "a corridor runs the way it was sketched, though a stretched sketch would f
 test "a row whose rough points lie at two levels is still one row" {
   expect_followed(draw(Recipe { wishing: :nothing, narrowest: 300 }, 44))
 }
+
+// The corridor is just as wide as its minimum. Each office asks for 15, so its true area is 3 for
+// each of them.
+fn with_tight_corridor(count: Size, area: Int) -> Floor {
+  var floor = offices(count)
+  for edit item in floor.items { item.area = 15 }
+  floor.items[0] = Item { ..floor.items[0], area, min_width: 200, min_height: 200 }
+  floor
+}
+
+test "a corridor at its minimum width may have its area rounded down" {
+  (count, area) = each((20, 59), (40, 119), (200, 596))
+  expect_as_sketched(with_tight_corridor(count, area))
+}
+
+test "offices at their minimum width may have an area rounded up" {
+  var floor = offices(40)
+  for edit item in floor.items[1..] { (item.area, item.min_width) = (150, 300) }
+  (floor.items[0].area, floor.items[1].area) = (1200, 151)
+  expect_as_sketched(floor)
+}
+
+test "every office gets its door, though the sketched corridor is 8% too large" {
+  (count, area) = each((40, 110), (200, 550))
+  floor = with_tight_corridor(count, area)
+  expect divide(floor.frame, floor.items, floor.wishes, Options { seed: each(0..8) }).unmet == []
+}
