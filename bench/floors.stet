@@ -82,6 +82,23 @@ pub fn Floor.wrong_areas(self, rects: [Rect]) -> Int {
   count
 }
 
+// How far the worst rectangle is from its aim, as a share of it. An item's aim is its share of the
+// frame, or what its minimum sides need if that's more.
+pub fn Floor.worst_error(self, rects: [Rect]) -> F64 {
+  whole = F64(@frame.width * @frame.height)
+  var scale = whole / F64(@items.sum(item => item.area)), worst = 0.0
+  for _ in 0..100 { scale *= whole / @items.sum(item => aim_of(item, scale)) }
+  for index, item in @items {
+    worst = max(worst, (F64(rects[index].area()) / aim_of(item, scale) - 1.0).abs())
+  }
+
+  worst
+}
+
+fn aim_of(item: Item, scale: F64) -> F64 {
+  max(scale * F64(item.area), F64(item.min_width * item.min_height))
+}
+
 // How many rectangles don't hold the middle of the one that they were sketched from.
 pub fn Floor.strays(self, rects: [Rect]) -> Int {
   var count = 0
@@ -91,6 +108,19 @@ pub fn Floor.strays(self, rects: [Rect]) -> Int {
   }
 
   count
+}
+
+// Whether every room is on its side of its corridor, and in its order along its row. That's so if
+// every two that touched still have those sides in line.
+pub fn Floor.keeps_places(self, rects: [Rect]) -> Bool {
+  shared_walls(@answer).all(wall => {
+    side = sides_in_line(@answer[wall.a], @answer[wall.b]).find(true) else panic("the two touch")
+    sides_in_line(rects[wall.a], rects[wall.b])[side]
+  })
+}
+
+fn sides_in_line(a: Rect, b: Rect) -> [Bool; 4] {
+  [a.left == b.right, a.top == b.bottom, a.right == b.left, a.bottom == b.top]
 }
 
 // Whether the sketch might as well have been drawn from these rectangles, at some origin and scale.
@@ -141,6 +171,48 @@ pub fn draw(recipe: Recipe, seed: Int) -> Floor {
   floor.shuffle(edit rng)
   if rng.chance(0.5) { floor.turn() }
   floor
+}
+
+// The same, with some sides at their minimums, and areas that the sketched floor is off by up to
+// this share of.
+pub fn draw_rounded(recipe: Recipe, share: F64, seed: Int) -> Floor {
+  var rng = random.new(seed)
+  loop {
+    var floor = draw(recipe, rng.below(Int.max_value()))
+    (tight_across, tight_down) = (draw_chance(edit rng), draw_chance(edit rng))
+    errors = draw_area_errors(floor.answer, edit rng)
+    for index, edit item in floor.items {
+      home = floor.answer[index]
+      if rng.chance(tight_across) { item.min_width = home.width() }
+      if rng.chance(tight_down) { item.min_height = home.height() }
+      area = F64(home.area()) * (1.0 + errors[index] * share / (1.0 + share))
+      item.area = area.to_int() else panic("an area fits in an Int")
+    }
+
+    if floor.worst_error(floor.answer) <= share { return floor }
+  }
+}
+
+fn draw_chance(edit rng: Rng) -> F64 { [0.0, 0.1, 0.5, 1.0][rng.below(4)] }
+
+// Numbers from -1 to 1 that leave the whole area as it was. Rooms that are alike are rounded alike,
+// so a whole row, or one end of the floor, may err the same way.
+fn draw_area_errors(answer: [Rect], edit rng: Rng) -> List<F64> {
+  (kind, line) = (rng.below(4), answer[rng.below(answer.size)])
+  errors = answer.map(rect => match kind {
+    0 => 2.0 * rng.float() - 1.0
+    1 => if rng.chance(0.5) { 1.0 } else { -1.0 }
+    2 => if rect.left < line.right { 1.0 } else { -1.0 }
+    else => if rect.top < line.bottom { -1.0 } else { 1.0 }
+  })
+
+  var gained = 0.0, lost = 0.0
+  for index, error in errors {
+    change = error * F64(answer[index].area())
+    if change > 0.0 { gained += change } else { lost -= change }
+  }
+
+  errors.map(error => error * min(gained, lost) / if error > 0.0 { gained } else { lost })
 }
 
 fn draw_error(limit: Int, is_extreme: Bool, edit rng: Rng) -> Int {

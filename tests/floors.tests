@@ -1,6 +1,6 @@
 // Floors of corridors with rows of rooms along them, which should come back as they were sketched.
 import abut { Frame, Item, Options, Rect, Wish, divide }
-import ../bench/floors { Floor, Recipe, Strip, Wishing, corridor, draw, row }
+import ../bench/floors { Floor, Recipe, Strip, Wishing, corridor, draw, draw_rounded, row }
 import ../model { obeys_spec }
 
 fn expect_as_sketched(floor: Floor) {
@@ -226,4 +226,18 @@ test "every office gets its door, though the sketched corridor is 8% too large" 
   (count, area) = each((40, 110), (200, 550))
   floor = with_tight_corridor(count, area)
   expect divide(floor.frame, floor.items, floor.wishes, Options { seed: each(0..8) }).unmet == []
+}
+
+test "any floor that's within 2% of its areas comes back with its wishes, areas and places" {
+  recipe = Recipe { max_rooms: each(12, 200), wishing: each(Wishing.all), narrowest: 300 }
+  floor = draw_rounded(recipe, 0.02, each(0..12))
+  layout = divide(floor.frame, floor.items, floor.wishes)
+  expect layout.unmet == [] and floor.worst_error(layout.rects) <= 0.02
+  expect floor.keeps_places(layout.rects) or floor.could_be(layout.rects)
+}
+
+test "any floor that's within a tenth of its areas gets its doors" {
+  recipe = Recipe { max_rooms: each(12, 200), wishing: each(:doors, :some_doors), narrowest: 300 }
+  floor = draw_rounded(recipe, 0.1, each(0..12))
+  expect divide(floor.frame, floor.items, floor.wishes).unmet == []
 }
