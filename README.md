@@ -151,8 +151,10 @@ In trials at the default effort, `not_found` was rare for up to eight items that
 From `divide`, a floor comes back as it was sketched, with every wish met, every area within 2% and every room in its place, if:
 - It has up to 200 rooms, and is made of straight corridors that run the frame's whole length, across or down. Each has a row of rooms along one side or both. The rooms may differ in width, and some row has at least two.
 - Each item is sketched at its middle, give or take a fifth of the narrowest room's width.
-- The sketched floor keeps the minimum sides and any pins, and meets every wish with true areas.
+- The sketched floor keeps the minimum sides and any pins, and meets every wish, with every area within 2% of its aim. So you can round the areas.
 - `shape_weight` is no higher than its default, and `sketch_weight` no lower. Slivers then don't count against the floor.
+
+A room's place is its side of its corridor and its order along its row. If the sketched floor's areas are further off, by up to a tenth, every room still gets its door, but it may not keep its place.
 
 With a grid, that floor's walls are then slid onto it. Every room keeps its door and its place in its row, as long as the grid has room for the minimum sides and the doors. The areas come as close as the grid lets them, and a wish for some other wall may be lost. If it has no room, the sketch is treated like any other.
 

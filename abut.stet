@@ -3,7 +3,7 @@
 
 pub module
 
-import random
+import random { Rng }
 import ./geometry { are_in_order, lists_walls, shared_walls }
 import ./problem { check_options, check_rects, check_request }
 import ./refusals {
@@ -19,6 +19,7 @@ import ./search/fit { fit_minimums }
 import ./search/floor { find_floor }
 import ./search/goals { Goals }
 import ./search/improve { improve }
+import ./search/plan { Plan }
 import ./search/revision { find_revision, revise_division }
 import ./search/score { Score }
 import ./search/sketch { first_plan }
@@ -184,14 +185,19 @@ fn given_division(frame: Frame, items: [Item], entries: [Entry]) -> List<Rect>? 
 
 fn search(goals: Goals) -> List<Rect>? {
   var plan = first_plan(goals), rng = random.new(goals.options.seed)
-  if find_floor(goals) is some(floor) {
-    if floor.is_final(goals.options) and floor.on_grid(goals, edit rng) is some(rects) {
-      return rects
-    }
-
-    if floor.beats(goals, plan.rects()) { plan = floor.bands.plan(goals) }
+  floor = find_floor(goals) else return anneal(plan, goals, rng)
+  if floor.is_final(goals.options) and floor.on_grid(goals, edit rng) is some(rects) {
+    return rects
   }
 
+  if floor.beats(goals, plan.rects()) { plan = floor.bands.plan(goals) }
+  found = anneal(plan, goals, rng)
+  if not floor.is_fallback(goals.options) { return found }
+  layouts = [found, floor.on_grid(goals, edit rng)].filter_map(layout => layout)
+  layouts.min_by(rects => goals.unmet_worth(rects))
+}
+
+fn anneal(take plan: Plan, goals: Goals, take rng: Rng) -> List<Rect>? {
   score = Score.new(plan, goals)
   if not fit_minimums(edit plan, goals, edit rng) { return none }
   improve(plan, goals, score, rng).rects()

@@ -1,5 +1,6 @@
 // A division of the frame into bands that run its whole length. A band of one room can be a
-// corridor, and any other is a row. The areas decide where every wall goes.
+// corridor, and any other is a row. The areas decide where every wall goes, unless sizes.stet has
+// to move it.
 
 import ../geometry { Rect }
 import ./goals { Goals }
@@ -23,11 +24,7 @@ pub fn Bands.rects(self, goals: Goals) -> List<Rect> {
     for room in band {
       before += goals.rooms[room].area
       end = unit_at(goals, @along, before / areas[index])
-      rects[room] = match @along {
-        :x => Rect { left: start, top: near, right: end, bottom: far }
-        :y => Rect { left: near, top: start, right: far, bottom: end }
-      }
-
+      rects[room] = @rect(start, end, near, far)
       start = end
     }
 
@@ -35,6 +32,14 @@ pub fn Bands.rects(self, goals: Goals) -> List<Rect> {
   }
 
   rects
+}
+
+// The rectangle that runs from start to end along the bands, and from near to far across them.
+pub fn Bands.rect(self, start: Int, end: Int, near: Int, far: Int) -> Rect {
+  match @along {
+    :x => Rect { left: start, top: near, right: end, bottom: far }
+    :y => Rect { left: near, top: start, right: far, bottom: end }
+  }
 }
 
 // The same division, for annealing. Each wall between two bands runs the frame's whole length.

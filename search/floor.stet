@@ -11,6 +11,7 @@ import ./grid { needs_no_rounding, round_to_grid }
 import ./likeness { holds_points, is_within, misfit, side_of }
 import ./plan { Axis, steps_per_unit }
 import ./readings { readings }
+import ./sizes { sized }
 import ./slide { settle }
 
 // How far a point may be from its room's middle, as a share of the narrowest room's width.
@@ -20,16 +21,25 @@ const roughness = 0.2
 // accident.
 const telling_row = 5
 
-// How far an area may be from its aim, as a share of it. Rounding to whole units can spoil the
-// areas, if the rooms are only a few across.
-const area_tolerance = 0.02
+// How far an area may be from its aim, as a share of it, for it to count as true, and for the floor
+// to keep its doors. One that's off by just that much has to count, however the floats round.
+const area_tolerance = 0.02 + 1e-12
+const door_tolerance = 0.1 + 1e-12
 
 // The changes that mending may try in all, for each unit of effort. Each takes time in step with
 // the items, so the most that they can add is a fixed share of the time that annealing takes.
 const tries_per_effort = 5
 
-// How surely the sketch shows a floor that leaves nothing to improve. The surest is first.
-type Verdict = as_drawn | as_stretched | flawed
+// How surely the sketch shows a floor that meets every wish. The surest is first.
+type Verdict =
+  | as_drawn
+  // The sketch is of the same floor with areas that are a little different, as from rounding.
+  | as_rounded
+  // It has a telling row, and each room holds its point.
+  | as_stretched
+  // It may be off by up to door_tolerance, so the sketch could well be of some other layout.
+  | nearly
+  | flawed
 
 pub type Floor {
   pub readonly bands: Bands,
@@ -55,7 +65,12 @@ pub fn find_floor(goals: Goals) -> Floor? {
 // Whether this is the answer. Annealing could only trade rooms' places for squarer shapes, which
 // isn't wanted unless the caller has put more weight on shape, or less on the sketch.
 pub fn Floor.is_final(self, options: Options) -> Bool {
-  @verdict != :flawed and puts_sketch_before_shape(options)
+  @verdict is not :nearly | :flawed and puts_sketch_before_shape(options)
+}
+
+// Whether this is the answer if annealing finds nothing that meets the wishes as well.
+pub fn Floor.is_fallback(self, options: Options) -> Bool {
+  @verdict is :nearly and puts_sketch_before_shape(options)
 }
 
 // The same floor with its walls slid onto the grid, if that has room for its minimum sides and
@@ -132,24 +147,49 @@ fn doubt(goals: Goals, bands: Bands, may_stretch: Bool = true) -> F64 {
 
 fn floor_of(goals: Goals, bands: Bands) -> Floor? {
   if not bands.is_floor() { return none }
-  rects = bands.rects(goals)
+  (rects, verdict) = size_and_judge(goals, bands)
   if broken_rules(goals, rects) > 0 { return none }
-  verdict = judge(goals, bands, rects)
-  Floor { bands, rects, verdict, doubt: doubt(goals, bands, may_stretch: verdict != :as_drawn) }
+  may_stretch = verdict is not :as_drawn | :as_rounded
+  Floor { bands, rects, verdict, doubt: doubt(goals, bands, may_stretch) }
 }
 
-fn judge(goals: Goals, bands: Bands, rects: [Rect]) -> Verdict {
-  if goals.unmet_links(rects) > 0 or not goals.has_true_areas(rects, area_tolerance) {
-    return :flawed
+// The areas decide where the walls go, unless a minimum side or a wish needs them to give a little.
+fn size_and_judge(goals: Goals, bands: Bands) -> (List<Rect>, Verdict) {
+  by_areas = bands.rects(goals)
+  likeness = likeness_of(goals, bands, by_areas)
+  if likeness is :flawed { return (by_areas, :flawed) }
+  if is_sound(goals, by_areas, area_tolerance) { return (by_areas, likeness) }
+  for tolerance in [area_tolerance, door_tolerance] {
+    rects = sized(goals, bands, tolerance) else continue
+    if not is_sound(goals, rects, tolerance) { continue }
+    if tolerance == area_tolerance { return (rects, likeness) }
+    return (rects, if is_telling(goals, bands, rects) { :as_stretched } else { :nearly })
   }
 
+  // It can't meet every wish, but it may still be the best start.
+  (sized(Goals { ..goals, links: [] }, bands, door_tolerance) else by_areas, :flawed)
+}
+
+fn is_sound(goals: Goals, rects: [Rect], tolerance: F64) -> Bool {
+  goals.unmet_links(rects) == 0
+    and broken_rules(goals, rects) == 0
+    and goals.has_true_areas(rects, tolerance)
+}
+
+// The verdict on these rectangles, going by the sketch alone.
+fn likeness_of(goals: Goals, bands: Bands, rects: [Rect]) -> Verdict {
   narrowest = rects.map(rect => side_of(rect, bands.along)).min() else panic("there's an item")
 
   // A middle that's between two whole units has to be sketched at one of them.
-  if is_within(goals, rects, roughness * F64(narrowest) + 0.5) { return :as_drawn }
+  distance = roughness * F64(narrowest) + 0.5
+  if is_within(goals, rects, distance) { return :as_drawn }
+  if is_within(goals, rects, distance, area_tolerance) { return :as_rounded }
+  if is_telling(goals, bands, rects) { return :as_stretched }
+  if is_within(goals, rects, distance, door_tolerance) { :nearly } else { :flawed }
+}
 
-  has_long_row = bands.rooms.any(band => band.size >= telling_row)
-  if has_long_row and holds_points(goals, rects) { :as_stretched } else { :flawed }
+fn is_telling(goals: Goals, bands: Bands, rects: [Rect]) -> Bool {
+  bands.rooms.any(band => band.size >= telling_row) and holds_points(goals, rects)
 }
 
 // Counts the minimum sides and the pins that aren't kept.

@@ -12,6 +12,8 @@ pub fn Length.new(units: Int, grid: Int) -> Length {
   Length { exact: units * steps_per_unit, on_grid: (units * steps_per_unit).round_up(grid) }
 }
 
+pub fn Length.units(self) -> Int { @exact / steps_per_unit }
+
 pub data Room {
   area: F64,
   least: [Length; 2],

@@ -2,7 +2,7 @@
 
 import ../geometry { Rect }
 import ./goals { Goals }
-import ./plan { Axis }
+import ./plan { Axis, steps_per_unit }
 
 pub fn side_of(rect: Rect, axis: Axis) -> Int {
   if axis is :x { rect.width() } else { rect.height() }
@@ -13,21 +13,24 @@ fn middle_of(rect: Rect, axis: Axis) -> F64 {
 }
 
 // Whether some origin, and one scale for both axes, put each point within this distance of its
-// rectangle's middle, both across and down.
-pub fn is_within(goals: Goals, rects: [Rect], distance: F64) -> Bool {
+// rectangle's middle, both across and down. The rectangles are rows of true areas, and the sketch
+// may be of ones that are off by up to area_error.
+pub fn is_within(goals: Goals, rects: [Rect], distance: F64, area_error: F64 = 0.0) -> Bool {
   // Each pair of points allows one range of scales.
   var least = 0.0, most = F64.infinity()
   for axis in Axis.all {
+    leeways = rects.map(rect => distance + drift(goals, middle_of(rect, axis), axis, area_error))
     for a in 0..rects.size {
       for b in 0..rects.size {
         sketched = goals.place(b, axis) - goals.place(a, axis)
         if sketched < 0.0 { continue }
         apart = middle_of(rects[b], axis) - middle_of(rects[a], axis)
+        leeway = leeways[a] + leeways[b]
         if sketched > 0.0 {
-          least = max(least, (apart - 2.0 * distance) / sketched)
-          most = min(most, (apart + 2.0 * distance) / sketched)
+          least = max(least, (apart - leeway) / sketched)
+          most = min(most, (apart + leeway) / sketched)
           if least > most { return false }
-        } else if apart > 2.0 * distance {
+        } else if apart > leeway {
           return false
         }
       }
@@ -35,6 +38,12 @@ pub fn is_within(goals: Goals, rects: [Rect], distance: F64) -> Bool {
   }
 
   true
+}
+
+// How far a place moves, if all that's before it grows by this share and the rest shrinks by it.
+fn drift(goals: Goals, place: F64, axis: Axis, share: F64) -> F64 {
+  extent = F64(goals.extents[Int(axis)] / steps_per_unit)
+  2.0 * share / (1.0 - share) * place * (extent - place) / extent
 }
 
 // Whether each rectangle holds its own point, once the sketch is stretched to fit them.

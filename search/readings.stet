@@ -17,7 +17,7 @@ data Point {
   along: F64,
   across: F64,
   area: F64,
-  // The area of a band that's just deep enough for this room, less a little for rounding.
+  // The area of a band that's just deep enough for this room, less the tenth that it may be off by.
   least_band_area: F64,
 }
 
@@ -52,7 +52,7 @@ fn View.new(goals: Goals, along: Axis, length: F64) -> View {
     along: goals.place(room, along),
     across: goals.place(room, along.other),
     area: goals.rooms[room].area,
-    least_band_area: 0.99 * F64(goals.least(room, along.other)) * F64(goals.extents[Int(along)]),
+    least_band_area: 0.9 * F64(goals.least(room, along.other)) * F64(goals.extents[Int(along)]),
   })
 
   // In any division, the rooms' center of area is the frame's middle.

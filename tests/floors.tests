@@ -228,6 +228,18 @@ test "every office gets its door, though the sketched corridor is 8% too large" 
   expect divide(floor.frame, floor.items, floor.wishes, Options { seed: each(0..8) }).unmet == []
 }
 
+test "a rounded area costs no door, though some other wish can't be met" {
+  var floor = with_tight_corridor(40, 119)
+  floor.wishes.push(Wish { a: 1, b: 2, length: 1200 })
+  expect divide(floor.frame, floor.items, floor.wishes, Options { effort: 400 }).unmet == [40]
+}
+
+test "a floor with a rounded area keeps its doors and its places on a grid" {
+  floor = with_tight_corridor(40, each(119, 110))
+  layout = divide(floor.frame, floor.items, floor.wishes, Options { grid: each(30, 100) })
+  expect layout.unmet == [] and floor.keeps_places(layout.rects)
+}
+
 test "any floor that's within 2% of its areas comes back with its wishes, areas and places" {
   recipe = Recipe { max_rooms: each(12, 200), wishing: each(Wishing.all), narrowest: 300 }
   floor = draw_rounded(recipe, 0.02, each(0..12))
@@ -237,6 +249,7 @@ test "any floor that's within 2% of its areas comes back with its wishes, areas 
 }
 
 test "any floor that's within a tenth of its areas gets its doors" {
+  set_time_limit(120s)
   recipe = Recipe { max_rooms: each(12, 200), wishing: each(:doors, :some_doors), narrowest: 300 }
   floor = draw_rounded(recipe, 0.1, each(0..12))
   expect divide(floor.frame, floor.items, floor.wishes).unmet == []

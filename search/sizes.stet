@@ -1,0 +1,162 @@
+// Sizes the bands and the rooms of a floor whose areas alone would break a minimum side or miss a
+// wish, as they can if the caller has rounded them. Lengths are in whole units.
+
+import ../geometry { Rect }
+import ./bands { Bands }
+import ./goals { Goals }
+import ./plan { steps_per_unit }
+
+// What one room needs, and where it is among the bands.
+data Need { band: Size = 0, index: Size = 0, area: F64, width: Int, depth: Int }
+
+// The sizes that a band or a room may have, and its share of what they all fill.
+data Span { least: Int, most: Int, share: F64 }
+
+// One wall has to be at least this far past another.
+data Gap { low: Size, high: Size, length: Int }
+
+// Returns rectangles that keep the minimum sides, with every area within this share of its aim, or
+// none if it finds none. They meet each wish between two rooms that the bands could bring together.
+pub fn sized(goals: Goals, bands: Bands, tolerance: F64) -> List<Rect>? {
+  needs = needs_of(goals, bands)
+  length = goals.extents[Int(bands.along)] / steps_per_unit
+  depth = goals.extents[Int(bands.along.other)] / steps_per_unit
+  rows = bands.rooms.map(band => band.map(room => needs[room]))
+  lines = try spaced(depth, rows.map(row => depths_for(row, length, depth, tolerance)))
+
+  // Each band has its own walls here, even at the frame's two ends.
+  var walls = List<Int>(), firsts = List<Size>(), gaps = List<Gap>()
+  for band, row in rows {
+    widths = row.map(need => widths_for(need, lines[band + 1] - lines[band], length, tolerance))
+    first = walls.size
+    firsts.push(first)
+    walls.append(try spaced(length, widths))
+    gaps.extend(gaps_for(0, first, 0, 0))
+    gaps.extend(gaps_for(first, first + row.size, length, length))
+    for index, span in widths {
+      gaps.extend(gaps_for(first + index, first + index + 1, span.least, span.most))
+    }
+  }
+
+  starts = needs.map(need => firsts[need.band] + need.index)
+  for link in goals.links {
+    if (needs[link.a].band - needs[link.b].band).abs() != 1 { continue }
+    for (low, high) in [(link.a, link.b), (link.b, link.a)] {
+      gaps.push(Gap { low: starts[low], high: starts[high] + 1, length: link.length.units() })
+    }
+  }
+
+  walls = try with_gaps(walls, gaps)
+  List.filled_by(needs.size, room => {
+    band = needs[room].band
+    bands.rect(walls[starts[room]], walls[starts[room] + 1], lines[band], lines[band + 1])
+  })
+}
+
+// A wish within a band takes depth, and one between two bands takes width.
+fn needs_of(goals: Goals, bands: Bands) -> List<Need> {
+  var needs = goals.rooms.map(room => Need {
+    area: room.area / F64(steps_per_unit * steps_per_unit),
+    width: room.least[Int(bands.along)].units(),
+    depth: room.least[Int(bands.along.other)].units(),
+  })
+
+  for band, rooms in bands.rooms {
+    for index, room in rooms { (needs[room].band, needs[room].index) = (band, index) }
+  }
+
+  for link in goals.links {
+    apart = (needs[link.a].band - needs[link.b].band).abs()
+    for room in [link.a, link.b] {
+      edit need = needs[room]
+      if apart == 0 { need.depth = max(need.depth, link.length.units()) }
+      if apart == 1 { need.width = max(need.width, link.length.units()) }
+    }
+  }
+
+  needs
+}
+
+fn widths_for(need: Need, depth: Int, length: Int, tolerance: F64) -> Span {
+  width = need.area / F64(depth)
+  Span {
+    least: max((width * (1.0 - tolerance)).ceil().to_int_clamped(0, length + 1), need.width),
+    most: (width * (1.0 + tolerance)).floor().to_int_clamped(0, length),
+    share: need.area,
+  }
+}
+
+// A band is too shallow if its rooms would overrun its length, and too deep if they'd fall short of
+// it, or one would be too narrow.
+fn depths_for(row: [Need], length: Int, frame_depth: Int, tolerance: F64) -> Span {
+  too_shallow = frame_depth.partition_point(below => {
+    row.any(need => below + 1 < need.depth)
+      or row.sum(need => widths_for(need, below + 1, length, tolerance).least) > length
+  })
+
+  most = frame_depth.partition_point(below => {
+    row.all(need => widths_for(need, below + 1, length, tolerance).most >= need.width)
+      and row.sum(need => widths_for(need, below + 1, length, tolerance).most) >= length
+  })
+
+  Span { least: too_shallow + 1, most, share: row.sum(need => need.area) }
+}
+
+// Divides a length in proportion to the shares, as far as the spans allow. Returns the walls from 0
+// to that length, or none if the spans can't add up to it.
+fn spaced(length: Int, spans: [Span]) -> List<Int>? {
+  if spans.any(span => span.least > span.most) { return none }
+  if not (spans.sum(span => span.least) <= length <= spans.sum(span => span.most)) { return none }
+  var low = 0.0, high = spans.sum(span => F64(span.most) / span.share)
+  loop {
+    scale = (low + high) / 2.0
+    excess = spans.sum(span => span.at(scale)) - F64(length)
+    if excess.abs() < 0.001 or scale == low or scale == high { return rounded(spans, scale) }
+    if excess < 0.0 { low = scale } else { high = scale }
+  }
+}
+
+fn Span.at(self, scale: F64) -> F64 { (scale * @share).clamp(F64(@least), F64(@most)) }
+
+fn rounded(spans: [Span], scale: F64) -> List<Int> {
+  var walls: List<Int> = [0], exact = 0.0
+  for index, span in spans {
+    exact += span.at(scale)
+    size = (exact - F64(walls[index])).round().to_int_clamped(span.least, span.most)
+    walls.push(walls[index] + size)
+  }
+
+  walls
+}
+
+fn gaps_for(low: Size, high: Size, least: Int, most: Int) -> [Gap; 2] {
+  [Gap { low, high, length: least }, Gap { low: high, high: low, length: -most }]
+}
+
+// Moves the walls a little to open every gap, or returns none if that can't be done. Pushing them
+// forward does it, and so does pushing them back, and so then does going halfway between the two.
+fn with_gaps(walls: [Int], gaps: [Gap]) -> List<Int>? {
+  forward = try pushed(copy walls, gaps)
+  back = try pushed(
+    walls.map(wall => -wall),
+    gaps.map(gap => Gap { ..gap, low: gap.high, high: gap.low }),
+  )
+
+  middles = List.filled_by(walls.size, wall => (forward[wall] - back[wall]).floor_div(2))
+  middles.map(middle => middle - middles[0])
+}
+
+// If a wall still moves after a pass for each one, then they're pushing each other in a circle.
+fn pushed(take walls: List<Int>, gaps: [Gap]) -> List<Int>? {
+  for _ in 0..=walls.size {
+    var is_still = true
+    for gap in gaps {
+      least = walls[gap.low] + gap.length
+      if walls[gap.high] < least { (walls[gap.high], is_still) = (least, false) }
+    }
+
+    if is_still { return walls }
+  }
+
+  none
+}
