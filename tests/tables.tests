@@ -1,5 +1,7 @@
 // Tables of equal cells, which should come back as they were sketched.
-import abut { Frame, Item, Options, Rect, Wish, divide }
+import abut { Edge, Frame, Item, Options, Rect, Wish, divide }
+import random
+import ../bench/planted { lies_on }
 import ../model { rect }
 
 data Table { rows: Size, columns: Size, width: Int = 300, height: Int = 300 }
@@ -40,4 +42,40 @@ test "two rows of five cells come back as those cells" {
 test "every table of squares up to 8 by 8 comes back as its cells" {
   squares = Table { rows: each(2..9), columns: each(2..9) }
   squares.expect_from(squares.items())
+}
+
+test "any table comes back as its cells, with any minimums, pins and wishes that it keeps" (
+  seed: Int,
+) {
+  var rng = random.new(seed)
+  (rows, columns) = (rng.between(2, rng.between(3, 10)), rng.between(2, rng.between(3, 10)))
+  width = rng.between(1, 999)
+  drawn = Table { rows, columns, width, height: rng.between(width.ceil_div(3), 3 * width) }
+  (origin, scale, area) = (rng.between(-9999, 9999), rng.between(1, 9), rng.between(1, 999))
+  is_bare = rng.chance(0.5)
+  var cells = drawn.cells()
+  rng.shuffle(edit cells)
+  items = cells.map(cell => {
+    middle = item_at(cell)
+    item = Item { x: origin + scale * middle.x, y: scale * middle.y, area }
+    if is_bare { return item }
+    Item {
+      ..item,
+      min_width: min(rng.below(2 * drawn.width), drawn.width),
+      min_height: min(rng.below(2 * drawn.height), drawn.height),
+      pins: Edge.all.filter(edge => lies_on(drawn.frame(), cell, edge) and rng.chance(0.2)),
+    }
+  })
+
+  var wishes = List<Wish>()
+  for a, cell in cells {
+    for (x, y, wall) in [(cell.right, cell.top, cell.height()), (cell.left, cell.bottom, width)] {
+      b = cells.find_where(other => other.covers(x, y)) else continue
+      if not is_bare and rng.chance(0.3) {
+        wishes.push(Wish { a, b, length: rng.between(1, wall) })
+      }
+    }
+  }
+
+  expect divide(drawn.frame(), items, wishes, Options { seed }).rects == cells
 }
