@@ -12,7 +12,7 @@
 4. A wish is reported as unmet exactly when its items share less wall than I asked for.
 5. The walls that I'm given are the ones that the rectangles really share, and none is missing.
 6. I'm never told that a request is impossible when it has an answer. (`not_found` says only that the search gave up.)
-7. On a floor of corridors that README.md covers, every room gets its door and keeps its place in its row. My areas may be rounded: the sketched floor only has to be within 2% of their aims. If it's off by up to a tenth, every room still gets its door.
+7. On a floor of corridors that README.md covers, every room gets its door and keeps its place in its row. My areas may be rounded: the sketched floor only has to be within 2% of their aims. If it's off by up to a tenth, every room still gets its door. An exact sketch of a table is a table, and not a floor.
 8. A locked item gets exactly its rectangle.
 9. Kept and locked items never change sides. If a horizontal line ran through the inside of both given rectangles, the left one is still wholly left of the other, and likewise for a vertical line and the upper one.
 10. Rules 1 to 6 hold for a revision too. Rule 7 is about `divide`.
@@ -33,6 +33,7 @@
 - A floor that's returned as it was sketched is the same for every seed.
 - A sketch with different scales across and down is only returned as a floor if some row has five rooms or more, and each rectangle holds its own point.
 - A floor that's from 2% to a tenth off its areas is returned if some row has five rooms or more, and each rectangle holds its own point. Otherwise the search may give another layout, if that meets every wish too.
+- A table's sketch may have different scales across and down, and its steps may differ by two units, as from rounding. A table that's off the grid is searched for like any other layout, but isn't read as a floor.
 - When a rough sketch doesn't settle the floor, a guess is good enough: the floor that's most like the sketch, of those that are found.
 - One room is a row beside longer rows. But items that are all sketched in one line are a chain and not a floor, so a wish may still be given up to avoid slivers.
 - In a revision, a locked item's area isn't used, though it still has to be at least 1. The other areas are scaled to fill what the locks leave.

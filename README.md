@@ -170,8 +170,17 @@ test/floors.stet draws floors with rows 240 to 800 deep and corridors 150 to 400
 
 Three of those lost a wish, and none where just the doors were wished for. It gets worse with wider rooms: at 2,000, a quarter of 200 floors with doors came back wrong, though none lost a door.
 
+## Tables
+From `divide`, a table of equal cells comes back as those cells if:
+- It has two rows and two columns or more, and no cell is over three times as long as it's wide.
+- The items have equal areas, and each is sketched exactly at its cell's middle.
+- The table keeps the minimum sides and any pins, meets every wish, and is on the grid.
+- `shape_weight` is no higher than its default, and `sketch_weight` no lower.
+
+That holds even if the sketch could be a rough one of a floor. **For any other sketch, the layout is a guess.** A table with one point out of line may be read as a floor, and get strips for corridors.
+
 ## How it works, and how well
-It first tries to read the sketch as a floor of corridors. One that needs nothing more is the answer, and one that's only close is where the annealing starts. Otherwise it cuts the sketch in two again and again, and rearranges the result if the minimum sides don't fit, letting go of the pins along the way if it has to. Simulated annealing then changes how walls meet, by turning junctions and crossings, swapping items and moving them elsewhere, and slides the walls after each change. If a change breaks a pin or a minimum side, a few more may follow to mend it. It reaches pinwheels as well as straight cuts. The search is in search/. It finds a good layout, and not always the best.
+It first tries to read the sketch as a table, and then as a floor of corridors. One that needs nothing more is the answer, and one that's only close is where the annealing starts. Otherwise it cuts the sketch in two again and again, and rearranges the result if the minimum sides don't fit, letting go of the pins along the way if it has to. Simulated annealing then changes how walls meet, by turning junctions and crossings, swapping items and moving them elsewhere, and slides the walls after each change. If a change breaks a pin or a minimum side, a few more may follow to mend it. It reaches pinwheels as well as straight cuts. The search is in search/. It finds a good layout, and not always the best.
 
 With a grid, each minimum side and wish is held to the length that will survive rounding. The walls are rounded partway through, and the last third of the annealing is done on the grid.
 
@@ -217,6 +226,7 @@ The search isn't proved, but it's proved that both calls return only what passes
 - That a plainly impossible request gets its own refusal, and not `not_found`, and the wording of each.
 - How many wishes are met, how close the areas come, and how well the sketch is followed. The claims would allow a layout that met no wish and ignored the areas, as long as `unmet` said so. test/traps.stet wishes for every wall of those same divisions, with loose and tight minimums, and some effort up to 64,000 has to meet them all.
 - That a floor of corridors comes back as it was sketched. Its cover, minimum sides and pins are checked like any other layout's, and the proofs about `walls` and `unmet` hold for it too.
+- That a table comes back as its cells.
 - That a revision with nothing to do comes back untouched, that one with every item loose gives `divide`'s answer, and that points and areas which aren't used change nothing.
 - That `revise` leaves a wall off the grid only in the cases that "Drawing on a grid" gives.
 - That a grid of 1 gives the same layouts as before the option was added.

@@ -18,11 +18,13 @@ import ./rules {
 import ./search/fit { fit_minimums }
 import ./search/floor { find_floor }
 import ./search/goals { Goals }
+import ./search/grid { needs_no_rounding }
 import ./search/improve { improve }
 import ./search/plan { Plan }
 import ./search/revision { find_revision, revise_division }
 import ./search/score { Score }
 import ./search/sketch { first_plan }
+import ./search/tables { find_table }
 
 pub type Frame = request.Frame
 pub type Item = request.Item
@@ -185,6 +187,10 @@ fn given_division(frame: Frame, items: [Item], entries: [Entry]) -> List<Rect>? 
 
 fn search(goals: Goals) -> List<Rect>? {
   var plan = first_plan(goals), rng = random.new(goals.options.seed)
+  if find_table(goals) is some(cells) {
+    return if needs_no_rounding(goals, cells) { cells } else { anneal(plan, goals, rng) }
+  }
+
   floor = find_floor(goals) else return anneal(plan, goals, rng)
   if floor.is_final(goals.options) and floor.on_grid(goals, edit rng) is some(rects) {
     return rects

@@ -158,7 +158,7 @@ fn size_and_judge(goals: Goals, bands: Bands) -> (List<Rect>, Verdict) {
   by_areas = bands.rects(goals)
   likeness = likeness_of(goals, bands, by_areas)
   if likeness is :flawed { return (by_areas, :flawed) }
-  if is_sound(goals, by_areas, area_tolerance) { return (by_areas, likeness) }
+  if is_sound(goals, by_areas) { return (by_areas, likeness) }
   for tolerance in [area_tolerance, door_tolerance] {
     rects = sized(goals, bands, tolerance) else continue
     if not is_sound(goals, rects, tolerance) { continue }
@@ -170,7 +170,8 @@ fn size_and_judge(goals: Goals, bands: Bands) -> (List<Rect>, Verdict) {
   (sized(Goals { ..goals, links: [] }, bands, door_tolerance) else by_areas, :flawed)
 }
 
-fn is_sound(goals: Goals, rects: [Rect], tolerance: F64) -> Bool {
+// Whether these rectangles keep every minimum side and pin, and meet every wish with true areas.
+pub fn is_sound(goals: Goals, rects: [Rect], tolerance: F64 = area_tolerance) -> Bool {
   goals.unmet_links(rects) == 0
     and broken_rules(goals, rects) == 0
     and goals.has_true_areas(rects, tolerance)

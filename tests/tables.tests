@@ -44,6 +44,24 @@ test "every table of squares up to 8 by 8 comes back as its cells" {
   squares.expect_from(squares.items())
 }
 
+test "a table gives way to a wish, a pin or a minimum side that it doesn't keep" {
+  var items = nine.items(), wishes = List<Wish>()
+  match each(0..3) {
+    0 => wishes.push(Wish { a: 0, b: 8, length: 90 })
+    1 => items[4].pins = [:top]
+    else => items[4].min_width = 301
+  }
+
+  layout = divide(nine.frame(), items, wishes, Options { effort: 400 })
+  expect layout.unmet == [] and layout.rects != nine.cells()
+}
+
+test "a table that's on the grid comes back, and one that's off it isn't read as a floor" {
+  expect divide(nine.frame(), nine.items(), [], Options { grid: 100 }).rects == nine.cells()
+  rects = divide(nine.frame(), nine.items(), [], Options { grid: 40 }).rects
+  expect rects.all(each => each.width() < 900 and each.height() < 900)
+}
+
 test "any table comes back as its cells, with any minimums, pins and wishes that it keeps" (
   seed: Int,
 ) {
