@@ -2,7 +2,6 @@
 
 ## Open questions about the spec
 - **Should a layout that can't be rounded be refused?** Rule 11 says that a valid layout is never refused, and the grid's ticket doesn't lift that. So if none is found on the grid, the given rectangles come back as they were, off the grid, and only their numbers show it.
-- **May a wall run on from a lock that's off the grid?** At a corner of a lock, one of its two sides has to run on between other items. The program takes such a wall to be placed by the lock, and allows it as rule 12 says. Otherwise most locks that are off the grid would get `not_found`, or cost doors.
 - **Is a floor of corridors still promised if the grid has no room for its minimum sides and doors?** Rules 7 and 12 can't both hold there. The program keeps to the grid, and searches as for any other sketch.
 
 ## Rules that must always hold
@@ -17,7 +16,7 @@
 9. Kept and locked items never change sides. If a horizontal line ran through the inside of both given rectangles, the left one is still wholly left of the other, and likewise for a vertical line and the upper one.
 10. Rules 1 to 6 hold for a revision too. Rule 7 is about `divide`.
 11. If no item is loose, and the given rectangles cover the frame and keep every minimum side and pin, I'm never refused, at any effort. If they also meet every wish, with every area within 1% of its aim and every wall between two kept items on the grid, they come back untouched.
-12. Every wall that the package places is on my grid. It doesn't place the frame, a lock's sides, or the rectangles that rule 11 gives back. A wall runs on from a lock's side, off the grid, only if no layout is found without that, or the one that is loses a wish.
+12. Every wall that the package places is on my grid. It doesn't place the frame, a lock's sides, or the rectangles that rule 11 gives back. A wall runs on from a lock's side, off the grid, only if ending it leaves no layout that's found, costs a wish, or puts an area over a quarter off its aim. It does run on if that keeps such an area within a quarter.
 13. With a grid of 1, every layout is just what it was before there was a grid, seed for seed.
 
 ## Other rules

@@ -118,6 +118,32 @@ pub fn obeys_grid(
   true
 }
 
+// The items that are over a quarter off their aims. A lock is aimed at its rectangle, and any other
+// item at its share of the rest, or at what its minimum sides and pins need if that's more.
+pub fn spoiled(frame: Frame, entries: [Entry], rects: [Rect]) -> Set<Int> {
+  var low = 0.0, high = F64(frame.width * frame.height), items = Set<Int>()
+  for _ in 0..100 {
+    scale = (low + high) / 2.0
+    total = entries.sum(entry => aim_of(frame, entry, scale))
+    if total <= F64(frame.width * frame.height) { low = scale } else { high = scale }
+  }
+
+  for index, entry in entries {
+    error = F64(rects[index].area()) / aim_of(frame, entry, low) - 1.0
+    if error.abs() > 0.25 + 1e-12 { items.add(index) }
+  }
+
+  items
+}
+
+fn aim_of(frame: Frame, entry: Entry, scale: F64) -> F64 {
+  if entry.kind is :locked(given) { return F64(given.area()) }
+  Item { area, min_width, min_height, pins, .. } = entry.item
+  width = if pins.has(:left) and pins.has(:right) { frame.width } else { max(min_width, 1) }
+  height = if pins.has(:top) and pins.has(:bottom) { frame.height } else { max(min_height, 1) }
+  max(scale * F64(area), F64(width * height))
+}
+
 // Counts the pairs of squares that are side by side, and belong one to a and one to b.
 pub fn touching_squares(frame: Frame, owners: [Int], a: Int, b: Int) -> Int {
   var count = 0
@@ -138,7 +164,7 @@ pub fn has_layout(frame: Frame, items: [Item], placed: [Rect?]) -> Bool {
   has_revision(frame, items.map(item => Entry { item }), placed)
 }
 
-// The same, with its locks, sides and grid. It tries every way to place the remaining items.
+// The same, with its locks, sides and grid.
 pub fn has_revision(
   frame: Frame,
   entries: [Entry],
@@ -146,12 +172,21 @@ pub fn has_revision(
   grid: Int = 1,
   may_run_on: Bool = false,
 ) -> Bool {
+  any_revision(frame, entries, placed, rects => obeys_grid(frame, entries, rects, grid, may_run_on))
+}
+
+// Whether some layout that keeps the locks and the sides passes a test. It tries every way to place
+// the remaining items.
+pub fn any_revision(
+  frame: Frame,
+  entries: [Entry],
+  placed: [Rect?],
+  passes: fn([Rect]) -> Bool,
+) -> Bool {
   rects = placed.filter_map(each => each)
   items = entries.map(entry => entry.item)
   if rects.size == items.size {
-    return obeys_spec(frame, items, rects)
-      and obeys_kinds(frame, entries, rects)
-      and obeys_grid(frame, entries, rects, grid, may_run_on)
+    return obeys_spec(frame, items, rects) and obeys_kinds(frame, entries, rects) and passes(rects)
   }
 
   // Some item has to have its top left corner on the first square that's still free.
@@ -164,7 +199,7 @@ pub fn has_revision(
         for bottom in y + max(item.min_height, 1)..=frame.height {
           var next = copy placed
           next[index] = rect(x, y, right, bottom)
-          if has_revision(frame, entries, next, grid, may_run_on) { return true }
+          if any_revision(frame, entries, next, passes) { return true }
         }
       }
     }

@@ -165,7 +165,7 @@ pub fn Goals.area_error(self, rects: [Rect]) -> F64 {
   total
 }
 
-fn Goals.error_of(self, room: Size, rect: Rect) -> F64 {
+pub fn Goals.error_of(self, room: Size, rect: Rect) -> F64 {
   F64(rect.area()) * F64(steps_per_unit * steps_per_unit) / @rooms[room].area - 1.0
 }
 

@@ -2,6 +2,7 @@
 
 import random
 import ../geometry { Rect }
+import ./ends { is_harmless }
 import ./fit { fit_within }
 import ./floor { find_floor, puts_sketch_before_shape }
 import ./goals { Goals, Length }
@@ -50,7 +51,7 @@ pub fn revise_division(goals: Goals, take given: List<Rect>) -> List<Rect> {
 }
 
 // A wall may run on from a lock that's off the grid. If one does, a second search tries to end it
-// at the lock's corner, and its layout is taken unless that costs a wish.
+// at the lock's corner, and its layout is taken unless that costs a wish or spoils an area.
 pub fn find_revision(goals: Goals) -> List<Rect>? {
   var relaxed = copy goals, strict = copy goals
   for _, edit sides in relaxed.stray_sides {
@@ -65,7 +66,7 @@ pub fn find_revision(goals: Goals) -> List<Rect>? {
 
   if stopped_early { strict.options.effort /= early_share }
   ended = search(strict)?.plan.rects() else return rects
-  if goals.unmet_worth(ended) <= goals.unmet_worth(rects) { ended } else { rects }
+  if is_harmless(goals, rects, ended) { ended } else { rects }
 }
 
 data Found { plan: Plan, stopped_early: Bool }

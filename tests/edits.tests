@@ -3,7 +3,10 @@ import abut { Edge, Entry, Frame, Item, Kind, Options, Rect, Wish, revise }
 import random { Rng }
 import ../bench/edits { Change, draw_edit, draw_off_grid }
 import ../bench/planted { Recipe }
-import ../model { has_revision, obeys_grid, obeys_kinds, obeys_spec, paint, rect, touching_squares }
+import ../model {
+  any_revision, has_revision, obeys_grid, obeys_kinds, obeys_spec, paint, rect, spoiled,
+  touching_squares,
+}
 
 fn obeys_all(frame: Frame, entries: [Entry], rects: [Rect]) -> Bool {
   obeys_spec(frame, entries.map(entry => entry.item), rects) and obeys_kinds(frame, entries, rects)
@@ -96,6 +99,11 @@ fn agrees_on_a_grid(seed: Int, grid: Int) -> Bool {
 
   rects = found else return false
   may_run_on = not has_revision(frame, entries, unplaced, grid)
+    or any_revision(frame, entries, unplaced, ended => {
+      obeys_grid(frame, entries, ended, grid)
+        and not spoiled(frame, entries, rects).has_all(spoiled(frame, entries, ended))
+    })
+
   obeys_all(frame, entries, rects) and obeys_grid(frame, entries, rects, grid, may_run_on)
 }
 
@@ -104,6 +112,9 @@ test "a small request gets a layout on a grid exactly when trying everything fin
 ) {
   expect agrees_on_a_grid(seed, 2) and agrees_on_a_grid(seed, 3)
 }
+
+// Here a wall runs on from a lock to save an area.
+expect agrees_on_a_grid(-275_196, 3)
 
 test "a drawn edit gets a layout on a grid that its frame and its locks are off" (
   seed: Int,
