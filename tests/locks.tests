@@ -26,6 +26,25 @@ test "a wall runs on from a lock, if ending it would double a room" {
     == five_rooms[..3] + [rect(702, 360, 930, 900), rect(930, 360, 1350, 900)]
 }
 
+test "one wall that has to run on doesn't keep another off the grid" {
+  given = [
+    rect(0, 0, 1200, 400),
+    rect(0, 400, 1200, 505),
+    rect(0, 505, 500, 900),
+    rect(500, 505, 700, 900),
+    rect(700, 505, 1200, 900),
+    rect(1200, 0, 1660, 400),
+    rect(1660, 0, 2200, 400),
+    rect(1200, 400, 1660, 900),
+    rect(1660, 400, 2200, 900),
+  ]
+
+  doors: List<Wish> = [0, 2, 3, 4].map(b => Wish { a: 1, b, length: 90 })
+  layout = revise(Frame { width: 2200, height: 900 }, entries_for(given, [3, 6]), doors, on(100))
+  expect layout.unmet == []
+  expect layout.rects == given[..7] + [rect(1200, 400, 1700, 900), rect(1700, 400, 2200, 900)]
+}
+
 // A house with true areas and from one to three locks, which has no wishes half of the time.
 data House { frame: Frame, entries: List<Entry>, wishes: List<Wish>, given: List<Rect> }
 
