@@ -1,7 +1,8 @@
 // Walls that run on from a lock that's off the grid. The ticket's cases are tried with eight seeds.
-import abut { Entry, Frame, Item, Options, Rect, Wish, revise }
+import abut { Entry, Frame, Item, Layout, Options, Rect, Wall, Wish, revise }
+import random
 import ../bench/planted { Recipe, plant }
-import ../model { rect }
+import ../model { obeys_kinds, rect, spoiled }
 
 // Each item asks for its rectangle's area, and is kept unless it's among the locks.
 fn entries_for(given: [Rect], locks: [Int]) -> List<Entry> {
@@ -67,4 +68,112 @@ test "rounding a house around its locks leaves no area over a quarter off" {
   layout = revise(house.frame, house.entries, house.wishes, Options { grid: 30 })
   expect layout.unmet == []
   for index, now in layout.rects { expect house.is_within_a_quarter(index, now) }
+}
+
+// The walls that are off the grid, though neither of their items is locked.
+fn House.running_on(self, layout: Layout, grid: Int) -> List<Wall> {
+  layout.walls.filter(wall => {
+    not wall.segment.is_on_grid(grid)
+      and [wall.a, wall.b].all(index => @entries[index].kind is not :locked(_))
+  })
+}
+
+// A table whose lines are off the grid, so that its walls cross, with some cells locked.
+fn House.of_cells(seed: Int) -> House {
+  var rng = random.new(seed), xs: List<Int> = [0], ys: List<Int> = [0], given = List<Rect>()
+  for i in 0..rng.between(2, 4) { xs.push(xs[i] + 10 * rng.between(15, 60)) }
+  for i in 0..rng.between(2, 4) { ys.push(ys[i] + 50 * rng.between(3, 12)) }
+  for row in 1..ys.size {
+    for column in 1..xs.size {
+      given.push(rect(xs[column - 1], ys[row - 1], xs[column], ys[row]))
+    }
+  }
+
+  neighbors = List.filled_by(given.size - 1, a => Wish { a, b: a + 1, length: 90 })
+  House {
+    frame: Frame { width: xs[xs.size - 1], height: ys[ys.size - 1] },
+    entries: entries_for(given, List.filled_by(3, _ => rng.below(given.size))),
+    wishes: neighbors.filter(wish => wish.b % (xs.size - 1) != 0 and rng.chance(0.5)),
+    given,
+  }
+}
+
+fn is_upright(wall: Wall) -> Bool { wall.segment.x1 == wall.segment.x2 }
+
+fn line_of(wall: Wall) -> Int {
+  if is_upright(wall) { wall.segment.x1 } else { wall.segment.y1 }
+}
+
+// Moves a wall to another line, with every wall that's in line with it and shares one of its items.
+fn slid(layout: Layout, first: Wall, line: Int) -> List<Rect> {
+  var items = Set.of([first.a, first.b]), rects = copy layout.rects
+  was = line_of(first)
+  in_line =
+    layout.walls.filter(wall => is_upright(wall) == is_upright(first) and line_of(wall) == was)
+  for _ in in_line {
+    for wall in in_line {
+      if items.has(wall.a) or items.has(wall.b) { items.extend([wall.a, wall.b]) }
+    }
+  }
+
+  for index in items {
+    edit each = rects[index]
+    if is_upright(first) {
+      if each.left == was { each.left = line } else { each.right = line }
+    } else {
+      if each.top == was { each.top = line } else { each.bottom = line }
+    }
+  }
+
+  rects
+}
+
+// Whether these rectangles follow every rule, and are no worse than the layout by a wish or an
+// area.
+fn House.could_have(self, layout: Layout, rects: [Rect]) -> Bool {
+  if rects.any(each => each.width() < 100 or each.height() < 100) { return false }
+  if not obeys_kinds(@frame, @entries, rects) { return false }
+  locked = entries_for(rects, List.filled_by(rects.size, index => index))
+  revise(@frame, locked, @wishes).unmet.size <= layout.unmet.size
+    and spoiled(@frame, @entries, layout.rects).has_all(spoiled(@frame, @entries, rects))
+}
+
+test "no wall that runs on from a lock could slide to a grid line without harm" {
+  house = House.of_cells(each(0..40))
+  layout = revise(house.frame, house.entries, house.wishes, Options { grid: 100, effort: 400 })
+  for wall in house.running_on(layout, 100) {
+    for line in [line_of(wall) / 100 * 100, line_of(wall).round_up(100)] {
+      expect not house.could_have(layout, slid(layout, wall, line))
+    }
+  }
+}
+
+// The two side by side, with a lock between them that's on the grid.
+fn House.beside(self, other: House) -> House {
+  (start, count) = (@frame.width + 300, @entries.size)
+  moved =
+    other.given.map(each => Rect { ..each, left: start + each.left, right: start + each.right })
+  given = @given + moved + [rect(@frame.width, 0, start, @frame.height)]
+  kinds = (@entries + other.entries).map(entry => entry.kind)
+  locks = List
+    .filled_by(given.size, index => index)
+    .filter(index => kinds.get(index) is not some(:kept(_)))
+  House {
+    frame: Frame { ..@frame, width: start + other.frame.width },
+    entries: entries_for(given, locks),
+    wishes: @wishes
+      + other.wishes.map(wish => Wish { ..wish, a: count + wish.a, b: count + wish.b }),
+    given,
+  }
+}
+
+fn House.lines_off_grid(self) -> Int {
+  layout = revise(@frame, @entries, @wishes, Options { grid: 30 })
+  Set.of(@running_on(layout, 30).map(wall => (is_upright(wall), line_of(wall)))).size
+}
+
+test "no more walls run on in two houses side by side than in each alone" {
+  seed = each(0..200)
+  (first, second) = (House(seed), House(seed + 1001))
+  expect first.beside(second).lines_off_grid() <= first.lines_off_grid() + second.lines_off_grid()
 }
