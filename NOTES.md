@@ -16,7 +16,7 @@
 9. Kept and locked items never change sides. If a horizontal line ran through the inside of both given rectangles, the left one is still wholly left of the other, and likewise for a vertical line and the upper one.
 10. Rules 1 to 6 hold for a revision too. Rule 7 is about `divide`.
 11. If no item is loose, and the given rectangles cover the frame and keep every minimum side and pin, I'm never refused, at any effort. If they also meet every wish, with every area within 1% of its aim and every wall between two kept items on the grid, they come back untouched.
-12. Every wall that the package places is on my grid. It doesn't place the frame, a lock's sides, or the rectangles that rule 11 gives back. A wall runs on from a lock's side, off the grid, only if ending it leaves no layout that's found, costs a wish, or puts an area over a quarter off its aim. It does run on if that keeps such an area within a quarter.
+12. Every wall that the package places is on my grid. It doesn't place the frame, a lock's sides, or the rectangles that rule 11 gives back. A wall runs on from a lock's side, off the grid, only if ending it leaves no layout that's found, costs a wish, or puts an area over a quarter off its aim. Each such wall needs a reason of its own. It does run on if that keeps such an area within a quarter.
 13. With a grid of 1, every layout is just what it was before there was a grid, seed for seed.
 
 ## Other rules

@@ -117,6 +117,10 @@ fn links_for(frame: Frame, wishes: [Wish], grid: Int) -> List<Link> {
   })
 }
 
+pub fn Goals.frame(self) -> Frame {
+  Frame { width: @extents[0] / steps_per_unit, height: @extents[1] / steps_per_unit }
+}
+
 pub fn Goals.least(self, room: Size, axis: Axis) -> Int { @least_length(room, axis).exact }
 
 pub fn Goals.least_length(self, room: Size, axis: Axis) -> Length { @rooms[room].least[Int(axis)] }
@@ -135,6 +139,16 @@ pub fn Goals.locked_side(self, room: Size, edge: Edge) -> Int? {
 // The rooms that have to stay wholly past one of this room's edges.
 pub fn Goals.beyond(self, room: Size, edge: Edge) -> [Size] {
   if room < @holds.size { @holds[room].beyond[Int(edge)] } else { [] }
+}
+
+// Whether a room would keep its minimum sides with this rectangle, and its sides with the others.
+pub fn Goals.allows(self, room: Size, rect: Rect, others: [Rect]) -> Bool {
+  Axis.all.all(axis => {
+    (low, high) = (position_of(rect, axis.low), position_of(rect, axis.high))
+    high - low >= @least(room, axis)
+      and @beyond(room, axis.low).all(other => position_of(others[other], axis.high) <= low)
+      and @beyond(room, axis.high).all(other => position_of(others[other], axis.low) >= high)
+  })
 }
 
 pub fn Goals.area_of(self, rooms: [Size]) -> F64 { rooms.sum(room => @rooms[room].area) }

@@ -137,3 +137,10 @@ fn are_in_line(a: Rect, b: Rect, axis: Axis) -> Bool {
 pub fn position_of(rect: Rect, edge: Edge) -> Int {
   [rect.left, rect.top, rect.right, rect.bottom][Int(edge)] * steps_per_unit
 }
+
+// Moves one side of a rectangle to a position, which has to be a whole unit.
+pub fn with_position(rect: Rect, edge: Edge, position: Int) -> Rect {
+  var sides = [rect.left, rect.top, rect.right, rect.bottom]
+  sides[Int(edge)] = position / steps_per_unit
+  Rect { left: sides[0], top: sides[1], right: sides[2], bottom: sides[3] }
+}

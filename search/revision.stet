@@ -2,11 +2,11 @@
 
 import random
 import ../geometry { Rect }
-import ./ends { is_harmless }
+import ./ends { end_each, ends_passed, is_harmless, slide_to_grid, waiving }
 import ./fit { fit_within }
 import ./floor { find_floor, puts_sketch_before_shape }
 import ./goals { Goals, Length }
-import ./grid { needs_no_rounding, round_to_grid, runs_on }
+import ./grid { needs_no_rounding, round_to_grid }
 import ./improve { improve, polish }
 import ./plan { Plan, steps_per_unit }
 import ./score { Score }
@@ -50,23 +50,20 @@ pub fn revise_division(goals: Goals, take given: List<Rect>) -> List<Rect> {
   if is_no_gain { given } else { found }
 }
 
-// A wall may run on from a lock that's off the grid. If one does, a second search tries to end it
-// at the lock's corner, and its layout is taken unless that costs a wish or spoils an area.
+// A wall may run on from a lock that's off the grid. If any do, a second search tries to end them
+// all at the locks' corners. If that does harm, they're tried one at a time.
 pub fn find_revision(goals: Goals) -> List<Rect>? {
-  var relaxed = copy goals, strict = copy goals
-  for _, edit sides in relaxed.stray_sides {
-    for edit side in sides { side.ends.clear() }
-  }
-
-  Found { plan, stopped_early } = try search(relaxed)
+  Found { plan, stopped_early } = try search(waiving(goals, _ => true))
   rects = plan.rects()
-  if not goals.stray_sides.any((_, sides) => sides.any(side => runs_on(plan, side))) {
-    return rects
+  if not ends_passed(goals, rects).is_empty() {
+    var strict = copy goals
+    if stopped_early { strict.options.effort /= early_share }
+    if search(strict)?.plan.rects() is some(ended) and is_harmless(goals, rects, ended) {
+      return slide_to_grid(goals, ended)
+    }
   }
 
-  if stopped_early { strict.options.effort /= early_share }
-  ended = search(strict)?.plan.rects() else return rects
-  if is_harmless(goals, rects, ended) { ended } else { rects }
+  end_each(goals, rects)
 }
 
 data Found { plan: Plan, stopped_early: Bool }

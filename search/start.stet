@@ -6,7 +6,7 @@ import ../geometry { Rect }
 import ../request { Frame }
 import ./goals { Goals }
 import ./holds { position_of }
-import ./plan { Axis, Plan, is_frame, steps_per_unit }
+import ./plan { Axis, Plan, is_frame }
 import ./push { each_wall_after, fixed_position }
 import ./sketch { Region, cut_regions }
 import ./tiles { gaps_among, plan_of, spread_out }
@@ -21,11 +21,7 @@ data Lot { rect: Rect, rooms: List<Size> = [], is_locked: Bool = false }
 // With gaps_first, a loose room goes to the nearest gap, since it may have been made loose to fill
 // one.
 pub fn draw_start(goals: Goals, edit rng: Rng, gaps_first: Bool = false) -> Plan? {
-  frame = Frame {
-    width: goals.extents[0] / steps_per_unit,
-    height: goals.extents[1] / steps_per_unit,
-  }
-
+  frame = goals.frame()
   lots = lots_for(frame, goals, edit rng, gaps_first)
   var tiles = lots.map(lot => lot.rect)
 

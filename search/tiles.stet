@@ -4,7 +4,7 @@ import graph { UnionFind }
 import random { Rng }
 import ../geometry { Rect, shared_walls }
 import ../request { Edge, Frame }
-import ./holds { position_of }
+import ./holds { position_of, with_position }
 import ./plan { Plan, frame_wall }
 
 // Grows each rectangle that isn't locked until its sides meet the frame or another rectangle. None
@@ -59,21 +59,14 @@ pub fn gaps_among(frame: Frame, rects: [Rect], edit rng: Rng) -> List<Rect> {
 
 // Moves one side of a tile outward, as far as the bounds and the other rectangles let it.
 fn grown(tile: Rect, edge: Edge, bounds: Rect, rects: [Rect]) -> Rect {
-  var larger = with_side(tile, edge, bounds, edge)
+  var larger = with_position(tile, edge, position_of(bounds, edge))
   for rect in rects {
     if rect != tile and rect.overlaps(larger) {
-      larger = with_side(larger, edge, rect, edge.opposite)
+      larger = with_position(larger, edge, position_of(rect, edge.opposite))
     }
   }
 
   larger
-}
-
-// Puts one side of a rectangle in line with a side of another.
-fn with_side(rect: Rect, edge: Edge, other: Rect, others_edge: Edge) -> Rect {
-  var sides = [rect.left, rect.top, rect.right, rect.bottom]
-  sides[Int(edge)] = [other.left, other.top, other.right, other.bottom][Int(others_edge)]
-  Rect { left: sides[0], top: sides[1], right: sides[2], bottom: sides[3] }
 }
 
 // The plan whose rooms are these tiles, which have to cover the frame exactly. Where four meet at a
