@@ -165,14 +165,8 @@ pub fn has_layout(frame: Frame, items: [Item], placed: [Rect?]) -> Bool {
 }
 
 // The same, with its locks, sides and grid.
-pub fn has_revision(
-  frame: Frame,
-  entries: [Entry],
-  placed: [Rect?],
-  grid: Int = 1,
-  may_run_on: Bool = false,
-) -> Bool {
-  any_revision(frame, entries, placed, rects => obeys_grid(frame, entries, rects, grid, may_run_on))
+pub fn has_revision(frame: Frame, entries: [Entry], placed: [Rect?], grid: Int = 1) -> Bool {
+  any_revision(frame, entries, placed, rects => obeys_grid(frame, entries, rects, grid))
 }
 
 // Whether some layout that keeps the locks and the sides passes a test. It tries every way to place

@@ -86,6 +86,14 @@ fn given_layout(frame: Frame, entries: [Entry]) -> List<Rect>? {
   if obeys_spec(frame, entries.map(entry => entry.item), given) { given } else { none }
 }
 
+fn crosses_off_grid(rects: [Rect], grid: Int) -> Bool {
+  rects.any(a => {
+    a.right % grid != 0
+      and a.bottom % grid != 0
+      and rects.any(b => (b.left, b.top) == (a.right, a.bottom))
+  })
+}
+
 fn agrees_on_a_grid(seed: Int, grid: Int) -> Bool {
   (frame, entries) = small_request(seed)
   unplaced = List<Rect?>.filled(entries.size, none)
@@ -93,10 +101,12 @@ fn agrees_on_a_grid(seed: Int, grid: Int) -> Bool {
     none
   }
 
-  if not has_revision(frame, entries, unplaced, grid, may_run_on: true) {
-    return found == given_layout(frame, entries)
-  }
+  // The search gives up if two walls that are off the grid would have to cross, as README.md says.
+  has_uncrossed = any_revision(frame, entries, unplaced, each => {
+    obeys_grid(frame, entries, each, grid, may_run_on: true) and not crosses_off_grid(each, grid)
+  })
 
+  if not has_uncrossed and found == given_layout(frame, entries) { return true }
   rects = found else return false
   may_run_on = not has_revision(frame, entries, unplaced, grid)
     or any_revision(frame, entries, unplaced, ended => {
@@ -115,6 +125,9 @@ test "a small request gets a layout on a grid exactly when trying everything fin
 
 // Here a wall runs on from a lock to save an area.
 expect agrees_on_a_grid(-275_196, 3)
+
+// And here the only layouts have both walls run on from one corner of a lock.
+expect agrees_on_a_grid(-3_174_808_950_017_344, 3)
 
 test "a drawn edit gets a layout on a grid that its frame and its locks are off" (
   seed: Int,
