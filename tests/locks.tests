@@ -27,6 +27,26 @@ test "a wall runs on from a lock, if ending it would double a room" {
     == five_rooms[..3] + [rect(702, 360, 930, 900), rect(930, 360, 1350, 900)]
 }
 
+// A table of two rows.
+fn two_rows(columns: [Int], middle: Int) -> List<Rect> {
+  [(0, middle), (middle, 900)].flat_map(((top, bottom)) => {
+    List.filled_by(columns.size - 1, i => rect(columns[i], top, columns[i + 1], bottom))
+  })
+}
+
+test "both walls run on from a lock's corner, if ending either would put an area a third off" {
+  given = two_rows([0, 850, 1000], 750)
+  expect revise(Frame { width: 1000, height: 900 }, entries_for(given, [0]), [], on(100)).rects
+    == given
+}
+
+test "a wall whose far part has to stay off the grid runs on all the way from its lock" {
+  given = two_rows([0, 400, 800, 1200], 450)
+  var entries = entries_for(given, [0])
+  (entries[2].item.min_height, entries[5].item.min_height) = (450, 450)
+  expect revise(Frame { width: 1200, height: 900 }, entries, [], on(100)).rects == given
+}
+
 test "one wall that has to run on doesn't keep another off the grid" {
   given = [
     rect(0, 0, 1200, 400),
@@ -146,6 +166,24 @@ test "no wall that runs on from a lock could slide to a grid line without harm" 
       expect not house.could_have(layout, slid(layout, wall, line))
     }
   }
+}
+
+test "every wall that's off the grid is joined to a lock by others in line with it" {
+  house = House.of_cells(each(0..200))
+  layout = revise(house.frame, house.entries, house.wishes, Options { grid: 100, effort: 400 })
+  var astray = house.running_on(layout, 100)
+  var joined = layout.walls.filter(wall => not astray.has(wall))
+  while astray.find_where(wall => joined.any(other => continues(wall, other))) is some(index) {
+    joined.push(astray.remove(index))
+  }
+
+  expect astray == []
+}
+
+fn continues(wall: Wall, other: Wall) -> Bool {
+  (a, b) = (wall.segment, other.segment)
+  is_upright(wall) == is_upright(other)
+    and ((a.x2, a.y2) == (b.x1, b.y1) or (b.x2, b.y2) == (a.x1, a.y1))
 }
 
 // The two side by side, with a lock between them that's on the grid.
