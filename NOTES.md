@@ -40,6 +40,7 @@
 - A kept item is drawn to the middle of the rectangle that it had, so that one with few sides doesn't wander. The kept items together pull no harder than the loose ones, so a row will slide to let a new room in at its point.
 - A revision stops early once every wish is met, every area is within 1% of its aim and every loose item holds its point, unless `shape_weight` is above its default or `sketch_weight` below. The areas are judged before the walls are rounded to a grid.
 - With a grid above 1 and those same weights, a valid layout that's on the grid and meets every wish comes back as it was, unless truer areas are found.
+- A wall that runs on is unbroken from its lock. So if its far part has a reason to stay off the grid, the nearer parts stay too.
 - A kept rectangle with no inside is accepted, has no sides, and is placed near its middle. A locked one is refused, as too small for its item.
 - A revision is refused if a rectangle reaches outside the frame, two overlap, or a locked one breaks its item's minimum sides or pins. `divide`'s checks come first.
 - If the frame isn't a multiple of the grid, an item may have just the last, narrow cells.

@@ -55,7 +55,7 @@ bath: 170 by 350 at 630, 250
 - **Areas and wishes.** The aims and the balance are the same as without a grid. So a wall may go to a farther line to meet a wish, and a light wish may be given up if that line would spoil the areas too much.
 - **The frame** needn't be a multiple of the grid. Its last cells are then narrower.
 - **To round a layout** that you like, `revise` it with every item kept. If no layout is found on the grid, one that was valid isn't refused, but **comes back as it was, off the grid**. `wall.segment.is_on_grid(grid)` tells you. Any other request gets `not_found`.
-- **A lock** keeps its rectangle even if that's off the grid, and so the walls along it are off the grid too. At each of its corners, one of those walls has to run on between other items. One that's off the grid runs on only if ending it leaves no layout that's found, costs a wish, or puts an area over a quarter off its aim. Each wall needs a reason of its own. If the only layouts have two such walls cross, none may be found.
+- **A lock** keeps its rectangle even if that's off the grid, and so the walls along it are off the grid too. At each of its corners, at least one of those walls has to run on between other items. One that's off the grid runs on only if ending it leaves no layout that's found, costs a wish, or puts an area over a quarter off its aim. Each wall needs a reason of its own. If the only layouts have two such walls cross, none may be found.
 - **Time** is about the same as without a grid, or a fifth more if the frame isn't a multiple of it. Rounding a layout takes as long as a small edit. A lock that's off the grid may need a second search: that doubles the time, and a small edit can take several times as long.
 
 ## Revising a layout

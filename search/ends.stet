@@ -55,7 +55,7 @@ pub fn waiving(take goals: Goals, waived: fn(End) -> Bool) -> Goals {
 
 // Takes the walls that run on one at a time, and ends each that can be ended without harm.
 pub fn end_each(goals: Goals, take given: List<Rect>) -> List<Rect> {
-  var rects = slide_to_grid(goals, given), rng = random.new(goals.options.seed)
+  var rects = slide_parts(goals, given), rng = random.new(goals.options.seed)
   for end in ends_passed(goals, rects) {
     passed = ends_passed(goals, rects)
     if not passed.has(end) { continue }
@@ -68,7 +68,7 @@ pub fn end_each(goals: Goals, take given: List<Rect>) -> List<Rect> {
       round_to_grid(edit plan, stricter)
       settle(edit plan, stricter)
       if not is_harmless(goals, rects, plan.rects()) { continue }
-      rects = slide_to_grid(goals, plan.rects())
+      rects = slide_parts(goals, plan.rects())
       break
     }
   }
@@ -76,41 +76,66 @@ pub fn end_each(goals: Goals, take given: List<Rect>) -> List<Rect> {
   rects
 }
 
-// Where another wall crosses one that runs on, the part that's past the crossing can slide alone.
-// One slide may make another harmless, so this goes on until none is.
-pub fn slide_to_grid(goals: Goals, take rects: List<Rect>) -> List<Rect> {
-  for position, _ in goals.stray_sides {
-    for axis in Axis.all {
-      if position >= goals.extents[Int(axis)] { continue }
-      for rooms in parts_of_line(rects, axis, position) {
-        if rooms.any(room => goals.is_locked(room)) { continue }
-        above = position.round_up(goals.grid)
-        lines = [above - goals.grid, above].filter(line => line < goals.extents[Int(axis)])
-        slides = lines.map(line => slid(rects, rooms, axis, position, line))
-        harmless = slides.filter(each => {
-          rooms.all(room => goals.allows(room, each[room], each))
-            and is_harmless(goals, rects, each)
-        })
+// Where walls cross, each part of a line can slide alone, though in a plan only one of the two can.
+// This takes each part to the grid if that's harmless, and to a lock's line if that saves an area.
+// One slide may allow another, so it goes on until there are none.
+pub fn slide_parts(goals: Goals, take rects: List<Rect>) -> List<Rect> {
+  loop {
+    before = copy rects
+    for stray, _ in goals.stray_sides {
+      for axis in Axis.all { slide_parts_at(goals, edit rects, axis, stray) }
+    }
 
-        if harmless.min_by(each => (goals.unmet_worth(each), goals.area_error(each)))
-            is some(best) {
-          return slide_to_grid(goals, best)
-        }
-      }
+    if rects == before { return rects }
+  }
+}
+
+fn slide_parts_at(goals: Goals, edit rects: List<Rect>, axis: Axis, stray: Int) {
+  extent = goals.extents[Int(axis)]
+  if stray >= extent { return }
+  past = stray.round_up(goals.grid)
+  lines = [past - goals.grid, past].filter(line => 0 < line < extent)
+  for line in lines {
+    for part in parts_of_line(rects, axis, line) {
+      if not part.any(room => is_spoiled(goals, room, rects[room])) { continue }
+      run_on = slid(goals, rects, part, axis, line, stray) else continue
+      saves_area = part.any(room => {
+        is_spoiled(goals, room, rects[room]) and not is_spoiled(goals, room, run_on[room])
+      })
+
+      if saves_area and are_joined(goals, run_on, axis, stray) { rects = run_on }
     }
   }
 
-  rects
+  for part in parts_of_line(rects, axis, stray) {
+    slides = lines.filter_map(line => slid(goals, rects, part, axis, stray, line))
+    ended = slides.min_by(each => (goals.unmet_worth(each), goals.area_error(each))) else continue
+    if are_joined(goals, ended, axis, stray) { rects = ended }
+  }
+}
+
+// Whether every wall on this line runs on from a lock.
+fn are_joined(goals: Goals, rects: [Rect], axis: Axis, line: Int) -> Bool {
+  runs = parts_of_line(rects, axis, line, joins_crossings: true)
+  runs.all(run => run.any(room => goals.is_locked(room)))
 }
 
 // The rooms that have a side on this line, in groups that each have to slide together.
-fn parts_of_line(rects: [Rect], axis: Axis, line: Int) -> List<List<Size>> {
+fn parts_of_line(
+  rects: [Rect],
+  axis: Axis,
+  line: Int,
+  joins_crossings: Bool = false,
+) -> List<List<Size>> {
   rooms: List<Size> = List.filled_by(rects.size, room => room)
-  on_line =
-    rooms.filter(room => [axis.low, axis.high].any(edge => position_of(rects[room], edge) == line))
-  var parts = List<List<Size>>(), end = 0
+  on_line = rooms.filter(room => {
+    position_of(rects[room], axis.low) == line or position_of(rects[room], axis.high) == line
+  })
+
+  var parts = List<List<Size>>(), end = -1
   for room in on_line.sorted_by(each => position_of(rects[each], axis.other.low)) {
-    if position_of(rects[room], axis.other.low) >= end { parts.push([]) }
+    start = position_of(rects[room], axis.other.low)
+    if start > end or (start == end and not joins_crossings) { parts.push([]) }
     parts[parts.size - 1].push(room)
     end = max(end, position_of(rects[room], axis.other.high))
   }
@@ -118,24 +143,26 @@ fn parts_of_line(rects: [Rect], axis: Axis, line: Int) -> List<List<Size>> {
   parts
 }
 
-fn slid(take rects: List<Rect>, rooms: [Size], axis: Axis, from: Int, to: Int) -> List<Rect> {
-  for room in rooms {
+// Moves one part of a line, or returns none if that would break a rule or do harm.
+fn slid(goals: Goals, rects: [Rect], part: [Size], axis: Axis, from: Int, to: Int) -> List<Rect>? {
+  if part.any(room => goals.is_locked(room)) { return none }
+  var moved = copy rects
+  for room in part {
     edge = if position_of(rects[room], axis.low) == from { axis.low } else { axis.high }
-    rects[room] = with_position(rects[room], edge, to)
+    moved[room] = with_position(rects[room], edge, to)
   }
 
-  rects
+  is_allowed = part.all(room => goals.allows(room, moved[room], moved))
+  if is_allowed and is_harmless(goals, rects, moved) { moved } else { none }
 }
 
-// Whether ending a wall costs no wish, and spoils no area that running on would have saved.
-pub fn is_harmless(goals: Goals, running_on: [Rect], ended: [Rect]) -> Bool {
-  for room, rect in ended {
-    if is_spoiled(goals, room, rect) and not is_spoiled(goals, room, running_on[room]) {
-      return false
-    }
+// Whether a change costs no wish, and spoils no area that wasn't spoiled already.
+pub fn is_harmless(goals: Goals, before: [Rect], after: [Rect]) -> Bool {
+  for room, rect in after {
+    if is_spoiled(goals, room, rect) and not is_spoiled(goals, room, before[room]) { return false }
   }
 
-  goals.unmet_worth(ended) <= goals.unmet_worth(running_on)
+  goals.unmet_worth(after) <= goals.unmet_worth(before)
 }
 
 fn is_spoiled(goals: Goals, room: Size, rect: Rect) -> Bool {

@@ -2,7 +2,7 @@
 
 import random
 import ../geometry { Rect }
-import ./ends { end_each, ends_passed, is_harmless, slide_to_grid, waiving }
+import ./ends { end_each, ends_passed, is_harmless, slide_parts, waiving }
 import ./fit { fit_within }
 import ./floor { find_floor, puts_sketch_before_shape }
 import ./goals { Goals, Length }
@@ -59,7 +59,7 @@ pub fn find_revision(goals: Goals) -> List<Rect>? {
     var strict = copy goals
     if stopped_early { strict.options.effort /= early_share }
     if search(strict)?.plan.rects() is some(ended) and is_harmless(goals, rects, ended) {
-      return slide_to_grid(goals, ended)
+      return slide_parts(goals, ended)
     }
   }
 
