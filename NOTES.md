@@ -43,5 +43,7 @@
 - A wall that runs on is unbroken from its lock. So if its far part has a reason to stay off the grid, the nearer parts stay too.
 - A kept rectangle with no inside is accepted, has no sides, and is placed near its middle. A locked one is refused, as too small for its item.
 - A revision is refused if a rectangle reaches outside the frame, two overlap, or a locked one breaks its item's minimum sides or pins. `divide`'s checks come first.
+- On a grid, a row whose rooms wish only for their doors keeps them all if it has room, whatever `area_weight` is, unless a door is a cell wider than its room should be.
+- With a grid of 1, a row's widths are only rounded afresh if one of its areas is over 2% off.
 - If the frame isn't a multiple of the grid, an item may have just the last, narrow cells.
 - If a request has several faults, only one is reported.

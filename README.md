@@ -53,6 +53,7 @@ bath: 170 by 350 at 630, 250
 5 walls, and unmet wishes: []
 ```
 - **Areas and wishes.** The aims and the balance are the same as without a grid. So a wall may go to a farther line to meet a wish, and a light wish may be given up if that line would spoil the areas too much.
+- **Rows.** Where rooms of one depth lie along a corridor and wish only for their doors, their widths are the truest that the grid, the minimum sides and the doors allow, by the sum of the squared relative errors in area. Any other wall gets a good rounding, which may not be the best.
 - **The frame** needn't be a multiple of the grid. Its last cells are then narrower.
 - **To round a layout** that you like, `revise` it with every item kept. If no layout is found on the grid, one that was valid isn't refused, but **comes back as it was, off the grid**. `wall.segment.is_on_grid(grid)` tells you. Any other request gets `not_found`.
 - **A lock** keeps its rectangle even if that's off the grid, and so the walls along it are off the grid too. At each of its corners, at least one of those walls has to run on between other items. One that's off the grid runs on only if ending it leaves no layout that's found, costs a wish, or puts an area over a quarter off its aim. Each wall needs a reason of its own. If the only layouts have two such walls cross, none may be found.
@@ -156,7 +157,7 @@ From `divide`, a floor comes back as it was sketched, with every wish met, every
 
 A room's place is its side of its corridor and its order along its row. If the sketched floor's areas are further off, by up to a tenth, every room still gets its door, but it may not keep its place.
 
-With a grid, that floor's walls are then slid onto it. Every room keeps its door and its place in its row, as long as the grid has room for the minimum sides and the doors. The areas come as close as the grid lets them, and a wish for some other wall may be lost. If it has no room, the sketch is treated like any other.
+With a grid, that floor's walls are then slid onto it. Every room keeps its door and its place in its row, as long as the grid has room for the minimum sides and the doors. Each row gets its truest widths, as "Drawing on a grid" says, and a wish for some other wall may be lost. If it has no room, the sketch is treated like any other.
 
 This is tested and not proved, and it has a limit. If even the narrowest room is more than about twice as wide as a row is deep, a rough point can lie past its corridor's, and the floor may be misread. So wish for each room's door, which says what its corridor is. And with only two rooms to a row, a rough sketch may fit two floors, and you can get either.
 
@@ -229,5 +230,6 @@ The search isn't proved, but it's proved that both calls return only what passes
 - That a table comes back as its cells.
 - That a revision with nothing to do comes back untouched, that one with every item loose gives `divide`'s answer, and that points and areas which aren't used change nothing.
 - That `revise` leaves a wall off the grid only in the cases that "Drawing on a grid" gives.
-- That a grid of 1 gives the same layouts as before the option was added.
+- That a row gets its truest widths. Drawn rows of up to five rooms are compared with every choice of widths.
+- That a grid of 1 gives the same layouts as before the option was added, on a few requests with no floor or table.
 - What each option does, and that the same request and seed give the same layout.

@@ -22,6 +22,7 @@ import ./search/grid { needs_no_rounding }
 import ./search/improve { improve }
 import ./search/plan { Plan }
 import ./search/revision { find_revision, revise_division }
+import ./search/rows { round_rows }
 import ./search/score { Score }
 import ./search/sketch { first_plan }
 import ./search/tables { find_table }
@@ -83,7 +84,8 @@ pub fn divide(
   proof faults_leave_no_layout(frame, items, wishes)
   check_options(options)
   check_request(frame, items, wishes)
-  rects = search(Goals.new(frame, items, wishes, options)) else fail :not_found
+  goals = Goals.new(frame, items, wishes, options)
+  rects = round_rows(goals, search(goals) else fail :not_found)
   if not is_division(frame, items, rects) { panic("the search broke a rule of the division") }
   walls = shared_walls(rects)
   if not are_on_grid(options.grid, [], walls) { panic("the search put a wall off the grid") }

@@ -23,7 +23,7 @@ const telling_row = 5
 
 // How far an area may be from its aim, as a share of it, for it to count as true, and for the floor
 // to keep its doors. One that's off by just that much has to count, however the floats round.
-const area_tolerance = 0.02 + 1e-12
+pub const area_tolerance = 0.02 + 1e-12
 const door_tolerance = 0.1 + 1e-12
 
 // The changes that mending may try in all, for each unit of effort. Each takes time in step with

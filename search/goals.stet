@@ -159,7 +159,7 @@ pub fn Goals.unmet_worth(self, rects: [Rect]) -> F64 {
   @links.sum(link => if link.is_unmet(rects) { link.worth } else { 0.0 })
 }
 
-fn Link.is_unmet(self, rects: [Rect]) -> Bool {
+pub fn Link.is_unmet(self, rects: [Rect]) -> Bool {
   shared_length(rects[@a], rects[@b]) * steps_per_unit < @length.exact
 }
 

@@ -9,6 +9,7 @@ import ./goals { Goals, Length }
 import ./grid { needs_no_rounding, round_to_grid }
 import ./improve { improve, polish }
 import ./plan { Plan, steps_per_unit }
+import ./rows { round_rows }
 import ./score { Score }
 import ./sketch { first_plan }
 import ./slide { settle }
@@ -41,18 +42,24 @@ pub fn revise_division(goals: Goals, take given: List<Rect>) -> List<Rect> {
   found = find_revision(goals) else return given
 
   // The search rounds the walls afresh, and may do that less well than they were.
-  is_no_gain = goals.grid > steps_per_unit
+  may_keep = goals.grid > steps_per_unit
     and is_on_grid
     and puts_sketch_before_shape(goals.options)
     and goals.unmet_links(given) == 0
-    and goals.area_error(given) <= goals.area_error(found)
 
-  if is_no_gain { given } else { found }
+  if not may_keep { return found }
+  kept = round_rows(goals, given)
+  if goals.area_error(kept) <= goals.area_error(found) { kept } else { found }
+}
+
+// Rounding a row may leave a wall that runs on from a lock with no more reason to.
+pub fn find_revision(goals: Goals) -> List<Rect>? {
+  slide_parts(goals, round_rows(goals, try search_and_end(goals)))
 }
 
 // A wall may run on from a lock that's off the grid. If any do, a second search tries to end them
 // all at the locks' corners. If that does harm, they're tried one at a time.
-pub fn find_revision(goals: Goals) -> List<Rect>? {
+fn search_and_end(goals: Goals) -> List<Rect>? {
   Found { plan, stopped_early } = try search(waiving(goals, _ => true))
   rects = plan.rects()
   if not ends_passed(goals, rects).is_empty() {

@@ -1,5 +1,5 @@
 // The widths of a row of rooms along a corridor, on a grid.
-import abut { Entry, Options, Rect, divide, revise }
+import abut { Entry, Item, Options, Rect, divide, revise }
 import random
 import ../bench/floors { Floor, corridor, row }
 
@@ -38,12 +38,33 @@ test "a row of offices gets the truest widths on a grid of 100" {
   expect rects[1..].map(each => each.width()) == widths
 }
 
-fn squared_error(sketched: Int, width: Int) -> F64 { (F64(width) / F64(sketched) - 1.0).powi(2) }
+test "whole units are a grid too, if they're coarse beside the rooms" {
+  var floor = Floor([row([4, 6, 5, 6, 5, 5], 1, depth: 6), corridor(31, 3)])
+  for index, area in [930, 222, 342, 312, 348, 318, 318] {
+    floor.items[index] = Item { ..floor.items[index], area, min_width: 1, min_height: 3 }
+  }
+
+  for edit wish in floor.wishes { wish.length = 1 }
+  expect rounded(floor, Options { seed: each(0..8) }) == floor.answer
+}
+
+test "a lock ends a row, and the rooms on each side of it get their truest widths" {
+  floor = offices([430, 520, 350, 250, 480, 520, 350])
+  entries = List.filled_by(8, index => Entry {
+    item: floor.items[index],
+    kind: if index == 4 { :locked(floor.answer[index]) } else { :kept(floor.answer[index]) },
+  })
+
+  rects = revise(floor.frame, entries, floor.wishes, Options { grid: 100 }).rects
+  expect rects[1..].map(each => each.width()) == [400, 500, 400, 250, 450, 500, 400]
+}
+
+fn squared_error(ideal: F64, width: Int) -> F64 { (F64(width) / ideal - 1.0).powi(2) }
 
 // The least error of any widths that fill the rest of the row from here, with their walls on the
 // grid. It tries them all.
-fn least_error(sketched: [Int], least: [Int], start: Int, length: Int, grid: Int) -> F64 {
-  if sketched is [last] {
+fn least_error(ideals: [F64], least: [Int], start: Int, length: Int, grid: Int) -> F64 {
+  if ideals is [last] {
     return if length - start < least[0] {
       F64.infinity()
     } else {
@@ -53,15 +74,15 @@ fn least_error(sketched: [Int], least: [Int], start: Int, length: Int, grid: Int
 
   var best = F64.infinity()
   for end in (start + least[0]).round_up(grid)..length by grid {
-    rest = least_error(sketched[1..], least[1..], end, length, grid)
-    best = min(best, squared_error(sketched[0], end - start) + rest)
+    rest = least_error(ideals[1..], least[1..], end, length, grid)
+    best = min(best, squared_error(ideals[0], end - start) + rest)
   }
 
   best
 }
 
-test "any row gets the truest widths that the grid, its minimums and its doors allow" {
-  var rng = random.new(each(0..150))
+test "any row gets the truest widths that the grid, its minimums and its doors allow" (seed: Int) {
+  var rng = random.new(seed)
   grid = [30, 100][rng.below(2)]
   sketched = List.filled_by(rng.between(3, 5), _ => rng.between(20, 60) * grid / 10)
   var floor = offices(sketched), least = List<Int>()
@@ -71,12 +92,15 @@ test "any row gets the truest widths that the grid, its minimums and its doors a
     least.push(max(side, door))
   }
 
-  best = least_error(sketched, least, 0, sketched.sum(), grid)
-  if not best.is_finite() { return }
-  is_turned = rng.chance(0.5)
+  (length, is_turned) = (sketched.sum(), rng.chance(0.5))
+  has_room = least_error(sketched.map(width => F64(width)), least, 0, length, grid).is_finite()
+  if not has_room { return }
   if is_turned { floor.turn() }
-  rects = rounded(floor, Options { grid })
-  widths = rects[1..].map(each => if is_turned { each.height() } else { each.width() })
-  errors = List.filled_by(widths.size, index => squared_error(sketched[index], widths[index]))
-  expect errors.sum() <= best + 1e-9
+  rects = rounded(floor, Options { grid })[1..]
+  widths = rects.map(each => if is_turned { each.height() } else { each.width() })
+
+  // The corridor's wall may have moved too, to make up for the widths.
+  ideals = sketched.map(width => F64(600 * width) / F64(rects[0].area() / widths[0]))
+  errors = List.filled_by(widths.size, index => squared_error(ideals[index], widths[index]))
+  expect errors.sum() <= least_error(ideals, least, 0, length, grid) + 1e-9
 }
