@@ -166,10 +166,12 @@ test/floors.stet draws floors with rows 240 to 800 deep and corridors 150 to 400
 | Narrowest room | Every door wished for | Doors and other walls | Half the doors | No wishes |
 |-:|-:|-:|-:|-:|
 | 300 | 0 | 0 | 0 | 0 |
-| 600 | 0 | 0 | 3 (1) | 5 (2) |
-| 900 | 5 (2) | 5 | 57 (8) | 58 (20) |
+| 600 | 0 | 0 | 4 (1) | 4 (3) |
+| 900 | 4 (2) | 5 | 52 (9) | 59 (20) |
 
-Three of those lost a wish, and none where just the doors were wished for. It gets worse with wider rooms: at 2,000, a quarter of 200 floors with doors came back wrong, though none lost a door.
+Two of those lost a wish, and none where just the doors were wished for. It gets worse with wider rooms: at 2,000, a quarter of 200 floors with doors came back wrong, though none lost a door.
+
+It also draws floors with a narrowest room of 300, sides at their minimums and areas up to 2% off. Of 1,000 of each kind, none lost a wish or was misread. One had an area over 2% off, where long wishes tied two rows together.
 
 ## Tables
 From `divide`, a table of equal cells comes back as those cells if:

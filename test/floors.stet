@@ -2,8 +2,8 @@
 // tests have time for. An argument sets how many of each kind are drawn. README.md gives what 1000
 // prints.
 
-import abut { divide }
-import ../bench/floors { Recipe, Wishing, draw }
+import abut { Layout, divide }
+import ../bench/floors { Recipe, Wishing, draw, draw_rounded }
 
 // How many floors in a thousand may come back wrong. From a width of 490, points can lie past their
 // corridor's, and the reading is a guess unless the doors say which room goes with which corridor.
@@ -35,6 +35,20 @@ fn main() -> u8 {
       if short_of_wishes > 0 { Console.print("  {short_of_wishes} lost a wish") }
       if 1000 * wrong > count * allowed_per_thousand(narrowest, wishing) { is_good = false }
     }
+  }
+
+  for wishing in Wishing.all {
+    var wrong = 0
+    for seed in 0..count {
+      floor = draw_rounded(Recipe { wishing, narrowest: 300 }, 0.02, seed)
+      Layout { rects, unmet, .. } = divide(floor.frame, floor.items, floor.wishes)
+      is_in_place = floor.keeps_places(rects) or floor.could_be(rects)
+      if not (unmet.is_empty() and is_in_place) { is_good = false }
+      if not (unmet.is_empty() and is_in_place) or floor.worst_error(rects) > 0.02 { wrong += 1 }
+    }
+
+    Console.print("rounded, {wishing.name}: {wrong} wrong")
+    if 1000 * wrong > count * Int(wishing is :more_than_doors) { is_good = false }
   }
 
   if is_good { 0 } else { 1 }
