@@ -1,8 +1,8 @@
 # Notes
 
 ## Open questions about the spec
-- **Should a layout that can't be rounded be refused?** Rule 11 says that a valid layout is never refused, and the grid's ticket doesn't lift that. So if none is found on the grid, the given rectangles come back as they were, off the grid, and only their numbers show it.
-- **Is a floor of corridors still promised if the grid has no room for its minimum sides and doors?** Rules 7 and 12 can't both hold there. The program keeps to the grid, and searches as for any other sketch.
+- **Should a wall run on to save an area that's over a quarter off either way?** The ticket only asks for it where running on brings the area within a quarter. So the program ends the wall, even if that takes a room from 26% off to much more.
+- **Should a table that's off the grid stay a table?** The ticket only covers the default options. The program searches as for any other sketch, so nine squares of 300 on a grid of 40 get other shapes with truer areas.
 
 ## Rules that must always hold
 1. My rectangles cover the frame exactly: no gap, no overlap, and nothing outside it.
@@ -11,13 +11,13 @@
 4. A wish is reported as unmet exactly when its items share less wall than I asked for.
 5. The walls that I'm given are the ones that the rectangles really share, and none is missing.
 6. I'm never told that a request is impossible when it has an answer. (`not_found` says only that the search gave up.)
-7. On a floor of corridors that README.md covers, every room gets its door and keeps its place in its row. My areas may be rounded: the sketched floor only has to be within 2% of their aims. If it's off by up to a tenth, every room still gets its door. An exact sketch of a table is a table, and not a floor.
+7. On a floor of corridors that README.md covers, every room gets its door and keeps its place in its row. My areas may be rounded: the sketched floor only has to be within 2% of their aims. If it's off by up to a tenth, every room still gets its door. An exact sketch of a table is a table, and not a floor. If the grid has no room for the floor's minimum sides and doors, the grid wins, and the sketch is treated like any other.
 8. A locked item gets exactly its rectangle.
 9. Kept and locked items never change sides. If a horizontal line ran through the inside of both given rectangles, the left one is still wholly left of the other, and likewise for a vertical line and the upper one.
 10. Rules 1 to 6 hold for a revision too. Rule 7 is about `divide`.
-11. If no item is loose, and the given rectangles cover the frame and keep every minimum side and pin, I'm never refused, at any effort. If they also meet every wish, with every area within 1% of its aim and every wall between two kept items on the grid, they come back untouched.
+11. If no item is loose, and the given rectangles cover the frame and keep every minimum side and pin, I'm never refused, at any effort. If they also meet every wish, with every area within 1% of its aim and every wall between two kept items on the grid, they come back untouched. A valid layout that can't be rounded comes back as it was, off the grid.
 12. Every wall that the package places is on my grid. It doesn't place the frame, a lock's sides, or the rectangles that rule 11 gives back. A wall runs on from a lock's side, off the grid, only if ending it leaves no layout that's found, costs a wish, or puts an area over a quarter off its aim. Each such wall needs a reason of its own. It does run on if that keeps such an area within a quarter.
-13. With a grid of 1, every layout is just what it was before there was a grid, seed for seed.
+13. With a grid of 1, every layout is just what it was before there was a grid, seed for seed, unless the sketch could be read as a floor or a table, or a row along a corridor gets truer widths.
 
 ## Other rules
 - Wishes come before areas, though not at any price, and `area_weight` sets the balance.
@@ -44,6 +44,5 @@
 - A kept rectangle with no inside is accepted, has no sides, and is placed near its middle. A locked one is refused, as too small for its item.
 - A revision is refused if a rectangle reaches outside the frame, two overlap, or a locked one breaks its item's minimum sides or pins. `divide`'s checks come first.
 - On a grid, a row whose rooms wish only for their doors keeps them all if it has room, whatever `area_weight` is, unless a door is a cell wider than its room should be.
-- With a grid of 1, a row's widths are only rounded afresh if one of its areas is over 2% off.
 - If the frame isn't a multiple of the grid, an item may have just the last, narrow cells.
 - If a request has several faults, only one is reported.

@@ -53,11 +53,13 @@ bath: 170 by 350 at 630, 250
 5 walls, and unmet wishes: []
 ```
 - **Areas and wishes.** The aims and the balance are the same as without a grid. So a wall may go to a farther line to meet a wish, and a light wish may be given up if that line would spoil the areas too much.
-- **Rows.** Where rooms of one depth lie along a corridor and wish only for their doors, their widths are the truest that the grid, the minimum sides and the doors allow, by the sum of the squared relative errors in area. Any other wall gets a good rounding, which may not be the best.
+- **Rows.** Where rooms of one depth lie along a corridor and wish only for their doors, their widths are the truest that the grid, the minimum sides and the doors allow, by the sum of the squared relative errors in area. With a grid of 1, a row that's within 2% is left as it is. Any other wall gets a good rounding, which may not be the best.
 - **The frame** needn't be a multiple of the grid. Its last cells are then narrower.
 - **To round a layout** that you like, `revise` it with every item kept. If no layout is found on the grid, one that was valid isn't refused, but **comes back as it was, off the grid**. `wall.segment.is_on_grid(grid)` tells you. Any other request gets `not_found`.
+- **Too coarse a grid scrambles a layout,** and isn't refused. A floor of 200 offices that are 250 wide, with minimum sides of 240, loses 168 doors on a grid of 100. So look at `unmet`.
 - **A lock** keeps its rectangle even if that's off the grid, and so the walls along it are off the grid too. At each of its corners, at least one of those walls has to run on between other items. One that's off the grid runs on only if ending it leaves no layout that's found, costs a wish, or puts an area over a quarter off its aim. Each wall needs a reason of its own. If the only layouts have two such walls cross, none may be found.
-- **Time** is about the same as without a grid, or a fifth more if the frame isn't a multiple of it. Rounding a layout takes as long as a small edit. A lock that's off the grid may need a second search: that doubles the time, and a small edit can take several times as long.
+- **One lock can keep a long wall off the grid.** Lock one office of a row that's 500 deep, on a grid of 30, and the corridor's wall stays off the grid along the whole row.
+- **Time** is about the same as without a grid, or a fifth more if the frame isn't a multiple of it. Rounding a layout takes as long as a small edit. A lock that's off the grid may need a second search: that doubles the time, and a small edit can take several times as long. Each wall that still runs on is then tried alone, which adds more if there are dozens of such locks.
 
 ## Revising a layout
 `revise` changes a layout without starting afresh. It takes what `divide` does, but each item comes in an `Entry` with its `kind`:
@@ -159,6 +161,8 @@ A room's place is its side of its corridor and its order along its row. If the s
 
 With a grid, that floor's walls are then slid onto it. Every room keeps its door and its place in its row, as long as the grid has room for the minimum sides and the doors. Each row gets its truest widths, as "Drawing on a grid" says, and a wish for some other wall may be lost. If it has no room, the sketch is treated like any other.
 
+**A floor with a stair across its end isn't covered,** since its corridor doesn't run the frame's whole length. Its rooms may leave their places.
+
 This is tested and not proved, and it has a limit. If even the narrowest room is more than about twice as wide as a row is deep, a rough point can lie past its corridor's, and the floor may be misread. So wish for each room's door, which says what its corridor is. And with only two rooms to a row, a rough sketch may fit two floors, and you can get either.
 
 test/floors.stet draws floors with rows 240 to 800 deep and corridors 150 to 400, most of them as rough as is allowed. Of 1,000 of each kind, this many came back wrong, and in brackets, as another floor that fits the sketch:
@@ -185,7 +189,7 @@ That holds even if the sketch could be a rough one of a floor. **For any other s
 ## How it works, and how well
 It first tries to read the sketch as a table, and then as a floor of corridors. One that needs nothing more is the answer, and one that's only close is where the annealing starts. Otherwise it cuts the sketch in two again and again, and rearranges the result if the minimum sides don't fit, letting go of the pins along the way if it has to. Simulated annealing then changes how walls meet, by turning junctions and crossings, swapping items and moving them elsewhere, and slides the walls after each change. If a change breaks a pin or a minimum side, a few more may follow to mend it. It reaches pinwheels as well as straight cuts. The search is in search/. It finds a good layout, and not always the best.
 
-With a grid, each minimum side and wish is held to the length that will survive rounding. The walls are rounded partway through, and the last third of the annealing is done on the grid.
+With a grid, each minimum side and wish is held to the length that will survive rounding. The walls are rounded partway through, and the last third of the annealing is done on the grid. Each row along a corridor is then rounded as a whole.
 
 A revision starts from the given rectangles. It cuts each loose item into the gap or the kept room at its point, and grows the rooms into the gaps that are left. It does that in several ways, tries the sketch as a whole too, and anneals from the best, unless that needs nothing more. No move or slide that it keeps breaks a lock or a side.
 
