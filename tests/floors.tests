@@ -228,6 +228,13 @@ test "every office gets its door, though the sketched corridor is 8% too large" 
   expect divide(floor.frame, floor.items, floor.wishes, Options { seed: each(0..8) }).unmet == []
 }
 
+test "a small floor that's 8% off gives up no door for its areas, however much they weigh" {
+  var floor = Floor([row([300], 4, depth: 1500), corridor(1200), row([300], 4, depth: 1500)])
+  floor.items[0] = Item { ..floor.items[0], area: 222_000, min_width: 200, min_height: 200 }
+  options = Options { area_weight: 10_000.0, seed: each(0..4) }
+  expect divide(floor.frame, floor.items, floor.wishes, options).unmet == []
+}
+
 test "a rounded area costs no door, though some other wish can't be met" {
   var floor = with_tight_corridor(40, 119)
   floor.wishes.push(Wish { a: 1, b: 2, length: 1200 })
