@@ -80,7 +80,7 @@ test "a small revision gets a layout exactly when trying everything finds one" (
   expect agrees_with_trying_everything(seed)
 }
 
-// The rectangles that rule 11 may give back, if they're a layout already.
+// The rectangles that rule 10 in NOTES.md may give back, if they're a layout already.
 fn given_layout(frame: Frame, entries: [Entry]) -> List<Rect>? {
   given = entries.filter_map(entry => entry.given())
   if obeys_spec(frame, entries.map(entry => entry.item), given) { given } else { none }
