@@ -24,6 +24,13 @@ test "the offices of a small floor stay in their places" {
   expect_as_sketched(offices(each(10, 20)))
 }
 
+test "a plain floor comes back exactly, even at no effort" {
+  var floor = offices(40)
+  for edit item in floor.items { item.area /= 10_000 }
+  layout = divide(floor.frame, floor.items, floor.wishes, Options { effort: 0, seed: each(0..8) })
+  expect layout.rects == floor.answer and layout.unmet == []
+}
+
 test "offices of mixed widths all get their doors" { expect_as_sketched(mixed_widths(4)) }
 
 test "a rough sketch of an upright corridor is followed" {

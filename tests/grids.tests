@@ -169,6 +169,18 @@ test "a layout that can't be rounded comes back as it was, and isn't refused" {
   expect revise(Frame { width: 400, height: 100 }, entries, [], options).rects == given
 }
 
+test "an edit that can't be rounded is dropped, though a grid of 1 would make it" {
+  given = [rect(0, 0, 130, 100), rect(130, 0, 260, 100), rect(260, 0, 400, 100)]
+  entries = List.filled_by(3, i => Entry {
+    item: Item { x: 0, y: 0, area: [13, 13, 20][i], min_width: 110 },
+    kind: :kept(given[i]),
+  })
+
+  edited = [rect(0, 0, 113, 100), rect(113, 0, 226, 100), rect(226, 0, 400, 100)]
+  (grid, expected) = each((100, given), (1, edited))
+  expect revise(Frame { width: 400, height: 100 }, entries, [], on(grid)).rects == expected
+}
+
 test "a wall doesn't run on from a lock that's off the grid, however true the areas would be" {
   given = [
     rect(0, 0, 540, 300),

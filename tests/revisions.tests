@@ -312,6 +312,18 @@ test "divide's checks apply to every kind of item" {
   expect request.revised(0) fails :bad_area(item) and item == index
 }
 
+test "of two faults at once, a bad area is reported before an overlap" {
+  seed = each(0..8)
+  var request = Request {
+    frame: Frame { width: 900, height: 300 },
+    entries: [kept(rect(0, 0, 500, 300), 1), kept(rect(400, 0, 900, 300), 0)],
+  }
+
+  expect request.revised(seed) fails :bad_area(1)
+  request.ask(1, 1)
+  expect request.revised(seed) fails :overlap(0, 1)
+}
+
 test "a kept rectangle with no inside has no sides, and is placed near its middle" {
   empty = each(rect(800, 0, 800, 300), rect(900, 300, 700, 0))
   entries = [kept(empty, 1), kept(rect(0, 0, 900, 300), 2)]

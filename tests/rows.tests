@@ -1,5 +1,5 @@
 // The widths of a row of rooms along a corridor, on a grid.
-import abut { Entry, Item, Options, Rect, divide, revise }
+import abut { Entry, Item, Options, Rect, Wish, divide, revise }
 import random
 import ../bench/floors { Floor, corridor, row }
 
@@ -57,6 +57,20 @@ test "a lock ends a row, and the rooms on each side of it get their truest width
 
   rects = revise(floor.frame, entries, floor.wishes, Options { grid: 100 }).rects
   expect rects[1..].map(each => each.width()) == [400, 500, 400, 250, 450, 500, 400]
+}
+
+test "a revised row keeps its doors, however much the areas weigh" {
+  floor = Floor([row([310, 490], 2), corridor(1600)])
+  entries = List.filled_by(5, index => Entry {
+    item: Item { ..floor.items[index], min_width: 100, min_height: 100 },
+    kind: :kept(floor.answer[index]),
+  })
+
+  wishes = floor.wishes.map(wish => Wish { ..wish, length: 305 })
+  options = Options { grid: 100, area_weight: 1e6, seed: each(0..8) }
+  layout = revise(floor.frame, entries, wishes, options)
+  expect layout.unmet == []
+  expect layout.rects == Floor([row([400], 4), corridor(1600)]).answer
 }
 
 fn squared_error(ideal: F64, width: Int) -> F64 { (F64(width) / ideal - 1.0).powi(2) }

@@ -1,5 +1,5 @@
 // Tables of equal cells, which should come back as they were sketched.
-import abut { Edge, Frame, Item, Options, Rect, Wish, divide }
+import abut { Edge, Entry, Frame, Item, Options, Rect, Wish, divide, revise }
 import random
 import ../bench/planted { lies_on }
 import ../model { rect }
@@ -96,4 +96,20 @@ test "any table comes back as its cells, with any minimums, pins and wishes that
   }
 
   expect divide(drawn.frame(), items, wishes, Options { seed }).rects == cells
+}
+
+test "a table's sketch may have two scales, and steps that differ by two units" {
+  nine.expect_from(List.filled_by(9, i => Item {
+    x: [0, 100, 202][i % 3],
+    y: [0, 7, 14][i / 3],
+    area: 1,
+  }))
+}
+
+test "a table that's rounded keeps its cells in their places" {
+  given = Table { ..nine, width: 310, height: 310 }
+  entries = given.cells().map(cell => Entry { item: item_at(cell), kind: :kept(cell) })
+  lines = [0, 300, 600, 930]
+  expect revise(given.frame(), entries, [], Options { grid: 100, seed: each(0..8) }).rects
+    == List.filled_by(9, i => rect(lines[i % 3], lines[i / 3], lines[i % 3 + 1], lines[i / 3 + 1]))
 }
