@@ -40,6 +40,18 @@ test "both walls run on from a lock's corner, if ending either would put an area
     == given
 }
 
+test "a wall is ended if its area would be over a quarter off either way" {
+  given = two_rows([0, 540, 2000], 300)
+  var entries = entries_for(given, [0])
+
+  // The room below the lock has to be 540 wide, or 600 on the grid, but its area asks for less.
+  (asked, wall) = each((450, 540), (400, 600))
+  entries[2].item = Item { ..entries[2].item, area: asked * 600, min_width: 540 }
+  entries[3].item.area = (2000 - asked) * 600
+  expect revise(Frame { width: 2000, height: 900 }, entries, [], on(100)).rects
+    == given[..2] + [rect(0, 300, wall, 900), rect(wall, 300, 2000, 900)]
+}
+
 test "a wall whose far part has to stay off the grid runs on all the way from its lock" {
   given = two_rows([0, 400, 800, 1200], 450)
   var entries = entries_for(given, [0])

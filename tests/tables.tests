@@ -113,3 +113,29 @@ test "a table that's rounded keeps its cells in their places" {
   expect revise(given.frame(), entries, [], Options { grid: 100, seed: each(0..8) }).rects
     == List.filled_by(9, i => rect(lines[i % 3], lines[i / 3], lines[i % 3 + 1], lines[i / 3 + 1]))
 }
+
+// A cell's place is beside the same neighbors, in its row and in its column.
+fn expect_rounded_in_place(seed: Int) {
+  var rng = random.new(seed)
+  (rows, columns) = (rng.between(2, 6), rng.between(2, 6))
+  drawn = Table { rows, columns, width: rng.between(200, 600), height: rng.between(200, 600) }
+  draft = divide(drawn.frame(), drawn.items()).rects
+  entries = draft.map(cell => Entry { item: item_at(cell), kind: :kept(cell) })
+  grid = rng.between(2, 100)
+  layout = revise(drawn.frame(), entries, [], Options { grid, effort: 400, seed })
+  expect layout.walls.all(wall => wall.segment.is_on_grid(grid))
+  for index, cell in layout.rects {
+    if index % columns > 0 { expect layout.rects[index - 1].right == cell.left }
+    if index >= columns { expect layout.rects[index - columns].bottom == cell.top }
+  }
+}
+
+test "any table that's drafted on a grid of 1 and then rounded keeps its cells in their places" (
+  seed: Int,
+) {
+  expect_rounded_in_place(seed)
+}
+
+test "a table's cells keep their places, though rounding takes a row off its old middle" {
+  expect_rounded_in_place(-230087355652888)
+}
