@@ -3,8 +3,10 @@
 // to move it.
 
 import ../geometry { Rect }
+import ./axes { Axis, position_of }
 import ./goals { Goals }
-import ./plan { Axis, Plan, steps_per_unit }
+import ./plan { Plan }
+import ./units { Steps, Units }
 
 pub data Bands {
   along: Axis,
@@ -35,7 +37,7 @@ pub fn Bands.rects(self, goals: Goals) -> List<Rect> {
 }
 
 // The rectangle that runs from start to end along the bands, and from near to far across them.
-pub fn Bands.rect(self, start: Int, end: Int, near: Int, far: Int) -> Rect {
+pub fn Bands.rect(self, start: Units, end: Units, near: Units, far: Units) -> Rect {
   match @along {
     :x => Rect { left: start, top: near, right: end, bottom: far }
     :y => Rect { left: near, top: start, right: far, bottom: end }
@@ -44,8 +46,8 @@ pub fn Bands.rect(self, start: Int, end: Int, near: Int, far: Int) -> Rect {
 
 // The same division, for annealing. Each wall between two bands runs the frame's whole length.
 pub fn Bands.plan(self, goals: Goals) -> Plan {
-  corners = @rects(goals).map(rect => [rect.left * steps_per_unit, rect.top * steps_per_unit])
-  var positions: List<Int> = [0, 0, goals.extents[0], goals.extents[1]]
+  rects = @rects(goals)
+  var positions: List<Steps> = [0, 0, goals.extents[0], goals.extents[1]]
   var sides = List<[Size; 4]>.filled(goals.rooms.size, [0, 1, 2, 3])
   for index, band in @rooms {
     var walls = List<(Axis, [Size], [Size])>()
@@ -57,7 +59,7 @@ pub fn Bands.plan(self, goals: Goals) -> Plan {
     for (axis, before, after) in walls {
       for room in before { sides[room][Int(axis.high)] = positions.size }
       for room in after { sides[room][Int(axis.low)] = positions.size }
-      positions.push(corners[after[0]][Int(axis)])
+      positions.push(position_of(rects[after[0]], axis.low))
     }
   }
 
@@ -65,8 +67,8 @@ pub fn Bands.plan(self, goals: Goals) -> Plan {
 }
 
 // The whole unit that's nearest to this share of the way across the frame.
-fn unit_at(goals: Goals, axis: Axis, share: F64) -> Int {
-  extent = goals.extents[Int(axis)] / steps_per_unit
+fn unit_at(goals: Goals, axis: Axis, share: F64) -> Units {
+  extent = goals.extent_in_units(axis)
   (share * F64(extent) + 0.5).to_int(0, extent) else panic("a share is from 0 to 1")
 }
 

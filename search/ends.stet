@@ -1,15 +1,16 @@
 // Ends the walls that run on from a lock, off the grid, unless they have a reason to.
 
-import random { Rng }
+import random
 import ../geometry { Rect }
 import ../request { Edge }
+import ./axes { Axis, position_of, with_position }
 import ./fit { fit_within }
 import ./goals { Goals }
 import ./grid { round_to_grid }
-import ./holds { StraySide, position_of, with_position }
-import ./plan { Axis }
+import ./holds { StraySide }
 import ./slide { settle }
 import ./tiles { plan_of }
+import ./units { Steps }
 
 // How far ending a wall may put an area from its aim, as a share of it. One that's off by just that
 // much has to count, however the floats round.
@@ -90,7 +91,7 @@ pub fn slide_parts(goals: Goals, take rects: List<Rect>) -> List<Rect> {
   }
 }
 
-fn slide_parts_at(goals: Goals, edit rects: List<Rect>, axis: Axis, stray: Int) {
+fn slide_parts_at(goals: Goals, edit rects: List<Rect>, axis: Axis, stray: Steps) {
   extent = goals.extents[Int(axis)]
   if stray >= extent { return }
   past = stray.round_up(goals.grid)
@@ -115,7 +116,7 @@ fn slide_parts_at(goals: Goals, edit rects: List<Rect>, axis: Axis, stray: Int) 
 }
 
 // Whether every wall on this line runs on from a lock.
-fn are_joined(goals: Goals, rects: [Rect], axis: Axis, line: Int) -> Bool {
+fn are_joined(goals: Goals, rects: [Rect], axis: Axis, line: Steps) -> Bool {
   runs = parts_of_line(rects, axis, line, joins_crossings: true)
   runs.all(run => run.any(room => goals.is_locked(room)))
 }
@@ -124,7 +125,7 @@ fn are_joined(goals: Goals, rects: [Rect], axis: Axis, line: Int) -> Bool {
 fn parts_of_line(
   rects: [Rect],
   axis: Axis,
-  line: Int,
+  line: Steps,
   joins_crossings: Bool = false,
 ) -> List<List<Size>> {
   rooms: List<Size> = List.filled_by(rects.size, room => room)
@@ -144,7 +145,14 @@ fn parts_of_line(
 }
 
 // Moves one part of a line, or returns none if that would break a rule or do harm.
-fn slid(goals: Goals, rects: [Rect], part: [Size], axis: Axis, from: Int, to: Int) -> List<Rect>? {
+fn slid(
+  goals: Goals,
+  rects: [Rect],
+  part: [Size],
+  axis: Axis,
+  from: Steps,
+  to: Steps,
+) -> List<Rect>? {
   if part.any(room => goals.is_locked(room)) { return none }
   var moved = copy rects
   for room in part {

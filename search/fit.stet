@@ -2,11 +2,13 @@
 
 import random { Rng }
 import ../request { Edge }
+import ./axes { Axis }
 import ./goals { Goals }
 import ./grid { lacks_cells, runs_on }
 import ./moves { allowed_rise, apply, keeps_pins, random_edge, random_move }
-import ./plan { Axis, Plan, frame_wall, is_frame, steps_per_unit }
+import ./plan { Plan, frame_wall, is_frame }
 import ./push { each_wall_after, fixed_position, push_apart }
+import ./units { Steps }
 
 // How badly a plan's minimum sides overrun the frame, wherever its walls are slid. What stands
 // between a room and an edge that it's pinned to counts as overrun too, and so does the distance
@@ -130,9 +132,9 @@ fn excess_of_hold(
   goals: Goals,
   room: Size,
   axis: Axis,
-  before: [Int],
-  after: [Int],
-) -> Int {
+  before: [Steps],
+  after: [Steps],
+) -> Steps {
   (low, high) = (plan.wall(room, axis.low), plan.wall(room, axis.high))
   extent = goals.extents[Int(axis)]
   var excess = 0
@@ -156,7 +158,7 @@ fn endless_overrun(plan: Plan) -> Overrun {
 // How close each wall on this axis can come to one edge of the frame. A locked room's wall is just
 // where the lock has it, and any other is on the grid. Returns none if the sides would put some
 // wall beyond itself.
-fn least_distances(plan: Plan, goals: Goals, axis: Axis, from: Edge) -> List<Int>? {
+fn least_distances(plan: Plan, goals: Goals, axis: Axis, from: Edge) -> List<Steps>? {
   var distances = List.filled(plan.wall_count(), 0), reached = List.filled(plan.wall_count(), 0)
 
   // A wall is ready once it's been reached through each room behind it, and by each side.
@@ -171,7 +173,7 @@ fn least_distances(plan: Plan, goals: Goals, axis: Axis, from: Edge) -> List<Int
   while ready.pop() is some(wall) {
     if goals.is_revision() and fixed_position(plan, goals, wall, axis) is some(position) {
       distances[wall] = (position - start).abs()
-    } else if goals.grid > steps_per_unit and not is_frame(wall) {
+    } else if goals.has_grid() and not is_frame(wall) {
       distances[wall] = (distances[wall] - start).round_up(goals.grid) + start
     }
 

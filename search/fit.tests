@@ -1,7 +1,7 @@
 import random
 import ../model { obeys_kinds, obeys_spec, rect }
 import ../request { Entry, Frame, Item, Kind }
-import ./plan { steps_per_unit }
+import ./units { to_steps }
 
 const frame = Frame { width: 9, height: 6 }
 const plain: Item = Item { x: 0, y: 0, area: 1 }
@@ -9,7 +9,7 @@ const plain: Item = Item { x: 0, y: 0, area: 1 }
 // Fits three rooms, which start in a row from left to right.
 fn fitted(kinds: [Kind], seed: Int) -> Bool {
   entries = kinds.map(kind => Entry { item: plain, kind })
-  positions = [0, 0, 9, 6, 3, 6].map(units => units * steps_per_unit)
+  positions = [0, 0, 9, 6, 3, 6].map(units => to_steps(units))
   var plan = Plan.new([[0, 1, 4, 3], [4, 1, 5, 3], [5, 1, 2, 3]], positions), rng = random.new(seed)
   if not fit_minimums(edit plan, Goals.of_revision(frame, entries), edit rng) { return false }
   expect obeys_spec(frame, [plain, plain, plain], plan.rects())

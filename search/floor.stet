@@ -4,15 +4,16 @@
 import random { Rng }
 import ../geometry { Rect }
 import ../request { Options }
+import ./axes { Axis, extent_of, position_of }
 import ./bands { Bands }
 import ./fit { fit_within }
 import ./goals { Goals }
 import ./grid { needs_no_rounding, round_to_grid }
-import ./likeness { holds_points, is_within, misfit, side_of }
-import ./plan { Axis, steps_per_unit }
+import ./likeness { holds_points, is_within, misfit }
 import ./readings { readings }
 import ./sizes { sized }
 import ./slide { settle }
+import ./units { to_units }
 
 // How far a point may be from its room's middle, as a share of the narrowest room's width.
 const roughness = 0.2
@@ -179,10 +180,10 @@ pub fn is_sound(goals: Goals, rects: [Rect], tolerance: F64 = area_tolerance) ->
 
 // The verdict on these rectangles, going by the sketch alone.
 fn likeness_of(goals: Goals, bands: Bands, rects: [Rect]) -> Verdict {
-  narrowest = rects.map(rect => side_of(rect, bands.along)).min() else panic("there's an item")
+  narrowest = rects.map(rect => extent_of(rect, bands.along)).min() else panic("there's an item")
 
   // A middle that's between two whole units has to be sketched at one of them.
-  distance = roughness * F64(narrowest) + 0.5
+  distance = roughness * F64(to_units(narrowest)) + 0.5
   if is_within(goals, rects, distance) { return :as_drawn }
   if is_within(goals, rects, distance, area_tolerance) { return :as_rounded }
   if is_telling(goals, bands, rects) { return :as_stretched }
@@ -197,9 +198,8 @@ fn is_telling(goals: Goals, bands: Bands, rects: [Rect]) -> Bool {
 fn broken_rules(goals: Goals, rects: [Rect]) -> Int {
   var count = 0
   for room, rect in rects {
-    sides = [rect.left, rect.top, rect.right, rect.bottom]
     for axis in Axis.all {
-      (low, high) = (sides[Int(axis.low)] * steps_per_unit, sides[Int(axis.high)] * steps_per_unit)
+      (low, high) = (position_of(rect, axis.low), position_of(rect, axis.high))
       if high - low < goals.least(room, axis) { count += 1 }
       if goals.is_pinned(room, axis.low) and low != 0 { count += 1 }
       if goals.is_pinned(room, axis.high) and high != goals.extents[Int(axis)] { count += 1 }

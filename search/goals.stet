@@ -1,23 +1,26 @@
-// A request that has been checked, in the form that the search uses. Lengths are in steps.
+// A request that has been checked, in the form that the search uses.
 
 import ../geometry { Rect, shared_length }
 import ../request { Edge, Entry, Frame, Item, Options, Wish }
-import ./holds { Hold, StraySide, holds_for, position_of, stray_sides }
-import ./plan { Axis, steps_per_unit }
+import ./axes { Axis, position_of }
+import ./holds { Hold, StraySide, holds_for, stray_sides }
+import ./units { Steps, Units, to_square_steps, to_steps, to_units }
 
 // A length that was asked for, and the same in whole cells of the grid.
-pub data Length { exact: Int = 0, on_grid: Int = 0 }
+pub data Length { exact: Steps = 0, on_grid: Steps = 0 }
 
-pub fn Length.new(units: Int, grid: Int) -> Length {
-  Length { exact: units * steps_per_unit, on_grid: (units * steps_per_unit).round_up(grid) }
+pub fn Length.new(asked: Units, grid: Steps) -> Length {
+  Length { exact: to_steps(asked), on_grid: to_steps(asked).round_up(grid) }
 }
 
-pub fn Length.units(self) -> Int { @exact / steps_per_unit }
+pub fn Length.units(self) -> Units { to_units(@exact) }
 
 pub data Room {
+  // Its aim.
   area: F64,
   least: [Length; 2],
   pins: List<Edge>,
+  // Its point, at whatever scale the sketch has.
   sketched: [Int; 2],
   // The indexes of the links that name this room.
   links: List<Size> = [],
@@ -27,16 +30,16 @@ pub data Room {
 pub data Link { a: Size, b: Size, length: Length, worth: F64 }
 
 pub data Goals {
-  extents: [Int; 2],
+  extents: [Steps; 2],
   rooms: List<Room>,
   links: List<Link>,
   options: Options,
-  grid: Int,
+  grid: Steps,
   // Whether the frame's sides and the locks' all lie on grid lines.
   is_all_on_grid: Bool,
   // One for each room in a revision, and otherwise none. Nothing holds a room that has none.
   holds: List<Hold> = [],
-  stray_sides: Map<Int, List<StraySide>> = Map(),
+  stray_sides: Map<Steps, List<StraySide>> = Map(),
 }
 
 pub fn Goals.new(
@@ -46,13 +49,13 @@ pub fn Goals.new(
   options: Options = Options {},
 ) -> Goals {
   // A grid that's any coarser has no lines inside the frame either, and might not fit in an Int.
-  grid = min(options.grid, max(frame.width, frame.height)) * steps_per_unit
+  grid = to_steps(min(options.grid, max(frame.width, frame.height)))
   areas = target_areas(frame, items)
   var rooms = List.filled_by(items.size, index => {
     item = items[index]
     (width, height) = least_sides(frame, item)
     Room {
-      area: areas[index] * F64(steps_per_unit * steps_per_unit),
+      area: to_square_steps(areas[index]),
       least: [Length(width, grid), Length(height, grid)],
       pins: Edge.all.filter(edge => item.pins.has(edge)),
       sketched: [item.x, item.y],
@@ -65,7 +68,7 @@ pub fn Goals.new(
     rooms[link.b].links.push(index)
   }
 
-  extents = [frame.width * steps_per_unit, frame.height * steps_per_unit]
+  extents = [to_steps(frame.width), to_steps(frame.height)]
   is_all_on_grid = extents.all(extent => extent % grid == 0)
   Goals { extents, rooms, links, options, grid, is_all_on_grid }
 }
@@ -80,8 +83,8 @@ pub fn Goals.of_revision(
   var items = entries.map(entry => entry.item)
   for index, edit item in items {
     [x, y] = holds[index].home
-    item.x = (x / F64(steps_per_unit)).to_int() else panic("a home is in the frame")
-    item.y = (y / F64(steps_per_unit)).to_int() else panic("a home is in the frame")
+    item.x = to_units(x.to_int() else panic("a home is in the frame"))
+    item.y = to_units(y.to_int() else panic("a home is in the frame"))
 
     // It asks for no share of the area, so it's aimed at just what its sides need.
     if entries[index].kind is :locked(rect) {
@@ -97,7 +100,7 @@ pub fn Goals.of_revision(
 
 // The same goals, for a grid of 1.
 pub fn Goals.without_grid(self) -> Goals {
-  var goals = Goals { ..self, grid: steps_per_unit, is_all_on_grid: true, stray_sides: Map() }
+  var goals = Goals { ..self, grid: to_steps(1), is_all_on_grid: true, stray_sides: Map() }
   for edit room in goals.rooms {
     for edit least in room.least { least.on_grid = least.exact }
   }
@@ -106,7 +109,7 @@ pub fn Goals.without_grid(self) -> Goals {
   goals
 }
 
-fn links_for(frame: Frame, wishes: [Wish], grid: Int) -> List<Link> {
+fn links_for(frame: Frame, wishes: [Wish], grid: Steps) -> List<Link> {
   possible = wishes.filter(wish => wish.length <= max(frame.width, frame.height))
   lightest = possible.min_by(wish => wish.weight) else return []
   possible.map(wish => Link {
@@ -118,10 +121,15 @@ fn links_for(frame: Frame, wishes: [Wish], grid: Int) -> List<Link> {
 }
 
 pub fn Goals.frame(self) -> Frame {
-  Frame { width: @extents[0] / steps_per_unit, height: @extents[1] / steps_per_unit }
+  Frame { width: @extent_in_units(:x), height: @extent_in_units(:y) }
 }
 
-pub fn Goals.least(self, room: Size, axis: Axis) -> Int { @least_length(room, axis).exact }
+pub fn Goals.extent_in_units(self, axis: Axis) -> Units { to_units(@extents[Int(axis)]) }
+
+// A grid of 1 doesn't count, since every answer is in whole units.
+pub fn Goals.has_grid(self) -> Bool { @grid > to_steps(1) }
+
+pub fn Goals.least(self, room: Size, axis: Axis) -> Steps { @least_length(room, axis).exact }
 
 pub fn Goals.least_length(self, room: Size, axis: Axis) -> Length { @rooms[room].least[Int(axis)] }
 
@@ -132,7 +140,7 @@ pub fn Goals.is_revision(self) -> Bool { not @holds.is_empty() }
 pub fn Goals.is_locked(self, room: Size) -> Bool { room < @holds.size and @holds[room].is_locked }
 
 // Where one side of a room has to be, if the room is locked.
-pub fn Goals.locked_side(self, room: Size, edge: Edge) -> Int? {
+pub fn Goals.locked_side(self, room: Size, edge: Edge) -> Steps? {
   if @is_locked(room) { position_of(try @holds[room].given, edge) } else { none }
 }
 
@@ -160,7 +168,7 @@ pub fn Goals.unmet_worth(self, rects: [Rect]) -> F64 {
 }
 
 pub fn Link.is_unmet(self, rects: [Rect]) -> Bool {
-  shared_length(rects[@a], rects[@b]) * steps_per_unit < @length.exact
+  to_steps(shared_length(rects[@a], rects[@b])) < @length.exact
 }
 
 // Whether every area is within this share of its aim.
@@ -180,7 +188,7 @@ pub fn Goals.area_error(self, rects: [Rect]) -> F64 {
 }
 
 pub fn Goals.error_of(self, room: Size, rect: Rect) -> F64 {
-  F64(rect.area()) * F64(steps_per_unit * steps_per_unit) / @rooms[room].area - 1.0
+  to_square_steps(F64(rect.area())) / @rooms[room].area - 1.0
 }
 
 // Where a room is in the sketch. It's measured from the first room, so that a distant origin
@@ -190,7 +198,7 @@ pub fn Goals.place(self, room: Size, axis: Axis) -> F64 {
 }
 
 // Scales the areas to fill the frame. An item whose minimum sides need more than its share gets
-// what they need, and the others share the rest.
+// what they need, and the others share the rest. These areas are in square units.
 fn target_areas(frame: Frame, items: [Item]) -> List<F64> {
   var free = frame.width * frame.height, asked = items.sum(item => i128(item.area))
   for item in items.sorted_by(item => F64(item.area) / F64(least_area(frame, item))) {
@@ -209,7 +217,7 @@ fn least_area(frame: Frame, item: Item) -> Int {
 }
 
 // An item that's pinned to opposite edges has to span the frame.
-fn least_sides(frame: Frame, item: Item) -> (Int, Int) {
+fn least_sides(frame: Frame, item: Item) -> (Units, Units) {
   is_full_width = item.pins.has(:left) and item.pins.has(:right)
   is_full_height = item.pins.has(:top) and item.pins.has(:bottom)
   (

@@ -1,4 +1,5 @@
 import ../model { rect }
+import ./units { to_square_units }
 
 fn asking(area: Int, min_side: Int = 1) -> Item {
   Item { x: 0, y: 0, area, min_width: min_side, min_height: min_side }
@@ -19,6 +20,5 @@ test "what a minimum takes comes out of the others, even if that brings one to i
 test "a locked item's area isn't used, and the others share what the locks leave" {
   lock = Entry { item: asking(each(1, 999)), kind: :locked(rect(0, 0, 2, 10)) }
   goals = Goals.of_revision(frame, [lock, Entry { item: asking(1) }, Entry { item: asking(3) }])
-  expect goals.rooms.map(room => room.area / F64(steps_per_unit * steps_per_unit))
-    == [20.0, 20.0, 60.0]
+  expect goals.rooms.map(room => to_square_units(room.area)) == [20.0, 20.0, 60.0]
 }

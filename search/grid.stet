@@ -4,17 +4,18 @@
 import ../geometry { Rect, shared_walls }
 import ./goals { Goals, Length }
 import ./holds { StraySide }
-import ./plan { Plan, is_frame, steps_per_unit }
+import ./plan { Plan, is_frame }
+import ./units { Steps, is_whole_unit, to_units }
 
 // How far high has to be past low, to still be this length past it once the walls are rounded.
 // So the search can slide walls in fine steps, and rounding breaks no minimum side, side or wish.
-pub inline fn least_gap(plan: Plan, goals: Goals, low: Size, high: Size, length: Length) -> Int {
+pub inline fn least_gap(plan: Plan, goals: Goals, low: Size, high: Size, length: Length) -> Steps {
   is_plain = goals.is_all_on_grid
     or (goals.stray_sides.is_empty() and not is_frame(low) and not is_frame(high))
   if is_plain { length.on_grid } else { gap_by_held_walls(plan, goals, low, high, length) }
 }
 
-fn gap_by_held_walls(plan: Plan, goals: Goals, low: Size, high: Size, length: Length) -> Int {
+fn gap_by_held_walls(plan: Plan, goals: Goals, low: Size, high: Size, length: Length) -> Steps {
   distance = length.exact
   match (is_held(plan, goals, low), is_held(plan, goals, high)) {
     (false, false) => length.on_grid
@@ -30,7 +31,7 @@ pub inline fn is_held(plan: Plan, goals: Goals, wall: Size) -> Bool {
   position = plan.position(wall)
   is_frame(wall)
     or (not goals.stray_sides.is_empty()
-      and position % steps_per_unit == 0
+      and is_whole_unit(position)
       and position % goals.grid != 0
       and goals.stray_sides.get(position) is some(sides)
       and sides.any(side => plan.wall(side.room, side.edge) == wall))
@@ -72,8 +73,8 @@ pub fn lacks_cells(goals: Goals) -> Bool {
 
 // Whether each wall between two of these rectangles is on the grid, unless one of them is locked.
 pub fn needs_no_rounding(goals: Goals, rects: [Rect]) -> Bool {
-  goals.grid == steps_per_unit or shared_walls(rects).all(wall => {
-    wall.segment.is_on_grid(goals.grid / steps_per_unit)
+  not goals.has_grid() or shared_walls(rects).all(wall => {
+    wall.segment.is_on_grid(to_units(goals.grid))
       or goals.is_locked(wall.a)
       or goals.is_locked(wall.b)
   })

@@ -1,11 +1,12 @@
-// What holds each room in a revision: its lock, its sides and its place. Lengths are in steps.
+// What holds each room in a revision: its lock, its sides and its place.
 
 import ../geometry { Rect }
 import ../request { Edge, Entry, Frame }
-import ./plan { Axis, axis_of, sign_of, steps_per_unit }
+import ./axes { Axis, axis_of, position_of, sign_of }
+import ./units { Steps, to_steps }
 
 pub data Hold {
-  // The rectangle that it starts from, in whole units, if it's kept or locked.
+  // The rectangle that it starts from, if it's kept or locked.
   given: Rect?,
   is_locked: Bool,
   // For each of its edges, the rooms that have to stay wholly past it. One that's behind another of
@@ -35,9 +36,9 @@ pub data StraySide {
 }
 
 // Lists them by their positions.
-pub fn stray_sides(holds: [Hold], extents: [Int; 2], grid: Int) -> Map<Int, List<StraySide>> {
+pub fn stray_sides(holds: [Hold], extents: [Steps; 2], grid: Steps) -> Map<Steps, List<StraySide>> {
   locks = holds.filter_map(hold => if hold.is_locked { hold.given } else { none })
-  var sides = Map<Int, List<StraySide>>()
+  var sides = Map<Steps, List<StraySide>>()
   for room, hold in holds {
     if not hold.is_locked { continue }
     lock = hold.given else panic("a lock has an inside")
@@ -60,12 +61,12 @@ pub fn stray_sides(holds: [Hold], extents: [Int; 2], grid: Int) -> Map<Int, List
   sides
 }
 
-fn is_on_frame(rect: Rect, edge: Edge, extents: [Int; 2]) -> Bool {
+fn is_on_frame(rect: Rect, edge: Edge, extents: [Steps; 2]) -> Bool {
   [0, extents[Int(axis_of(edge))]].has(position_of(rect, edge))
 }
 
 // Whether a lock's side, carried on past one of its corners, is on the grid or along another lock.
-fn may_run_on(locks: [Rect], lock: Rect, edge: Edge, corner: Edge, grid: Int) -> Bool {
+fn may_run_on(locks: [Rect], lock: Rect, edge: Edge, corner: Edge, grid: Steps) -> Bool {
   (line, along) = (position_of(lock, edge), axis_of(corner))
   past = position_of(lock, corner) + sign_of(corner)
   line % grid == 0
@@ -98,12 +99,12 @@ pub fn holds_for(frame: Frame, entries: [Entry]) -> List<Hold> {
 
 fn home_of(frame: Frame, entry: Entry) -> [F64; 2] {
   [x, y] = if entry.given() is some(rect) {
-    [F64(rect.left + rect.right) / 2.0, F64(rect.top + rect.bottom) / 2.0]
+    [to_steps(rect.left + rect.right) / 2, to_steps(rect.top + rect.bottom) / 2]
   } else {
-    [F64(entry.item.x.clamp(0, frame.width)), F64(entry.item.y.clamp(0, frame.height))]
+    [to_steps(entry.item.x.clamp(0, frame.width)), to_steps(entry.item.y.clamp(0, frame.height))]
   }
 
-  [x * F64(steps_per_unit), y * F64(steps_per_unit)]
+  [F64(x), F64(y)]
 }
 
 fn add_sides(edit holds: List<Hold>, axis: Axis) {
@@ -131,16 +132,4 @@ fn add_sides(edit holds: List<Hold>, axis: Axis) {
 fn are_in_line(a: Rect, b: Rect, axis: Axis) -> Bool {
   (low, high) = (axis.other.low, axis.other.high)
   position_of(a, low) < position_of(b, high) and position_of(b, low) < position_of(a, high)
-}
-
-// Where one side of a rectangle is, in steps.
-pub fn position_of(rect: Rect, edge: Edge) -> Int {
-  [rect.left, rect.top, rect.right, rect.bottom][Int(edge)] * steps_per_unit
-}
-
-// Moves one side of a rectangle to a position, which has to be a whole unit.
-pub fn with_position(rect: Rect, edge: Edge, position: Int) -> Rect {
-  var sides = [rect.left, rect.top, rect.right, rect.bottom]
-  sides[Int(edge)] = position / steps_per_unit
-  Rect { left: sides[0], top: sides[1], right: sides[2], bottom: sides[3] }
 }

@@ -23,5 +23,5 @@ test "a room is held by those in line with it, across gaps, unless another is be
 
 test "a loose room's point is brought inside the frame" {
   [x, y] = holds_of([:loose], Int.max_value(), Int.min_value())[0].home
-  expect (x, y) == (F64(9 * steps_per_unit), 0.0)
+  expect (x, y) == (F64(to_steps(9)), 0.0)
 }

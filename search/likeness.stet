@@ -1,12 +1,10 @@
-// How closely rectangles follow the sketch, whatever its origin and scale.
+// How closely rectangles follow the sketch, whatever its origin and scale. Distances in the frame
+// are in units.
 
 import ../geometry { Rect }
+import ./axes { Axis, extent_of }
 import ./goals { Goals }
-import ./plan { Axis, steps_per_unit }
-
-pub fn side_of(rect: Rect, axis: Axis) -> Int {
-  if axis is :x { rect.width() } else { rect.height() }
-}
+import ./units { to_units }
 
 fn middle_of(rect: Rect, axis: Axis) -> F64 {
   F64(if axis is :x { rect.left + rect.right } else { rect.top + rect.bottom }) / 2.0
@@ -42,7 +40,7 @@ pub fn is_within(goals: Goals, rects: [Rect], distance: F64, area_error: F64 = 0
 
 // How far a place moves, if all that's before it grows by this share and the rest shrinks by it.
 fn drift(goals: Goals, place: F64, axis: Axis, share: F64) -> F64 {
-  extent = F64(goals.extents[Int(axis)] / steps_per_unit)
+  extent = F64(goals.extent_in_units(axis))
   2.0 * share / (1.0 - share) * place * (extent - place) / extent
 }
 
@@ -53,7 +51,7 @@ pub fn holds_points(goals: Goals, rects: [Rect]) -> Bool {
     scale = scale_of([trend])
     for room, rect in rects {
       error = trend.error(goals.place(room, axis), middle_of(rect, axis), scale)
-      if 2.0 * error.abs() >= scale * F64(side_of(rect, axis)) { return false }
+      if 2.0 * error.abs() >= scale * F64(to_units(extent_of(rect, axis))) { return false }
     }
   }
 

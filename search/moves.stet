@@ -3,8 +3,9 @@
 
 import random { Rng }
 import ../request { Edge }
+import ./axes { axis_of, sign_of }
 import ./goals { Goals }
-import ./plan { Plan, axis_of, frame_wall, is_frame, sign_of }
+import ./plan { Plan, frame_wall, is_frame }
 
 pub type Move =
   // Two rooms trade places.

@@ -2,10 +2,10 @@ import random
 import ../model { obeys_kinds, obeys_spec, rect }
 import ../request { Entry, Frame, Item, Kind }
 import ./grid { round_to_grid }
-import ./plan { steps_per_unit }
 import ./push { push_apart }
 import ./sketch { first_plan }
 import ./slide { settle }
+import ./units { to_steps }
 
 fn goals_for(count: Size) -> Goals {
   Goals.new(Frame { width: 8, height: 6 }, List.filled(count, Item { x: 0, y: 0, area: 1 }))
@@ -13,7 +13,7 @@ fn goals_for(count: Size) -> Goals {
 
 // Room 1 is the right half. Rooms 0 and 2 are the top and bottom of the left half.
 fn three_rooms() -> Plan {
-  positions = [0, 0, 8, 6, 4, 2].map(units => units * steps_per_unit)
+  positions = [0, 0, 8, 6, 4, 2].map(units => to_steps(units))
   Plan.new([[0, 1, 4, 5], [4, 1, 2, 3], [0, 5, 4, 3]], positions)
 }
 
@@ -38,18 +38,18 @@ test "a room that relocates into the neighbor that took its space turns their wa
 
 // Rooms 0 and 1 are above 2 and 3, and the wall between left and right runs from top to bottom.
 fn four_rooms() -> Plan {
-  positions = [0, 0, 8, 6, 4, 2, 5].map(units => units * steps_per_unit)
+  positions = [0, 0, 8, 6, 4, 2, 5].map(units => to_steps(units))
   Plan.new([[0, 1, 4, 5], [4, 1, 2, 6], [0, 5, 4, 3], [4, 6, 2, 3]], positions)
 }
 
 test "a cross joins two walls, and cuts the one between them into halves that slide apart" {
   var plan = four_rooms(), rng = random.new(0)
   expect apply(edit plan, goals_for(4), :cross(0, 1), edit rng)
-  plan.move_wall(plan.wall(2, :right), 6 * steps_per_unit)
+  plan.move_wall(plan.wall(2, :right), to_steps(6))
   expect plan.rects() == [rect(0, 0, 4, 2), rect(4, 0, 8, 2), rect(0, 2, 6, 6), rect(6, 2, 8, 6)]
 
   expect apply(edit plan, goals_for(4), :cross(2, 0), edit rng)
-  plan.move_wall(plan.wall(1, :bottom), 5 * steps_per_unit)
+  plan.move_wall(plan.wall(1, :bottom), to_steps(5))
   expect plan.rects() == [rect(0, 0, 6, 2), rect(6, 0, 8, 5), rect(0, 2, 6, 6), rect(6, 5, 8, 6)]
 }
 

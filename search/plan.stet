@@ -6,32 +6,15 @@
 
 import ../geometry { Rect }
 import ../request { Edge }
-
-// Positions are in steps this much finer than the caller's unit. In whole units, small corrections
-// would be rounded away before they could add up.
-pub const steps_per_unit = 1024
-
-// A wall's axis is the one along which it slides.
-pub table Axis | low: Edge | high: Edge | other: Axis {
-  x            | :left     | :right     | :y
-  y            | :top      | :bottom    | :x
-}
-
-pub fn axis_of(edge: Edge) -> Axis {
-  if edge is :left | :right { :x } else { :y }
-}
-
-// Which way positions run, when going toward this edge.
-pub fn sign_of(edge: Edge) -> Int {
-  if edge is :left | :top { -1 } else { 1 }
-}
+import ./axes { Axis }
+import ./units { Steps, nearest_unit }
 
 pub fn frame_wall(edge: Edge) -> Size { Int(edge) }
 
 pub fn is_frame(wall: Size) -> Bool { wall < Edge.all.size }
 
 type Line {
-  position: Int,
+  position: Steps,
   // The rooms whose left or top side this is, and then those whose right or bottom side it is.
   rooms: [List<Size>; 2] = [[], []],
 }
@@ -39,20 +22,20 @@ type Line {
 // An edit, with what it replaced.
 pub type Change =
   | attached(room: Size, edge: Edge, old_wall: Size)
-  | moved(wall: Size, old_position: Int)
+  | moved(wall: Size, old_position: Steps)
 
 pub type Plan {
   sides: List<[Size; 4]>,
   lines: List<Line>,
   // Every position is a multiple of this, but for the frame's and the locks'.
-  pub readonly stride: Int = 1,
+  pub readonly stride: Steps = 1,
   // The edits since the last keep or undo.
   pub readonly changes: List<Change> = [],
 }
 
 // Takes each room's walls and each wall's position. The first four walls are the frame's. Those and
 // a room's are in the order of Edge.
-pub fn Plan.new(take sides: List<[Size; 4]>, positions: [Int]) -> Plan {
+pub fn Plan.new(take sides: List<[Size; 4]>, positions: [Steps]) -> Plan {
   var lines = positions.map(position => Line { position })
   for room, walls in sides {
     for edge in Edge.all { lines[walls[Int(edge)]].rooms[Int(edge) / 2].push(room) }
@@ -62,7 +45,7 @@ pub fn Plan.new(take sides: List<[Size; 4]>, positions: [Int]) -> Plan {
 }
 
 // The same, but leaves out the walls that no room has, and numbers the rest afresh.
-pub fn Plan.compact(take sides: List<[Size; 4]>, positions: [Int]) -> Plan {
+pub fn Plan.compact(take sides: List<[Size; 4]>, positions: [Steps]) -> Plan {
   var numbers = Map<Size, Size>(), used = copy positions[..Edge.all.size]
   for edit walls in sides {
     for edit wall in walls {
@@ -87,19 +70,19 @@ pub fn Plan.wall(self, room: Size, edge: Edge) -> Size { @sides[room][Int(edge)]
 
 pub fn Plan.walls_of(self, room: Size) -> [Size; 4] { @sides[room] }
 
-pub fn Plan.positions(self) -> List<Int> { @lines.map(line => line.position) }
+pub fn Plan.positions(self) -> List<Steps> { @lines.map(line => line.position) }
 
-pub fn Plan.position(self, wall: Size) -> Int { @lines[wall].position }
+pub fn Plan.position(self, wall: Size) -> Steps { @lines[wall].position }
 
 // The position of one side of a room.
-pub fn Plan.side(self, room: Size, edge: Edge) -> Int { @position(@wall(room, edge)) }
+pub fn Plan.side(self, room: Size, edge: Edge) -> Steps { @position(@wall(room, edge)) }
 
-pub fn Plan.extent(self, room: Size, axis: Axis) -> Int {
+pub fn Plan.extent(self, room: Size, axis: Axis) -> Steps {
   @side(room, axis.high) - @side(room, axis.low)
 }
 
 // How far two rooms run side by side along an axis. If they don't, it's minus the gap between them.
-pub fn Plan.overlap(self, a: Size, b: Size, axis: Axis) -> Int {
+pub fn Plan.overlap(self, a: Size, b: Size, axis: Axis) -> Steps {
   min(@side(a, axis.high), @side(b, axis.high)) - max(@side(a, axis.low), @side(b, axis.low))
 }
 
@@ -126,7 +109,7 @@ pub fn Plan.attach(edit self, room: Size, edge: Edge, wall: Size) {
   @set_wall(room, edge, wall)
 }
 
-pub fn Plan.move_wall(edit self, wall: Size, position: Int) {
+pub fn Plan.move_wall(edit self, wall: Size, position: Steps) {
   // Otherwise the plan would be scored on areas that rounding then takes away.
   require position % @stride == 0
 
@@ -134,7 +117,7 @@ pub fn Plan.move_wall(edit self, wall: Size, position: Int) {
 }
 
 // Moves a wall to where a lock has it, which may be off the stride.
-pub fn Plan.hold_wall(edit self, wall: Size, position: Int) {
+pub fn Plan.hold_wall(edit self, wall: Size, position: Steps) {
   @changes.push(:moved(wall, @position(wall)))
   @lines[wall].position = position
 }
@@ -167,21 +150,19 @@ fn Plan.set_wall(edit self, room: Size, edge: Edge, wall: Size) {
 }
 
 // Rounds a distance to the stride, and limits it to the frame's longest side.
-pub fn Plan.snap(self, distance: F64) -> Int {
+pub fn Plan.snap(self, distance: F64) -> Steps {
   limit = max(@position(frame_wall(:right)), @position(frame_wall(:bottom))) / @stride
   (distance / F64(@stride)).round().to_int_clamped(-limit, limit) * @stride
 }
 
 // Rounding every wall the same way never takes a distance below a whole number of strides that it
 // had reached. So minimum sides and met wishes survive it.
-pub fn Plan.move_wall_near(edit self, wall: Size, position: Int) {
+pub fn Plan.move_wall_near(edit self, wall: Size, position: Steps) {
   @move_wall(wall, (position + @stride / 2).floor_div(@stride) * @stride)
 }
 
-fn nearest_unit(position: Int) -> Int { (position + steps_per_unit / 2) / steps_per_unit }
-
 // Puts every wall that isn't held on a multiple of this, where moves and slides then keep it.
-pub fn Plan.round_to(edit self, stride: Int, is_held: [Bool]) {
+pub fn Plan.round_to(edit self, stride: Steps, is_held: [Bool]) {
   @stride = stride
   for wall in 0..@wall_count() {
     if not is_held[wall] { @move_wall_near(wall, @position(wall)) }

@@ -3,9 +3,11 @@
 
 import random { Rng }
 import ../request { Edge }
+import ./axes { Axis, axis_of, sign_of }
 import ./goals { Goals, Length }
 import ./grid { is_held, least_gap }
-import ./plan { Axis, Plan, axis_of, is_frame, sign_of }
+import ./plan { Plan, is_frame }
+import ./units { Steps }
 
 // Only the given rooms may break those rules to begin with. Returns false if no positions of these
 // walls would do, and the caller then has to undo the pushes.
@@ -33,7 +35,7 @@ fn has_minimum(plan: Plan, goals: Goals, room: Size, axis: Axis) -> Bool {
 }
 
 // Where a wall has to be, if it's the frame's or a locked room's.
-pub fn fixed_position(plan: Plan, goals: Goals, wall: Size, axis: Axis) -> Int? {
+pub fn fixed_position(plan: Plan, goals: Goals, wall: Size, axis: Axis) -> Steps? {
   if is_frame(wall) { return plan.position(wall) }
   if not goals.is_revision() { return none }
   for edge in [axis.low, axis.high] {

@@ -1,8 +1,8 @@
-// Guesses at the bands that a sketch was drawn from.
+// Guesses at the bands that a sketch was drawn from. Places and lengths are at the sketch's scale.
 
+import ./axes { Axis }
 import ./bands { Bands }
 import ./goals { Goals }
-import ./plan { Axis }
 
 // The outermost points lie some way inside the frame, and only the bands can say how far. So the
 // frame is tried at several multiples of their spread. These suit a long row of equal rooms, and

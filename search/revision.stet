@@ -8,7 +8,7 @@ import ./floor { find_floor, puts_sketch_before_shape }
 import ./goals { Goals, Length }
 import ./grid { needs_no_rounding, round_to_grid }
 import ./improve { improve, polish }
-import ./plan { Plan, steps_per_unit }
+import ./plan { Plan }
 import ./rows { round_rows }
 import ./score { Score }
 import ./sketch { first_plan }
@@ -42,7 +42,7 @@ pub fn revise_division(goals: Goals, take given: List<Rect>) -> List<Rect> {
   found = find_revision(goals) else return given
 
   // The search rounds the walls afresh, and may do that less well than they were.
-  may_keep = goals.grid > steps_per_unit
+  may_keep = goals.has_grid()
     and is_on_grid
     and puts_sketch_before_shape(goals.options)
     and goals.unmet_links(given) == 0
@@ -134,12 +134,11 @@ fn finished(take plan: Plan, goals: Goals) -> Plan? {
 
   // A grid spoils the areas of any plan, so they're judged without it.
   var unrounded = copy plan
-  has_grid = goals.grid > steps_per_unit
-  if has_grid { settle(edit unrounded, goals.without_grid()) }
+  if goals.has_grid() { settle(edit unrounded, goals.without_grid()) }
   if not leaves_nothing_to_do(goals, unrounded.rects()) { return none }
 
   round_to_grid(edit plan, goals)
-  if has_grid { settle(edit plan, goals) }
+  if goals.has_grid() { settle(edit plan, goals) }
   rects = plan.rects()
   if are_at_home(goals, rects) and goals.unmet_links(rects) == 0 { plan } else { none }
 }

@@ -1,13 +1,12 @@
 // Gives each row of rooms along a corridor the truest widths on the grid. A slide moves a few walls
 // at a time, but to pass a cell from one room to another, all the walls between have to move.
-// Lengths are in steps.
 
 import ../geometry { Rect, shared_length }
 import ../request { Edge }
+import ./axes { Axis, axis_of, extent_of, position_of, with_position }
 import ./floor { area_tolerance }
 import ./goals { Goals }
-import ./holds { position_of, with_position }
-import ./plan { Axis, axis_of, steps_per_unit }
+import ./units { Steps }
 
 // Rooms of one depth, side by side. Any room that they all touch along one side is their corridor.
 data Row { corridor: Size, along: Axis, rooms: List<Size> }
@@ -16,11 +15,11 @@ data Row { corridor: Size, along: Axis, rooms: List<Size> }
 data Needs {
   // The width that would give it its aim.
   ideal: F64,
-  least: Int,
-  earliest_start: Int = 0,
-  latest_start: Int,
-  earliest_end: Int = 0,
-  latest_end: Int,
+  least: Steps,
+  earliest_start: Steps = 0,
+  latest_start: Steps,
+  earliest_end: Steps = 0,
+  latest_end: Steps,
 }
 
 // Only the walls within a row move, and that breaks no rule and loses no wish.
@@ -64,7 +63,7 @@ fn Row.round(self, goals: Goals, edit rects: List<Rect>) {
 
   // A grid of 1 is seldom coarse enough to matter, and a floor's true areas have to stay true.
   is_true = @rooms.all(room => goals.error_of(room, rects[room]).abs() <= area_tolerance)
-  if goals.grid == steps_per_unit and (is_true or not has_only_doors) { return }
+  if not goals.has_grid() and (is_true or not has_only_doors) { return }
 
   var walls = [position_of(rects[@rooms[0]], @along.low)]
     + @rooms.map(room => position_of(rects[room], @along.high))
@@ -86,7 +85,7 @@ fn Row.round(self, goals: Goals, edit rects: List<Rect>) {
 // only the rounding has taken from it.
 fn Row.needs_of(self, goals: Goals, rects: [Rect], room: Size, seeks_doors: Bool) -> Needs {
   (low, high, across) = (@along.low, @along.high, @along.other)
-  depth = position_of(rects[room], across.high) - position_of(rects[room], across.low)
+  depth = extent_of(rects[room], across)
   extent = goals.extents[Int(@along)]
   var needs = Needs {
     ideal: goals.rooms[room].area / F64(depth),
@@ -120,14 +119,14 @@ fn Row.needs_of(self, goals: Goals, rects: [Rect], room: Size, seeks_doors: Bool
 }
 
 // The square of the room's relative error in area, which is infinite if it lacks what it needs.
-fn Needs.error(self, start: Int, end: Int) -> F64 {
+fn Needs.error(self, start: Steps, end: Steps) -> F64 {
   is_met = end - start >= @least
     and @earliest_start <= start <= @latest_start
     and @earliest_end <= end <= @latest_end
   if is_met { (F64(end - start) / @ideal - 1.0).powi(2) } else { F64.infinity() }
 }
 
-fn error_of(needs: [Needs], walls: [Int]) -> F64 {
+fn error_of(needs: [Needs], walls: [Steps]) -> F64 {
   var total = 0.0
   for index, each in needs { total += each.error(walls[index], walls[index + 1]) }
   total
@@ -135,7 +134,7 @@ fn error_of(needs: [Needs], walls: [Int]) -> F64 {
 
 // Pushes the inner walls forward and then back, until every room has what it needs. Returns none if
 // the row has no room for that.
-fn fitted(needs: [Needs], take walls: List<Int>, grid: Int) -> List<Int>? {
+fn fitted(needs: [Needs], take walls: List<Steps>, grid: Steps) -> List<Steps>? {
   for wall in 1..needs.size {
     before = needs[wall - 1]
     earliest = max(walls[wall - 1] + before.least, before.earliest_end)
@@ -153,7 +152,7 @@ fn fitted(needs: [Needs], take walls: List<Int>, grid: Int) -> List<Int>? {
 
 // Each room's error is convex in its width. So if no set of walls can gain by moving one cell, no
 // widths are truer. Longer steps come first, since a fine grid may have millions of cells.
-fn truest(needs: [Needs], take walls: List<Int>, grid: Int) -> List<Int> {
+fn truest(needs: [Needs], take walls: List<Steps>, grid: Steps) -> List<Steps> {
   var step = grid
   while 2 * step < walls[needs.size] - walls[0] { step *= 2 }
   while step >= grid {
@@ -165,15 +164,15 @@ fn truest(needs: [Needs], take walls: List<Int>, grid: Int) -> List<Int> {
 }
 
 // The best way that's known to place the walls up to one of them, and where it has the one before.
-data Way { position: Int, error: F64, came_from: Size = 0 }
+data Way { position: Steps, error: F64, came_from: Size = 0 }
 
 // The truest walls that are each within a step of these, but for the two at the ends.
-fn best_step(needs: [Needs], walls: [Int], step: Int) -> List<Int> {
+fn best_step(needs: [Needs], walls: [Steps], step: Steps) -> List<Steps> {
   // Without this, rooms of one size would trade cells for nothing, and drift from their places.
   toll = 1e-12 * error_of(needs, walls)
   var ways: List<List<Way>> = [[Way { position: walls[0], error: 0.0 }]]
   for index, room in needs {
-    shifts: List<Int> = if index + 1 < needs.size { [0, -step, step] } else { [0] }
+    shifts: List<Steps> = if index + 1 < needs.size { [0, -step, step] } else { [0] }
     next = shifts.map(shift => {
       position = walls[index + 1] + shift
       errors = ways[index].map(way => way.error + room.error(way.position, position))

@@ -1,8 +1,10 @@
 // What a plan costs, kept up to date by looking only at the rooms that a move changed.
 
+import ./axes { Axis }
 import ./goals { Goals, Link }
 import ./grid { least_gap }
-import ./plan { Axis, Plan }
+import ./plan { Plan }
+import ./units { Steps }
 
 // The cost of each room or each link, and the new costs that a move would give some of them.
 type Costs { kept: List<F64>, proposed: List<(Size, F64)> = [], is_proposed: List<Bool> }
@@ -11,7 +13,7 @@ pub type Score {
   // Each room's center in the first plan, which stands for its place in the sketch. In a
   // revision, its hold says where that is.
   homes: List<[F64; 2]>,
-  usual_side: F64,
+  usual_extent: F64,
   // How much more a wish costs if its rooms are far apart, as a share of its worth. This leads the
   // search toward a wish that no single move could meet.
   attraction: F64 = 0.0,
@@ -28,7 +30,7 @@ pub fn Score.new(first: Plan, goals: Goals) -> Score {
     } else {
       center(first, room)
     }),
-    usual_side: (F64(goals.extents[0]) * F64(goals.extents[1]) / F64(first.room_count())).sqrt(),
+    usual_extent: (F64(goals.extents[0]) * F64(goals.extents[1]) / F64(first.room_count())).sqrt(),
     rooms: Costs.new(goals.rooms.size),
     links: Costs.new(goals.links.size),
   }
@@ -100,7 +102,7 @@ fn Score.room_cost(self, plan: Plan, goals: Goals, room: Size) -> F64 {
   [x, y] = center(plan, room)
   [home_x, home_y] = @homes[room]
   error = width * height / goals.rooms[room].area - 1.0
-  drift = ((x - home_x).powi(2) + (y - home_y).powi(2)).sqrt() / @usual_side
+  drift = ((x - home_x).powi(2) + (y - home_y).powi(2)).sqrt() / @usual_extent
   pull = if goals.is_revision() { goals.holds[room].pull } else { 1.0 }
   goals.options.area_weight * error.powi(2)
     + goals.options.sketch_weight * pull * (1.0 + drift).ln()
@@ -118,11 +120,11 @@ inline fn Score.link_cost(self, plan: Plan, goals: Goals, link: Link) -> F64 {
   // Two rooms can't overlap on both axes, so this is 0 only if they share enough wall.
   distance = F64(-min(across, down) + max(length - max(across, down), 0))
   if distance == 0.0 { return 0.0 }
-  max(link.worth, @least_worth) * (1.0 + @attraction * distance / (distance + @usual_side))
+  max(link.worth, @least_worth) * (1.0 + @attraction * distance / (distance + @usual_extent))
 }
 
 // How far a link's rooms have to run side by side, for it to be met on the grid.
-fn length_needed(plan: Plan, goals: Goals, link: Link, axis: Axis) -> Int {
+fn length_needed(plan: Plan, goals: Goals, link: Link, axis: Axis) -> Steps {
   Link { a, b, length, .. } = link
   last_in = if plan.side(a, axis.low) > plan.side(b, axis.low) { a } else { b }
   first_out = if plan.side(a, axis.high) < plan.side(b, axis.high) { a } else { b }

@@ -3,10 +3,10 @@ import ../bench/planted { Recipe, plant }
 import ../request { Frame, Item, Options, Wish }
 import ./fit { fit_minimums }
 import ./moves { apply, random_move }
-import ./plan { steps_per_unit }
 import ./push { push_apart }
 import ./sketch { first_plan }
 import ./slide { Slider }
+import ./units { to_steps }
 
 test "the running cost agrees with one that's worked out afresh" (seed: Int) {
   planted = plant(Recipe { count: 10 }, seed)
@@ -37,7 +37,7 @@ test "the running cost agrees with one that's worked out afresh" (seed: Int) {
 
 // Two rooms side by side in a frame of 20 by 10.
 fn split_at(x: Int) -> Plan {
-  Plan.new([[0, 1, 4, 3], [4, 1, 2, 3]], [0, 0, 20, 10, x].map(units => units * steps_per_unit))
+  Plan.new([[0, 1, 4, 3], [4, 1, 2, 3]], [0, 0, 20, 10, x].map(units => to_steps(units)))
 }
 
 test "the cost is the one that Options describes" {

@@ -1,31 +1,31 @@
 // Sizes the bands and the rooms of a floor whose areas alone would break a minimum side or miss a
-// wish, as they can if the caller has rounded them. Lengths are in whole units.
+// wish, as they can if the caller has rounded them. Lengths and areas are in units.
 
 import ../geometry { Rect }
 import ./bands { Bands }
 import ./goals { Goals }
-import ./plan { steps_per_unit }
+import ./units { Units, to_square_units }
 
 // What one room needs, and where it is among the bands.
-data Need { band: Size = 0, index: Size = 0, area: F64, width: Int, depth: Int }
+data Need { band: Size = 0, index: Size = 0, area: F64, width: Units, depth: Units }
 
 // The sizes that a band or a room may have, and its share of what they all fill.
-data Span { least: Int, most: Int, share: F64 }
+data Span { least: Units, most: Units, share: F64 }
 
 // One wall has to be at least this far past another.
-data Gap { low: Size, high: Size, length: Int }
+data Gap { low: Size, high: Size, length: Units }
 
 // Returns rectangles that keep the minimum sides, with every area within this share of its aim, or
 // none if it finds none. They meet each wish between two rooms that the bands could bring together.
 pub fn sized(goals: Goals, bands: Bands, tolerance: F64) -> List<Rect>? {
   needs = needs_of(goals, bands)
-  length = goals.extents[Int(bands.along)] / steps_per_unit
-  depth = goals.extents[Int(bands.along.other)] / steps_per_unit
+  length = goals.extent_in_units(bands.along)
+  depth = goals.extent_in_units(bands.along.other)
   rows = bands.rooms.map(band => band.map(room => needs[room]))
   lines = try spaced(depth, rows.map(row => depths_for(row, length, depth, tolerance)))
 
   // Each band has its own walls here, even at the frame's two ends.
-  var walls = List<Int>(), firsts = List<Size>(), gaps = List<Gap>()
+  var walls = List<Units>(), firsts = List<Size>(), gaps = List<Gap>()
   for band, row in rows {
     widths = row.map(need => widths_for(need, lines[band + 1] - lines[band], length, tolerance))
     first = walls.size
@@ -56,7 +56,7 @@ pub fn sized(goals: Goals, bands: Bands, tolerance: F64) -> List<Rect>? {
 // A wish within a band takes depth, and one between two bands takes width.
 fn needs_of(goals: Goals, bands: Bands) -> List<Need> {
   var needs = goals.rooms.map(room => Need {
-    area: room.area / F64(steps_per_unit * steps_per_unit),
+    area: to_square_units(room.area),
     width: room.least[Int(bands.along)].units(),
     depth: room.least[Int(bands.along.other)].units(),
   })
@@ -77,7 +77,7 @@ fn needs_of(goals: Goals, bands: Bands) -> List<Need> {
   needs
 }
 
-fn widths_for(need: Need, depth: Int, length: Int, tolerance: F64) -> Span {
+fn widths_for(need: Need, depth: Units, length: Units, tolerance: F64) -> Span {
   width = need.area / F64(depth)
   Span {
     least: max((width * (1.0 - tolerance)).ceil().to_int_clamped(0, length + 1), need.width),
@@ -88,7 +88,7 @@ fn widths_for(need: Need, depth: Int, length: Int, tolerance: F64) -> Span {
 
 // A band is too shallow if its rooms would overrun its length, and too deep if they'd fall short of
 // it, or one would be too narrow.
-fn depths_for(row: [Need], length: Int, frame_depth: Int, tolerance: F64) -> Span {
+fn depths_for(row: [Need], length: Units, frame_depth: Units, tolerance: F64) -> Span {
   too_shallow = frame_depth.partition_point(below => {
     row.any(need => below + 1 < need.depth)
       or row.sum(need => widths_for(need, below + 1, length, tolerance).least) > length
@@ -104,7 +104,7 @@ fn depths_for(row: [Need], length: Int, frame_depth: Int, tolerance: F64) -> Spa
 
 // Divides a length in proportion to the shares, as far as the spans allow. Returns the walls from 0
 // to that length, or none if the spans can't add up to it.
-fn spaced(length: Int, spans: [Span]) -> List<Int>? {
+fn spaced(length: Units, spans: [Span]) -> List<Units>? {
   if spans.any(span => span.least > span.most) { return none }
   if not (spans.sum(span => span.least) <= length <= spans.sum(span => span.most)) { return none }
   var low = 0.0, high = spans.sum(span => F64(span.most) / span.share)
@@ -118,8 +118,8 @@ fn spaced(length: Int, spans: [Span]) -> List<Int>? {
 
 fn Span.at(self, scale: F64) -> F64 { (scale * @share).clamp(F64(@least), F64(@most)) }
 
-fn rounded(spans: [Span], scale: F64) -> List<Int> {
-  var walls: List<Int> = [0], exact = 0.0
+fn rounded(spans: [Span], scale: F64) -> List<Units> {
+  var walls: List<Units> = [0], exact = 0.0
   for index, span in spans {
     exact += span.at(scale)
     size = (exact - F64(walls[index])).round().to_int_clamped(span.least, span.most)
@@ -129,13 +129,13 @@ fn rounded(spans: [Span], scale: F64) -> List<Int> {
   walls
 }
 
-fn gaps_for(low: Size, high: Size, least: Int, most: Int) -> [Gap; 2] {
+fn gaps_for(low: Size, high: Size, least: Units, most: Units) -> [Gap; 2] {
   [Gap { low, high, length: least }, Gap { low: high, high: low, length: -most }]
 }
 
 // Moves the walls a little to open every gap, or returns none if that can't be done. Pushing them
 // forward does it, and so does pushing them back, and so then does going halfway between the two.
-fn with_gaps(walls: [Int], gaps: [Gap]) -> List<Int>? {
+fn with_gaps(walls: [Units], gaps: [Gap]) -> List<Units>? {
   forward = try pushed(copy walls, gaps)
   back = try pushed(
     walls.map(wall => -wall),
@@ -147,7 +147,7 @@ fn with_gaps(walls: [Int], gaps: [Gap]) -> List<Int>? {
 }
 
 // If a wall still moves after a pass for each one, then they're pushing each other in a circle.
-fn pushed(take walls: List<Int>, gaps: [Gap]) -> List<Int>? {
+fn pushed(take walls: List<Units>, gaps: [Gap]) -> List<Units>? {
   for _ in 0..=walls.size {
     var is_still = true
     for gap in gaps {

@@ -1,7 +1,9 @@
 // Builds the first plan, by cutting the sketch in two again and again.
 
+import ./axes { Axis }
 import ./goals { Goals }
-import ./plan { Axis, Plan }
+import ./plan { Plan }
+import ./units { Steps }
 
 // A part of the frame, and the rooms that it still has to be divided among.
 pub data Region { rooms: List<Size>, walls: [Size; 4] }
@@ -11,7 +13,7 @@ data Cut {
   // The region's rooms in order along the axis. The first low_count go before the wall.
   order: List<Size>,
   low_count: Size = 0,
-  offset: Int = 0,
+  offset: Steps = 0,
   // How far the minimum sides seem to overrun the region, as a share of the frame.
   overrun: F64 = F64.infinity(),
   merit: F64 = 0.0,
@@ -24,7 +26,7 @@ pub fn first_plan(goals: Goals) -> Plan {
 }
 
 // Divides each region among its rooms. One that has none becomes an extra room, after the others.
-pub fn cut_regions(goals: Goals, take regions: List<Region>, take positions: List<Int>) -> Plan {
+pub fn cut_regions(goals: Goals, take regions: List<Region>, take positions: List<Steps>) -> Plan {
   var sides = List<[Size; 4]>.filled(goals.rooms.size, [0, 1, 2, 3])
   while regions.pop() is some(region) {
     if region.rooms.is_empty() {
@@ -57,7 +59,7 @@ pub fn cut_regions(goals: Goals, take regions: List<Region>, take positions: Lis
 // Of the cuts that leave the most room for the minimum sides, prefers one that goes through a wide
 // gap in the sketch, across the region's long side, and near the middle of its area. Returns none
 // if the pins rule out every cut on this axis.
-fn best_cut(goals: Goals, rooms: [Size], extents: [Int; 2], axis: Axis) -> Cut? {
+fn best_cut(goals: Goals, rooms: [Size], extents: [Steps; 2], axis: Axis) -> Cut? {
   if rooms.any(room => goals.is_pinned(room, axis.low) and goals.is_pinned(room, axis.high)) {
     return none
   }
@@ -109,8 +111,8 @@ fn best_cut(goals: Goals, rooms: [Size], extents: [Int; 2], axis: Axis) -> Cut? 
 
 // Packs rooms of their minimum sizes into strips of the given length, in order. Returns how far the
 // strips reach along the axis once each room is in.
-fn packed_extents(goals: Goals, order: [Size], axis: Axis, strip_length: Int) -> List<Int> {
-  var extents = List<Int>(), strip_start = 0, strip_end = 0, used = 0
+fn packed_extents(goals: Goals, order: [Size], axis: Axis, strip_length: Steps) -> List<Steps> {
+  var extents = List<Steps>(), strip_start = 0, strip_end = 0, used = 0
   for room in order {
     length = goals.least_length(room, axis.other).on_grid
     if used + length > strip_length { (strip_start, used) = (strip_end, 0) }

@@ -4,12 +4,14 @@
 // is met over one range of positions. So the best position can be found exactly.
 
 import ../request { Edge }
+import ./axes { Axis, sign_of }
 import ./goals { Goals, Length, Link }
 import ./grid { least_gap }
-import ./plan { Axis, Plan, frame_wall, is_frame, sign_of }
+import ./plan { Plan, frame_wall, is_frame }
+import ./units { Steps }
 
 // How far the moving walls may shift, and the still wall that they would then run up against.
-data Limit { shift: Int, wall: Size }
+data Limit { shift: Steps, wall: Size }
 
 // The shifts that keep the minimum sides and any holds, and that also meet a wish if it has any
 // worth.
@@ -253,7 +255,7 @@ fn Slider.range_meeting(
   link: Link,
   axis: Axis,
   allowed: Range,
-  gap: fn(Size, Size) -> Int,
+  gap: fn(Size, Size) -> Steps,
 ) -> Range {
   var range = Range { ..allowed, worth: link.worth }
   for first in [link.a, link.b] {
@@ -267,7 +269,7 @@ fn Slider.range_meeting(
 }
 
 // Narrows a range to the shifts that leave high at least this far past low.
-fn Slider.narrow(self, edit range: Range, plan: Plan, low: Size, high: Size, distance: Int) {
+fn Slider.narrow(self, edit range: Range, plan: Plan, low: Size, high: Size, distance: Steps) {
   slack = plan.position(high) - plan.position(low) - distance
   if @is_moving[low] == @is_moving[high] {
     if slack < 0 { range.high.shift = range.low.shift - 1 }
@@ -278,4 +280,4 @@ fn Slider.narrow(self, edit range: Range, plan: Plan, low: Size, high: Size, dis
   }
 }
 
-fn Range.has(self, shift: Int) -> Bool { @low.shift <= shift <= @high.shift }
+fn Range.has(self, shift: Steps) -> Bool { @low.shift <= shift <= @high.shift }

@@ -2,13 +2,13 @@ import random
 import ../geometry { Rect, shared_length }
 import ../request { Frame, Item, Options, Wish }
 import ./moves { apply, random_move }
-import ./plan { steps_per_unit }
 import ./push { push_apart }
 import ./sketch { first_plan }
+import ./units { to_steps }
 
 fn asking(area: Int, min_width: Int = 1) -> Item { Item { x: 0, y: 0, area, min_width } }
 
-fn in_steps(positions: [Int]) -> List<Int> { positions.map(units => units * steps_per_unit) }
+fn in_steps(positions: [Int]) -> List<Int> { positions.map(units => to_steps(units)) }
 
 fn settled(take plan: Plan, goals: Goals) -> List<Rect> {
   settle(edit plan, goals)

@@ -4,12 +4,13 @@
 import random { Rng }
 import ../geometry { Rect }
 import ../request { Frame }
+import ./axes { Axis, position_of }
 import ./goals { Goals }
-import ./holds { position_of }
-import ./plan { Axis, Plan, is_frame }
+import ./plan { Plan, is_frame }
 import ./push { each_wall_after, fixed_position }
 import ./sketch { Region, cut_regions }
 import ./tiles { gaps_among, plan_of, spread_out }
+import ./units { Steps }
 
 // A rectangle, and the rooms that will divide it among them.
 data Lot { rect: Rect, rooms: List<Size> = [], is_locked: Bool = false }
@@ -110,7 +111,7 @@ fn close_gap(edit plan: Plan, goals: Goals, gap: Size, edit rng: Rng) -> Bool {
 }
 
 // The different places that the frame and the locks want for a gap's two walls on this axis.
-fn fixed_walls(plan: Plan, goals: Goals, gap: Size, axis: Axis) -> List<Int> {
+fn fixed_walls(plan: Plan, goals: Goals, gap: Size, axis: Axis) -> List<Steps> {
   var positions = [axis.low, axis.high].filter_map(
     edge => fixed_position(plan, goals, plan.wall(gap, edge), axis)
   )

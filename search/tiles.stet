@@ -4,7 +4,7 @@ import graph { UnionFind }
 import random { Rng }
 import ../geometry { Rect, shared_walls }
 import ../request { Edge, Frame }
-import ./holds { position_of, with_position }
+import ./axes { position_of, with_position }
 import ./plan { Plan, frame_wall }
 
 // Grows each rectangle that isn't locked until its sides meet the frame or another rectangle. None
