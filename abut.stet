@@ -188,19 +188,17 @@ fn given_division(frame: Frame, items: [Item], entries: [Entry]) -> List<Rect>? 
 }
 
 fn search(goals: Goals) -> List<Rect>? {
-  var plan = first_plan(goals), rng = random.new(goals.options.seed)
+  var plan = first_plan(goals), rng = random.new(goals.seed)
   if find_table(goals) is some(cells) {
     return if needs_no_rounding(goals, cells) { cells } else { anneal(plan, goals, rng) }
   }
 
   floor = find_floor(goals) else return anneal(plan, goals, rng)
-  if floor.is_final(goals.options) and floor.on_grid(goals, edit rng) is some(rects) {
-    return rects
-  }
+  if floor.is_final(goals) and floor.on_grid(goals, edit rng) is some(rects) { return rects }
 
   if floor.beats(goals, plan.rects()) { plan = floor.bands.plan(goals) }
   found = anneal(plan, goals, rng)
-  if not floor.is_fallback(goals.options) { return found }
+  if not floor.is_fallback(goals) { return found }
   layouts = [found, floor.on_grid(goals, edit rng)].filter_map(layout => layout)
   layouts.min_by(rects => goals.unmet_worth(rects))
 }

@@ -56,12 +56,12 @@ pub fn waiving(take goals: Goals, waived: fn(End) -> Bool) -> Goals {
 
 // Takes the walls that run on one at a time, and ends each that can be ended without harm.
 pub fn end_each(goals: Goals, take given: List<Rect>) -> List<Rect> {
-  var rects = slide_parts(goals, given), rng = random.new(goals.options.seed)
+  var rects = slide_parts(goals, given), rng = random.new(goals.seed)
   for end in ends_passed(goals, rects) {
     passed = ends_passed(goals, rects)
     if not passed.has(end) { continue }
     var stricter = waiving(goals, each => each != end and passed.has(each))
-    stricter.options.effort = 0
+    stricter.effort = 0
     for _ in 0..attempts {
       var plan = plan_of(goals.frame(), rects, edit rng)
       if not fit_within(edit plan, stricter, edit rng, 1, may_unpin: false) { continue }

@@ -61,7 +61,7 @@ fn remove_overrun(
   rounds: Size,
   may_unpin: Bool,
 ) -> Bool {
-  var overrun = measure_overrun(plan, goals), tries = max(Int(goals.options.effort), least_tries)
+  var overrun = measure_overrun(plan, goals), tries = max(Int(goals.effort), least_tries)
   for hottest in round_temperatures[..rounds] {
     for attempt in 0..tries {
       crowded = rng.choice(overrun.rooms) else break

@@ -3,7 +3,6 @@
 
 import random { Rng }
 import ../geometry { Rect }
-import ../request { Options }
 import ./axes { Axis, extent_of, position_of }
 import ./bands { Bands }
 import ./fit { fit_within }
@@ -51,7 +50,7 @@ pub type Floor {
 
 // Returns the floor that's most like the sketch, of those that keep the minimum sides and the pins.
 pub fn find_floor(goals: Goals) -> Floor? {
-  var floors = List<Floor>(), tries = tries_per_effort * Int(goals.options.effort)
+  var floors = List<Floor>(), tries = tries_per_effort * Int(goals.effort)
   for bands in readings(goals).sorted_by(each => doubt(goals, each)) {
     if floor_of(goals, bands) is some(floor) { floors.push(floor) }
 
@@ -63,15 +62,14 @@ pub fn find_floor(goals: Goals) -> Floor? {
   floors.min_by(floor => (Int(floor.verdict), floor.doubt))
 }
 
-// Whether this is the answer. Annealing could only trade rooms' places for squarer shapes, which
-// isn't wanted unless the caller has put more weight on shape, or less on the sketch.
-pub fn Floor.is_final(self, options: Options) -> Bool {
-  @verdict is not :nearly | :flawed and puts_sketch_before_shape(options)
+// Whether this is the answer. Annealing could only trade rooms' places for squarer shapes.
+pub fn Floor.is_final(self, goals: Goals) -> Bool {
+  @verdict is not :nearly | :flawed and goals.puts_sketch_before_shape()
 }
 
 // Whether this is the answer if annealing finds nothing that meets the wishes as well.
-pub fn Floor.is_fallback(self, options: Options) -> Bool {
-  @verdict is :nearly and puts_sketch_before_shape(options)
+pub fn Floor.is_fallback(self, goals: Goals) -> Bool {
+  @verdict is :nearly and goals.puts_sketch_before_shape()
 }
 
 // The same floor with its walls slid onto the grid, if that has room for its minimum sides and
@@ -98,7 +96,7 @@ fn Floor.with_doors(self, goals: Goals, is_thrifty: Bool) -> Goals {
   var widened = copy goals
   for index, edit room in widened.rooms {
     links = room.links.map(each => goals.links[each])
-    doors = links.filter(link => corridors.has(if link.a == index { link.b } else { link.a }))
+    doors = links.filter(link => corridors.has(link.other(index)))
     door = doors.min_by(link => if is_thrifty { link.length.exact } else { -link.length.exact })
       else continue
     edit least = room.least[Int(@bands.along)]
@@ -106,11 +104,6 @@ fn Floor.with_doors(self, goals: Goals, is_thrifty: Bool) -> Goals {
   }
 
   widened
-}
-
-pub fn puts_sketch_before_shape(options: Options) -> Bool {
-  usual = Options {}
-  options.shape_weight <= usual.shape_weight and options.sketch_weight >= usual.sketch_weight
 }
 
 // Whether this is a better start for annealing than those rectangles: it's more like the sketch,

@@ -29,11 +29,21 @@ pub data Room {
 // A wish that's short enough to fit in the frame. The lightest is worth 1.
 pub data Link { a: Size, b: Size, length: Length, worth: F64 }
 
+// The room that this link joins to one of its two.
+pub fn Link.other(self, room: Size) -> Size {
+  if @a == room { @b } else { @a }
+}
+
+// The three weights of the caller's options.
+pub data Weights { area: F64, sketch: F64, shape: F64 }
+
 pub data Goals {
   extents: [Steps; 2],
   rooms: List<Room>,
   links: List<Link>,
-  options: Options,
+  weights: Weights,
+  effort: u32,
+  seed: Int,
   grid: Steps,
   // Whether the frame's sides and the locks' all lie on grid lines.
   is_all_on_grid: Bool,
@@ -70,7 +80,9 @@ pub fn Goals.new(
 
   extents = [to_steps(frame.width), to_steps(frame.height)]
   is_all_on_grid = extents.all(extent => extent % grid == 0)
-  Goals { extents, rooms, links, options, grid, is_all_on_grid }
+  Options { area_weight, sketch_weight, shape_weight, effort, seed, .. } = options
+  weights = Weights { area: area_weight, sketch: sketch_weight, shape: shape_weight }
+  Goals { extents, rooms, links, weights, effort, seed, grid, is_all_on_grid }
 }
 
 pub fn Goals.of_revision(
@@ -128,6 +140,14 @@ pub fn Goals.extent_in_units(self, axis: Axis) -> Units { to_units(@extents[Int(
 
 // A grid of 1 doesn't count, since every answer is in whole units.
 pub fn Goals.has_grid(self) -> Bool { @grid > to_steps(1) }
+
+// Whether rooms that are where they were sketched should stay there, even if other places would
+// give them squarer shapes. They should, unless shape weighs more than by default, or the sketch
+// less.
+pub fn Goals.puts_sketch_before_shape(self) -> Bool {
+  usual = Options {}
+  @weights.shape <= usual.shape_weight and @weights.sketch >= usual.sketch_weight
+}
 
 pub fn Goals.least(self, room: Size, axis: Axis) -> Steps { @least_length(room, axis).exact }
 

@@ -75,7 +75,7 @@ pub fn polish(take plan: Plan, goals: Goals, edit rng: Rng) -> (Plan, F64) {
   settle(edit plan, goals, sweeps_before_polish)
   var search = Search { slider: Slider.new(plan, goals), score: Score.new(plan, goals), plan, rng }
   _ = search.review(goals)
-  for _ in 0..goals.options.effort.ceil_div(polish_share) {
+  for _ in 0..goals.effort.ceil_div(polish_share) {
     for room, hold in goals.holds {
       if hold.given is none { search.try_move(goals, room, temperature: 0.0) }
     }
@@ -91,7 +91,7 @@ pub fn polish(take plan: Plan, goals: Goals, edit rng: Rng) -> (Plan, F64) {
 fn Search.anneal(edit self, goals: Goals, cycles: Int, usual_cost: F64) {
   var best_cost = @review(goals), best = @plan
   all_rounds = (fine_cycles + grid_cycles) * rounds_per_cycle
-  tries = (goals.options.effort * goals.rooms.size).ceil_div(all_rounds)
+  tries = (goals.effort * goals.rooms.size).ceil_div(all_rounds)
   for cycle in 0..cycles {
     hottest = usual_cost * if cycle % 2 == 0 { mild_heat } else { high_heat }
     lift = if cycle < lifted_cycles { usual_worth(goals) } else { 0.0 }
@@ -115,7 +115,7 @@ fn Search.anneal(edit self, goals: Goals, cycles: Int, usual_cost: F64) {
 // The scale for temperatures, which is what's usually at stake in a move. It goes by medians, so
 // that one very heavy wish or one hopeless room doesn't drown out the rest.
 fn Search.usual_cost(self, goals: Goals) -> F64 {
-  for_rooms = goals.options.sketch_weight + room_heat * median(@score.room_costs())
+  for_rooms = goals.weights.sketch + room_heat * median(@score.room_costs())
   max(for_rooms, usual_worth(goals))
 }
 
@@ -145,8 +145,7 @@ fn Search.propose(edit self, goals: Goals, room: Size) -> Move {
   var near = room
   if @rng.choice(goals.rooms[room].links) is some(index)
       and @rng.chance(if @score.is_met(index) { 0.3 } else { 0.6 }) {
-    link = goals.links[index]
-    near = if link.a == room { link.b } else { link.a }
+    near = goals.links[index].other(room)
     if @rng.chance(0.3) { return random_move(room, near, edit @rng) }
   }
 

@@ -92,8 +92,7 @@ fn View.by_doors(self, goals: Goals) -> Bands? {
 fn busiest_near(goals: Goals, room: Size) -> Size {
   var busiest = room
   for index in goals.rooms[room].links {
-    link = goals.links[index]
-    other = if link.a == room { link.b } else { link.a }
+    other = goals.links[index].other(room)
     if goals.rooms[other].links.size > goals.rooms[busiest].links.size { busiest = other }
   }
 

@@ -4,7 +4,7 @@ import random
 import ../geometry { Rect }
 import ./ends { end_each, ends_passed, is_harmless, slide_parts, waiving }
 import ./fit { fit_within }
-import ./floor { find_floor, puts_sketch_before_shape }
+import ./floor { find_floor }
 import ./goals { Goals, Length }
 import ./grid { needs_no_rounding, round_to_grid }
 import ./improve { improve, polish }
@@ -44,7 +44,7 @@ pub fn revise_division(goals: Goals, take given: List<Rect>) -> List<Rect> {
   // The search rounds the walls afresh, and may do that less well than they were.
   may_keep = goals.has_grid()
     and is_on_grid
-    and puts_sketch_before_shape(goals.options)
+    and goals.puts_sketch_before_shape()
     and goals.unmet_links(given) == 0
 
   if not may_keep { return found }
@@ -64,7 +64,7 @@ fn search_and_end(goals: Goals) -> List<Rect>? {
   rects = plan.rects()
   if not ends_passed(goals, rects).is_empty() {
     var strict = copy goals
-    if stopped_early { strict.options.effort /= early_share }
+    if stopped_early { strict.effort /= early_share }
     if search(strict)?.plan.rects() is some(ended) and is_harmless(goals, rects, ended) {
       return slide_parts(goals, ended)
     }
@@ -76,14 +76,14 @@ fn search_and_end(goals: Goals) -> List<Rect>? {
 data Found { plan: Plan, stopped_early: Bool }
 
 fn search(goals: Goals) -> Found? {
-  var rng = random.new(goals.options.seed), starts = List<(Plan, F64)>()
+  var rng = random.new(goals.seed), starts = List<(Plan, F64)>()
 
   loose = goals.holds.count(hold => hold.given is none)
   if loose > 0 and find_floor(without_lock_sizes(goals)) is some(floor) {
     var plan = floor.bands.plan(goals)
     if fit_within(edit plan, goals, edit rng, 1, may_unpin: true) {
       settle(edit plan, goals)
-      if floor.is_final(goals.options) and finished(plan, goals) is some(done) {
+      if floor.is_final(goals) and finished(plan, goals) is some(done) {
         return Found { plan: done, stopped_early: true }
       }
 
@@ -130,7 +130,7 @@ fn without_lock_sizes(goals: Goals) -> Goals {
 // Puts a settled plan on the grid, if annealing could only trade the rooms' places for squarer
 // shapes.
 fn finished(take plan: Plan, goals: Goals) -> Plan? {
-  if not puts_sketch_before_shape(goals.options) { return none }
+  if not goals.puts_sketch_before_shape() { return none }
 
   // A grid spoils the areas of any plan, so they're judged without it.
   var unrounded = copy plan

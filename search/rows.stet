@@ -103,7 +103,7 @@ fn Row.needs_of(self, goals: Goals, rects: [Rect], room: Size, seeks_doors: Bool
   }
 
   for link in goals.rooms[room].links.map(index => goals.links[index]) {
-    (other, length) = (rects[if link.a == room { link.b } else { link.a }], link.length.exact)
+    (other, length) = (rects[link.other(room)], link.length.exact)
     is_across = [across.low, across.high].any(
       edge => position_of(other, edge.opposite) == position_of(rects[room], edge)
     )

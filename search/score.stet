@@ -104,9 +104,9 @@ fn Score.room_cost(self, plan: Plan, goals: Goals, room: Size) -> F64 {
   error = width * height / goals.rooms[room].area - 1.0
   drift = ((x - home_x).powi(2) + (y - home_y).powi(2)).sqrt() / @usual_extent
   pull = if goals.is_revision() { goals.holds[room].pull } else { 1.0 }
-  goals.options.area_weight * error.powi(2)
-    + goals.options.sketch_weight * pull * (1.0 + drift).ln()
-    + goals.options.shape_weight * (width / height).ln().powi(2)
+  goals.weights.area * error.powi(2)
+    + goals.weights.sketch * pull * (1.0 + drift).ln()
+    + goals.weights.shape * (width / height).ln().powi(2)
 }
 
 inline fn Score.link_cost(self, plan: Plan, goals: Goals, link: Link) -> F64 {

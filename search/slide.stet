@@ -50,7 +50,7 @@ pub fn settle(edit plan: Plan, goals: Goals, sweeps: Int = max_sweeps) {
 
     // A room that has been squeezed to a speck grows back by a share of its size in each sweep. So
     // at first it gains next to nothing, though there's much to gain.
-    if gain < 1e-9 * goals.options.area_weight * least_fullness(plan, goals) { break }
+    if gain < 1e-9 * goals.weights.area * least_fullness(plan, goals) { break }
   }
 }
 
@@ -143,7 +143,7 @@ fn Slider.join_and_shift(edit self, edit plan: Plan, goals: Goals, joining: Size
     if index > 0 and (choice.shift == ideal or choice.shift == best.shift) { continue }
     shift = F64(choice.shift)
     gain = @ranges.sum(each => each.worth * F64(Int(each.has(choice.shift)) - Int(each.has(0))))
-      - goals.options.area_weight * shift * (2.0 * pull.slope + pull.curvature * shift)
+      - goals.weights.area * shift * (2.0 * pull.slope + pull.curvature * shift)
 
     if gain > best_gain { (best, best_gain) = (choice, gain) }
   }

@@ -3,7 +3,7 @@
 
 import ../geometry { Rect }
 import ./bands { Bands }
-import ./floor { is_sound, puts_sketch_before_shape }
+import ./floor { is_sound }
 import ./goals { Goals }
 
 // Cells that are longer than this many times their width are slivers, which annealing may avoid.
@@ -11,7 +11,7 @@ const longest_cell = 3
 
 // Returns the table's cells, if the sketch is of one that leaves nothing to improve.
 pub fn find_table(goals: Goals) -> List<Rect>? {
-  if not puts_sketch_before_shape(goals.options) { return none }
+  if not goals.puts_sketch_before_shape() { return none }
   if goals.rooms.any(room => (room.area / goals.rooms[0].area - 1.0).abs() > 1e-9) { return none }
   rooms: List<Size> = List.filled_by(goals.rooms.size, room => room)
   in_order = rooms.sorted_by(room => (goals.place(room, :y), goals.place(room, :x)))
