@@ -20,6 +20,7 @@ import ./search/floor { find_floor }
 import ./search/goals { Goals }
 import ./search/grid { needs_no_rounding }
 import ./search/improve { improve }
+import ./search/judge { unmet_worth }
 import ./search/plan { Plan }
 import ./search/revision { find_revision, revise_division }
 import ./search/rows { round_rows }
@@ -200,7 +201,7 @@ fn search(goals: Goals) -> List<Rect>? {
   found = anneal(plan, goals, rng)
   if not floor.is_fallback(goals) { return found }
   layouts = [found, floor.on_grid(goals, edit rng)].filter_map(layout => layout)
-  layouts.min_by(rects => goals.unmet_worth(rects))
+  layouts.min_by(rects => unmet_worth(goals, rects))
 }
 
 fn anneal(take plan: Plan, goals: Goals, take rng: Rng) -> List<Rect>? {

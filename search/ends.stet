@@ -8,13 +8,10 @@ import ./fit { fit_within }
 import ./goals { Goals }
 import ./grid { round_to_grid }
 import ./holds { StraySide }
+import ./judge { area_error, has_area, unmet_worth }
 import ./slide { settle }
 import ./tiles { plan_of }
 import ./units { Steps }
-
-// How far ending a wall may put an area from its aim, as a share of it. One that's off by just that
-// much has to count, however the floats round.
-const area_tolerance = 0.25 + 1e-12
 
 // How many times to try to end one wall. It only takes a move or two, so each try is a fit at the
 // least effort, with no annealing.
@@ -110,7 +107,7 @@ fn slide_parts_at(goals: Goals, edit rects: List<Rect>, axis: Axis, stray: Steps
 
   for part in parts_of_line(rects, axis, stray) {
     slides = lines.filter_map(line => slid(goals, rects, part, axis, stray, line))
-    ended = slides.min_by(each => (goals.unmet_worth(each), goals.area_error(each))) else continue
+    ended = slides.min_by(each => (unmet_worth(goals, each), area_error(goals, each))) else continue
     if are_joined(goals, ended, axis, stray) { rects = ended }
   }
 }
@@ -170,9 +167,9 @@ pub fn is_harmless(goals: Goals, before: [Rect], after: [Rect]) -> Bool {
     if is_spoiled(goals, room, rect) and not is_spoiled(goals, room, before[room]) { return false }
   }
 
-  goals.unmet_worth(after) <= goals.unmet_worth(before)
+  unmet_worth(goals, after) <= unmet_worth(goals, before)
 }
 
 fn is_spoiled(goals: Goals, room: Size, rect: Rect) -> Bool {
-  goals.error_of(room, rect).abs() > area_tolerance
+  not has_area(goals, room, rect, :bearable)
 }

@@ -3,11 +3,12 @@
 
 import random { Rng }
 import ../geometry { Rect }
-import ./axes { Axis, extent_of, position_of }
+import ./axes { extent_of }
 import ./bands { Bands }
 import ./fit { fit_within }
 import ./goals { Goals }
 import ./grid { needs_no_rounding, round_to_grid }
+import ./judge { Tolerance, broken_rules, is_sound, unmet_links }
 import ./likeness { holds_points, is_within, misfit }
 import ./readings { readings }
 import ./sizes { sized }
@@ -21,11 +22,6 @@ const roughness = 0.2
 // accident.
 const telling_row = 5
 
-// How far an area may be from its aim, as a share of it, for it to count as true, and for the floor
-// to keep its doors. One that's off by just that much has to count, however the floats round.
-pub const area_tolerance = 0.02 + 1e-12
-const door_tolerance = 0.1 + 1e-12
-
 // The changes that mending may try in all, for each unit of effort. Each takes time in step with
 // the items, so the most that they can add is a fixed share of the time that annealing takes.
 const tries_per_effort = 5
@@ -37,7 +33,7 @@ type Verdict =
   | as_rounded
   // It has a telling row, and each room holds its point.
   | as_stretched
-  // It may be off by up to door_tolerance, so the sketch could well be of some other layout.
+  // It may be off by up to a rough tolerance, so the sketch could well be of some other layout.
   | nearly
   | flawed
 
@@ -110,7 +106,7 @@ fn Floor.with_doors(self, goals: Goals, is_thrifty: Bool) -> Goals {
 // and meets more of the wishes.
 pub fn Floor.beats(self, goals: Goals, rects: [Rect]) -> Bool {
   misfit(goals, @rects) < misfit(goals, rects)
-    and goals.unmet_links(@rects) < goals.unmet_links(rects)
+    and unmet_links(goals, @rects) < unmet_links(goals, rects)
 }
 
 // Where rooms are wide and shallow, a rough point can lie among those of the next band. So this
@@ -135,7 +131,7 @@ fn mend(goals: Goals, take bands: Bands, edit tries: Int) -> Bands {
 // which has no unit to add them in.
 fn doubt(goals: Goals, bands: Bands, may_stretch: Bool = true) -> F64 {
   rects = bands.rects(goals)
-  flaws = goals.unmet_links(rects) + broken_rules(goals, rects) + bands.rows_without_corridor()
+  flaws = unmet_links(goals, rects) + broken_rules(goals, rects) + bands.rows_without_corridor()
   misfit(goals, rects, may_stretch) * F64(1 + flaws).powi(3)
 }
 
@@ -152,23 +148,16 @@ fn size_and_judge(goals: Goals, bands: Bands) -> (List<Rect>, Verdict) {
   by_areas = bands.rects(goals)
   likeness = likeness_of(goals, bands, by_areas)
   if likeness is :flawed { return (by_areas, :flawed) }
-  if is_sound(goals, by_areas) { return (by_areas, likeness) }
-  for tolerance in [area_tolerance, door_tolerance] {
+  if is_sound(goals, by_areas, :rounding) { return (by_areas, likeness) }
+  for tolerance in [Tolerance.rounding, Tolerance.rough] {
     rects = sized(goals, bands, tolerance) else continue
     if not is_sound(goals, rects, tolerance) { continue }
-    if tolerance == area_tolerance { return (rects, likeness) }
+    if tolerance is :rounding { return (rects, likeness) }
     return (rects, if is_telling(goals, bands, rects) { :as_stretched } else { :nearly })
   }
 
   // It can't meet every wish, but it may still be the best start.
-  (sized(Goals { ..goals, links: [] }, bands, door_tolerance) else by_areas, :flawed)
-}
-
-// Whether these rectangles keep every minimum side and pin, and meet every wish with true areas.
-pub fn is_sound(goals: Goals, rects: [Rect], tolerance: F64 = area_tolerance) -> Bool {
-  goals.unmet_links(rects) == 0
-    and broken_rules(goals, rects) == 0
-    and goals.has_true_areas(rects, tolerance)
+  (sized(Goals { ..goals, links: [] }, bands, :rough) else by_areas, :flawed)
 }
 
 // The verdict on these rectangles, going by the sketch alone.
@@ -178,26 +167,11 @@ fn likeness_of(goals: Goals, bands: Bands, rects: [Rect]) -> Verdict {
   // A middle that's between two whole units has to be sketched at one of them.
   distance = roughness * F64(to_units(narrowest)) + 0.5
   if is_within(goals, rects, distance) { return :as_drawn }
-  if is_within(goals, rects, distance, area_tolerance) { return :as_rounded }
+  if is_within(goals, rects, distance, Tolerance.rounding.limit()) { return :as_rounded }
   if is_telling(goals, bands, rects) { return :as_stretched }
-  if is_within(goals, rects, distance, door_tolerance) { :nearly } else { :flawed }
+  if is_within(goals, rects, distance, Tolerance.rough.limit()) { :nearly } else { :flawed }
 }
 
 fn is_telling(goals: Goals, bands: Bands, rects: [Rect]) -> Bool {
   bands.rooms.any(band => band.size >= telling_row) and holds_points(goals, rects)
-}
-
-// Counts the minimum sides and the pins that aren't kept.
-fn broken_rules(goals: Goals, rects: [Rect]) -> Int {
-  var count = 0
-  for room, rect in rects {
-    for axis in Axis.all {
-      (low, high) = (position_of(rect, axis.low), position_of(rect, axis.high))
-      if high - low < goals.least(room, axis) { count += 1 }
-      if goals.is_pinned(room, axis.low) and low != 0 { count += 1 }
-      if goals.is_pinned(room, axis.high) and high != goals.extents[Int(axis)] { count += 1 }
-    }
-  }
-
-  count
 }

@@ -1,6 +1,6 @@
 // A request that has been checked, in the form that the search uses.
 
-import ../geometry { Rect, shared_length }
+import ../geometry { Rect }
 import ../request { Edge, Entry, Frame, Item, Options, Wish }
 import ./axes { Axis, position_of }
 import ./holds { Hold, StraySide, holds_for, stray_sides }
@@ -180,36 +180,6 @@ pub fn Goals.allows(self, room: Size, rect: Rect, others: [Rect]) -> Bool {
 }
 
 pub fn Goals.area_of(self, rooms: [Size]) -> F64 { rooms.sum(room => @rooms[room].area) }
-
-pub fn Goals.unmet_links(self, rects: [Rect]) -> Int { @links.count(link => link.is_unmet(rects)) }
-
-pub fn Goals.unmet_worth(self, rects: [Rect]) -> F64 {
-  @links.sum(link => if link.is_unmet(rects) { link.worth } else { 0.0 })
-}
-
-pub fn Link.is_unmet(self, rects: [Rect]) -> Bool {
-  to_steps(shared_length(rects[@a], rects[@b])) < @length.exact
-}
-
-// Whether every area is within this share of its aim.
-pub fn Goals.has_true_areas(self, rects: [Rect], tolerance: F64) -> Bool {
-  for room, rect in rects {
-    if @error_of(room, rect).abs() > tolerance { return false }
-  }
-
-  true
-}
-
-// The sum of the squares of the areas' relative errors.
-pub fn Goals.area_error(self, rects: [Rect]) -> F64 {
-  var total = 0.0
-  for room, rect in rects { total += @error_of(room, rect).powi(2) }
-  total
-}
-
-pub fn Goals.error_of(self, room: Size, rect: Rect) -> F64 {
-  to_square_steps(F64(rect.area())) / @rooms[room].area - 1.0
-}
 
 // Where a room is in the sketch. It's measured from the first room, so that a distant origin
 // doesn't cost any precision.

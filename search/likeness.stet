@@ -12,12 +12,12 @@ fn middle_of(rect: Rect, axis: Axis) -> F64 {
 
 // Whether some origin, and one scale for both axes, put each point within this distance of its
 // rectangle's middle, both across and down. The rectangles are rows of true areas, and the sketch
-// may be of ones that are off by up to area_error.
-pub fn is_within(goals: Goals, rects: [Rect], distance: F64, area_error: F64 = 0.0) -> Bool {
+// may be of ones that are off by up to share_off.
+pub fn is_within(goals: Goals, rects: [Rect], distance: F64, share_off: F64 = 0.0) -> Bool {
   // Each pair of points allows one range of scales.
   var least = 0.0, most = F64.infinity()
   for axis in Axis.all {
-    leeways = rects.map(rect => distance + drift(goals, middle_of(rect, axis), axis, area_error))
+    leeways = rects.map(rect => distance + drift(goals, middle_of(rect, axis), axis, share_off))
     for a in 0..rects.size {
       for b in 0..rects.size {
         sketched = goals.place(b, axis) - goals.place(a, axis)

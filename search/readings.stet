@@ -3,6 +3,7 @@
 import ./axes { Axis }
 import ./bands { Bands }
 import ./goals { Goals }
+import ./judge { Tolerance }
 
 // The outermost points lie some way inside the frame, and only the bands can say how far. So the
 // frame is tried at several multiples of their spread. These suit a long row of equal rooms, and
@@ -17,7 +18,7 @@ data Point {
   along: F64,
   across: F64,
   area: F64,
-  // The area of a band that's just deep enough for this room, less the tenth that it may be off by.
+  // The area of a band that's just deep enough for this room, less what a floor may be off by.
   least_band_area: F64,
 }
 
@@ -52,7 +53,8 @@ fn View.new(goals: Goals, along: Axis, length: F64) -> View {
     along: goals.place(room, along),
     across: goals.place(room, along.other),
     area: goals.rooms[room].area,
-    least_band_area: 0.9 * F64(goals.least(room, along.other)) * F64(goals.extents[Int(along)]),
+    least_band_area: (1.0 - Tolerance.rough.share) * F64(goals.least(room, along.other))
+      * F64(goals.extents[Int(along)]),
   })
 
   // In any division, the rooms' center of area is the frame's middle.

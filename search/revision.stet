@@ -8,6 +8,7 @@ import ./floor { find_floor }
 import ./goals { Goals, Length }
 import ./grid { needs_no_rounding, round_to_grid }
 import ./improve { improve, polish }
+import ./judge { area_error, has_areas, unmet_links }
 import ./plan { Plan }
 import ./rows { round_rows }
 import ./score { Score }
@@ -26,12 +27,9 @@ const least_starts = 3
 // A search that stops early takes about as long as one with one part in this many of the effort.
 const early_share = 20
 
-// An area that's off by exactly 1% has to count, however the floats round.
-const area_tolerance = 0.01 + 1e-12
-
 // Whether these rectangles meet every wish, with areas that are close enough to leave alone.
 fn leaves_nothing_to_do(goals: Goals, rects: [Rect]) -> Bool {
-  goals.unmet_links(rects) == 0 and goals.has_true_areas(rects, area_tolerance)
+  unmet_links(goals, rects) == 0 and has_areas(goals, rects, :slight)
 }
 
 // Revises rectangles that already follow the rules. They're never refused, so they stay as they
@@ -45,11 +43,11 @@ pub fn revise_division(goals: Goals, take given: List<Rect>) -> List<Rect> {
   may_keep = goals.has_grid()
     and is_on_grid
     and goals.puts_sketch_before_shape()
-    and goals.unmet_links(given) == 0
+    and unmet_links(goals, given) == 0
 
   if not may_keep { return found }
   kept = round_rows(goals, given)
-  if goals.area_error(kept) <= goals.area_error(found) { kept } else { found }
+  if area_error(goals, kept) <= area_error(goals, found) { kept } else { found }
 }
 
 // Rounding a row may leave a wall that runs on from a lock with no more reason to.
@@ -140,7 +138,7 @@ fn finished(take plan: Plan, goals: Goals) -> Plan? {
   round_to_grid(edit plan, goals)
   if goals.has_grid() { settle(edit plan, goals) }
   rects = plan.rects()
-  if are_at_home(goals, rects) and goals.unmet_links(rects) == 0 { plan } else { none }
+  if are_at_home(goals, rects) and unmet_links(goals, rects) == 0 { plan } else { none }
 }
 
 // Whether each loose room holds its point.

@@ -4,8 +4,8 @@
 import ../geometry { Rect, shared_length }
 import ../request { Edge }
 import ./axes { Axis, axis_of, extent_of, position_of, with_position }
-import ./floor { area_tolerance }
 import ./goals { Goals }
+import ./judge { has_area, is_unmet }
 import ./units { Steps }
 
 // Rooms of one depth, side by side. Any room that they all touch along one side is their corridor.
@@ -62,7 +62,7 @@ fn Row.round(self, goals: Goals, edit rects: List<Rect>) {
     not links.is_empty() and links.all(link => @corridor == link.a or @corridor == link.b)
 
   // A grid of 1 is seldom coarse enough to matter, and a floor's true areas have to stay true.
-  is_true = @rooms.all(room => goals.error_of(room, rects[room]).abs() <= area_tolerance)
+  is_true = @rooms.all(room => has_area(goals, room, rects[room], :rounding))
   if not goals.has_grid() and (is_true or not has_only_doors) { return }
 
   var walls = [position_of(rects[@rooms[0]], @along.low)]
@@ -109,7 +109,7 @@ fn Row.needs_of(self, goals: Goals, rects: [Rect], room: Size, seeks_doors: Bool
     )
 
     is_sought = seeks_doors and F64(length) < needs.ideal + F64(goals.grid)
-    if not is_across or (link.is_unmet(rects) and not is_sought) { continue }
+    if not is_across or (is_unmet(link, rects) and not is_sought) { continue }
     needs.least = max(needs.least, length)
     needs.latest_start = min(needs.latest_start, position_of(other, high) - length)
     needs.earliest_end = max(needs.earliest_end, position_of(other, low) + length)

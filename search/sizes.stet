@@ -4,6 +4,7 @@
 import ../geometry { Rect }
 import ./bands { Bands }
 import ./goals { Goals }
+import ./judge { Tolerance }
 import ./units { Units, to_square_units }
 
 // What one room needs, and where it is among the bands.
@@ -15,9 +16,9 @@ data Span { least: Units, most: Units, share: F64 }
 // One wall has to be at least this far past another.
 data Gap { low: Size, high: Size, length: Units }
 
-// Returns rectangles that keep the minimum sides, with every area within this share of its aim, or
-// none if it finds none. They meet each wish between two rooms that the bands could bring together.
-pub fn sized(goals: Goals, bands: Bands, tolerance: F64) -> List<Rect>? {
+// Returns rectangles that keep the minimum sides, with every area within the tolerance, or none if
+// it finds none. They meet each wish between two rooms that the bands could bring together.
+pub fn sized(goals: Goals, bands: Bands, tolerance: Tolerance) -> List<Rect>? {
   needs = needs_of(goals, bands)
   length = goals.extent_in_units(bands.along)
   depth = goals.extent_in_units(bands.along.other)
@@ -77,18 +78,21 @@ fn needs_of(goals: Goals, bands: Bands) -> List<Need> {
   needs
 }
 
-fn widths_for(need: Need, depth: Units, length: Units, tolerance: F64) -> Span {
+fn widths_for(need: Need, depth: Units, length: Units, tolerance: Tolerance) -> Span {
   width = need.area / F64(depth)
   Span {
-    least: max((width * (1.0 - tolerance)).ceil().to_int_clamped(0, length + 1), need.width),
-    most: (width * (1.0 + tolerance)).floor().to_int_clamped(0, length),
+    least: max(
+      (width * (1.0 - tolerance.limit())).ceil().to_int_clamped(0, length + 1),
+      need.width,
+    ),
+    most: (width * (1.0 + tolerance.limit())).floor().to_int_clamped(0, length),
     share: need.area,
   }
 }
 
 // A band is too shallow if its rooms would overrun its length, and too deep if they'd fall short of
 // it, or one would be too narrow.
-fn depths_for(row: [Need], length: Units, frame_depth: Units, tolerance: F64) -> Span {
+fn depths_for(row: [Need], length: Units, frame_depth: Units, tolerance: Tolerance) -> Span {
   too_shallow = frame_depth.partition_point(below => {
     row.any(need => below + 1 < need.depth)
       or row.sum(need => widths_for(need, below + 1, length, tolerance).least) > length

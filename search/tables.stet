@@ -3,8 +3,8 @@
 
 import ../geometry { Rect }
 import ./bands { Bands }
-import ./floor { is_sound }
 import ./goals { Goals }
+import ./judge { is_sound }
 
 // Cells that are longer than this many times their width are slivers, which annealing may avoid.
 const longest_cell = 3
@@ -23,7 +23,7 @@ pub fn find_table(goals: Goals) -> List<Rect>? {
   (width, height) = (goals.extents[0] / columns.size, goals.extents[1] / rows.size)
   if max(width, height) > longest_cell * min(width, height) { return none }
   cells = Bands { along: :x, rooms: rows }.rects(goals)
-  if is_sound(goals, cells) { cells } else { none }
+  if is_sound(goals, cells, :rounding) { cells } else { none }
 }
 
 // Whether there are several places, evenly spaced. Each may have been rounded to a whole unit.
