@@ -15,6 +15,7 @@ import ./rules {
   are_given, are_on_grid, are_rising, follows_grid, follows_rules, is_division, is_revision,
   keeps_locks, keeps_sides, lies_on_grid, lists_unmet, unmet_wishes,
 }
+import ./search/doors { floor_on_grid }
 import ./search/fit { fit_minimums }
 import ./search/floor { find_floor }
 import ./search/goals { Goals }
@@ -195,12 +196,12 @@ fn search(goals: Goals) -> List<Rect>? {
   }
 
   floor = find_floor(goals) else return anneal(plan, goals, rng)
-  if floor.is_final(goals) and floor.on_grid(goals, edit rng) is some(rects) { return rects }
+  if floor.is_final(goals) and floor_on_grid(goals, floor, edit rng) is some(rects) { return rects }
 
   if floor.beats(goals, plan.rects()) { plan = floor.bands.plan(goals) }
   found = anneal(plan, goals, rng)
   if not floor.is_fallback(goals) { return found }
-  layouts = [found, floor.on_grid(goals, edit rng)].filter_map(layout => layout)
+  layouts = [found, floor_on_grid(goals, floor, edit rng)].filter_map(layout => layout)
   layouts.min_by(rects => unmet_worth(goals, rects))
 }
 

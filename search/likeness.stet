@@ -3,8 +3,46 @@
 
 import ../geometry { Rect }
 import ./axes { Axis, extent_of }
+import ./bands { Bands }
 import ./goals { Goals }
+import ./judge { Tolerance }
 import ./units { to_units }
+
+// How far a point may be from its room's middle, as a share of the narrowest room's width.
+const roughness = 0.2
+
+// Most sketches of a few rooms can be stretched to look like a floor. A row this long is no
+// accident.
+const telling_row = 5
+
+// How a sketch shows some bands, going by its points alone.
+pub type Likeness =
+  // Each point is near its room's middle.
+  | as_drawn
+  // It would be, if the areas were a little different, as from rounding.
+  | as_rounded
+  // The scale may differ across and down, but the sketch is telling.
+  | as_stretched
+  // Each point would be near its room's middle, if the areas were off by a rough tolerance.
+  | roughly
+  | unlike
+
+// The rectangles are the ones that the bands get from their areas.
+pub fn likeness_of(goals: Goals, bands: Bands, rects: [Rect]) -> Likeness {
+  narrowest = rects.map(rect => extent_of(rect, bands.along)).min() else panic("there's an item")
+
+  // A middle that's between two whole units has to be sketched at one of them.
+  distance = roughness * F64(to_units(narrowest)) + 0.5
+  if is_within(goals, rects, distance) { return :as_drawn }
+  if is_within(goals, rects, distance, Tolerance.rounding.limit()) { return :as_rounded }
+  if is_telling(goals, bands, rects) { return :as_stretched }
+  if is_within(goals, rects, distance, Tolerance.rough.limit()) { :roughly } else { :unlike }
+}
+
+// Whether the bands have a long row, and each room holds its point.
+pub fn is_telling(goals: Goals, bands: Bands, rects: [Rect]) -> Bool {
+  bands.rooms.any(band => band.size >= telling_row) and holds_points(goals, rects)
+}
 
 fn middle_of(rect: Rect, axis: Axis) -> F64 {
   F64(if axis is :x { rect.left + rect.right } else { rect.top + rect.bottom }) / 2.0
@@ -13,7 +51,7 @@ fn middle_of(rect: Rect, axis: Axis) -> F64 {
 // Whether some origin, and one scale for both axes, put each point within this distance of its
 // rectangle's middle, both across and down. The rectangles are rows of true areas, and the sketch
 // may be of ones that are off by up to share_off.
-pub fn is_within(goals: Goals, rects: [Rect], distance: F64, share_off: F64 = 0.0) -> Bool {
+fn is_within(goals: Goals, rects: [Rect], distance: F64, share_off: F64 = 0.0) -> Bool {
   // Each pair of points allows one range of scales.
   var least = 0.0, most = F64.infinity()
   for axis in Axis.all {
@@ -45,7 +83,7 @@ fn drift(goals: Goals, place: F64, axis: Axis, share: F64) -> F64 {
 }
 
 // Whether each rectangle holds its own point, once the sketch is stretched to fit them.
-pub fn holds_points(goals: Goals, rects: [Rect]) -> Bool {
+fn holds_points(goals: Goals, rects: [Rect]) -> Bool {
   for axis in Axis.all {
     trend = Trend.new(goals, rects, axis)
     scale = scale_of([trend])

@@ -4,7 +4,7 @@
 import ../geometry { Rect }
 import ./bands { Bands }
 import ./goals { Goals }
-import ./judge { Tolerance }
+import ./judge { Tolerance, is_sound }
 import ./units { Units, to_square_units }
 
 // What one room needs, and where it is among the bands.
@@ -16,9 +16,28 @@ data Span { least: Units, most: Units, share: F64 }
 // One wall has to be at least this far past another.
 data Gap { low: Size, high: Size, length: Units }
 
+// A floor's rectangles. They're sound within the tolerance, and with none, they aren't sound.
+pub data Sizing { rects: List<Rect>, tolerance: Tolerance? }
+
+// The areas decide where the walls go, unless a minimum side or a wish needs them to give a little.
+pub fn truest_sizing(goals: Goals, bands: Bands, take by_areas: List<Rect>) -> Sizing {
+  if is_sound(goals, by_areas, :rounding) {
+    return Sizing { rects: by_areas, tolerance: :rounding }
+  }
+
+  for tolerance in [Tolerance.rounding, Tolerance.rough] {
+    rects = sized(goals, bands, tolerance) else continue
+    if is_sound(goals, rects, tolerance) { return Sizing { rects, tolerance } }
+  }
+
+  // It can't meet every wish, but it may still be the best start for annealing.
+  rects = sized(Goals { ..goals, links: [] }, bands, :rough) else by_areas
+  Sizing { rects, tolerance: none }
+}
+
 // Returns rectangles that keep the minimum sides, with every area within the tolerance, or none if
 // it finds none. They meet each wish between two rooms that the bands could bring together.
-pub fn sized(goals: Goals, bands: Bands, tolerance: Tolerance) -> List<Rect>? {
+fn sized(goals: Goals, bands: Bands, tolerance: Tolerance) -> List<Rect>? {
   needs = needs_of(goals, bands)
   length = goals.extent_in_units(bands.along)
   depth = goals.extent_in_units(bands.along.other)
