@@ -1,13 +1,12 @@
-// Ends the walls that run on from a lock, off the grid, unless they have a reason to.
+// Ends the walls that run on from a lock, off the grid, unless they have a reason to. strays.stet
+// explains the terms.
 
 import random
 import ../geometry { Rect }
-import ../request { Edge }
 import ./axes { Axis, position_of, with_position }
 import ./fit { fit_within }
 import ./goals { Goals }
 import ./grid { round_to_grid }
-import ./holds { StraySide }
 import ./judge { area_error, has_area, unmet_worth }
 import ./slide { settle }
 import ./tiles { plan_of }
@@ -17,47 +16,16 @@ import ./units { Steps }
 // least effort, with no annealing.
 const attempts = 4
 
-// A lock's side, and a corner at which the wall along it could end.
-pub data End { room: Size, edge: Edge, corner: Edge }
-
-// The ends that these rectangles run on past, so that the next room has its side in line.
-pub fn ends_passed(goals: Goals, rects: [Rect]) -> List<End> {
-  var passed = List<End>()
-  for position, sides in goals.stray_sides {
-    for StraySide { room, edge, ends } in sides {
-      for corner in ends {
-        is_passed = rects.any(next => {
-          position_of(next, edge) == position
-            and position_of(next, corner.opposite) == position_of(rects[room], corner)
-        })
-
-        if is_passed { passed.push(End { room, edge, corner }) }
-      }
-    }
-  }
-
-  passed
-}
-
-// The same goals, but that the walls may run on past these ends.
-pub fn waiving(take goals: Goals, waived: fn(End) -> Bool) -> Goals {
-  for _, edit sides in goals.stray_sides {
-    for edit side in sides {
-      StraySide { room, edge, .. } = side
-      side.ends.retain(corner => not waived(End { room, edge, corner }))
-    }
-  }
-
-  goals
-}
-
 // Takes the walls that run on one at a time, and ends each that can be ended without harm.
 pub fn end_each(goals: Goals, take given: List<Rect>) -> List<Rect> {
   var rects = slide_parts(goals, given), rng = random.new(goals.seed)
-  for end in ends_passed(goals, rects) {
-    passed = ends_passed(goals, rects)
+  for end in goals.strays.ends_passed(rects) {
+    passed = goals.strays.ends_passed(rects)
     if not passed.has(end) { continue }
-    var stricter = waiving(goals, each => each != end and passed.has(each))
+
+    // No wall that has ended may start to run on in its place.
+    reached = goals.strays.possible_ends().filter(each => not passed.has(each))
+    var stricter = goals.with_ends(reached + [end])
     stricter.effort = 0
     for _ in 0..attempts {
       var plan = plan_of(goals.frame(), rects, edit rng)
@@ -80,20 +48,20 @@ pub fn end_each(goals: Goals, take given: List<Rect>) -> List<Rect> {
 pub fn slide_parts(goals: Goals, take rects: List<Rect>) -> List<Rect> {
   loop {
     before = copy rects
-    for stray, _ in goals.stray_sides {
-      for axis in Axis.all { slide_parts_at(goals, edit rects, axis, stray) }
+    for stray, _ in goals.strays.sides {
+      for axis in Axis.all {
+        slide_off_grid(goals, edit rects, axis, stray)
+        slide_onto_grid(goals, edit rects, axis, stray)
+      }
     }
 
     if rects == before { return rects }
   }
 }
 
-fn slide_parts_at(goals: Goals, edit rects: List<Rect>, axis: Axis, stray: Steps) {
-  extent = goals.extents[Int(axis)]
-  if stray >= extent { return }
-  past = stray.round_up(goals.grid)
-  lines = [past - goals.grid, past].filter(line => 0 < line < extent)
-  for line in lines {
+// Takes parts of the grid lines beside a stray side to that side's line, if that saves an area.
+fn slide_off_grid(goals: Goals, edit rects: List<Rect>, axis: Axis, stray: Steps) {
+  for line in grid_lines_beside(goals, axis, stray) {
     for part in parts_of_line(rects, axis, line) {
       if not part.any(room => is_spoiled(goals, room, rects[room])) { continue }
       run_on = slid(goals, rects, part, axis, line, stray) else continue
@@ -104,12 +72,25 @@ fn slide_parts_at(goals: Goals, edit rects: List<Rect>, axis: Axis, stray: Steps
       if saves_area and are_joined(goals, run_on, axis, stray) { rects = run_on }
     }
   }
+}
 
+// Takes parts of a stray side's line to the better grid line beside it, if that's harmless.
+fn slide_onto_grid(goals: Goals, edit rects: List<Rect>, axis: Axis, stray: Steps) {
+  lines = grid_lines_beside(goals, axis, stray)
+  if lines.is_empty() { return }
   for part in parts_of_line(rects, axis, stray) {
     slides = lines.filter_map(line => slid(goals, rects, part, axis, stray, line))
     ended = slides.min_by(each => (unmet_worth(goals, each), area_error(goals, each))) else continue
     if are_joined(goals, ended, axis, stray) { rects = ended }
   }
+}
+
+// The nearest grid line on each side of a position, as far as they're inside the frame.
+fn grid_lines_beside(goals: Goals, axis: Axis, position: Steps) -> List<Steps> {
+  extent = goals.extents[Int(axis)]
+  if position >= extent { return [] }
+  past = position.round_up(goals.grid)
+  [past - goals.grid, past].filter(line => 0 < line < extent)
 }
 
 // Whether every wall on this line runs on from a lock.

@@ -4,7 +4,7 @@ import random { Rng }
 import ../request { Edge }
 import ./axes { Axis }
 import ./goals { Goals }
-import ./grid { lacks_cells, runs_on }
+import ./grid { lacks_cells }
 import ./moves { allowed_rise, apply, keeps_pins, random_edge, random_move }
 import ./plan { Plan, frame_wall, is_frame }
 import ./push { each_wall_after, fixed_position, push_apart }
@@ -12,7 +12,7 @@ import ./units { Steps }
 
 // How badly a plan's minimum sides overrun the frame, wherever its walls are slid. What stands
 // between a room and an edge that it's pinned to counts as overrun too, and so does the distance
-// from a locked room to its place, and a wall that runs on from one off the grid.
+// from a locked room to its place, and a wall that runs on past a required end.
 data Overrun {
   amount: F64 = 0.0,
   // The rooms that are in a row or a column that's too long, or are away from their edges.
@@ -114,9 +114,9 @@ fn measure_overrun(plan: Plan, goals: Goals) -> Overrun {
     }
   }
 
-  for _, sides in goals.stray_sides {
+  for _, sides in goals.strays.sides {
     for side in sides {
-      if not runs_on(plan, side) { continue }
+      if not side.passes_required_end(plan) { continue }
       overrun.amount += overrun_for_running_on
       overrun.rooms.push(side.room)
       overrun.rooms.extend(plan.rooms_beyond(side.room, side.edge))

@@ -3,7 +3,8 @@
 import ../geometry { Rect }
 import ../request { Edge, Entry, Frame, Item, Options, Wish }
 import ./axes { Axis, position_of }
-import ./holds { Hold, StraySide, holds_for, stray_sides }
+import ./holds { Hold, holds_for }
+import ./strays { End, Strays }
 import ./units { Steps, Units, to_square_steps, to_steps, to_units }
 
 // A length that was asked for, and the same in whole cells of the grid.
@@ -49,7 +50,7 @@ pub data Goals {
   is_all_on_grid: Bool,
   // One for each room in a revision, and otherwise none. Nothing holds a room that has none.
   holds: List<Hold> = [],
-  stray_sides: Map<Steps, List<StraySide>> = Map(),
+  strays: Strays = Strays {},
 }
 
 pub fn Goals.new(
@@ -105,19 +106,26 @@ pub fn Goals.of_revision(
   }
 
   goals = Goals.new(frame, items, wishes, options)
-  strays = stray_sides(holds, goals.extents, goals.grid)
+  strays = Strays.new(holds, goals.extents, goals.grid)
   is_all_on_grid = goals.is_all_on_grid and strays.is_empty()
-  Goals { ..goals, is_all_on_grid, holds, stray_sides: strays }
+  Goals { ..goals, is_all_on_grid, holds, strays }
 }
 
 // The same goals, for a grid of 1.
 pub fn Goals.without_grid(self) -> Goals {
-  var goals = Goals { ..self, grid: to_steps(1), is_all_on_grid: true, stray_sides: Map() }
+  var goals = Goals { ..self, grid: to_steps(1), is_all_on_grid: true, strays: Strays {} }
   for edit room in goals.rooms {
     for edit least in room.least { least.on_grid = least.exact }
   }
 
   for edit link in goals.links { link.length.on_grid = link.length.exact }
+  goals
+}
+
+// The same goals, but that a plan has to have these ends.
+pub fn Goals.with_ends(self, ends: [End]) -> Goals {
+  var goals = copy self
+  goals.strays.require_ends(ends)
   goals
 }
 

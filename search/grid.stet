@@ -3,15 +3,14 @@
 
 import ../geometry { Rect, shared_walls }
 import ./goals { Goals, Length }
-import ./holds { StraySide }
 import ./plan { Plan, is_frame }
 import ./units { Steps, is_whole_unit, to_units }
 
 // How far high has to be past low, to still be this length past it once the walls are rounded.
 // So the search can slide walls in fine steps, and rounding breaks no minimum side, side or wish.
 pub inline fn least_gap(plan: Plan, goals: Goals, low: Size, high: Size, length: Length) -> Steps {
-  is_plain = goals.is_all_on_grid
-    or (goals.stray_sides.is_empty() and not is_frame(low) and not is_frame(high))
+  is_plain =
+    goals.is_all_on_grid or (goals.strays.is_empty() and not is_frame(low) and not is_frame(high))
   if is_plain { length.on_grid } else { gap_by_held_walls(plan, goals, low, high, length) }
 }
 
@@ -30,29 +29,11 @@ pub inline fn is_held(plan: Plan, goals: Goals, wall: Size) -> Bool {
   // Most walls are between two whole units or on the grid, which is quicker to see.
   position = plan.position(wall)
   is_frame(wall)
-    or (not goals.stray_sides.is_empty()
+    or (not goals.strays.is_empty()
       and is_whole_unit(position)
       and position % goals.grid != 0
-      and goals.stray_sides.get(position) is some(sides)
+      and goals.strays.sides.get(position) is some(sides)
       and sides.any(side => plan.wall(side.room, side.edge) == wall))
-}
-
-// Whether the wall along a lock's side runs on past a corner where it has to end. This goes by how
-// the walls meet, so the lock needn't be in its place.
-pub fn runs_on(plan: Plan, side: StraySide) -> Bool {
-  facing = plan.rooms_beyond(side.room, side.edge)
-  side.ends.any(
-    corner => facing.all(other => plan.wall(other, corner) != plan.wall(side.room, corner))
-  )
-}
-
-// Whether the plan's changes have left each wall that's off the grid ending where it has to.
-pub fn keeps_ends(plan: Plan, goals: Goals) -> Bool {
-  goals.stray_sides.is_empty() or plan.changes.all(change => {
-    :attached(room, edge, _) = change else return true
-    sides = goals.stray_sides.get(plan.side(room, edge)) else return true
-    not sides.any(side => runs_on(plan, side))
-  })
 }
 
 // Puts every wall that isn't held on its nearest grid line, where moves and slides then keep it.
@@ -68,7 +49,7 @@ pub fn lacks_cells(goals: Goals) -> Bool {
     room => i128(room.least[0].on_grid / goals.grid) * (room.least[1].on_grid / goals.grid)
   )
 
-  goals.stray_sides.is_empty() and needed > columns * rows
+  goals.strays.is_empty() and needed > columns * rows
 }
 
 // Whether each wall between two of these rectangles is on the grid, unless one of them is locked.

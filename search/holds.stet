@@ -1,9 +1,9 @@
 // What holds each room in a revision: its lock, its sides and its place.
 
 import ../geometry { Rect }
-import ../request { Edge, Entry, Frame }
-import ./axes { Axis, axis_of, position_of, sign_of }
-import ./units { Steps, to_steps }
+import ../request { Entry, Frame }
+import ./axes { Axis, position_of }
+import ./units { to_steps }
 
 pub data Hold {
   // The rectangle that it starts from, if it's kept or locked.
@@ -24,56 +24,6 @@ pub fn Hold.is_at_home(self, rect: Rect) -> Bool {
       <= @home[Int(axis)]
       <= F64(position_of(rect, axis.high))
   )
-}
-
-// A side of a lock that's inside the frame, and off the grid.
-pub data StraySide {
-  room: Size,
-  edge: Edge,
-  // The lock's corners at which this side's wall has to end, or it would run on between other
-  // rooms.
-  ends: List<Edge> = [],
-}
-
-// Lists them by their positions.
-pub fn stray_sides(holds: [Hold], extents: [Steps; 2], grid: Steps) -> Map<Steps, List<StraySide>> {
-  locks = holds.filter_map(hold => if hold.is_locked { hold.given } else { none })
-  var sides = Map<Steps, List<StraySide>>()
-  for room, hold in holds {
-    if not hold.is_locked { continue }
-    lock = hold.given else panic("a lock has an inside")
-    for edge in Edge.all {
-      position = position_of(lock, edge)
-      if position % grid == 0 or is_on_frame(lock, edge, extents) { continue }
-
-      // At a corner, one of the two walls has to run on, even if neither line will do.
-      along = axis_of(edge).other
-      ends = [along.low, along.high].filter(
-        corner => not is_on_frame(lock, corner, extents)
-          and not may_run_on(locks, lock, edge, corner, grid)
-          and may_run_on(locks, lock, corner, edge, grid)
-      )
-
-      sides.get_or_insert(position, []).push(StraySide { room, edge, ends })
-    }
-  }
-
-  sides
-}
-
-fn is_on_frame(rect: Rect, edge: Edge, extents: [Steps; 2]) -> Bool {
-  [0, extents[Int(axis_of(edge))]].has(position_of(rect, edge))
-}
-
-// Whether a lock's side, carried on past one of its corners, is on the grid or along another lock.
-fn may_run_on(locks: [Rect], lock: Rect, edge: Edge, corner: Edge, grid: Steps) -> Bool {
-  (line, along) = (position_of(lock, edge), axis_of(corner))
-  past = position_of(lock, corner) + sign_of(corner)
-  line % grid == 0
-    or locks.any(
-      other => [edge, edge.opposite].any(side => position_of(other, side) == line)
-        and position_of(other, along.low) < past < position_of(other, along.high)
-    )
 }
 
 pub fn holds_for(frame: Frame, entries: [Entry]) -> List<Hold> {

@@ -1,5 +1,5 @@
 import ../model { rect }
-import ../request { Item, Kind }
+import ../request { Edge, Item, Kind }
 
 const frame = Frame { width: 9, height: 6 }
 

@@ -4,12 +4,13 @@
 import random { Rng }
 import ../request { Edge }
 import ./goals { Goals }
-import ./grid { keeps_ends, round_to_grid }
+import ./grid { round_to_grid }
 import ./moves { Move, allowed_rise, apply, flouts_holds, keeps_pins, random_edge, random_move }
 import ./plan { Plan, is_frame }
 import ./push { push_apart }
 import ./score { Score }
 import ./slide { Slider, settle }
+import ./strays { keeps_ends }
 
 // The numbers in this file were tuned on bench/planted.stet's requests. Many short cycles did
 // better than one long one. Mild ones suit a good sketch, and hot ones rescue a poor one.
@@ -175,7 +176,7 @@ fn Search.make(edit self, goals: Goals, first: Size) -> Bool {
     unpushed = @plan.changes.size
     if keeps_pins(@plan, goals)
         and push_apart(edit @plan, goals, @touched, edit @rng)
-        and keeps_ends(@plan, goals) {
+        and keeps_ends(@plan, goals.strays) {
       return true
     }
 

@@ -102,7 +102,7 @@ fn place_locks(edit plan: Plan, goals: Goals, rooms: [Size], axis: Axis) -> List
 // The walls that the plan's changes have given to a lock's side that's off the grid, or taken away.
 fn walls_changed_by_locks(plan: Plan, goals: Goals, axis: Axis) -> List<Size> {
   var walls = List<Size>()
-  if goals.stray_sides.is_empty() { return walls }
+  if goals.strays.is_empty() { return walls }
   for change in plan.changes {
     :attached(room, edge, old_wall) = change else continue
     position = goals.locked_side(room, edge) else continue

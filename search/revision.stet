@@ -2,7 +2,7 @@
 
 import random
 import ../geometry { Rect }
-import ./ends { end_each, ends_passed, is_harmless, slide_parts, waiving }
+import ./ends { end_each, is_harmless, slide_parts }
 import ./fit { fit_within }
 import ./floor { find_floor }
 import ./goals { Goals, Length }
@@ -58,10 +58,10 @@ pub fn find_revision(goals: Goals) -> List<Rect>? {
 // A wall may run on from a lock that's off the grid. If any do, a second search tries to end them
 // all at the locks' corners. If that does harm, they're tried one at a time.
 fn search_and_end(goals: Goals) -> List<Rect>? {
-  Found { plan, stopped_early } = try search(waiving(goals, _ => true))
+  Found { plan, stopped_early } = try search(goals)
   rects = plan.rects()
-  if not ends_passed(goals, rects).is_empty() {
-    var strict = copy goals
+  if not goals.strays.ends_passed(rects).is_empty() {
+    var strict = goals.with_ends(goals.strays.possible_ends())
     if stopped_early { strict.effort /= early_share }
     if search(strict)?.plan.rects() is some(ended) and is_harmless(goals, rects, ended) {
       return slide_parts(goals, ended)
