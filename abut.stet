@@ -3,7 +3,6 @@
 
 pub module
 
-import random { Rng }
 import ./geometry { are_in_order, lists_walls, shared_walls }
 import ./problem { check_options, check_rects, check_request }
 import ./refusals {
@@ -15,19 +14,9 @@ import ./rules {
   are_given, are_on_grid, are_rising, follows_grid, follows_rules, is_division, is_revision,
   keeps_locks, keeps_sides, lies_on_grid, lists_unmet, unmet_wishes,
 }
-import ./search/doors { floor_on_grid }
-import ./search/fit { fit_minimums }
-import ./search/floor { find_floor }
+import ./search/draft { find_draft }
 import ./search/goals { Goals }
-import ./search/grid { needs_no_rounding }
-import ./search/improve { improve }
-import ./search/judge { unmet_worth }
-import ./search/plan { Plan }
 import ./search/revision { find_revision, revise_division }
-import ./search/rows { round_rows }
-import ./search/score { Score }
-import ./search/sketch { first_plan }
-import ./search/tables { find_table }
 
 pub type Frame = request.Frame
 pub type Item = request.Item
@@ -86,8 +75,7 @@ pub fn divide(
   proof faults_leave_no_layout(frame, items, wishes)
   check_options(options)
   check_request(frame, items, wishes)
-  goals = Goals.new(frame, items, wishes, options)
-  rects = round_rows(goals, search(goals) else fail :not_found)
+  rects = find_draft(Goals.new(frame, items, wishes, options)) else fail :not_found
   if not is_division(frame, items, rects) { panic("the search broke a rule of the division") }
   walls = shared_walls(rects)
   if not are_on_grid(options.grid, [], walls) { panic("the search put a wall off the grid") }
@@ -187,26 +175,4 @@ fn given_division(frame: Frame, items: [Item], entries: [Entry]) -> List<Rect>? 
   var rects = List<Rect>()
   for entry in entries { rects.push(try entry.given()) }
   if is_division(frame, items, rects) { rects } else { none }
-}
-
-fn search(goals: Goals) -> List<Rect>? {
-  var plan = first_plan(goals), rng = random.new(goals.seed)
-  if find_table(goals) is some(cells) {
-    return if needs_no_rounding(goals, cells) { cells } else { anneal(plan, goals, rng) }
-  }
-
-  floor = find_floor(goals) else return anneal(plan, goals, rng)
-  if floor.is_final(goals) and floor_on_grid(goals, floor, edit rng) is some(rects) { return rects }
-
-  if floor.beats(goals, plan.rects()) { plan = floor.bands.plan(goals) }
-  found = anneal(plan, goals, rng)
-  if not floor.is_fallback(goals) { return found }
-  layouts = [found, floor_on_grid(goals, floor, edit rng)].filter_map(layout => layout)
-  layouts.min_by(rects => unmet_worth(goals, rects))
-}
-
-fn anneal(take plan: Plan, goals: Goals, take rng: Rng) -> List<Rect>? {
-  score = Score.new(plan, goals)
-  if not fit_minimums(edit plan, goals, edit rng) { return none }
-  improve(plan, goals, score, rng).rects()
 }
