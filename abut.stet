@@ -16,7 +16,7 @@ import ./rules {
 }
 import ./search/draft { find_draft }
 import ./search/goals { Goals }
-import ./search/revision { find_revision, revise_division }
+import ./search/revision { find_revision }
 
 pub type Frame = request.Frame
 pub type Item = request.Item
@@ -146,12 +146,7 @@ pub fn revise(
   check_rects(frame, entries)
   goals = Goals.of_revision(frame, entries, wishes, options)
   division = given_division(frame, items, entries)
-  rects = if division is some(given) {
-    revise_division(goals, given)
-  } else {
-    find_revision(goals) else fail :not_found
-  }
-
+  rects = find_revision(goals, division) else fail :not_found
   if not (is_division(frame, items, rects) and is_revision(entries, rects)) {
     panic("the search broke a rule of the revision")
   }

@@ -3,6 +3,7 @@
 
 import random
 import ../geometry { Rect }
+import ./arrange { Arrangement, arrange }
 import ./axes { Axis, position_of, with_position }
 import ./fit { fit_within }
 import ./goals { Goals }
@@ -12,13 +13,26 @@ import ./slide { settle }
 import ./tiles { plan_of }
 import ./units { Steps }
 
+// A search that stops early takes about as long as one with one part in this many of the effort.
+const early_share = 20
+
 // How many times to try to end one wall. It only takes a move or two, so each try is a fit at the
 // least effort, with no annealing.
 const attempts = 4
 
+// Arranges the rooms again, with every end required. Returns none if no wall runs on past an end,
+// or if they can't all be ended without harm.
+pub fn end_all(goals: Goals, arranged: Arrangement) -> List<Rect>? {
+  if goals.strays.ends_passed(arranged.rects).is_empty() { return none }
+  var strict = goals.with_ends(goals.strays.possible_ends())
+  if arranged.stopped_early { strict.effort /= early_share }
+  ended = (try arrange(strict)).rects
+  if is_harmless(goals, arranged.rects, ended) { ended } else { none }
+}
+
 // Takes the walls that run on one at a time, and ends each that can be ended without harm.
-pub fn end_each(goals: Goals, take given: List<Rect>) -> List<Rect> {
-  var rects = slide_parts(goals, given), rng = random.new(goals.seed)
+pub fn end_each(goals: Goals, take rects: List<Rect>) -> List<Rect> {
+  var rng = random.new(goals.seed)
   for end in goals.strays.ends_passed(rects) {
     passed = goals.strays.ends_passed(rects)
     if not passed.has(end) { continue }
@@ -34,6 +48,8 @@ pub fn end_each(goals: Goals, take given: List<Rect>) -> List<Rect> {
       round_to_grid(edit plan, stricter)
       settle(edit plan, stricter)
       if not is_harmless(goals, rects, plan.rects()) { continue }
+
+      // The new plan may have moved walls that cross, so their parts get to slide alone again.
       rects = slide_parts(goals, plan.rects())
       break
     }
@@ -143,7 +159,7 @@ fn slid(
 }
 
 // Whether a change costs no wish, and spoils no area that wasn't spoiled already.
-pub fn is_harmless(goals: Goals, before: [Rect], after: [Rect]) -> Bool {
+fn is_harmless(goals: Goals, before: [Rect], after: [Rect]) -> Bool {
   for room, rect in after {
     if is_spoiled(goals, room, rect) and not is_spoiled(goals, room, before[room]) { return false }
   }
