@@ -26,7 +26,7 @@ pub fn position_of(rect: Rect, edge: Edge) -> Steps {
 }
 
 pub fn extent_of(rect: Rect, axis: Axis) -> Steps {
-  position_of(rect, axis.high) - position_of(rect, axis.low)
+  to_steps(if axis is :x { rect.width() } else { rect.height() })
 }
 
 // Moves one side of a rectangle to a position, which has to be a whole unit.

@@ -157,8 +157,8 @@ fn endless_overrun(plan: Plan) -> Overrun {
 
 // How close each wall on this axis can come to one edge of the frame. A locked room's wall is just
 // where the lock has it, and any other is on the grid. Returns none if the sides would put some
-// wall beyond itself.
-fn least_distances(plan: Plan, goals: Goals, axis: Axis, from: Edge) -> List<Steps>? {
+// wall beyond itself. Fitting spends much of its time here.
+inline fn least_distances(plan: Plan, goals: Goals, axis: Axis, from: Edge) -> List<Steps>? {
   var distances = List.filled(plan.wall_count(), 0), reached = List.filled(plan.wall_count(), 0)
 
   // A wall is ready once it's been reached through each room behind it, and by each side.
@@ -169,11 +169,12 @@ fn least_distances(plan: Plan, goals: Goals, axis: Axis, from: Edge) -> List<Ste
 
   if reached[frame_wall(from)] < 0 { return none }
   start = plan.position(frame_wall(from))
+  has_grid = goals.has_grid()
   var ready: List<Size> = [frame_wall(from)]
   while ready.pop() is some(wall) {
     if goals.is_revision() and fixed_position(plan, goals, wall, axis) is some(position) {
       distances[wall] = (position - start).abs()
-    } else if goals.has_grid() and not is_frame(wall) {
+    } else if has_grid and not is_frame(wall) {
       distances[wall] = (distances[wall] - start).round_up(goals.grid) + start
     }
 

@@ -2,7 +2,7 @@
 // pins.
 
 import ../geometry { Rect, shared_length }
-import ./axes { Axis, position_of }
+import ./axes { Axis, extent_of, position_of }
 import ./goals { Goals, Link }
 import ./units { to_square_steps, to_steps }
 
@@ -62,8 +62,9 @@ pub fn broken_rules(goals: Goals, rects: [Rect]) -> Int {
   var count = 0
   for room, rect in rects {
     for axis in Axis.all {
+      if extent_of(rect, axis) < goals.least(room, axis) { count += 1 }
+      if goals.rooms[room].pins.is_empty() { continue }
       (low, high) = (position_of(rect, axis.low), position_of(rect, axis.high))
-      if high - low < goals.least(room, axis) { count += 1 }
       if goals.is_pinned(room, axis.low) and low != 0 { count += 1 }
       if goals.is_pinned(room, axis.high) and high != goals.extents[Int(axis)] { count += 1 }
     }
