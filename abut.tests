@@ -1,6 +1,6 @@
 import random
-import ./bench/planted { Recipe, plant }
-import ./model { has_layout, obeys_spec, paint, rect, touching_squares }
+import ./test/support/planted { Recipe, plant }
+import ./test/support/model { has_layout, obeys_spec, paint, rect, touching_squares }
 
 test "one item gets the whole frame" {
   layout = divide(Frame { width: 7, height: 3 }, [Item { x: 0, y: 0, area: 1 }])

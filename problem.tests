@@ -1,4 +1,4 @@
-import ./model { rect }
+import ./test/support/model { rect }
 import ./request { Kind }
 
 const frame = Frame { width: 10, height: 6 }

@@ -2,7 +2,7 @@
 // it took. The arguments are the numbers of items to try.
 
 import abut { divide }
-import ./planted { Recipe, plant }
+import ../test/support/planted { Recipe, plant }
 
 fn main() -> u8 {
   for arg in Env.args() {

@@ -1,5 +1,5 @@
 import random
-import ../model { obeys_spec }
+import ../test/support/model { obeys_spec }
 import ../request { Frame, Item }
 
 test "bands divide the frame, as does their plan, and a change keeps every room" (seed: Int) {

@@ -1,5 +1,5 @@
 import random
-import ../model { obeys_kinds, obeys_spec, rect }
+import ../test/support/model { obeys_kinds, obeys_spec, rect }
 import ../request { Entry, Frame, Item, Kind }
 import ./units { to_steps }
 

@@ -1,4 +1,4 @@
-import ../model { rect }
+import ../test/support/model { rect }
 import ./units { to_square_units }
 
 fn asking(area: Int, min_side: Int = 1) -> Item {

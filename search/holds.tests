@@ -1,4 +1,4 @@
-import ../model { rect }
+import ../test/support/model { rect }
 import ../request { Edge, Item, Kind }
 
 const frame = Frame { width: 9, height: 6 }

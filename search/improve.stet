@@ -12,8 +12,8 @@ import ./score { Score }
 import ./slide { Slider, settle }
 import ./strays { keeps_ends }
 
-// The numbers in this file were tuned on bench/planted.stet's requests. Many short cycles did
-// better than one long one. Mild ones suit a good sketch, and hot ones rescue a poor one.
+// The numbers in this file were tuned on test/support/planted.stet's requests. Many short cycles
+// did better than one long one. Mild ones suit a good sketch, and hot ones rescue a poor one.
 const fine_cycles = 8
 const grid_cycles = 4
 const rounds_per_cycle = 10

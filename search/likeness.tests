@@ -1,4 +1,4 @@
-import ../model { rect }
+import ../test/support/model { rect }
 import ../request { Frame, Item }
 
 // Their middles are at 10, 10 and 30, 10, and 20, 30.

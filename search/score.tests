@@ -1,5 +1,5 @@
 import random
-import ../bench/planted { Recipe, plant }
+import ../test/support/planted { Recipe, plant }
 import ../request { Frame, Item, Options, Wish }
 import ./fit { fit_minimums }
 import ./moves { apply, random_move }

@@ -1,6 +1,6 @@
 import random
 import ../geometry { Rect }
-import ../model { obeys_spec, rect }
+import ../test/support/model { obeys_spec, rect }
 import ../problem { check_request }
 import ../request { Edge, Frame, Item }
 

@@ -1,6 +1,6 @@
 import random
-import ../bench/planted { Recipe, plant }
-import ../model { obeys_kinds, obeys_spec, rect }
+import ../test/support/planted { Recipe, plant }
+import ../test/support/model { obeys_kinds, obeys_spec, rect }
 import ../request { Entry, Item }
 import ./fit { fit_minimums }
 

@@ -1,6 +1,6 @@
 import random
-import ../bench/planted { Recipe, plant }
-import ../model { paint, rect }
+import ../test/support/planted { Recipe, plant }
+import ../test/support/model { paint, rect }
 
 const frame = Frame { width: 24, height: 18 }
 

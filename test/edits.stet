@@ -2,8 +2,8 @@
 // of each kind are drawn. README.md gives what 200 prints.
 
 import abut { revise }
-import ../bench/edits { Change, draw_edit }
-import ../bench/planted { Recipe }
+import ./support/edits { Change, draw_edit }
+import ./support/planted { Recipe }
 
 // How many edits in a thousand may get no layout. Many loose items with tight minimums are a
 // puzzle.

@@ -3,7 +3,7 @@
 // prints.
 
 import abut { Layout, divide }
-import ../bench/floors { Recipe, Wishing, draw, draw_rounded }
+import ./support/floors { Recipe, Wishing, draw, draw_rounded }
 
 // How many floors in a thousand may come back wrong. From a width of 490, points can lie past their
 // corridor's, and the reading is a guess unless the doors say which room goes with which corridor.

@@ -2,7 +2,7 @@
 // answer, so this looks for a panic. An argument sets how many are drawn.
 
 import abut { revise }
-import ../bench/edits { draw_off_grid }
+import ./support/edits { draw_off_grid }
 
 fn main() -> u8 {
   trials = Env.args().first()?.to_int() else 2000

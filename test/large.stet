@@ -1,7 +1,7 @@
 // Checks the quality of the search on a request that's too large for the other tests.
 
 import abut { divide }
-import ../bench/planted { Recipe, plant }
+import ./support/planted { Recipe, plant }
 
 fn main() -> u8 {
   request = plant(Recipe { count: 300 }, seed: 1)

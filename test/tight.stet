@@ -2,8 +2,8 @@
 // to divide a grid into a few pieces, and asks for those pieces back, with no room to spare.
 
 import abut { Edge, Item, Options, Rect, divide }
-import ../bench/divisions { all_divisions, frame }
-import ../bench/planted { lies_on }
+import ./support/divisions { all_divisions, frame }
+import ./support/planted { lies_on }
 
 const division_count = 3834
 

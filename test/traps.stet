@@ -3,8 +3,8 @@
 // wishes.
 
 import abut { Edge, Item, Options, Rect, Wish, divide }
-import ../bench/divisions { all_divisions, frame, wishes_for }
-import ../bench/planted { lies_on }
+import ./support/divisions { all_divisions, frame, wishes_for }
+import ./support/planted { lies_on }
 
 // Most requests need only the first, which keeps this quick.
 const efforts: List<u32> = [100, 400, 1000, 4000, 16_000, 64_000]

@@ -1,9 +1,9 @@
 // Draws edits of a planted layout that are known to have an answer.
 
 import random { Rng }
-import ../geometry { Rect, shared_length }
-import ../request { Edge, Entry, Frame, Options, Wish }
-import ../rules { is_division, is_revision }
+import ../../geometry { Rect, shared_length }
+import ../../request { Edge, Entry, Frame, Options, Wish }
+import ../../rules { is_division, is_revision }
 import ./planted { Planted, Recipe, plant }
 
 pub table Change | has_perfect_answer: Bool {

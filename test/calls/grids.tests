@@ -1,9 +1,9 @@
 // The grid, as a caller sees it. The ticket's cases are tried with eight seeds.
 import abut { Entry, Frame, Item, Layout, Options, Rect, Wish, divide, revise }
-import ../bench/edits { Change, draw_edit }
-import ../bench/floors { Floor, Recipe, corridor, draw, row }
-import ../bench/planted { plant }
-import ../model { rect }
+import ../support/edits { Change, draw_edit }
+import ../support/floors { Floor, Recipe, corridor, draw, row }
+import ../support/planted { plant }
+import ../support/model { rect }
 
 fn on(grid: Int) -> Options { Options { grid, seed: each(0..8) } }
 

@@ -1,9 +1,9 @@
 // Revisions as a caller sees them. The ticket's cases are tried with the default options and eight
 // seeds.
 import abut { Entry, Frame, Item, Layout, Options, Rect, Wish, divide, revise }
-import ../bench/floors { Floor, corridor, row }
-import ../bench/planted { Recipe, plant }
-import ../model { rect }
+import ../support/floors { Floor, corridor, row }
+import ../support/planted { Recipe, plant }
+import ../support/model { rect }
 
 data Request { frame: Frame, entries: List<Entry>, wishes: List<Wish> = [] }
 

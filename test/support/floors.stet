@@ -1,8 +1,8 @@
 // Makes floors of straight corridors with rows of rooms along them, and judges their layouts.
 
 import random { Rng }
-import ../geometry { Rect, shared_walls }
-import ../request { Frame, Item, Wish }
+import ../../geometry { Rect, shared_walls }
+import ../../request { Frame, Item, Wish }
 
 // A strip that runs the frame's whole length. A corridor has just one width.
 pub data Strip { depth: Int, widths: List<Int>, is_corridor: Bool = false }

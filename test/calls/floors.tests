@@ -1,7 +1,7 @@
 // Floors of corridors with rows of rooms along them, which should come back as they were sketched.
 import abut { Frame, Item, Options, Rect, Wish, divide }
-import ../bench/floors { Floor, Recipe, Strip, Wishing, corridor, draw, draw_rounded, row }
-import ../model { obeys_spec }
+import ../support/floors { Floor, Recipe, Strip, Wishing, corridor, draw, draw_rounded, row }
+import ../support/model { obeys_spec }
 
 fn expect_as_sketched(floor: Floor) {
   layout = divide(floor.frame, floor.items, floor.wishes, Options { seed: each(0..8) })

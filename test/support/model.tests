@@ -1,7 +1,7 @@
 // A slow and plain reading of the spec, which works on unit squares. It calls none of the package's
 // code.
-import ./geometry { Coordinate, Rect }
-import ./request { Entry, Frame, Item }
+import ../../geometry { Coordinate, Rect }
+import ../../request { Entry, Frame, Item }
 
 pub fn rect(left: Coordinate, top: Coordinate, right: Coordinate, bottom: Coordinate) -> Rect {
   Rect { left, top, right, bottom }

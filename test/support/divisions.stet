@@ -1,7 +1,7 @@
 // Lists every way to divide a small grid into a few pieces.
 
-import ../geometry { Rect, shared_walls }
-import ../request { Frame, Wish }
+import ../../geometry { Rect, shared_walls }
+import ../../request { Frame, Wish }
 
 const max_pieces = 6
 

@@ -1,8 +1,8 @@
 // Walls that run on from a lock that's off the grid. The ticket's cases are tried with eight seeds.
 import abut { Entry, Frame, Item, Layout, Options, Rect, Wall, Wish, revise }
 import random
-import ../bench/planted { Recipe, plant }
-import ../model { obeys_kinds, rect, spoiled }
+import ../support/planted { Recipe, plant }
+import ../support/model { obeys_kinds, rect, spoiled }
 
 // Each item asks for its rectangle's area, and is kept unless it's among the locks.
 fn entries_for(given: [Rect], locks: [Int]) -> List<Entry> {

@@ -1,9 +1,9 @@
 // Revisions of drawn requests, judged by the slow model or by an answer that's known.
 import abut { Edge, Entry, Frame, Item, Kind, Options, Rect, Wish, revise }
 import random { Rng }
-import ../bench/edits { Change, draw_edit, draw_off_grid }
-import ../bench/planted { Recipe }
-import ../model {
+import ../support/edits { Change, draw_edit, draw_off_grid }
+import ../support/planted { Recipe }
+import ../support/model {
   any_revision, has_revision, obeys_grid, obeys_kinds, obeys_spec, paint, rect, spoiled,
   touching_squares,
 }

@@ -1,7 +1,7 @@
 // The widths of a row of rooms along a corridor, on a grid.
 import abut { Entry, Item, Options, Rect, Wish, divide, revise }
 import random
-import ../bench/floors { Floor, corridor, row }
+import ../support/floors { Floor, corridor, row }
 
 fn offices(widths: [Int]) -> Floor {
   var floor = Floor([row(widths, 1, depth: 600), corridor(widths.sum(), 300)])

@@ -1,7 +1,7 @@
 // Requests whose wishes can all be met, with true areas, where something stands in the way.
 import abut { Frame, Item, Options, Wish, divide }
 import random
-import ../bench/planted { Recipe, plant }
+import ../support/planted { Recipe, plant }
 
 const frame = Frame { width: 1400, height: 1000 }
 

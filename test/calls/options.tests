@@ -1,6 +1,6 @@
 // What each option does, as a caller sees it.
 import abut { Frame, Item, Layout, Options, Wish, divide }
-import ../bench/planted { Recipe, plant }
+import ../support/planted { Recipe, plant }
 
 const square = Frame { width: 90, height: 90 }
 

@@ -2,8 +2,8 @@
 // describing the pieces.
 
 import random { Rng }
-import ../geometry { Rect, shared_walls }
-import ../request { Edge, Frame, Item, Wish }
+import ../../geometry { Rect, shared_walls }
+import ../../request { Edge, Frame, Item, Wish }
 
 pub data Recipe {
   count: Size,
