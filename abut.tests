@@ -1,6 +1,6 @@
 import random
-import ./test/support/planted { Recipe, plant }
 import ./test/support/model { has_layout, obeys_spec, paint, rect, touching_squares }
+import ./test/support/planted { Recipe, mean_area_error, plant }
 
 test "one item gets the whole frame" {
   layout = divide(Frame { width: 7, height: 3 }, [Item { x: 0, y: 0, area: 1 }])
@@ -117,7 +117,7 @@ test "a layout that meets every wish is found, from a rough sketch of it" {
   planted = plant(Recipe { count: 12 }, each(0..5))
   layout = divide(planted.frame, planted.items, planted.wishes)
   expect layout.unmet == []
-  expect planted.mean_area_error(layout.rects) < 0.03
+  expect mean_area_error(layout.rects, planted.answer) < 0.03
 }
 
 test "the same request and seed give the same layout" {
@@ -164,7 +164,7 @@ fn usual_error(recipe: Recipe, with_wishes: Bool) -> F64 {
   for seed in 0..20 {
     planted = plant(recipe, seed)
     layout = divide(planted.frame, planted.items, if with_wishes { planted.wishes } else { [] })
-    total += planted.mean_area_error(layout.rects)
+    total += mean_area_error(layout.rects, planted.answer)
   }
 
   total / 20.0

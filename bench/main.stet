@@ -2,7 +2,7 @@
 // it took. The arguments are the numbers of items to try.
 
 import abut { divide }
-import ../test/support/planted { Recipe, plant }
+import ../test/support/planted { Recipe, mean_area_error, plant }
 
 fn main() -> u8 {
   for arg in Env.args() {
@@ -17,7 +17,7 @@ fn main() -> u8 {
     layout = divide(request.frame, request.items, request.wishes)
     time = Clock.monotonic() - start
 
-    error = (100.0 * request.mean_area_error(layout.rects)).to_fixed(1)
+    error = (100.0 * mean_area_error(layout.rects, request.answer)).to_fixed(1)
     met = request.wishes.size - layout.unmet.size
     Console.print(
       "{count} items: {met} of {request.wishes.size} wishes, areas off by {error}%, {time.ms()} ms"

@@ -1,14 +1,11 @@
 import random
 import ../test/support/planted { Recipe, plant }
+import ../test/support/revisions { kept }
 import ../test/support/model { obeys_kinds, obeys_spec, rect }
 import ../request { Entry, Item }
 import ./fit { fit_minimums }
 
 const frame = Frame { width: 60, height: 40 }
-
-fn kept(given: Rect) -> Entry {
-  Entry { item: Item { x: 0, y: 0, area: 1 }, kind: :kept(given) }
-}
 
 fn started(entries: [Entry], seed: Int) -> List<Rect> {
   var rng = random.new(seed)

@@ -2,11 +2,11 @@
 import abut { Edge, Entry, Frame, Item, Kind, Options, Rect, Wish, revise }
 import random { Rng }
 import ../support/edits { Change, draw_edit, draw_off_grid }
-import ../support/planted { Recipe }
 import ../support/model {
   any_revision, has_revision, obeys_grid, obeys_kinds, obeys_spec, paint, rect, spoiled,
   touching_squares,
 }
+import ../support/planted { Recipe, mean_area_error }
 
 fn obeys_all(frame: Frame, entries: [Entry], rects: [Rect]) -> Bool {
   obeys_spec(frame, entries.map(entry => entry.item), rects) and obeys_kinds(frame, entries, rects)
@@ -39,7 +39,7 @@ test "an edit that has a perfect answer gets one" {
   change = each(Change.all.filter(each => each.has_perfect_answer))
   drawn = draw_edit(Recipe { count: 9 }, change, each(0..3))
   layout = revise(drawn.frame, drawn.entries, drawn.wishes)
-  expect layout.unmet == [] and drawn.mean_area_error(layout.rects) < 0.01
+  expect layout.unmet == [] and mean_area_error(layout.rects, drawn.answer) < 0.01
 }
 
 // Draws a kind whose rectangle is inside the frame, and clear of those before it.

@@ -2,8 +2,9 @@
 import abut { Entry, Frame, Item, Layout, Options, Rect, Wish, divide, revise }
 import ../support/edits { Change, draw_edit }
 import ../support/floors { Floor, Recipe, corridor, draw, row }
-import ../support/planted { plant }
 import ../support/model { rect }
+import ../support/planted { mean_area_error, plant }
+import ../support/revisions { entries_for, kept }
 
 fn on(grid: Int) -> Options { Options { grid, seed: each(0..8) } }
 
@@ -66,10 +67,6 @@ test "an office floor that was meant for the grid comes back exactly" {
   expect checked(divide(floor.frame, items, wishes, on(100)), 100) == floor.answer
 }
 
-fn kept(given: Rect, area: Int) -> Entry {
-  Entry { item: Item { x: 0, y: 0, area, min_width: 100, min_height: 100 }, kind: :kept(given) }
-}
-
 const plot = Frame { width: 1200, height: 900 }
 const doors: List<Wish> = [0, 1, 3, 4, 5].map(b => Wish { a: 2, b, length: 90 })
 
@@ -85,15 +82,14 @@ fn flat(kitchen_wall: Int = 700) -> List<Rect> {
   ]
 }
 
-fn all_kept(rects: [Rect]) -> List<Entry> { rects.map(each => kept(each, each.area() / 1000)) }
-
 test "a layout is rounded, even if it would have come back untouched" {
   (given, grid, expected) = each((700, 100, 700), (720, 1, 720), (720, 100, 700))
-  expect checked(revise(plot, all_kept(flat(given)), doors, on(grid)), grid) == flat(expected)
+  expect checked(revise(plot, entries_for(flat(given), area_unit: 1000), doors, on(grid)), grid)
+    == flat(expected)
 }
 
 test "an edit moves one wall to a grid line, and leaves the others" {
-  var entries = all_kept(flat())
+  var entries = entries_for(flat(), area_unit: 1000)
   entries[4].kind = :locked(flat()[4])
   (entries[0].item.area, entries[1].item.area) = (310, 170)
   expect checked(revise(plot, entries, doors, on(100)), 100) == flat(800)
@@ -101,10 +97,10 @@ test "an edit moves one wall to a grid line, and leaves the others" {
 
 test "a door is worth the farther line" {
   entries = [
-    kept(rect(0, 0, 540, 300), 54),
-    kept(rect(540, 0, 1000, 300), 46),
-    kept(rect(0, 300, 460, 600), 46),
-    kept(rect(460, 300, 1000, 600), 54),
+    kept(rect(0, 0, 540, 300), 54, 100),
+    kept(rect(540, 0, 1000, 300), 46, 100),
+    kept(rect(0, 300, 460, 600), 46, 100),
+    kept(rect(460, 300, 1000, 600), 54, 100),
   ]
 
   wishes = [Wish { a: 0, b: 3, length: 80 }]
@@ -115,7 +111,7 @@ test "a door is worth the farther line" {
 test "a grid below 1 is a bad option" {
   options = Options { grid: each(0, -100, Int.min_value()) }
   expect divide(strip, pair, [], options) fails :bad_options
-  expect revise(plot, all_kept(flat()), doors, options) fails :bad_options
+  expect revise(plot, entries_for(flat(), area_unit: 1000), doors, options) fails :bad_options
 }
 
 test "three items don't fit in two cells" {
@@ -156,15 +152,15 @@ test "a minimum side takes a wall to the farther line" {
 test "a lock that's off the grid keeps its rectangle, and the other walls are rounded" {
   var given = flat(720)
   (given[3].right, given[4].left, given[4].right, given[5].left) = (510, 510, 730, 730)
-  var entries = all_kept(given)
+  var entries = entries_for(given, area_unit: 1000)
   entries[4].kind = :locked(given[4])
   expect revise(plot, entries, doors, on(100)).rects == flat()[..3] + given[3..]
 }
 
 test "a layout that can't be rounded comes back as it was, and isn't refused" {
   given = [rect(0, 0, 130, 100), rect(130, 0, 260, 100), rect(260, 0, 400, 100)]
-  entries =
-    all_kept(given).map(entry => Entry { ..entry, item: Item { ..entry.item, min_width: 110 } })
+  entries = entries_for(given, area_unit: 1000)
+    .map(entry => Entry { ..entry, item: Item { ..entry.item, min_width: 110 } })
   options = Options { ..on(100), effort: each(0, 100) }
   expect revise(Frame { width: 400, height: 100 }, entries, [], options).rects == given
 }
@@ -189,7 +185,7 @@ test "a wall doesn't run on from a lock that's off the grid, however true the ar
     rect(540, 300, 1000, 600),
   ]
 
-  var entries = all_kept(given)
+  var entries = entries_for(given, area_unit: 1000)
   entries[0].kind = :locked(given[0])
   expect revise(Frame { width: 1000, height: 600 }, entries, [], on(100)).rects
     == given[..2] + [rect(0, 300, 500, 600), rect(500, 300, 1000, 600)]
@@ -200,7 +196,7 @@ test "a wall runs on from a lock if there's no other way, and the rest are still
   (grid, kitchen_wall, hall_top) = each((20, 700, 400), (30, 690, 390))
   var given = flat(703)
   (given[2].bottom, given[3].top, given[4].top, given[5].top) = (505, 505, 505, 505)
-  var entries = all_kept(given)
+  var entries = entries_for(given, area_unit: 1000)
   entries[4].kind = :locked(given[4])
   rects = revise(plot, entries, doors, Options { grid }).rects
   expect rects[3..] == given[3..] and rects[0] == rect(0, 0, kitchen_wall, hall_top)
@@ -273,7 +269,7 @@ test "a house that's rounded keeps its wishes and its places" (seed: Int) {
     expect rects[index].covers((was.left + was.right) / 2, (was.top + was.bottom) / 2)
   }
 
-  expect house.mean_area_error(rects) < 0.02
+  expect mean_area_error(rects, house.answer) < 0.02
 }
 
 fn squared_error(items: [Item], rects: [Rect]) -> F64 {

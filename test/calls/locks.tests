@@ -1,16 +1,9 @@
 // Walls that run on from a lock that's off the grid. The ticket's cases are tried with eight seeds.
-import abut { Entry, Frame, Item, Layout, Options, Rect, Wall, Wish, revise }
+import abut { Frame, Item, Layout, Options, Rect, Wall, Wish, revise }
 import random
-import ../support/planted { Recipe, plant }
 import ../support/model { obeys_kinds, rect, spoiled }
-
-// Each item asks for its rectangle's area, and is kept unless it's among the locks.
-fn entries_for(given: [Rect], locks: [Int]) -> List<Entry> {
-  List.filled_by(given.size, index => Entry {
-    item: Item { x: 0, y: 0, area: given[index].area(), min_width: 100, min_height: 100 },
-    kind: if locks.has(index) { :locked(given[index]) } else { :kept(given[index]) },
-  })
-}
+import ../support/planted { Recipe, plant }
+import ../support/revisions { Revision, entries_for }
 
 fn on(grid: Int) -> Options { Options { grid, seed: each(0..8) } }
 
@@ -79,31 +72,29 @@ test "one wall that has to run on doesn't keep another off the grid" {
 }
 
 // A house with true areas and from one to three locks, which has no wishes half of the time.
-data House { frame: Frame, entries: List<Entry>, wishes: List<Wish>, given: List<Rect> }
-
-fn House.new(seed: Int) -> House {
+fn planted_house(seed: Int) -> Revision {
   planted = plant(Recipe { count: 5 + seed.floor_mod(7) }, seed)
-  House {
+  Revision {
     frame: planted.frame,
     entries: entries_for(planted.answer, [0, 2, 4][..1 + seed.floor_mod(3)]),
     wishes: if seed % 2 == 0 { planted.wishes } else { [] },
-    given: planted.answer,
+    answer: planted.answer,
   }
 }
 
-fn House.is_within_a_quarter(self, index: Size, now: Rect) -> Bool {
-  4 * (now.area() - @given[index].area()).abs() <= @given[index].area()
+fn Revision.is_within_a_quarter(self, index: Size, now: Rect) -> Bool {
+  4 * (now.area() - @answer[index].area()).abs() <= @answer[index].area()
 }
 
 test "rounding a house around its locks leaves no area over a quarter off" {
-  house = House(each(0..60))
+  house = planted_house(each(0..60))
   layout = revise(house.frame, house.entries, house.wishes, Options { grid: 30 })
   expect layout.unmet == []
   for index, now in layout.rects { expect house.is_within_a_quarter(index, now) }
 }
 
 // The walls that are off the grid, though neither of their items is locked.
-fn House.running_on(self, layout: Layout, grid: Int) -> List<Wall> {
+fn Revision.running_on(self, layout: Layout, grid: Int) -> List<Wall> {
   layout.walls.filter(wall => {
     not wall.segment.is_on_grid(grid)
       and [wall.a, wall.b].all(index => @entries[index].kind is not :locked(_))
@@ -111,7 +102,7 @@ fn House.running_on(self, layout: Layout, grid: Int) -> List<Wall> {
 }
 
 // A table whose lines are off the grid, so that its walls cross, with some cells locked.
-fn House.of_cells(seed: Int) -> House {
+fn house_of_cells(seed: Int) -> Revision {
   var rng = random.new(seed), xs: List<Int> = [0], ys: List<Int> = [0], given = List<Rect>()
   for i in 0..rng.between(2, 4) { xs.push(xs[i] + 10 * rng.between(15, 60)) }
   for i in 0..rng.between(2, 4) { ys.push(ys[i] + 50 * rng.between(3, 12)) }
@@ -122,11 +113,11 @@ fn House.of_cells(seed: Int) -> House {
   }
 
   neighbors = List.filled_by(given.size - 1, a => Wish { a, b: a + 1, length: 90 })
-  House {
+  Revision {
     frame: Frame { width: xs[xs.size - 1], height: ys[ys.size - 1] },
     entries: entries_for(given, List.filled_by(3, _ => rng.below(given.size))),
     wishes: neighbors.filter(wish => wish.b % (xs.size - 1) != 0 and rng.chance(0.5)),
-    given,
+    answer: given,
   }
 }
 
@@ -162,7 +153,7 @@ fn slid(layout: Layout, first: Wall, line: Int) -> List<Rect> {
 
 // Whether these rectangles follow every rule, and are no worse than the layout by a wish or an
 // area.
-fn House.could_have(self, layout: Layout, rects: [Rect]) -> Bool {
+fn Revision.could_have(self, layout: Layout, rects: [Rect]) -> Bool {
   if rects.any(each => each.width() < 100 or each.height() < 100) { return false }
   if not obeys_kinds(@frame, @entries, rects) { return false }
   locked = entries_for(rects, List.filled_by(rects.size, index => index))
@@ -171,7 +162,7 @@ fn House.could_have(self, layout: Layout, rects: [Rect]) -> Bool {
 }
 
 test "no wall that runs on from a lock could slide to a grid line without harm" {
-  house = House.of_cells(each(0..40))
+  house = house_of_cells(each(0..40))
   layout = revise(house.frame, house.entries, house.wishes, Options { grid: 100, effort: 400 })
   for wall in house.running_on(layout, 100) {
     for line in [line_of(wall) / 100 * 100, line_of(wall).round_up(100)] {
@@ -181,7 +172,7 @@ test "no wall that runs on from a lock could slide to a grid line without harm" 
 }
 
 test "every wall that's off the grid is joined to a lock by others in line with it" {
-  house = House.of_cells(each(0..200))
+  house = house_of_cells(each(0..200))
   layout = revise(house.frame, house.entries, house.wishes, Options { grid: 100, effort: 400 })
   var astray = house.running_on(layout, 100)
   var joined = layout.walls.filter(wall => not astray.has(wall))
@@ -199,31 +190,31 @@ fn continues(wall: Wall, other: Wall) -> Bool {
 }
 
 // The two side by side, with a lock between them that's on the grid.
-fn House.beside(self, other: House) -> House {
+fn Revision.beside(self, other: Revision) -> Revision {
   (start, count) = (@frame.width + 300, @entries.size)
   moved =
-    other.given.map(each => Rect { ..each, left: start + each.left, right: start + each.right })
-  given = @given + moved + [rect(@frame.width, 0, start, @frame.height)]
+    other.answer.map(each => Rect { ..each, left: start + each.left, right: start + each.right })
+  given = @answer + moved + [rect(@frame.width, 0, start, @frame.height)]
   kinds = (@entries + other.entries).map(entry => entry.kind)
   locks = List
     .filled_by(given.size, index => index)
     .filter(index => kinds.get(index) is not some(:kept(_)))
-  House {
+  Revision {
     frame: Frame { ..@frame, width: start + other.frame.width },
     entries: entries_for(given, locks),
     wishes: @wishes
       + other.wishes.map(wish => Wish { ..wish, a: count + wish.a, b: count + wish.b }),
-    given,
+    answer: given,
   }
 }
 
-fn House.lines_off_grid(self) -> Int {
+fn Revision.lines_off_grid(self) -> Int {
   layout = revise(@frame, @entries, @wishes, Options { grid: 30 })
   Set.of(@running_on(layout, 30).map(wall => (is_upright(wall), line_of(wall)))).size
 }
 
 test "no more walls run on in two houses side by side than in each alone" {
   seed = each(0..200)
-  (first, second) = (House(seed), House(seed + 1001))
+  (first, second) = (planted_house(seed), planted_house(seed + 1001))
   expect first.beside(second).lines_off_grid() <= first.lines_off_grid() + second.lines_off_grid()
 }

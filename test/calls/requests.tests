@@ -1,7 +1,7 @@
 // What the parts of a request mean, by README.md and NOTES.md, as a caller sees it.
 import abut { Entry, Frame, Item, Layout, Options, Wish, divide, revise }
-import ../support/planted { Planted, Recipe, plant }
 import ../support/model { rect }
+import ../support/planted { Planted, Recipe, plant }
 
 fn quickly(request: Planted) -> Layout {
   divide(request.frame, request.items, request.wishes, Options { effort: 20 })

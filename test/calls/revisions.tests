@@ -2,23 +2,22 @@
 // seeds.
 import abut { Entry, Frame, Item, Layout, Options, Rect, Wish, divide, revise }
 import ../support/floors { Floor, corridor, row }
-import ../support/planted { Recipe, plant }
 import ../support/model { rect }
+import ../support/planted { Recipe, plant }
+import ../support/revisions { Revision, doors_to, kept, loose }
 
-data Request { frame: Frame, entries: List<Entry>, wishes: List<Wish> = [] }
-
-fn Request.revised(self, seed: Int) -> Layout {
+fn Revision.revised(self, seed: Int) -> Layout {
   revise(@frame, @entries, @wishes, Options { seed })
 }
 
-fn Request.lock(edit self, index: Size) {
+fn Revision.lock(edit self, index: Size) {
   @entries[index].kind = :locked(@entries[index].given() else panic("it's kept"))
 }
 
-fn Request.ask(edit self, index: Size, area: Int) { @entries[index].item.area = area }
+fn Revision.ask(edit self, index: Size, area: Int) { @entries[index].item.area = area }
 
 // Whether each item that isn't locked is within 2% of its share of what the locks leave.
-fn Request.has_true_areas(self, layout: Layout) -> Bool {
+fn Revision.has_true_areas(self, layout: Layout) -> Bool {
   var free = @frame.width * @frame.height, asked = 0
   for entry in @entries {
     if entry.kind is :locked(given) { free -= given.area() } else { asked += entry.item.area }
@@ -34,25 +33,10 @@ fn Request.has_true_areas(self, layout: Layout) -> Bool {
 }
 
 // Expects every wish to be met with true areas.
-fn Request.satisfied(self, seed: Int) -> List<Rect> {
+fn Revision.satisfied(self, seed: Int) -> List<Rect> {
   layout = @revised(seed)
   expect layout.unmet == [] and @has_true_areas(layout)
   layout.rects
-}
-
-fn kept(given: Rect, area: Int, min_side: Int = 1) -> Entry {
-  Entry {
-    item: Item { x: 0, y: 0, area, min_width: min_side, min_height: min_side },
-    kind: :kept(given),
-  }
-}
-
-fn loose(x: Int, y: Int, area: Int, min_side: Int = 1) -> Entry {
-  Entry { item: Item { x, y, area, min_width: min_side, min_height: min_side } }
-}
-
-fn doors_to(a: Size, count: Size) -> List<Wish> {
-  List.filled_by(count, b => Wish { a, b, length: 90 }).filter(wish => wish.b != a)
 }
 
 const living = 0
@@ -62,7 +46,7 @@ const bedroom = 3
 const stair = 4
 const study = 5
 
-fn flat() -> Request {
+fn flat() -> Revision {
   entries: List<Entry> = [
     kept(rect(0, 0, 700, 400), 28, 100),
     kept(rect(700, 0, 1200, 400), 20, 100),
@@ -72,7 +56,7 @@ fn flat() -> Request {
     kept(rect(700, 500, 1200, 900), 20, 100),
   ]
 
-  Request { frame: Frame { width: 1200, height: 900 }, entries, wishes: doors_to(hall, 6) }
+  Revision { frame: Frame { width: 1200, height: 900 }, entries, wishes: doors_to(hall, 6) }
 }
 
 test "the flat comes back as it was if nothing has changed, kept or locked" {
@@ -137,8 +121,8 @@ test "a room that's added holds its point" {
   expect request.satisfied(each(0..8))[6].covers(1125, 700)
 }
 
-fn three_squares() -> Request {
-  Request {
+fn three_squares() -> Revision {
+  Revision {
     frame: Frame { width: 900, height: 300 },
     entries: List.filled_by(3, i => kept(rect(300 * i, 0, 300 * i + 300, 300), 1)),
     wishes: [Wish { a: 0, b: 2, length: 50, weight: 100 }],
@@ -161,7 +145,7 @@ test "a loose item may change sides to meet a wish" {
 
 test "a pin on the far side is refused for a kept item, and met for a loose one" {
   seed = each(0..8)
-  var request = Request { ..three_squares(), wishes: [] }
+  var request = Revision { ..three_squares(), wishes: [] }
   request.entries[2].item = Item { x: 750, y: 150, area: 1, pins: [:left] }
   expect request.revised(seed) fails :not_found
   request.entries[2].kind = :loose
@@ -179,7 +163,12 @@ test "an office that's added goes to its own point, and not where another was dr
   }
 
   entries.push(loose(4500, 950, 15, 240))
-  request = Request { frame: Frame { width: 6000, height: 1200 }, entries, wishes: doors_to(0, 41) }
+  request = Revision {
+    frame: Frame { width: 6000, height: 1200 },
+    entries,
+    wishes: doors_to(0, 41),
+  }
+
   rects = request.satisfied(each(0..8))
   for i in 2..40 { expect i == 20 or rects[i - 1].right <= rects[i].left }
   (corridor, added) = (rects[0], rects[40])
@@ -188,7 +177,7 @@ test "an office that's added goes to its own point, and not where another was dr
   expect 465 <= corridor.top <= 485 and 665 <= corridor.bottom <= 685
 }
 
-fn around_a_stair(count: Size) -> Request {
+fn around_a_stair(count: Size) -> Revision {
   all = [
     kept(rect(300, 300, 600, 600), 1),
     loose(300, 150, 1),
@@ -196,7 +185,7 @@ fn around_a_stair(count: Size) -> Request {
     loose(600, 750, 1),
     loose(150, 600, 1),
   ]
-  var request = Request {
+  var request = Revision {
     frame: Frame { width: 900, height: 900 },
     entries: copy all[..count],
     wishes: doors_to(0, count),
@@ -247,14 +236,14 @@ test "true areas don't keep a wall from sliding to meet a wish" {
 }
 
 // A planted answer with every piece kept, or locked if it's every third.
-fn planted_request(recipe: Recipe, seed: Int) -> Request {
+fn planted_request(recipe: Recipe, seed: Int) -> Revision {
   planted = plant(recipe, seed)
   entries = List.filled_by(recipe.count, i => Entry {
     item: planted.items[i],
     kind: if i % 3 == 2 { :locked(planted.answer[i]) } else { :kept(planted.answer[i]) },
   })
 
-  Request { frame: planted.frame, entries, wishes: planted.wishes }
+  Revision { frame: planted.frame, entries, wishes: planted.wishes }
 }
 
 test "a layout that leaves nothing to do comes back untouched, whatever the options" (seed: Int) {
@@ -314,7 +303,7 @@ test "divide's checks apply to every kind of item" {
 
 test "of two faults at once, a bad area is reported before an overlap" {
   seed = each(0..8)
-  var request = Request {
+  var request = Revision {
     frame: Frame { width: 900, height: 300 },
     entries: [kept(rect(0, 0, 500, 300), 1), kept(rect(400, 0, 900, 300), 0)],
   }

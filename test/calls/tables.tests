@@ -1,8 +1,8 @@
 // Tables of equal cells, which should come back as they were sketched.
 import abut { Edge, Entry, Frame, Item, Options, Rect, Wish, divide, revise }
 import random
-import ../support/planted { lies_on }
 import ../support/model { rect }
+import ../support/planted { lies_on }
 
 data Table { rows: Size, columns: Size, width: Int = 300, height: Int = 300 }
 

@@ -2,9 +2,10 @@
 
 import random { Rng }
 import ../../geometry { Rect, shared_length }
-import ../../request { Edge, Entry, Frame, Options, Wish }
+import ../../request { Edge, Entry, Frame, Options }
 import ../../rules { is_division, is_revision }
 import ./planted { Planted, Recipe, plant }
+import ./revisions { Revision }
 
 pub table Change | has_perfect_answer: Bool {
   // Three items ask for from half to twice their areas.
@@ -21,11 +22,9 @@ pub table Change | has_perfect_answer: Bool {
   by_hand        | true
 }
 
-// The answer follows the rules. A perfect one also meets every wish with true areas.
-pub data Edit { frame: Frame, entries: List<Entry>, wishes: List<Wish>, answer: List<Rect> }
-
-// All but a first draft have from none to three locks. The recipe needs at least five items.
-pub fn draw_edit(recipe: Recipe, change: Change, seed: Int) -> Edit {
+// The answer follows the rules, and a perfect one also meets every wish with true areas. All but a
+// first draft have from none to three locks. The recipe needs at least five items.
+pub fn draw_edit(recipe: Recipe, change: Change, seed: Int) -> Revision {
   var rng = random.new(seed)
   loop {
     planted = plant(recipe, rng.below(Int.max_value()))
@@ -39,7 +38,7 @@ pub fn draw_edit(recipe: Recipe, change: Change, seed: Int) -> Edit {
 
 // An edit in a small frame, with a grid that the frame and the locks are mostly off. It may have no
 // answer on that grid.
-pub fn draw_off_grid(seed: Int) -> (Edit, Options) {
+pub fn draw_off_grid(seed: Int) -> (Revision, Options) {
   var rng = random.new(seed)
   recipe = Recipe {
     count: rng.between(5, 14),
@@ -54,7 +53,7 @@ pub fn draw_off_grid(seed: Int) -> (Edit, Options) {
 }
 
 // The result's answer may not follow the rules, as when a lock would have had to move.
-fn try_edit(planted: Planted, change: Change, edit rng: Rng) -> Edit? {
+fn try_edit(planted: Planted, change: Change, edit rng: Rng) -> Revision? {
   count = planted.items.size
   var given = copy planted.answer, answer = copy planted.answer, wishes = copy planted.wishes
   var entries = planted.items.map(item => Entry { item })
@@ -96,7 +95,7 @@ fn try_edit(planted: Planted, change: Change, edit rng: Rng) -> Edit? {
     }
   }
 
-  Edit { frame: planted.frame, entries, wishes, answer }
+  Revision { frame: planted.frame, entries, wishes, answer }
 }
 
 // Extends the neighbors along one side of a piece across it, if they'd just cover it.
@@ -125,14 +124,4 @@ fn shrunk(rect: Rect, edit rng: Rng) -> Rect {
     right: rect.right - rng.between(0, across),
     bottom: rect.bottom - rng.between(0, down),
   }
-}
-
-// How far a rectangle's area is from the answer's on average, as a share of the answer's.
-pub fn Edit.mean_area_error(self, rects: [Rect]) -> F64 {
-  var total = 0.0
-  for index, rect in rects {
-    total += (F64(rect.area()) / F64(@answer[index].area()) - 1.0).abs()
-  }
-
-  total / F64(rects.size)
 }

@@ -50,11 +50,11 @@ pub fn plant(recipe: Recipe, seed: Int) -> Planted {
   Planted { frame, items, wishes, answer }
 }
 
-// How far a rectangle's area is from its item's on average, as a share of the item's.
-pub fn Planted.mean_area_error(self, rects: [Rect]) -> F64 {
+// How far a rectangle's area is from the answer's on average, as a share of the answer's.
+pub fn mean_area_error(rects: [Rect], answer: [Rect]) -> F64 {
   var total = 0.0
   for index, rect in rects {
-    total += (F64(rect.area()) / F64(@items[index].area) - 1.0).abs()
+    total += (F64(rect.area()) / F64(answer[index].area()) - 1.0).abs()
   }
 
   total / F64(rects.size)
