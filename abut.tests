@@ -1,6 +1,7 @@
 import random
 import ./test/support/model { has_layout, obeys_spec, paint, rect, touching_squares }
 import ./test/support/planted { Recipe, mean_area_error, plant }
+import ./test/support/samples { in_a_row, sized, square }
 
 test "one item gets the whole frame" {
   layout = divide(Frame { width: 7, height: 3 }, [Item { x: 0, y: 0, area: 1 }])
@@ -18,10 +19,6 @@ test "two items are divided as they were sketched, by their areas" {
 }
 
 expect divide(Frame { width: 1, height: 1 }, []) fails :no_items
-
-fn sized(min_width: Int, min_height: Int) -> Item {
-  Item { x: 0, y: 0, area: 1, min_width, min_height }
-}
 
 test "minimums that only fit as a pinwheel get one" {
   frame = Frame { width: 5, height: 5 }
@@ -54,10 +51,6 @@ test "a request that has an answer is never called impossible" (seed: Int, extra
 
   expect obeys_spec(frame, planted.items, layout.rects)
 }
-
-fn in_a_row(count: Size) -> List<Item> { List.filled_by(count, x => Item { x, y: 0, area: 1 }) }
-
-const square = Frame { width: 90, height: 90 }
 
 test "without wishes, the sketch is followed" {
   expect divide(square, in_a_row(3)).rects

@@ -1,6 +1,4 @@
-fn rect(left: Coordinate, top: Coordinate, right: Coordinate, bottom: Coordinate) -> Rect {
-  Rect { left, top, right, bottom }
-}
+import ./test/support/model { rect }
 
 test shared_length {
   rect(0, 0, 4, 4), rect(4, 1, 6, 9) => 3

@@ -1,12 +1,11 @@
-import ./test/support/model { rect }
 import ./request { Kind }
+import ./test/support/model { rect }
+import ./test/support/samples { sized }
 
 const frame = Frame { width: 10, height: 6 }
 const plain: Item = Item { x: 0, y: 0, area: 1 }
 
 fn pinned(take pins: List<Edge>) -> Item { Item { ..plain, pins } }
-
-fn sized(min_width: Int, min_height: Int) -> Item { Item { ..plain, min_width, min_height } }
 
 test "a frame's sides are from 1 to the limit" {
   expect check_request(Frame { width: 1, height: max_side }, [plain], []) succeeds

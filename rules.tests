@@ -1,8 +1,7 @@
 import random
-import ./request { Kind }
 import ./geometry { shared_walls }
+import ./request { Edge, Kind }
 import ./test/support/model { obeys_grid, obeys_kinds, obeys_spec, rect }
-import ./request { Edge }
 
 const frame = Frame { width: 3, height: 3 }
 

@@ -1,6 +1,8 @@
 // Floors of corridors with rows of rooms along them, which should come back as they were sketched.
 import abut { Frame, Item, Options, Rect, Wish, divide }
-import ../support/floors { Floor, Recipe, Strip, Wishing, corridor, draw, draw_rounded, row }
+import ../support/floors {
+  Floor, Recipe, Strip, Wishing, corridor, draw, draw_rounded, office_floor, row,
+}
 import ../support/model { obeys_spec }
 
 fn expect_as_sketched(floor: Floor) {
@@ -10,22 +12,18 @@ fn expect_as_sketched(floor: Floor) {
   expect floor.strays(layout.rects) == 0
 }
 
-fn offices(count: Size) -> Floor {
-  Floor([row([300], count / 2), corridor(150 * count), row([300], count / 2)])
-}
-
 fn mixed_widths(times: Size) -> Floor {
   Floor([row([300, 400, 500], times), corridor(1200 * times), row([600, 300, 300], times)])
 }
 
-test "even offices all get their doors" { expect_as_sketched(offices(each(40, 60, 200))) }
+test "even offices all get their doors" { expect_as_sketched(office_floor(each(40, 60, 200))) }
 
 test "the offices of a small floor stay in their places" {
-  expect_as_sketched(offices(each(10, 20)))
+  expect_as_sketched(office_floor(each(10, 20)))
 }
 
 test "a plain floor comes back exactly, even at no effort" {
-  var floor = offices(40)
+  var floor = office_floor(40)
   for edit item in floor.items { item.area /= 10_000 }
   layout = divide(floor.frame, floor.items, floor.wishes, Options { effort: 0, seed: each(0..8) })
   expect layout.rects == floor.answer and layout.unmet == []
@@ -118,14 +116,14 @@ test "deep, narrow offices stay in their row, unless shape counts for more than 
 }
 
 test "a floor that keeps its pins is followed" {
-  var floor = offices(40)
+  var floor = office_floor(40)
   floor.items[0].pins = [:left, :right]
   floor.items[40].pins = [:right, :bottom]
   expect divide(floor.frame, floor.items, floor.wishes).rects == floor.answer
 }
 
 test "a pin or a minimum side overrides a floor's sketch" {
-  var floor = offices(6)
+  var floor = office_floor(6)
   office = floor.items[2]
   floor.items[2] = each(
     Item { ..office, pins: [each(:left, :right, :bottom)] },
@@ -138,7 +136,7 @@ test "a pin or a minimum side overrides a floor's sketch" {
 }
 
 test "a wish that a floor's sketch doesn't meet is still sought" {
-  var floor = offices(6)
+  var floor = office_floor(6)
   floor.wishes.push(Wish { a: 1, b: 3, length: 90 })
   expect divide(floor.frame, floor.items, floor.wishes).unmet == []
 }
@@ -152,7 +150,7 @@ test "a floor whose areas are spoiled by rounding gives way to a layout with tru
 }
 
 test "a floor that can't be returned as it is still keeps its doors" {
-  var floor = offices(40), options = Options { effort: 400 }
+  var floor = office_floor(40), options = Options { effort: 400 }
   doors = floor.wishes.size
   match each(0..3) {
     0 => floor.wishes.push(Wish { a: 1, b: 2, length: 1200 })
@@ -211,7 +209,7 @@ test "a row whose rough points lie at two levels is still one row" {
 // The corridor is just as wide as its minimum. Each office asks for 15, so its true area is 3 for
 // each of them.
 fn with_tight_corridor(count: Size, area: Int) -> Floor {
-  var floor = offices(count)
+  var floor = office_floor(count)
   for edit item in floor.items { item.area = 15 }
   floor.items[0] = Item { ..floor.items[0], area, min_width: 200, min_height: 200 }
   floor
@@ -223,7 +221,7 @@ test "a corridor at its minimum width may have its area rounded down" {
 }
 
 test "offices at their minimum width may have an area rounded up" {
-  var floor = offices(40)
+  var floor = office_floor(40)
   for edit item in floor.items[1..] { (item.area, item.min_width) = (150, 300) }
   (floor.items[0].area, floor.items[1].area) = (1200, 151)
   expect_as_sketched(floor)

@@ -1,12 +1,11 @@
 // The grid, as a caller sees it. The ticket's cases are tried with eight seeds.
 import abut { Entry, Frame, Item, Layout, Options, Rect, Wish, divide, revise }
 import ../support/edits { Change, draw_edit }
-import ../support/floors { Floor, Recipe, corridor, draw, row }
+import ../support/floors { Floor, Recipe, corridor, draw, office_floor, row }
 import ../support/model { rect }
 import ../support/planted { mean_area_error, plant }
 import ../support/revisions { entries_for, kept }
-
-fn on(grid: Int) -> Options { Options { grid, seed: each(0..8) } }
+import ../support/samples { flat, flat_doors, flat_frame, on }
 
 // Expects every wall to be on the grid, and every wish to be met.
 fn checked(layout: Layout, grid: Int) -> List<Rect> {
@@ -55,7 +54,7 @@ test "the README's four rooms come within 3% of their areas on a grid of 10" {
 }
 
 test "an office floor that was meant for the grid comes back exactly" {
-  floor = Floor([row([300], 20), corridor(6000), row([300], 20)])
+  floor = office_floor(40)
   items = floor.items.map(item => Item {
     ..item,
     area: item.area / 10_000,
@@ -67,32 +66,17 @@ test "an office floor that was meant for the grid comes back exactly" {
   expect checked(divide(floor.frame, items, wishes, on(100)), 100) == floor.answer
 }
 
-const plot = Frame { width: 1200, height: 900 }
-const doors: List<Wish> = [0, 1, 3, 4, 5].map(b => Wish { a: 2, b, length: 90 })
-
-// The living room, the kitchen, the hall, the bedroom, the stair and the study.
-fn flat(kitchen_wall: Int = 700) -> List<Rect> {
-  [
-    rect(0, 0, kitchen_wall, 400),
-    rect(kitchen_wall, 0, 1200, 400),
-    rect(0, 400, 1200, 500),
-    rect(0, 500, 500, 900),
-    rect(500, 500, 700, 900),
-    rect(700, 500, 1200, 900),
-  ]
-}
-
 test "a layout is rounded, even if it would have come back untouched" {
   (given, grid, expected) = each((700, 100, 700), (720, 1, 720), (720, 100, 700))
-  expect checked(revise(plot, entries_for(flat(given), area_unit: 1000), doors, on(grid)), grid)
-    == flat(expected)
+  entries = entries_for(flat(given), area_unit: 1000)
+  expect checked(revise(flat_frame, entries, flat_doors, on(grid)), grid) == flat(expected)
 }
 
 test "an edit moves one wall to a grid line, and leaves the others" {
   var entries = entries_for(flat(), area_unit: 1000)
   entries[4].kind = :locked(flat()[4])
   (entries[0].item.area, entries[1].item.area) = (310, 170)
-  expect checked(revise(plot, entries, doors, on(100)), 100) == flat(800)
+  expect checked(revise(flat_frame, entries, flat_doors, on(100)), 100) == flat(800)
 }
 
 test "a door is worth the farther line" {
@@ -111,7 +95,8 @@ test "a door is worth the farther line" {
 test "a grid below 1 is a bad option" {
   options = Options { grid: each(0, -100, Int.min_value()) }
   expect divide(strip, pair, [], options) fails :bad_options
-  expect revise(plot, entries_for(flat(), area_unit: 1000), doors, options) fails :bad_options
+  entries = entries_for(flat(), area_unit: 1000)
+  expect revise(flat_frame, entries, flat_doors, options) fails :bad_options
 }
 
 test "three items don't fit in two cells" {
@@ -154,7 +139,7 @@ test "a lock that's off the grid keeps its rectangle, and the other walls are ro
   (given[3].right, given[4].left, given[4].right, given[5].left) = (510, 510, 730, 730)
   var entries = entries_for(given, area_unit: 1000)
   entries[4].kind = :locked(given[4])
-  expect revise(plot, entries, doors, on(100)).rects == flat()[..3] + given[3..]
+  expect revise(flat_frame, entries, flat_doors, on(100)).rects == flat()[..3] + given[3..]
 }
 
 test "a layout that can't be rounded comes back as it was, and isn't refused" {
@@ -198,37 +183,22 @@ test "a wall runs on from a lock if there's no other way, and the rest are still
   (given[2].bottom, given[3].top, given[4].top, given[5].top) = (505, 505, 505, 505)
   var entries = entries_for(given, area_unit: 1000)
   entries[4].kind = :locked(given[4])
-  rects = revise(plot, entries, doors, Options { grid }).rects
+  rects = revise(flat_frame, entries, flat_doors, Options { grid }).rects
   expect rects[3..] == given[3..] and rects[0] == rect(0, 0, kitchen_wall, hall_top)
-}
-
-// Whether every two rooms that were side by side in a row still are, in the same order.
-fn keeps_rows(floor: Floor, rects: [Rect]) -> Bool {
-  for a, first in floor.answer {
-    for b, second in floor.answer {
-      in_a_row =
-        first.right == second.left and first.top == second.top and first.bottom == second.bottom
-      if in_a_row and (rects[a].right != rects[b].left or rects[a].top != rects[b].top) {
-        return false
-      }
-    }
-  }
-
-  true
 }
 
 test "a floor that's off the grid keeps its doors and its rows" {
   floor = Floor([row([300, 410, 520], 6), corridor(7380, 170), row([615], 12, depth: 455)])
   grid = each(7, 30, 100, 250)
   rects = checked(divide(floor.frame, floor.items, floor.wishes, on(grid)), grid)
-  expect keeps_rows(floor, rects) and floor.strays(rects) == 0
+  expect floor.keeps_places(rects) and floor.strays(rects) == 0
 }
 
 test "no office gives up its door for the areas, however much they weigh" {
   var floor = Floor([row([310, 490], 5), corridor(4000)])
   for edit wish in floor.wishes { wish.length = 305 }
   layout = divide(floor.frame, floor.items, floor.wishes, Options { grid: 100, area_weight: 1e6 })
-  expect keeps_rows(floor, checked(layout, 100))
+  expect floor.keeps_places(checked(layout, 100))
 }
 
 test "a drawn floor keeps its doors and its places on a grid" (seed: Int) {
@@ -250,7 +220,7 @@ test "a floor keeps its doors and its rows, though the grid has no room for some
   wishes = floor.wishes + floor.wishes.map(wish => Wish { ..wish, length: 350 })
   layout = divide(floor.frame, floor.items, wishes, Options { grid: 100 })
   expect layout.unmet.size == 5 and layout.unmet.all(index => index >= floor.wishes.size)
-  expect keeps_rows(floor, layout.rects)
+  expect floor.keeps_places(layout.rects)
 }
 
 test "rounding a large floor stops early, however much effort is allowed" {
@@ -258,7 +228,7 @@ test "rounding a large floor stops early, however much effort is allowed" {
   entries = List.filled_by(41, i => Entry { item: floor.items[i], kind: :kept(floor.answer[i]) })
   options = Options { grid: each(30, 100), effort: 10_000_000 }
   rects = checked(revise(floor.frame, entries, floor.wishes, options), options.grid)
-  expect keeps_rows(floor, rects) and floor.strays(rects) == 0
+  expect floor.keeps_places(rects) and floor.strays(rects) == 0
 }
 
 test "a house that's rounded keeps its wishes and its places" (seed: Int) {
@@ -291,11 +261,11 @@ test "a layout that's on the grid already doesn't come back with worse areas" {
 }
 
 test "a corridor's wall runs on from a locked office, since cutting it would cost doors" {
-  floor = Floor([row([300], 20), corridor(6000), row([300], 20)])
+  floor = office_floor(40)
   var entries = floor.items.map(item => Entry { item })
   entries[5].kind = :locked(floor.answer[5])
   layout = revise(floor.frame, entries, floor.wishes, Options { grid: 30 })
-  expect layout.unmet == [] and keeps_rows(floor, layout.rects)
+  expect layout.unmet == [] and floor.keeps_places(layout.rects)
   expect layout.rects[0] == rect(0, 500, 6000, 690)
 }
 

@@ -4,8 +4,7 @@ import random
 import ../support/model { obeys_kinds, rect, spoiled }
 import ../support/planted { Recipe, plant }
 import ../support/revisions { Revision, entries_for }
-
-fn on(grid: Int) -> Options { Options { grid, seed: each(0..8) } }
+import ../support/samples { on }
 
 const five_rooms: List<Rect> = [
   rect(702, 0, 1350, 360),

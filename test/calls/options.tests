@@ -1,10 +1,7 @@
 // What each option does, as a caller sees it.
-import abut { Frame, Item, Layout, Options, Wish, divide }
+import abut { Item, Layout, Options, Wish, divide }
 import ../support/planted { Recipe, plant }
-
-const square = Frame { width: 90, height: 90 }
-
-fn in_a_row(count: Size) -> List<Item> { List.filled_by(count, x => Item { x, y: 0, area: 1 }) }
+import ../support/samples { in_a_row, square }
 
 test "the defaults are the ones in the README" {
   expect Options {} == Options {

@@ -4,7 +4,10 @@ import abut { Entry, Frame, Item, Layout, Options, Rect, Wish, divide, revise }
 import ../support/floors { Floor, corridor, row }
 import ../support/model { rect }
 import ../support/planted { Recipe, plant }
-import ../support/revisions { Revision, doors_to, kept, loose }
+import ../support/revisions { Revision, doors_to, entries_for, kept, loose }
+import ../support/samples {
+  bedroom, flat, flat_doors, flat_frame, hall, kitchen, living, stair, study,
+}
 
 fn Revision.revised(self, seed: Int) -> Layout {
   revise(@frame, @entries, @wishes, Options { seed })
@@ -39,28 +42,17 @@ fn Revision.satisfied(self, seed: Int) -> List<Rect> {
   layout.rects
 }
 
-const living = 0
-const kitchen = 1
-const hall = 2
-const bedroom = 3
-const stair = 4
-const study = 5
-
-fn flat() -> Revision {
-  entries: List<Entry> = [
-    kept(rect(0, 0, 700, 400), 28, 100),
-    kept(rect(700, 0, 1200, 400), 20, 100),
-    kept(rect(0, 400, 1200, 500), 12, 100),
-    kept(rect(0, 500, 500, 900), 20, 100),
-    kept(rect(500, 500, 700, 900), 8, 100),
-    kept(rect(700, 500, 1200, 900), 20, 100),
-  ]
-
-  Revision { frame: Frame { width: 1200, height: 900 }, entries, wishes: doors_to(hall, 6) }
+// Its areas are in square meters.
+fn kept_flat() -> Revision {
+  Revision {
+    frame: flat_frame,
+    entries: entries_for(flat(), area_unit: 10_000),
+    wishes: flat_doors,
+  }
 }
 
 test "the flat comes back as it was if nothing has changed, kept or locked" {
-  var request = flat()
+  var request = kept_flat()
   if each(true, false) {
     for index in 0..6 { request.lock(index) }
   }
@@ -69,14 +61,14 @@ test "the flat comes back as it was if nothing has changed, kept or locked" {
 }
 
 test "a wall slides to give the living room more of the kitchen's area" {
-  var request = flat()
+  var request = kept_flat()
   request.ask(living, 32)
   request.ask(kitchen, 16)
   expect 790 <= request.satisfied(each(0..8))[living].right <= 810
 }
 
 test "a kept stair grows to its new minimum width, between the bedroom and the study" {
-  var request = flat()
+  var request = kept_flat()
   request.entries[stair].item.min_width = 300
   Layout { rects, unmet, .. } = request.revised(each(0..8))
   expect rects[stair].width() >= 300 and unmet == []
@@ -84,7 +76,7 @@ test "a kept stair grows to its new minimum width, between the bedroom and the s
 }
 
 test "a locked stair stays put, and its area isn't used" {
-  var request = flat()
+  var request = kept_flat()
   request.lock(stair)
   request.ask(stair, 999)
   request.ask(living, 32)
@@ -93,7 +85,7 @@ test "a locked stair stays put, and its area isn't used" {
 }
 
 test "no area outweighs a lock" {
-  var request = flat()
+  var request = kept_flat()
   request.lock(stair)
   request.ask(bedroom, 25)
   request.ask(study, 15)
@@ -103,7 +95,7 @@ test "no area outweighs a lock" {
 }
 
 test "the neighbors take up the space of a room that's dropped" {
-  var request = flat()
+  var request = kept_flat()
   request.ask(bedroom, 24)
   request.ask(study, 24)
   _ = request.entries.remove(stair)
@@ -113,7 +105,7 @@ test "the neighbors take up the space of a room that's dropped" {
 }
 
 test "a room that's added holds its point" {
-  var request = flat()
+  var request = kept_flat()
   request.lock(stair)
   request.ask(study, 14)
   request.entries.push(loose(1125, 700, 6, 100))
@@ -209,7 +201,7 @@ test "three rooms can't surround a stair" {
 
 test "each bad rectangle gets its own problem" {
   seed = each(0..8)
-  var outside = flat(), overlapping = flat(), narrow = flat(), pinned = flat()
+  var outside = kept_flat(), overlapping = kept_flat(), narrow = kept_flat(), pinned = kept_flat()
   outside.entries[study].kind = :kept(rect(700, 500, 1201, 900))
   expect outside.revised(seed) fails :outside_frame(5)
   overlapping.entries[living].kind = :kept(rect(0, 0, 701, 400))
@@ -290,7 +282,7 @@ test "unused points and areas change nothing, and a far point counts as the near
 }
 
 test "divide's checks apply to every kind of item" {
-  var request = flat()
+  var request = kept_flat()
   request.lock(stair)
   expect revise(request.frame, request.entries, [], Options { area_weight: 0.0 }) fails :bad_options
   expect revise(request.frame, []) fails :no_items

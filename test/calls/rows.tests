@@ -3,7 +3,7 @@ import abut { Entry, Item, Options, Rect, Wish, divide, revise }
 import random
 import ../support/floors { Floor, corridor, row }
 
-fn offices(widths: [Int]) -> Floor {
+fn single_row(widths: [Int]) -> Floor {
   var floor = Floor([row(widths, 1, depth: 600), corridor(widths.sum(), 300)])
   for edit item in floor.items { (item.min_width, item.min_height) = (100, 100) }
   floor
@@ -32,7 +32,7 @@ test "a row of offices gets the truest widths on a grid of 100" {
     ([430, 520, 350], [400, 500, 400]),
   )
 
-  floor = offices(sketched)
+  floor = single_row(sketched)
   rects = rounded(floor, Options { grid: 100, seed: each(0..8) })
   expect rects[0] == floor.answer[0] and floor.strays(rects) == 0
   expect rects[1..].map(each => each.width()) == widths
@@ -49,7 +49,7 @@ test "whole units are a grid too, if they're coarse beside the rooms" {
 }
 
 test "a lock ends a row, and the rooms on each side of it get their truest widths" {
-  floor = offices([430, 520, 350, 250, 480, 520, 350])
+  floor = single_row([430, 520, 350, 250, 480, 520, 350])
   entries = List.filled_by(8, index => Entry {
     item: floor.items[index],
     kind: if index == 4 { :locked(floor.answer[index]) } else { :kept(floor.answer[index]) },
@@ -99,7 +99,7 @@ test "any row gets the truest widths that the grid, its minimums and its doors a
   var rng = random.new(seed)
   grid = [30, 100][rng.below(2)]
   sketched = List.filled_by(rng.between(3, 5), _ => rng.between(20, 60) * grid / 10)
-  var floor = offices(sketched), least = List<Int>()
+  var floor = single_row(sketched), least = List<Int>()
   for index, width in sketched {
     (side, door) = (rng.between(1, width), rng.between(1, width))
     (floor.items[index + 1].min_width, floor.wishes[index].length) = (side, door)

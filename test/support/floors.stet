@@ -48,6 +48,11 @@ pub fn Floor.new(strips: [Strip]) -> Floor {
   }
 }
 
+// Equal offices, half on each side of one corridor.
+pub fn office_floor(count: Size) -> Floor {
+  Floor([row([300], count / 2), corridor(150 * count), row([300], count / 2)])
+}
+
 fn item_for(rect: Rect, min_side: Int) -> Item {
   Item {
     x: (rect.left + rect.right) / 2,
