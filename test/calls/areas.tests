@@ -1,6 +1,7 @@
-// Requests whose areas can only come right if many walls slide together.
+// How close a first draft's areas come, even where many walls have to slide together.
 import abut { Frame, Item, Options, Wish, divide }
 import random
+import ../support/planted { Recipe, mean_area_error, plant }
 
 fn hall(x: Int) -> Item { Item { x, y: 0, area: 1000, pins: [:top, :bottom] } }
 
@@ -41,4 +42,37 @@ test "two halls are equal, with a long row of stalls along a corridor between th
   items.push(Item { x: 0, y: 9, area: 1, min_height: 100, pins: [:left, :bottom, :right] })
   layout = divide(Frame { width: 6000, height: 200 }, items, [], Options { effort: 0 })
   expect (layout.rects[0].width(), layout.rects[101].width()) == (500, 500)
+}
+
+// The mean error in area over a number of requests that each have a perfect answer.
+fn usual_error(recipe: Recipe, with_wishes: Bool) -> F64 {
+  var total = 0.0
+  for seed in 0..20 {
+    planted = plant(recipe, seed)
+    layout = divide(planted.frame, planted.items, if with_wishes { planted.wishes } else { [] })
+    total += mean_area_error(layout.rects, planted.answer)
+  }
+
+  total / 20.0
+}
+
+test "the areas come close on a coarse grid" {
+  recipe = Recipe { count: 8, frame: Frame { width: 13, height: 9 } }
+  expect usual_error(recipe, with_wishes: true) < 0.01
+}
+
+test "an exact sketch on a coarse grid gets its exact areas" {
+  items = [
+    Item { x: 1, y: 5, area: 30 },
+    Item { x: 7, y: 1, area: 27 },
+    Item { x: 5, y: 6, area: 35 },
+    Item { x: 10, y: 6, area: 28 },
+  ]
+
+  layout = divide(Frame { width: 12, height: 10 }, items, [], Options { seed: each(0..5) })
+  expect layout.rects.map(each => each.area()) == [30, 27, 35, 28]
+}
+
+test "the areas come close when the minimums leave little room" {
+  expect usual_error(Recipe { count: 12, min_percent: 85 }, with_wishes: false) < 0.015
 }

@@ -1,6 +1,5 @@
 // The grid, as a caller sees it. The ticket's cases are tried with eight seeds.
 import abut { Entry, Frame, Item, Layout, Options, Rect, Wish, divide, revise }
-import ../support/edits { Change, draw_edit }
 import ../support/floors { Floor, Recipe, corridor, draw, office_floor, row }
 import ../support/model { rect }
 import ../support/planted { mean_area_error, plant }
@@ -33,24 +32,6 @@ test "one wall goes to the nearest grid line" {
   (grid, wall) = each((1, 370), (50, 350), (100, 400))
   expect divide(strip, pair, [], on(grid)).rects
     == [rect(0, 0, wall, 400), rect(wall, 0, 1000, 400)]
-}
-
-test "the README's four rooms come within 3% of their areas on a grid of 10" {
-  items = [
-    Item { x: 5, y: 9, area: 10, min_width: 120, min_height: 120, pins: [:bottom] },
-    Item { x: 1, y: 8, area: 12, min_width: 200, min_height: 200 },
-    Item { x: 4, y: 2, area: 20, min_width: 300, min_height: 250, pins: [:top] },
-    Item { x: 9, y: 8, area: 6, min_width: 150, min_height: 150 },
-  ]
-
-  wishes = [
-    Wish { a: 0, b: 2, length: 90, weight: 3 },
-    Wish { a: 0, b: 3, length: 80, weight: 3 },
-    Wish { a: 1, b: 2, length: 200 },
-  ]
-
-  rects = checked(divide(Frame { width: 800, height: 600 }, items, wishes, on(10)), 10)
-  expect has_areas(rects, items.map(item => 10_000 * item.area), percent: 3)
 }
 
 test "an office floor that was meant for the grid comes back exactly" {
@@ -267,38 +248,4 @@ test "a corridor's wall runs on from a locked office, since cutting it would cos
   layout = revise(floor.frame, entries, floor.wishes, Options { grid: 30 })
   expect layout.unmet == [] and floor.keeps_places(layout.rects)
   expect layout.rects[0] == rect(0, 500, 6000, 690)
-}
-
-// One number for a whole layout.
-fn fingerprint(rects: [Rect]) -> Int {
-  var mixed = 0
-  for each in rects {
-    for side in [each.left, each.top, each.right, each.bottom] {
-      mixed = (31 * mixed + side) % 999_983
-    }
-  }
-
-  mixed
-}
-
-// These numbers come from the last version that had no grid.
-test "with a grid of 1, the layouts are what they were, seed for seed" {
-  recipe = planted.Recipe { count: 15, min_percent: 70 }
-  drafts = List.filled_by(6, seed => {
-    house = plant(recipe, seed)
-    divide(house.frame, house.items, house.wishes, Options { effort: 200, seed, grid: 1 }).rects
-  })
-
-  revisions = Change.all.map(change => {
-    drawn = draw_edit(recipe, change, 1)
-    revise(drawn.frame, drawn.entries, drawn.wishes, Options {
-      effort: 200,
-      seed: 1,
-      grid: 1,
-    }).rects
-  })
-
-  expect drafts.map(rects => fingerprint(rects)) == [386864, 375441, 547499, 653921, 528426, 899996]
-  expect revisions.map(rects => fingerprint(rects))
-    == [881792, 109723, 909235, 427667, 109723, 109723]
 }

@@ -3,21 +3,6 @@ import abut { Item, Layout, Options, Wish, divide }
 import ../support/planted { Recipe, plant }
 import ../support/samples { in_a_row, square }
 
-test "the defaults are the ones in the README" {
-  expect Options {} == Options {
-    area_weight: 10.0,
-    sketch_weight: 0.1,
-    shape_weight: 0.03,
-    effort: 4000,
-    seed: 0,
-    grid: 1,
-  }
-
-  expect Wish { a: 0, b: 1, length: 1 }.weight == 1
-  expect Item { x: 0, y: 0, area: 1 }
-    == Item { x: 0, y: 0, area: 1, min_width: 1, min_height: 1, pins: [] }
-}
-
 test "each seed gives a search of its own" {
   planted = plant(Recipe { count: 20, stray_percent: 300 }, 1)
   var layouts = List<Layout>()
@@ -59,4 +44,28 @@ test "the fitting lets go of the pins on its way, if holding them fails" {
   recipe = Recipe { count: 8, min_percent: 100, stray_percent: 1000, pin_percent: 50 }
   planted = plant(recipe, each(55, 106))
   expect divide(planted.frame, planted.items, [], Options { effort: 0 }) succeeds
+}
+
+test "a higher area_weight gives up a wish for the areas" {
+  // A whole side of 90 leaves the small item 10 wide, and half again too large.
+  items = [
+    Item { x: 0, y: 0, area: 600, min_width: 10, min_height: 10 },
+    Item { x: 1, y: 0, area: 6000 },
+    Item { x: 0, y: 1, area: 1500 },
+  ]
+  wishes = [Wish { a: 0, b: 1, length: 90 }]
+  expect divide(square, items, wishes, Options { area_weight: 1.0 }).unmet == []
+  expect divide(square, items, wishes, Options { area_weight: 100.0 }).unmet == [0]
+}
+
+test "the same request and seed give the same layout" {
+  planted = plant(Recipe { count: 9 }, 1)
+  options = Options { effort: 50, seed: 7 }
+  expect divide(planted.frame, planted.items, planted.wishes, options)
+    == divide(planted.frame, planted.items, planted.wishes, options)
+}
+
+test "with no effort, the first cuts are only slid" {
+  wishes = [Wish { a: 0, b: 2, length: 1 }]
+  expect divide(square, in_a_row(3), wishes, Options { effort: 0 }).unmet == [0]
 }

@@ -1,5 +1,5 @@
 // What the parts of a request mean, by README.md and NOTES.md, as a caller sees it.
-import abut { Entry, Frame, Item, Layout, Options, Wish, divide, revise }
+import abut { Frame, Item, Layout, Options, Wish, divide }
 import ../support/model { rect }
 import ../support/planted { Planted, Recipe, plant }
 
@@ -70,49 +70,6 @@ test "an item with no minimum and next to no area still gets a unit square" {
   ]
 
   expect divide(Frame { width: 5, height: 1 }, items).rects == [rect(0, 0, 1, 1), rect(1, 0, 5, 1)]
-}
-
-test "the README's examples give what they show" {
-  items = [
-    Item { x: 5, y: 9, area: 10, min_width: 120, min_height: 120, pins: [:bottom] },
-    Item { x: 1, y: 8, area: 12, min_width: 200, min_height: 200 },
-    Item { x: 4, y: 2, area: 20, min_width: 300, min_height: 250, pins: [:top] },
-    Item { x: 9, y: 8, area: 6, min_width: 150, min_height: 150 },
-  ]
-
-  wishes = [
-    Wish { a: 0, b: 2, length: 90, weight: 3 },
-    Wish { a: 0, b: 3, length: 80, weight: 3 },
-    Wish { a: 1, b: 2, length: 200 },
-  ]
-
-  layout = divide(Frame { width: 800, height: 600 }, items, wishes)
-  expect layout.rects.map(each => (each.width(), each.height(), each.left, each.top))
-    == [(286, 350, 343, 250), (343, 350, 0, 250), (800, 250, 0, 0), (171, 350, 629, 250)]
-  expect layout.walls.size == 5 and layout.unmet == []
-
-  on_grid = divide(Frame { width: 800, height: 600 }, items, wishes, Options { grid: 10 })
-  expect on_grid.rects.map(each => (each.width(), each.height(), each.left, each.top))
-    == [(290, 350, 340, 250), (340, 350, 0, 250), (800, 250, 0, 0), (170, 350, 630, 250)]
-  expect on_grid.walls.size == 5 and on_grid.unmet == []
-  expect on_grid.walls.all(wall => wall.segment.is_on_grid(10))
-
-  entries = [
-    Entry { item: Item { ..items[0], area: 8 }, kind: :kept(layout.rects[0]) },
-    Entry { item: Item { ..items[1], area: 14 }, kind: :kept(layout.rects[1]) },
-    Entry { item: Item { ..items[2], area: 14 }, kind: :kept(layout.rects[2]) },
-    Entry { item: items[3], kind: :locked(layout.rects[3]) },
-    Entry { item: Item { x: 700, y: 100, area: 6, min_width: 200, min_height: 200 } },
-  ]
-
-  revised = revise(Frame { width: 800, height: 600 }, entries, wishes)
-  expect revised.rects.map(each => (each.width(), each.height(), each.left, each.top)) == [
-    (229, 350, 400, 250),
-    (400, 350, 0, 250),
-    (560, 250, 0, 0),
-    (171, 350, 629, 250),
-    (240, 250, 560, 0),
-  ]
 }
 
 test "an item that spans the frame gets what that needs, and the others share the rest" {

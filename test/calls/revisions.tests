@@ -1,9 +1,10 @@
 // Revisions as a caller sees them. The ticket's cases are tried with the default options and eight
 // seeds.
 import abut { Entry, Frame, Item, Layout, Options, Rect, Wish, divide, revise }
+import ../support/edits { Change, draw_edit }
 import ../support/floors { Floor, corridor, row }
 import ../support/model { rect }
-import ../support/planted { Recipe, plant }
+import ../support/planted { Recipe, mean_area_error, plant }
 import ../support/revisions { Revision, doors_to, entries_for, kept, loose }
 import ../support/samples {
   bedroom, flat, flat_doors, flat_frame, hall, kitchen, living, stair, study,
@@ -363,4 +364,11 @@ test "a tenth more area for one room of a house moves no room from its place" {
     was = before.rects[index]
     expect now.covers((was.left + was.right) / 2, (was.top + was.bottom) / 2)
   }
+}
+
+test "an edit that has a perfect answer gets one" {
+  change = each(Change.all.filter(each => each.has_perfect_answer))
+  drawn = draw_edit(Recipe { count: 9 }, change, each(0..3))
+  layout = revise(drawn.frame, drawn.entries, drawn.wishes)
+  expect layout.unmet == [] and mean_area_error(layout.rects, drawn.answer) < 0.01
 }

@@ -1,7 +1,8 @@
-// Requests whose wishes can all be met, with true areas, where something stands in the way.
+// Which wishes a first draft meets, even where pins, minimum sides or other wishes are in the way.
 import abut { Frame, Item, Options, Wish, divide }
 import random
-import ../support/planted { Recipe, plant }
+import ../support/planted { Recipe, mean_area_error, plant }
+import ../support/samples { in_a_row, square }
 
 const frame = Frame { width: 1400, height: 1000 }
 
@@ -71,4 +72,48 @@ test "wishes that can all be met nearly all are, whatever their weights" {
   }
 
   expect unmet <= asked / 100
+}
+
+test "a wish brings together the two ends of the sketch, and the areas stay right" {
+  layout = divide(
+    Frame { width: 1000, height: 100 },
+    in_a_row(10),
+    [Wish { a: 0, b: 9, length: 50 }],
+    Options { effort: 500 },
+  )
+  expect layout.unmet == []
+  expect layout.rects.all(each => 9900 <= each.area() <= 10_100)
+}
+
+test "of two wishes that can't both be met, the heavier one is" {
+  // Item 0 fills the left edge, and only one item can share that much of its right side.
+  var items = in_a_row(3)
+  items[0].pins = [:left, :top, :bottom]
+  (first, second) = each((5, 4), (4, 5), (1, Int.max_value()), (Int.max_value(), 1))
+  wishes = [
+    Wish { a: 0, b: 1, length: 60, weight: first },
+    Wish { a: 0, b: 2, length: 60, weight: second },
+  ]
+  expect divide(square, items, wishes).unmet == [if first > second { 1 } else { 0 }]
+}
+
+test "five rectangles can have eight of their ten pairs touch, and no more" {
+  var wishes = List<Wish>()
+  for a in 0..5 {
+    for b in 0..a { wishes.push(Wish { a, b, length: 5 }) }
+  }
+
+  expect divide(square, in_a_row(5), wishes, Options { area_weight: 1.0 }).unmet.size == 2
+}
+
+test "a wish that's longer than the frame is just unmet" {
+  wishes = [Wish { a: 0, b: 1, length: Int.max_value() }]
+  expect divide(square, in_a_row(2), wishes).unmet == [0]
+}
+
+test "a layout that meets every wish is found, from a rough sketch of it" {
+  planted = plant(Recipe { count: 12 }, each(0..5))
+  layout = divide(planted.frame, planted.items, planted.wishes)
+  expect layout.unmet == []
+  expect mean_area_error(layout.rects, planted.answer) < 0.03
 }

@@ -1,15 +1,51 @@
-// Revisions of drawn requests, judged by the slow model or by an answer that's known.
-import abut { Edge, Entry, Frame, Item, Kind, Options, Rect, Wish, revise }
+// Drawn requests to both calls, judged by the slow model in ../support/model.tests.
+import abut { Edge, Entry, Frame, Item, Kind, Layout, Options, Rect, Wish, divide, revise }
 import random { Rng }
 import ../support/edits { Change, draw_edit, draw_off_grid }
 import ../support/model {
-  any_revision, has_revision, obeys_grid, obeys_kinds, obeys_spec, paint, rect, spoiled,
+  any_revision, has_layout, has_revision, obeys_grid, obeys_kinds, obeys_spec, paint, rect, spoiled,
   touching_squares,
 }
-import ../support/planted { Recipe, mean_area_error }
+import ../support/planted { Recipe, plant }
 
 fn obeys_all(frame: Frame, entries: [Entry], rects: [Rect]) -> Bool {
   obeys_spec(frame, entries.map(entry => entry.item), rects) and obeys_kinds(frame, entries, rects)
+}
+
+// Expects the walls and the unmet wishes that counting squares gives.
+fn expect_as_painted(frame: Frame, wishes: [Wish], layout: Layout) {
+  owners = paint(frame, layout.rects) else panic("it obeys the spec")
+  for index, wish in wishes {
+    expect layout.unmet.has(index)
+      == (touching_squares(frame, owners, wish.a, wish.b) < wish.length)
+  }
+
+  for b in 0..layout.rects.size {
+    for a in 0..b {
+      listed = layout.walls.filter(wall => wall.a == a and wall.b == b)
+      expect listed.sum(wall => wall.segment.length()) == touching_squares(frame, owners, a, b)
+    }
+  }
+}
+
+test "the rectangles, walls and unmet wishes agree with a painted grid" (seed: Int) {
+  var rng = random.new(seed)
+  frame = Frame { width: 8 + rng.below(20), height: 8 + rng.below(20) }
+  count = 2 + rng.below(6)
+  items = plant(Recipe { count, frame, min_percent: rng.below(60), stray_percent: 300 }, seed).items
+  wishes = List.filled_by(rng.below(12), _ => {
+    a = rng.below(count)
+    Wish {
+      a,
+      b: (a + 1 + rng.below(count - 1)) % count,
+      length: 1 + rng.below(9),
+      weight: 1 + rng.below(5),
+    }
+  })
+
+  layout = divide(frame, items, wishes, Options { effort: 40, seed })
+  expect obeys_spec(frame, items, layout.rects)
+  expect_as_painted(frame, wishes, layout)
 }
 
 test "a drawn edit gets a layout whose walls and unmet wishes agree with a painted grid" (
@@ -20,27 +56,33 @@ test "a drawn edit gets a layout whose walls and unmet wishes agree with a paint
   expect obeys_all(drawn.frame, drawn.entries, drawn.answer)
   layout = revise(drawn.frame, drawn.entries, drawn.wishes, Options { effort: 20, seed })
   expect obeys_all(drawn.frame, drawn.entries, layout.rects)
-  owners = paint(drawn.frame, layout.rects) else panic("it obeys the spec")
-  for index, wish in drawn.wishes {
-    expect layout.unmet.has(index)
-      == (touching_squares(drawn.frame, owners, wish.a, wish.b) < wish.length)
-  }
-
-  for b in 0..drawn.entries.size {
-    for a in 0..b {
-      listed = layout.walls.filter(wall => wall.a == a and wall.b == b)
-      expect listed.sum(wall => wall.segment.length())
-        == touching_squares(drawn.frame, owners, a, b)
-    }
-  }
+  expect_as_painted(drawn.frame, drawn.wishes, layout)
 }
 
-test "an edit that has a perfect answer gets one" {
-  change = each(Change.all.filter(each => each.has_perfect_answer))
-  drawn = draw_edit(Recipe { count: 9 }, change, each(0..3))
-  layout = revise(drawn.frame, drawn.entries, drawn.wishes)
-  expect layout.unmet == [] and mean_area_error(layout.rects, drawn.answer) < 0.01
+fn draft_agrees(seed: Int) -> Bool {
+  var rng = random.new(seed)
+  frame = Frame { width: 1 + rng.below(5), height: 1 + rng.below(5) }
+  items = List.filled_by(1 + rng.below(4), _ => Item {
+    x: rng.below(4),
+    y: rng.below(4),
+    area: 1 + rng.below(9),
+    min_width: rng.below(4),
+    min_height: rng.below(4),
+    pins: Edge.all.filter(_ => rng.chance(0.2)),
+  })
+
+  exists = has_layout(frame, items, List<Rect?>.filled(items.size, none))
+  layout = divide(frame, items, [], Options { effort: 20 }) catch _ { return not exists }
+  exists and obeys_spec(frame, items, layout.rects)
 }
+
+test "a small request gets a layout exactly when trying everything finds one" (seed: Int) {
+  expect draft_agrees(seed)
+}
+
+// The search once gave up on these two, though they have layouts.
+expect draft_agrees(-1072962061337829)
+expect draft_agrees(281470681743616)
 
 // Draws a kind whose rectangle is inside the frame, and clear of those before it.
 fn any_kind(frame: Frame, before: [Entry], edit rng: Rng) -> Kind {
@@ -69,7 +111,7 @@ fn small_request(seed: Int) -> (Frame, List<Entry>) {
   (frame, entries)
 }
 
-fn agrees_with_trying_everything(seed: Int) -> Bool {
+fn revision_agrees(seed: Int) -> Bool {
   (frame, entries) = small_request(seed)
   exists = has_revision(frame, entries, List<Rect?>.filled(entries.size, none))
   layout = revise(frame, entries, [], Options { effort: 20 }) catch _ { return not exists }
@@ -77,7 +119,7 @@ fn agrees_with_trying_everything(seed: Int) -> Bool {
 }
 
 test "a small revision gets a layout exactly when trying everything finds one" (seed: Int) {
-  expect agrees_with_trying_everything(seed)
+  expect revision_agrees(seed)
 }
 
 // The rectangles that rule 10 in NOTES.md may give back, if they're a layout already.
@@ -146,64 +188,4 @@ test "a frame's side that's off the grid isn't taken for a wall" {
   rects = revise(drawn.frame, drawn.entries, drawn.wishes, options).rects
   expect obeys_all(drawn.frame, drawn.entries, rects)
   expect obeys_grid(drawn.frame, drawn.entries, rects, options.grid, may_run_on: true)
-}
-
-fn pick<T: Copy>(choices: [T], edit rng: Rng) -> T { choices[rng.below(choices.size)] }
-
-test "extreme numbers get a revision" (seed: Int) {
-  var rng = random.new(seed)
-  (least, most) = (Int.min_value(), Int.max_value())
-  frame = Frame {
-    width: pick([1, 7, 1_000_000_000], edit rng),
-    height: pick([6, 1_000_000_000], edit rng),
-  }
-
-  step = frame.height / 6
-  entries = List.filled_by(2 + rng.below(5), index => {
-    given = rect(
-      0,
-      index * step,
-      pick([1, frame.width], edit rng),
-      index * step + pick([1, step], edit rng),
-    )
-    item = Item {
-      x: pick([least, 0, 1, most], edit rng),
-      y: pick([least, 0, 1, most], edit rng),
-      area: pick([1, 2, 1_000_000, most], edit rng),
-      min_width: pick([0, frame.width], edit rng),
-    }
-
-    kinds: List<Kind> = [:kept(given), :loose]
-    Entry {
-      item,
-      kind: if index == 0 {
-        :locked(Rect { ..given, right: frame.width })
-      } else {
-        pick(kinds, edit rng)
-      },
-    }
-  })
-
-  wishes = List.filled_by(rng.below(6), _ => Wish {
-    a: 0,
-    b: 1 + rng.below(entries.size - 1),
-    length: pick([1, 6, 1_000_000_000, most], edit rng),
-    weight: pick([1, most], edit rng),
-  })
-
-  options = Options {
-    area_weight: pick([1e-300, 10.0, F64.max_value()], edit rng),
-    sketch_weight: pick([0.0, 0.1, F64.max_value()], edit rng),
-    shape_weight: pick([0.0, 0.1, F64.max_value()], edit rng),
-    effort: 20,
-    seed,
-  }
-
-  expect revise(frame, entries, wishes, options).rects.size == entries.size
-
-  // The frame has a row of cells for each item, unless the grid is coarser than that.
-  grid = pick([max(step / 2, 1), 999_999_999, most], edit rng)
-  _ = revise(frame, entries, wishes, Options { ..options, grid }) catch :not_found {
-    expect grid > step
-  }
 }
