@@ -143,7 +143,8 @@ fn agrees_on_a_grid(seed: Int, grid: Int) -> Bool {
     none
   }
 
-  // The search gives up if two walls that are off the grid would have to cross, as README.md says.
+  // The search may give up if two walls that are off the grid would have to cross, as README.md
+  // says. That's the only exception, and it mustn't grow.
   has_uncrossed = any_revision(frame, entries, unplaced, each => {
     obeys_grid(frame, entries, each, grid, may_run_on: true) and not crosses_off_grid(each, grid)
   })
@@ -159,7 +160,7 @@ fn agrees_on_a_grid(seed: Int, grid: Int) -> Bool {
   obeys_all(frame, entries, rects) and obeys_grid(frame, entries, rects, grid, may_run_on)
 }
 
-test "a small request gets a layout on a grid exactly when trying everything finds one" (
+test "a small request gets a layout on a grid if there is one, unless off-grid walls must cross" (
   seed: Int,
 ) {
   expect agrees_on_a_grid(seed, 2) and agrees_on_a_grid(seed, 3)

@@ -56,12 +56,12 @@ fn usual_error(recipe: Recipe, with_wishes: Bool) -> F64 {
   total / 20.0
 }
 
-test "the areas come close on a coarse grid" {
+test "the areas come close in a small frame" {
   recipe = Recipe { count: 8, frame: Frame { width: 13, height: 9 } }
   expect usual_error(recipe, with_wishes: true) < 0.01
 }
 
-test "an exact sketch on a coarse grid gets its exact areas" {
+test "an exact sketch in a small frame gets its exact areas" {
   items = [
     Item { x: 1, y: 5, area: 30 },
     Item { x: 7, y: 1, area: 27 },

@@ -1,4 +1,4 @@
-// The grid, as a caller sees it. The ticket's cases are tried with eight seeds.
+// The grid, as a caller sees it. The walls beside a lock are in locks.tests.
 import abut { Entry, Frame, Item, Layout, Options, Rect, Wish, divide, revise }
 import ../support/floors { Floor, Recipe, corridor, draw, office_floor, row }
 import ../support/model { rect }
@@ -115,14 +115,6 @@ test "a minimum side takes a wall to the farther line" {
   expect divide(strip, items, [], on(100)).rects[0].right == 300
 }
 
-test "a lock that's off the grid keeps its rectangle, and the other walls are rounded" {
-  var given = flat(720)
-  (given[3].right, given[4].left, given[4].right, given[5].left) = (510, 510, 730, 730)
-  var entries = entries_for(given, area_unit: 1000)
-  entries[4].kind = :locked(given[4])
-  expect revise(flat_frame, entries, flat_doors, on(100)).rects == flat()[..3] + given[3..]
-}
-
 test "a layout that can't be rounded comes back as it was, and isn't refused" {
   given = [rect(0, 0, 130, 100), rect(130, 0, 260, 100), rect(260, 0, 400, 100)]
   entries = entries_for(given, area_unit: 1000)
@@ -141,31 +133,6 @@ test "an edit that can't be rounded is dropped, though a grid of 1 would make it
   edited = [rect(0, 0, 113, 100), rect(113, 0, 226, 100), rect(226, 0, 400, 100)]
   (grid, expected) = each((100, given), (1, edited))
   expect revise(Frame { width: 400, height: 100 }, entries, [], on(grid)).rects == expected
-}
-
-test "a wall doesn't run on from a lock that's off the grid, however true the areas would be" {
-  given = [
-    rect(0, 0, 540, 300),
-    rect(540, 0, 1000, 300),
-    rect(0, 300, 540, 600),
-    rect(540, 300, 1000, 600),
-  ]
-
-  var entries = entries_for(given, area_unit: 1000)
-  entries[0].kind = :locked(given[0])
-  expect revise(Frame { width: 1000, height: 600 }, entries, [], on(100)).rects
-    == given[..2] + [rect(0, 300, 500, 600), rect(500, 300, 1000, 600)]
-}
-
-test "a wall runs on from a lock if there's no other way, and the rest are still rounded" {
-  // With a grid of 20, only the stair's top is off it. With 30, its sides are too.
-  (grid, kitchen_wall, hall_top) = each((20, 700, 400), (30, 690, 390))
-  var given = flat(703)
-  (given[2].bottom, given[3].top, given[4].top, given[5].top) = (505, 505, 505, 505)
-  var entries = entries_for(given, area_unit: 1000)
-  entries[4].kind = :locked(given[4])
-  rects = revise(flat_frame, entries, flat_doors, Options { grid }).rects
-  expect rects[3..] == given[3..] and rects[0] == rect(0, 0, kitchen_wall, hall_top)
 }
 
 test "a floor that's off the grid keeps its doors and its rows" {
@@ -239,13 +206,4 @@ test "a layout that's on the grid already doesn't come back with worse areas" {
   entries = List.filled_by(6, i => Entry { item: house.items[i], kind: :kept(first[i]) })
   second = revise(house.frame, entries, house.wishes, options).rects
   expect squared_error(house.items, second) <= squared_error(house.items, first)
-}
-
-test "a corridor's wall runs on from a locked office, since cutting it would cost doors" {
-  floor = office_floor(40)
-  var entries = floor.items.map(item => Entry { item })
-  entries[5].kind = :locked(floor.answer[5])
-  layout = revise(floor.frame, entries, floor.wishes, Options { grid: 30 })
-  expect layout.unmet == [] and floor.keeps_places(layout.rects)
-  expect layout.rects[0] == rect(0, 500, 6000, 690)
 }

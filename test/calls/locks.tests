@@ -1,10 +1,53 @@
-// Walls that run on from a lock that's off the grid. The ticket's cases are tried with eight seeds.
-import abut { Frame, Item, Layout, Options, Rect, Wall, Wish, revise }
+// Locks that are off the grid, and when the walls along them end or run on.
+import abut { Entry, Frame, Item, Layout, Options, Rect, Wall, Wish, revise }
 import random
+import ../support/floors { office_floor }
 import ../support/model { obeys_kinds, rect, spoiled }
 import ../support/planted { Recipe, plant }
 import ../support/revisions { Revision, entries_for }
-import ../support/samples { on }
+import ../support/samples { flat, flat_doors, flat_frame, on }
+
+test "a lock that's off the grid keeps its rectangle, and the other walls are rounded" {
+  var given = flat(720)
+  (given[3].right, given[4].left, given[4].right, given[5].left) = (510, 510, 730, 730)
+  var entries = entries_for(given, area_unit: 1000)
+  entries[4].kind = :locked(given[4])
+  expect revise(flat_frame, entries, flat_doors, on(100)).rects == flat()[..3] + given[3..]
+}
+
+test "a wall ends at its lock, if that leaves every area within a quarter" {
+  given = [
+    rect(0, 0, 540, 300),
+    rect(540, 0, 1000, 300),
+    rect(0, 300, 540, 600),
+    rect(540, 300, 1000, 600),
+  ]
+
+  var entries = entries_for(given, area_unit: 1000)
+  entries[0].kind = :locked(given[0])
+  expect revise(Frame { width: 1000, height: 600 }, entries, [], on(100)).rects
+    == given[..2] + [rect(0, 300, 500, 600), rect(500, 300, 1000, 600)]
+}
+
+test "a wall runs on from a lock if there's no other way, and the rest are still rounded" {
+  // With a grid of 20, only the stair's top is off it. With 30, its sides are too.
+  (grid, kitchen_wall, hall_top) = each((20, 700, 400), (30, 690, 390))
+  var given = flat(703)
+  (given[2].bottom, given[3].top, given[4].top, given[5].top) = (505, 505, 505, 505)
+  var entries = entries_for(given, area_unit: 1000)
+  entries[4].kind = :locked(given[4])
+  rects = revise(flat_frame, entries, flat_doors, Options { grid }).rects
+  expect rects[3..] == given[3..] and rects[0] == rect(0, 0, kitchen_wall, hall_top)
+}
+
+test "a corridor's wall runs on from a locked office, since cutting it would cost doors" {
+  floor = office_floor(40)
+  var entries = floor.items.map(item => Entry { item })
+  entries[5].kind = :locked(floor.answer[5])
+  layout = revise(floor.frame, entries, floor.wishes, Options { grid: 30 })
+  expect layout.unmet == [] and floor.keeps_places(layout.rects)
+  expect layout.rects[0] == rect(0, 500, 6000, 690)
+}
 
 const five_rooms: List<Rect> = [
   rect(702, 0, 1350, 360),

@@ -1,5 +1,4 @@
-// Revisions as a caller sees them. The ticket's cases are tried with the default options and eight
-// seeds.
+// Revisions as a caller sees them. Those on a grid are in grids.tests and locks.tests.
 import abut { Entry, Frame, Item, Layout, Options, Rect, Wish, divide, revise }
 import ../support/edits { Change, draw_edit }
 import ../support/floors { Floor, corridor, row }
