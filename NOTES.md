@@ -22,7 +22,6 @@ They're in a caller's words, and hold for both `divide` and `revise` unless they
 These are the ones that neither SPEC.md nor README.md gives.
 
 **Any request**
-- An item whose minimum sides need more than its share of the area is aimed at what they need, and the other items share the rest.
 - A minimum side of 0 means 1, so no rectangle is empty.
 - Rectangles that meet only at a corner share no wall.
 - Each wish is judged by its own length, even if two name the same pair. One that's longer than both sides of the frame is unmet, and not an error, and it isn't counted in finding the lightest wish.
